@@ -1,0 +1,41 @@
+// What happened on one broadcast day: what was on air, what was ordered and what was sold out.
+import ./clock { Span, Time }
+
+pub table Kind  | label: Str      | plural: Str {
+  demonstration | "Demonstration" | "Demonstrations"
+  testimonial   | "Testimonial"   | "Testimonials"
+  countdown     | "Countdown"     | "Countdowns"
+  price_reveal  | "Price reveal"  | "Price reveals"
+  talk          | "Talk"          | "Talk"
+}
+
+// A product is known by its position in the day's list of products.
+pub type Product = Size
+
+// A pitch is one on-air moment. Stet already uses the name Moment for a point in time.
+pub data Pitch { span: Span, product: Product, kind: Kind, note: Text = "" }
+
+pub data Order { time: Time, product: Product }
+
+pub data Sellout { span: Span, product: Product }
+
+// Pitches and orders are in order of time, and one product's sellouts don't overlap. The span
+// covers them all.
+pub data Day {
+  span: Span,
+  products: List<Text>,
+  pitches: List<Pitch>,
+  orders: List<Order>,
+  sellouts: List<Sellout>,
+}
+
+pub fn Day.is_sold_out(self, product: Product, time: Int) -> Bool {
+  claim result == any sellout in @sellouts {
+    sellout.product == product and sellout.span.start <= time and time < sellout.span.end
+  }
+
+  @sellouts.any(sellout => sellout.product == product and sellout.span.has(time))
+}
+
+// Returns the position of the pitch that's on air.
+pub fn Day.pitch_at(self, time: Int) -> Size? { @pitches.find_where(pitch => pitch.span.has(time)) }
