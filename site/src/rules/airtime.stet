@@ -1,0 +1,78 @@
+// How much of a pitch's airtime it's fair to judge it by.
+//
+// A sellout could count against a pitch in two ways. The pitch may be on air with nothing to sell,
+// or it may air just before the stock goes, so that its callers find nothing left. Both are taken
+// off its airtime.
+import ./clock { Span, Time }
+import ./day { Day, Pitch, Product }
+import ./lag { Lag, Share, everyone }
+
+// Each part is in millionths of a second, since a second counts by the share of its callers who
+// could still buy.
+pub data Airtime { counted: Int = 0, sold_out: Int = 0, turned_away: Int = 0 }
+
+pub fn of_pitch(day: Day, pitch: Pitch, lag: Lag) -> Airtime {
+  spec seconds = range_list(pitch.span.start, pitch.span.end)
+  claim result.sold_out == seconds.count(time => day.is_sold_out(pitch.product, time)) * everyone
+  claim result.counted + result.sold_out + result.turned_away == seconds.size * everyone
+
+  // So no more is counted than the time when there was something to sell.
+  claim result.counted >= 0 and result.turned_away >= 0
+
+  // Another product's sellout takes nothing off, and nor does one that's already over.
+  claim if is_stocked_from(day, pitch.product, pitch.span.start) {
+    result.counted == seconds.size * everyone
+  }
+
+  var airtime = Airtime {}
+  for time in pitch.span.start..pitch.span.end {
+    if day.is_sold_out(pitch.product, time) {
+      airtime.sold_out += everyone
+    } else {
+      lost = share_turned_away(day, pitch.product, time, lag)
+      airtime.turned_away += lost
+      airtime.counted += everyone - lost
+    }
+  }
+
+  airtime
+}
+
+spec fn is_stocked_from(day: Day, product: Product, time: Time) -> Bool {
+  every sellout in day.sellouts { sellout.product != product or sellout.span.end <= time }
+}
+
+// The share of the callers prompted at `time` who'll get through while the product is sold out.
+fn share_turned_away(day: Day, product: Product, time: Time, lag: Lag) -> Share {
+  claim if is_stocked_from(day, product, time) { result == 0 }
+
+  var share = 0
+  for sellout in day.sellouts {
+    if sellout.product != product { continue }
+    share += lag.within(sellout.span.end - time) - lag.within(sellout.span.start - time)
+  }
+
+  share.clamp(0, everyone)
+}
+
+// The parts of a pitch during which its product was in stock.
+pub fn stocked_spans(day: Day, pitch: Pitch) -> List<Span> {
+  claim every span in result {
+    pitch.span.has(span.start) and not day.is_sold_out(pitch.product, span.start)
+  }
+
+  var spans = List<Span>()
+  for time in pitch.span.start..pitch.span.end {
+    if day.is_sold_out(pitch.product, time) { continue }
+    if spans.last()?.end == time {
+      spans[spans.size - 1].end = time + 1
+    } else {
+      spans.push(Span { start: time, end: time + 1 })
+    }
+  }
+
+  spans
+}
+
+// Rounds one part of an Airtime.
+pub fn whole_seconds(part: Int) -> Int { (part + everyone / 2) / everyone }

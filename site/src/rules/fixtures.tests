@@ -1,0 +1,32 @@
+// Small days for tests, with their times in minutes.
+import ./clock { Span, hour, minute }
+import ./day { Day, Kind, Order, Pitch, Product, Sellout }
+
+pub const kettle = 0
+pub const quilt = 1
+
+pub fn minutes(start: Int, end: Int) -> Span { Span { start: start * minute, end: end * minute } }
+
+pub fn pitch_of(product: Product, kind: Kind, start: Int, end: Int) -> Pitch {
+  Pitch { span: minutes(start, end), product, kind }
+}
+
+pub fn sellout_of(product: Product, start: Int, end: Int) -> Sellout {
+  Sellout { span: minutes(start, end), product }
+}
+
+// Spreads orders evenly between two times.
+pub fn orders_of(product: Product, count: Size, start: Int, end: Int) -> List<Order> {
+  span = minutes(start, end)
+  List.filled_by(count, i => Order { time: span.start + span.seconds() * i / count, product })
+}
+
+pub fn day_of(pitches: [Pitch], orders: [Order] = [], sellouts: [Sellout] = []) -> Day {
+  Day {
+    span: Span { start: 0, end: 5 * hour },
+    products: ["Kettle", "Quilt"],
+    pitches,
+    orders: orders.sorted_by(order => order.time),
+    sellouts,
+  }
+}
