@@ -1,0 +1,114 @@
+// Estimates the lag from isolated price reveals. When a price goes on screen and nothing else is
+// selling that product, the rush of orders that follows shows how long callers take.
+import ./clock { Span, minute }
+import ./day { Day, Pitch, Product }
+import ./lag { Lag, longest_usual, shortest_usual }
+
+// A reveal is followed for this long, and needs as much quiet on each side.
+pub const window = 15 * minute
+pub const longest_reveal = 3 * minute
+pub const assumed_usual = 3 * minute
+const fewest_orders = 20.0
+
+pub table Verdict | reason: Str {
+  isolated        | "Isolated"
+  crowded         | "Too near another pitch for this product"
+  sold_out        | "The product was sold out around then"
+  too_long        | "Too long to time callers from"
+}
+
+pub data Reveal { key pitch: Size, verdict: Verdict }
+
+pub data Estimate {
+  lag: Lag,
+  // If the reveals are too few or too quiet to go by, the lag is only assumed.
+  is_measured: Bool,
+  reveals: List<Reveal>,
+  // For each order after an isolated reveal, the seconds since the reveal's middle, in order.
+  delays: List<Int>,
+  // How many of those orders would have come anyway.
+  background: F64,
+}
+
+pub fn estimate(day: Day) -> Estimate {
+  var reveals = List<Reveal>(), delays = List<Int>(), background = 0.0
+  for position, pitch in day.pitches {
+    if pitch.kind != :price_reveal { continue }
+    verdict = judge(day, pitch)
+    reveals.push(Reveal { pitch: position, verdict })
+    if verdict == :isolated {
+      delays.append(delays_after(day, pitch))
+      background += quiet_rate(day, pitch.product) * F64(window)
+    }
+  }
+
+  delays.sort()
+  measured = measure(delays, background)
+  is_measured = measured is not none
+  Estimate { lag: measured else Lag(assumed_usual), is_measured, reveals, delays, background }
+}
+
+pub fn Estimate.isolated(self) -> Size { @reveals.count(found => found.verdict == :isolated) }
+
+fn judge(day: Day, pitch: Pitch) -> Verdict {
+  is_crowded =
+    day.pitches.any(other => other != pitch and disturbs(other.product, other.span, pitch))
+  if pitch.span.seconds() > longest_reveal { return :too_long }
+  if is_crowded { return :crowded }
+  if day.sellouts.any(sellout => disturbs(sellout.product, sellout.span, pitch)) {
+    return :sold_out
+  }
+
+  :isolated
+}
+
+fn disturbs(product: Product, span: Span, pitch: Pitch) -> Bool {
+  product == pitch.product and span.overlaps(pitch.span.start - window, pitch.span.end + window)
+}
+
+fn delays_after(day: Day, pitch: Pitch) -> List<Int> {
+  day.orders
+    .filter(order => order.product == pitch.product)
+    .map(order => order.time - pitch.span.middle())
+    .filter(delay => 0 <= delay < window)
+}
+
+// The orders a second that come in while a product is in stock and hasn't been pitched lately.
+fn quiet_rate(day: Day, product: Product) -> F64 {
+  pitches = day.pitches.filter(pitch => pitch.product == product)
+  var quiet_minutes = Set<Int>()
+  for number in day.span.start.floor_div(minute)..day.span.end.ceil_div(minute) {
+    time = number * minute
+    is_pitched = pitches.any(pitch => pitch.span.overlaps(time - window, time + minute))
+    if not is_pitched and not day.is_sold_out(product, time) { quiet_minutes.add(number) }
+  }
+
+  orders = day.orders.count(order => {
+    order.product == product and quiet_minutes.has(order.time.floor_div(minute))
+  })
+
+  F64(orders) / F64(max(quiet_minutes.size, 1) * minute)
+}
+
+// Returns none unless the rush is too large to be luck.
+fn measure(delays: [Int], background: F64) -> Lag? {
+  prompted = F64(delays.size) - background
+  if prompted < max(fewest_orders, 4.0 * background.sqrt()) { return none }
+
+  early = delay_until(delays, background, prompted * 0.25)
+  usual = delay_until(delays, background, prompted * 0.5)
+  late = delay_until(delays, background, prompted * 0.75)
+
+  // On a log-logistic curve, the ratio of the quartiles is 9 to the power of 1 / sharpness.
+  sharpness = F64(9).ln() / (F64(late + 1) / F64(early + 1)).ln()
+  Lag(usual.clamp(shortest_usual, longest_usual), sharpness: sharpness.clamp(2.0, 8.0))
+}
+
+// How long it took for this many orders to come in, over and above the background.
+fn delay_until(delays: [Int], background: F64, orders: F64) -> Int {
+  for earlier, delay in delays {
+    if F64(earlier + 1) - background * F64(delay) / F64(window) >= orders { return delay }
+  }
+
+  window
+}

@@ -1,0 +1,59 @@
+import ./day { Order, Sellout }
+import ./fixtures { day_of, kettle, orders_of, pitch_of, quilt, sellout_of }
+
+// Its middle is at minute 61.
+fn price_reveal() -> Pitch { pitch_of(kettle, :price_reveal, 60, 62) }
+
+fn estimate_for(orders: [Order]) -> Estimate { estimate(day_of([price_reveal()], orders: orders)) }
+
+fn verdict_beside(other: Pitch) -> Verdict {
+  judge(day_of([price_reveal(), other]), price_reveal())
+}
+
+fn verdict_during(sellout: Sellout) -> Verdict {
+  judge(day_of([price_reveal()], sellouts: [sellout]), price_reveal())
+}
+
+test "the usual lag is the median delay of that product's orders" {
+  found = estimate_for(orders_of(kettle, 120, 62, 64) + orders_of(quilt, 500, 68, 70))
+  expect found.is_measured and found.isolated() == 1 and found.delays.size == 120
+  expect found.lag.usual == 119
+
+  // The quartiles are at 90 and 150 seconds, and ln 9 / ln (150 / 90) is 4.3.
+  expect found.lag.sharpness.to_fixed(1) == "4.3"
+}
+
+test "background orders don't drag the estimate later" {
+  found = estimate_for(orders_of(kettle, 120, 62, 64) + orders_of(kettle, 3000, 0, 300))
+  expect found.background.to_fixed(1) == "150.0"
+  expect found.lag.usual == 119  // This is what the rush gives by itself.
+}
+
+test "the lag is assumed when no rush follows the reveals" {
+  for orders in [List<Order>(), orders_of(kettle, 19, 62, 64), orders_of(kettle, 3000, 0, 300)] {
+    found = estimate_for(orders)
+    expect not found.is_measured and found.lag.usual == 180
+  }
+}
+
+test "orders that all come in one second still give a curve" {
+  found = estimate_for(List.filled(30, Order { time: 61 * minute, product: kettle }))
+  expect found.lag.usual == 15 and found.lag.sharpness == 8.0
+}
+
+test "a reveal is isolated by fifteen minutes from its own product's other pitches" {
+  expect verdict_beside(pitch_of(kettle, :talk, 40, 45)) == :isolated
+  expect verdict_beside(pitch_of(kettle, :talk, 40, 46)) == :crowded
+  expect verdict_beside(pitch_of(kettle, :countdown, 76, 80)) == :crowded
+  expect verdict_beside(pitch_of(kettle, :countdown, 77, 80)) == :isolated
+  expect verdict_beside(pitch_of(quilt, :countdown, 62, 65)) == :isolated
+}
+
+test "a reveal isn't used if it's long, or if the stock ran out" {
+  expect verdict_during(sellout_of(kettle, 70, 90)) == :sold_out
+  expect verdict_during(sellout_of(quilt, 70, 90)) == :isolated
+  found = estimate(
+    day_of([pitch_of(kettle, :price_reveal, 60, 64)], orders: orders_of(kettle, 99, 63, 66))
+  )
+  expect found.reveals == [Reveal { pitch: 0, verdict: :too_long }] and not found.is_measured
+}
