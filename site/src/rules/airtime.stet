@@ -15,9 +15,7 @@ pub fn of_pitch(day: Day, pitch: Pitch, lag: Lag) -> Airtime {
   spec seconds = range_list(pitch.span.start, pitch.span.end)
   claim result.sold_out == seconds.count(time => day.is_sold_out(pitch.product, time)) * everyone
   claim result.counted + result.sold_out + result.turned_away == seconds.size * everyone
-
-  // So no more is counted than the time when there was something to sell.
-  claim result.counted >= 0 and result.turned_away >= 0
+  claim 0 <= result.counted <= seconds_with_stock(day, pitch) * everyone
 
   // Another product's sellout takes nothing off, and nor does one that's already over.
   claim if is_stocked_from(day, pitch.product, pitch.span.start) {
@@ -36,6 +34,11 @@ pub fn of_pitch(day: Day, pitch: Pitch, lag: Lag) -> Airtime {
   }
 
   airtime
+}
+
+pub spec fn seconds_with_stock(day: Day, pitch: Pitch) -> Int {
+  range_list(pitch.span.start, pitch.span.end)
+    .count(time => not day.is_sold_out(pitch.product, time))
 }
 
 spec fn is_stocked_from(day: Day, product: Product, time: Time) -> Bool {

@@ -1,0 +1,91 @@
+// A day with its orders credited. Every figure on the page is read from a Report, and the rules
+// are claims on its type, so they hold for any that the page can have.
+import ./airtime { Airtime }
+import ./clock { minute }
+import ./credit { Credit }
+import ./day { Day }
+import ./lag { Lag, everyone }
+
+// A rate from less airtime than this would be mostly luck.
+pub const fewest_seconds = 10
+
+// The orders and the airtime of one pitch, or of several together.
+pub data Score { orders: Int, airtime: Airtime }
+
+// Orders per minute of counted airtime.
+pub fn Score.rate(self) -> F64? {
+  if @airtime.counted < fewest_seconds * everyone { return none }
+  F64(@orders) * F64(minute * everyone) / F64(@airtime.counted)
+}
+
+pub type Report {
+  pub readonly day: Day,
+  pub readonly lag: Lag,
+  // There's one credit for each order, and one score for each pitch.
+  pub readonly credits: List<Credit>,
+  pub readonly scores: List<Score>,
+  pub readonly background: Int,
+}
+  claim @credits.size == @day.orders.size and @scores.size == @day.pitches.size
+  // An order is never credited to a later moment or to another product's pitch.
+  claim every i in 0..@credits.size { credit.is_fair(@day, @day.orders[i], @credits[i].source) }
+  claim every position, score in @scores {
+    score.orders == @credits.count(given => given.source == :pitch(position))
+  }
+  // Credited and background orders add up to the orders received.
+  claim @scores.sum(score => score.orders) + @background == @day.orders.size
+  // Minutes when the product was sold out never count against a pitch.
+  claim every position, pitch in @day.pitches {
+    @scores[position].airtime.counted <= airtime.seconds_with_stock(@day, pitch) * everyone
+  }
+
+pub fn Report.new(take day: Day, take lag: Lag) -> Report {
+  claim result.day == day
+
+  airtimes = day.pitches.map(pitch => airtime.of_pitch(day, pitch, lag))
+  credits = credit.assign(day, lag, airtimes)
+  var scores = airtimes.map(aired => Score { orders: 0, airtime: aired })
+  var background = 0
+  for given in credits {
+    match given.source {
+      :background => background += 1
+      :pitch(position) => scores[position].orders += 1
+    }
+  }
+
+  Report { day, lag, credits, scores, background }
+}
+
+pub fn Report.credited(self) -> Int {
+  claim result + @background == @day.orders.size
+
+  @scores.sum(score => score.orders)
+}
+
+// Several pitches are rated by their total orders and total airtime, and not by the mean of their
+// rates, which one short and lucky pitch could swing.
+pub fn Report.pooled(self, positions: [Size]) -> Score {
+  var total = Score { orders: 0, airtime: Airtime {} }
+  for position in positions {
+    score = @scores[position]
+    total.orders += score.orders
+    total.airtime.counted += score.airtime.counted
+    total.airtime.sold_out += score.airtime.sold_out
+    total.airtime.turned_away += score.airtime.turned_away
+  }
+
+  total
+}
+
+// A pitch that had nothing to sell is left unrated, and is never shown as having sold nothing.
+pub proof fn sold_out_pitch_is_unrated(report: Report, position: Size) {
+  require position < report.scores.size
+  require airtime.seconds_with_stock(report.day, report.day.pitches[position]) == 0
+  claim report.scores[position].rate() is none
+}
+
+// However much time a sellout takes, the rate is that of the time which is left.
+pub proof fn rate_ignores_sellouts(score: Score, sold_out: Int, turned_away: Int) {
+  spec longer = Airtime { counted: score.airtime.counted, sold_out, turned_away }
+  claim identical(Score { ..score, airtime: longer }.rate(), score.rate())
+}
