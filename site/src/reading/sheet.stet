@@ -1,0 +1,89 @@
+// Splits pasted text into rows, and finds columns by their headings.
+import csv
+import unicode
+import ./stamp
+
+pub data Problem { line: Int, message: Text }
+
+pub data Row { line: Int, cells: List<Text> }
+
+// A cell that the row or the sheet doesn't have is blank.
+pub fn Row.cell(self, column: Size?) -> Str {
+  position = column else return ""
+  @cells.get(position) else ""
+}
+
+// Each heading is kept as its words, in lower case. There are none if the text has no header.
+pub data Sheet { headings: List<List<Text>>, rows: List<Row> }
+
+const time_words: List<Text> = ["time", "timestamp", "start", "placed", "created", "date"]
+
+// Fails with a Problem if the quotes are so broken that the rows can't be told apart.
+pub fn parse(text: Str) -> Sheet {
+  var rows = split(text) catch error {
+    fail Problem { line: error.line, message: "The quotes or line breaks here can't be read." }
+  }
+
+  first = rows.first() else return Sheet { headings: [], rows }
+  headings = first.cells.map(words_of)
+  names_time = headings.any(heading => heading.any(word => time_words.has(word)))
+  if not names_time or first.cells.any(is_time) { return Sheet { headings: [], rows } }
+
+  rows.remove(0)
+  Sheet { headings, rows }
+}
+
+fn is_time(cell: Str) -> Bool {
+  stamp.DateStyle.all.any(style => stamp.parse(cell, style) is not none)
+}
+
+fn split(text: Str) -> List<Row> {
+  // Cells that are copied from a spreadsheet have tabs between them, and their commas aren't
+  // quoted.
+  has_tabs = text.trim().cut('\n').0.trim().has('\t')
+  separator = if has_tabs { '\t' } else { csv.guess_separator(text) }
+  repaired =
+    csv.repair(text, separator, csv.Leniency { quotes: :allow_bare, trim_around_quotes: true })
+  var reader = csv.reader(repaired, separator)
+  var rows = List<Row>()
+  while reader.next() {
+    cells = reader.row.map(cell => Text(unicode.trim(cell)))
+    if cells.any(cell => not cell.is_empty()) { rows.push(Row { line: reader.line, cells }) }
+  }
+
+  rows
+}
+
+pub fn words_of(text: Str) -> List<Text> {
+  var words = List<Text>()
+  for word in text.lower_ascii().replace("_", " ").replace("-", " ").words() { words.push(word) }
+  words
+}
+
+// Finds the column whose heading has the earliest of these words. In a sheet with no header, it's
+// in its usual place.
+pub fn Sheet.column(self, words: [Text], usual: Size? = none) -> Size? {
+  if @headings.is_empty() { return usual }
+  words.filter_map(word => @headings.find_where(heading => heading.has(word))).first()
+}
+
+pub fn Sheet.product_column(self) -> Size? { @column(["product", "item", "sku"], usual: 1) }
+
+// A row's time is in one column, and its date may be in another.
+pub data TimeColumns { time: Size?, date: Size? }
+
+pub fn Sheet.time_columns(self) -> TimeColumns {
+  date = @headings.find_where(heading => heading.has("date") and not heading.has("time"))
+  start = @headings.find_where(heading => heading.has("start") and not heading.has("date"))
+  time = if start is none { @column(time_words, usual: 0) } else { start }
+  TimeColumns { time, date: if date == time { none } else { date } }
+}
+
+pub fn Row.when(self, columns: TimeColumns) -> Text {
+  "{@cell(columns.date)} {@cell(columns.time)}".trim()
+}
+
+// Quotes a cell for a message, however long it is.
+pub fn quoted(cell: Str) -> Text {
+  if cell.size > 40 { "“{cell.first_bytes(40)}…”" } else { "“{cell}”" }
+}

@@ -1,0 +1,32 @@
+fn times_and_products(text: Str) -> List<Text> {
+  sheet = parse(text)
+  sheet.rows.map(
+    row => "{row.line}|{row.when(sheet.time_columns())}|{row.cell(sheet.product_column())}"
+  )
+}
+
+test "commas, tabs and semicolons all separate cells" {
+  gap = each(", ", "\t", ";")
+  text = "9:00{gap}Kettle\r\n\r\n{gap}\r\n9:05{gap}Quilt"
+  expect times_and_products(text) == ["1|9:00|Kettle", "4|9:05|Quilt"]
+}
+
+test "a header finds the columns wherever they are" {
+  expect times_and_products("Id,Item,created_at\n7,Kettle,9:00") == ["2|9:00|Kettle"]
+  text = "Product,Start date,Start time\nKettle,2027-01-08,9:00"
+  expect times_and_products(text) == ["2|2027-01-08 9:00|Kettle"]
+}
+
+test "a first row with a time in it is never a header" {
+  expect times_and_products("9:00,Tea time kettle") == ["1|9:00|Tea time kettle"]
+  expect times_and_products("1/28/27 9:00,Time saver") == ["1|1/28/27 9:00|Time saver"]
+}
+
+test "names may have commas and quotes" {
+  expect times_and_products("9:00, \"Pan, large\"\n9:01, 12\" pan")
+    == ["1|9:00|Pan, large", "2|9:01|12\" pan"]
+  expect times_and_products("9:00\tPan, large, red") == ["1|9:00|Pan, large, red"]
+  expect parse("9:00,Pan\n9:01,\"Pan\n9:02,Pan") fails Problem { line: 2, .. }
+}
+
+test "blank text has no rows" { expect parse(each("", " \n\n")).rows.is_empty() }

@@ -1,0 +1,71 @@
+// Reads a time as people and spreadsheets write it, with or without a date.
+import time { Date }
+import ../rules/clock { hour, minute }
+
+pub type DateStyle = day_first | month_first
+
+// A broadcast clock may run past midnight, as in 25:30, so `seconds` can be more than a day.
+pub data Stamp { date: Date?, seconds: Int, has_zone: Bool = false }
+
+const clock_characters = ascii_set("0123456789:.")
+
+pub fn parse(cell: Str, style: DateStyle) -> Stamp? {
+  text = cell.trim().lower_ascii()
+  var start = try text.find(':')
+  while start > 0 and text[start - 1].is_digit() { start -= 1 }
+  end = text.bytes.skip(start, clock_characters)
+
+  before = text[..start].trim()
+  date = if before.is_empty() { none } else { some(try parse_date(before, style)) }
+  (seconds, zone) = try apply_half_day(try parse_clock(text[start..end]), text[end..].trim())
+
+  // Without a date, what looks like an offset is more likely a range, as in 14:00-14:05.
+  if not zone.is_empty() and (date is none or not is_zone(zone)) { return none }
+  Stamp { date, seconds, has_zone: not zone.is_empty() }
+}
+
+// Reads a length such as 2:30, in minutes and seconds, or 00:02:30.
+pub fn parse_length(text: Str) -> Int? {
+  parse_clock(if text.bytes.count(byte => byte == ':') == 1 { "0:{text}" } else { text })
+}
+
+// A fraction of a second is dropped, and so are a timecode's frames.
+fn parse_clock(text: Str) -> Int? {
+  parts = try numbers(text.cut('.').0, ':')
+  if not (2 <= parts.size <= 4) { return none }
+  (hours, minutes, seconds) = (parts[0], parts[1], parts.get(2) else 0)
+  if hours >= 48 or minutes >= 60 or seconds >= 60 { return none }
+  hours * hour + minutes * minute + seconds
+}
+
+// Applies an "am" or "pm" at the start of the suffix, and returns what's left of that too.
+fn apply_half_day(seconds: Int, suffix: Str) -> (Int, Text)? {
+  rest = suffix.strip_prefix("am") else suffix.strip_prefix("pm") else return (seconds, suffix)
+  if seconds >= 13 * hour { return none }
+  half_day = if suffix.starts_with("pm") { 12 * hour } else { 0 }
+  (seconds % (12 * hour) + half_day, rest.trim())
+}
+
+fn is_zone(text: Str) -> Bool {
+  offset =
+    text.strip_prefix("+") else text.strip_prefix("-") else return text is "z" | "utc" | "gmt"
+  numbers(offset, ':') is not none
+}
+
+fn parse_date(text: Str, style: DateStyle) -> Date? {
+  bare = text.strip_suffix("t") else text.strip_suffix(",") else text
+  [first, second, third] =
+    try numbers(bare.replace("/", "-").replace(".", "-"), '-') else return none
+  if first > 31 { return Date.of(first, second, third) }
+  year = if third < 100 { 2000 + third } else { third }
+  match style {
+    :day_first => Date.of(year, second, first)
+    :month_first => Date.of(year, first, second)
+  }
+}
+
+fn numbers(text: Str, separator: Ascii) -> List<Int>? {
+  var found = List<Int>()
+  for part in text.split(separator) { found.push(try part.parse_digits(10)) }
+  found
+}
