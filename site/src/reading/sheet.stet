@@ -1,7 +1,7 @@
 // Splits pasted text into rows, and finds columns by their headings.
 import csv
 import unicode
-import ./stamp
+import ./stamp { DateStyle, Stamp }
 
 pub data Problem { line: Int, message: Text }
 
@@ -34,7 +34,7 @@ pub fn parse(text: Str) -> Sheet {
 }
 
 fn is_time(cell: Str) -> Bool {
-  stamp.DateStyle.all.any(style => stamp.parse(cell, style) is not none)
+  DateStyle.all.any(style => stamp.parse(cell, style) is not none)
 }
 
 fn split(text: Str) -> List<Row> {
@@ -81,6 +81,12 @@ pub fn Sheet.time_columns(self) -> TimeColumns {
 
 pub fn Row.when(self, columns: TimeColumns) -> Text {
   "{@cell(columns.date)} {@cell(columns.time)}".trim()
+}
+
+// Reads a time from this row, or fails with a Problem that names its line.
+pub fn Row.stamp(self, text: Str, style: DateStyle) -> Stamp {
+  stamp.parse(text, style)
+    else fail Problem { line: @line, message: "{quoted(text)} isn't a time, such as 14:05:30." }
 }
 
 // Quotes a cell for a message, however long it is.

@@ -1,0 +1,163 @@
+// Reads the list of on-air moments. Each line has a time, a product, a kind and perhaps a note, and
+// lasts until the next line unless a column gives its end or its length.
+import time { Date }
+import ../rules/clock { Span, Time, full_day, hour }
+import ../rules/day { Kind, Pitch, Sellout }
+import ./catalog { Catalog }
+import ./cue { Cue }
+import ./sheet { Problem, Row, Sheet, quoted }
+import ./stamp { DateStyle, Stamp }
+
+// A sellout that's never restocked lasts until this time.
+const forever = 3 * full_day
+
+pub data RunningOrder {
+  // The date of time zero, if the lines have dates.
+  date: Date? = none,
+  catalog: Catalog = Catalog(),
+  pitches: List<Pitch> = [],
+  sellouts: List<Sellout> = [],
+  // The kinds that weren't recognized, and so were taken as talk.
+  unknown_kinds: Set<Text> = Set(),
+  problems: List<Problem> = [],
+}
+
+type Line { number: Int, stamp: Stamp, length: Int?, product: Text, cue: Cue, note: Text }
+
+pub fn parse(rows: Sheet, style: DateStyle) -> RunningOrder {
+  var order = RunningOrder {}, lines = List<Line>()
+  for row in rows.rows {
+    lines.push(order.parse_line(rows, row, style)) catch problem { order.problems.push(problem) }
+  }
+
+  // A line that's missing would make its neighbors look wrong too.
+  if not order.problems.is_empty() { return order }
+  order.add_pitches(lines.filter(line => line.cue is :pitch(_) | :off_air))
+  if not order.problems.is_empty() { return order }
+  order.add_sellouts(lines.filter(line => line.cue is :sold_out | :restocked))
+  order
+}
+
+fn RunningOrder.parse_line(edit self, rows: Sheet, row: Row, style: DateStyle) -> Line {
+  start = row.stamp(row.when(rows.time_columns()), style)
+  product = row.cell(rows.product_column())
+  kind = row.cell(rows.column(["kind", "type", "moment", "segment", "event"], usual: 2))
+  note = row.cell(rows.column(["note", "notes", "description", "title"], usual: 3))
+
+  // A break or the end of the show needs no product, so its word may come straight after the time.
+  known = cue.parse(if kind.is_empty() { product } else { kind })
+  if known != :off_air and (product.is_empty() or kind.is_empty()) {
+    fail Problem { line: row.line, message: "This needs a product and a kind of moment." }
+  }
+
+  if known is none { @unknown_kinds.add(kind) }
+  length = parse_length(rows, row, start, style)
+  Line { number: row.line, stamp: start, length, product, cue: known else :pitch(:talk), note }
+}
+
+fn parse_length(rows: Sheet, row: Row, start: Stamp, style: DateStyle) -> Int? {
+  end = row.cell(rows.column(["end", "until"]))
+  if not end.is_empty() {
+    return (row.stamp(end, style).seconds - start.seconds).floor_mod(full_day)
+  }
+
+  length = row.cell(rows.column(["duration", "length"]))
+  if length.is_empty() { return none }
+  stamp.parse_length(length)
+    else fail Problem { line: row.line, message: "{quoted(length)} isn't a length, such as 2:30." }
+}
+
+fn RunningOrder.add_pitches(edit self, lines: [Line]) {
+  @date = lines.first()?.stamp.date
+  var starts = List<Time>()
+  for line in lines {
+    starts.push(@start_of(line, starts)) catch problem {
+      @problems.push(problem)
+      return
+    }
+  }
+
+  for i, line in lines {
+    :pitch(kind) = line.cue else continue
+    @add_pitch(line, kind, starts[i], starts.get(i + 1)) catch problem { @problems.push(problem) }
+  }
+}
+
+fn RunningOrder.start_of(self, line: Line, earlier: [Time]) -> Time {
+  earliest = earlier.last() else 0
+  seconds = line.stamp.seconds
+
+  // A clock that goes back by more than half a day has passed midnight.
+  undated = if seconds < earliest - 12 * hour { seconds + full_day } else { seconds }
+  start = @dated(line.stamp) else undated
+  if start < earliest { fail line.problem("This is earlier than the line above it.") }
+  if start >= 2 * full_day or start - (earlier.first() else start) > full_day {
+    fail line.problem("This is on a later day. Chart one day at a time.")
+  }
+
+  start
+}
+
+fn RunningOrder.add_pitch(edit self, line: Line, kind: Kind, start: Time, next: Time?) {
+  end = line.length.map(length => start + length)
+    else next
+    else fail line.problem("When does this end? Add a last line such as “21:00, end”.")
+  if end == start { fail line.problem("This ends as soon as it starts.") }
+  if end - start > 12 * hour {
+    fail line.problem("This lasts over 12 hours, or ends before it starts.")
+  }
+
+  if end > (next else end) {
+    fail line.problem("This ends after the next line has started.")
+  }
+
+  product = @catalog.find_or_add(line.product)
+  @pitches.push(Pitch { span: Span { start, end }, product, kind, note: line.note })
+}
+
+// These lines don't interrupt what's on air, so they may be anywhere in the list.
+fn RunningOrder.add_sellouts(edit self, lines: [Line]) {
+  for line in lines.sorted_by(line => @place(line.stamp)) {
+    @add_sellout(line) catch problem { @problems.push(problem) }
+  }
+}
+
+fn RunningOrder.add_sellout(edit self, line: Line) {
+  product =
+    @catalog.find(line.product) else fail line.problem("{quoted(line.product)} is never on air.")
+  now = @place(line.stamp)
+  if not (-full_day <= now < 2 * full_day) { fail line.problem("This is on another day.") }
+
+  current = @sellouts.find_where(sellout => sellout.product == product and sellout.span.has(now))
+  if line.cue == :restocked {
+    position = current else fail line.problem("{quoted(line.product)} hadn't sold out by then.")
+    start = @sellouts.remove(position).span.start
+    if start < now {
+      @sellouts.push(Sellout { span: Span { start, end: now }, product })
+    }
+  } else if current is none {
+    length = line.length else 0
+    end = if length > 0 { min(now + length, forever) } else { forever }
+    @sellouts.push(Sellout { span: Span { start: now, end }, product })
+  }
+}
+
+// From the start of the first pitch to the end of the last.
+pub fn RunningOrder.span(self) -> Span? {
+  Span { start: (try @pitches.first()).span.start, end: (try @pitches.last()).span.end }
+}
+
+// A time with no date is put on whichever day brings it nearest to the show, unless it names
+// the next day itself, as 25:30 does.
+pub fn RunningOrder.place(self, when: Stamp) -> Int {
+  if when.seconds >= full_day { return @dated(when) else when.seconds }
+  middle = @span()?.middle() else 0
+  @dated(when)
+    else (when.seconds + (middle - when.seconds + 12 * hour - 1).floor_div(full_day) * full_day)
+}
+
+fn RunningOrder.dated(self, when: Stamp) -> Int? {
+  time.days_between(try @date, try when.date) * full_day + when.seconds
+}
+
+fn Line.problem(self, message: Str) -> Problem { Problem { line: @number, message } }

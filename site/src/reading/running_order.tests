@@ -1,0 +1,72 @@
+// The pitches and the sellouts, or else the problems.
+fn lines_of(text: Str) -> List<Text> {
+  order = parse(sheet.parse(text), :day_first)
+  if not order.problems.is_empty() { return order.problems.map(it => "{it.line}: {it.message}") }
+  names = order.catalog.names
+  order.pitches.map(
+    it => Text("{it.span.text()} {names[it.product]} {it.kind.name} {it.note}".trim())
+  ) + order.sellouts.map(it => "{it.span.text()} {names[it.product]} sold out")
+}
+
+test "a moment lasts until the next line, and a break is nobody's airtime" {
+  text =
+    "9:00, Kettle, demo, Boils\n9:04, kettle, Countdown\n9:05, break\n9:08, Quilt, Q&A\n9:10,,end"
+  expect lines_of(text) == [
+    "09:00–09:04 Kettle demonstration Boils",
+    "09:04–09:05 Kettle countdown",
+    "09:08–09:10 Quilt talk",
+  ]
+}
+
+test "a column can give the end or the length" {
+  expected: List<Text> = ["23:58–00:01 Quilt talk"]
+  expect lines_of("End time,Type,Item,Start\n0:01,talk,Quilt,23:58") == expected
+  expect lines_of("Time,Duration,Product,Kind\n23:58,3:00,Quilt,talk") == expected
+}
+
+test "a show can run past midnight" {
+  text = each(
+    "23:50,Quilt,talk\n0:10,end",
+    "23:50,Quilt,talk\n24:10,end",
+    "8/1/27 23:50,Quilt,talk\n9/1/27 0:10,end",
+  )
+  expect parse(sheet.parse(text), :day_first).span() == Span { start: 85_800, end: 87_000 }
+}
+
+test "stock lines go anywhere, and don't cut a pitch short" {
+  text =
+    "9:00,Quilt,talk\n9:30,Quilt,back in stock\n9:40,end\n9:10,Quilt,sold out\n9:12,Quilt,sold out"
+  expect lines_of(text) == ["09:00–09:40 Quilt talk", "09:10–09:30 Quilt sold out"]
+}
+
+test "a product that isn't restocked stays sold out after the show" {
+  order = parse(sheet.parse("9:00,Quilt,talk\n9:10,Quilt,sold out\n9:11,end"), :day_first)
+  expect order.sellouts[0].span.has(23 * hour)
+}
+
+test "each mistake is named with its line" {
+  (text, message) = each(
+    ("9:00,Quilt,talk\n9.05,end", "2: “9.05” isn't a time, such as 14:05:30."),
+    ("9:00,Quilt\n9:05,end", "1: This needs a product and a kind of moment."),
+    ("9:00,sold out", "1: This needs a product and a kind of moment."),
+    ("9:00,Quilt,talk", "1: When does this end? Add a last line such as “21:00, end”."),
+    ("9:00,Quilt,talk\n8:00,end", "2: This is earlier than the line above it."),
+    ("9:00,Quilt,talk\n9:00,end", "1: This ends as soon as it starts."),
+    (
+      "1/1/27 9:00,Quilt,talk\n5/1/27 9:05,end",
+      "2: This is on a later day. Chart one day at a time.",
+    ),
+    ("9:00,Quilt,talk\n9:02,Qilt,sold out\n9:05,end", "2: “Qilt” is never on air."),
+    ("9:00,Quilt,talk\n9:02,Quilt,restock\n9:05,end", "2: “Quilt” hadn't sold out by then."),
+    (
+      "time,end,item,kind\n9:00,9:06,A,talk\n9:05,9:07,B,talk",
+      "2: This ends after the next line has started.",
+    ),
+    (
+      "time,end,item,kind\n9:00,8:00,A,talk",
+      "2: This lasts over 12 hours, or ends before it starts.",
+    ),
+    ("time,length,item,kind\n9:00,3,A,talk", "2: “3” isn't a length, such as 2:30."),
+  )
+  expect lines_of(text) == [message]
+}
