@@ -19,6 +19,10 @@ pub fn Span.middle(self) -> Time { @start + @seconds() / 2 }
 
 pub fn Span.overlaps(self, start: Int, end: Int) -> Bool { @start < end and start < @end }
 
+pub fn Span.seconds_within(self, other: Span) -> Int {
+  max(min(@end, other.end) - max(@start, other.start), 0)
+}
+
 pub fn Span.text(self) -> Text { "{time_text(@start)}–{time_text(@end)}" }
 
 // Writes a time as a studio clock shows it, leaving out seconds that are zero.

@@ -1,0 +1,156 @@
+// Turns a producer's two lists into a Day.
+import time { Date }
+import ../rules/clock { Span, full_day, hour }
+import ../rules/day { Day, Order }
+import ./running_order { RunningOrder }
+import ./sheet { Problem, Row, Sheet, quoted }
+import ./stamp { DateStyle, Stamp }
+
+const unnamed_product = "No product given"
+
+// Orders this near to the show belong with it, even if they're on another date.
+const margin = 2 * hour
+
+pub data Reading {
+  // This is none unless the whole running order, and at least one order, could be read.
+  day: Day? = none,
+  running_order_problems: List<Problem> = [],
+  // Each of these lines is left out of the day.
+  order_problems: List<Problem> = [],
+  // These are guesses and oddities that the producer should check.
+  cautions: List<Text> = [],
+}
+
+// A date such as 3/4/27 is read whichever way round leaves fewer lines unread.
+pub fn parse(moments: Str, orders: Str) -> Reading {
+  moment_rows = sheet.parse(moments) catch problem {
+    return Reading { running_order_problems: [problem] }
+  }
+
+  order_rows = sheet.parse(orders) catch problem { return Reading { order_problems: [problem] } }
+  day_first = parse_as(moment_rows, order_rows, :day_first)
+  if day_first.flaws() == (0, 0) { return day_first }
+  month_first = parse_as(moment_rows, order_rows, :month_first)
+  if month_first.flaws() < day_first.flaws() { month_first } else { day_first }
+}
+
+fn Reading.flaws(self) -> (Int, Int) { (@running_order_problems.size, @order_problems.size) }
+
+type OrderLine { number: Int, stamp: Stamp, product: Text }
+
+fn parse_as(moment_rows: Sheet, order_rows: Sheet, style: DateStyle) -> Reading {
+  var show = running_order.parse(moment_rows, style)
+  var problems = List<Problem>()
+  lines = parse_orders(order_rows, style, edit problems)
+  (some(aired), true) = (show.span(), show.problems.is_empty())
+    else return Reading { running_order_problems: show.problems, order_problems: problems }
+
+  if show.date is none { show.date = likeliest_date(show, aired, lines) }
+  orders = place_orders(edit show, aired, lines, edit problems)
+  problems.sort_by(problem => problem.line)
+  if orders.is_empty() { return Reading { order_problems: problems } }
+
+  span = Span {
+    start: min(aired.start, orders[0].time),
+    end: max(aired.end, orders[orders.size - 1].time + 1),
+  }
+
+  day = Day {
+    span,
+    products: show.catalog.names,
+    pitches: show.pitches,
+    orders,
+    sellouts: show.sellouts,
+  }
+
+  Reading { cautions: cautions(day, show, lines), day, order_problems: problems }
+}
+
+fn parse_orders(rows: Sheet, style: DateStyle, edit problems: List<Problem>) -> List<OrderLine> {
+  (times, products) = (rows.time_columns(), rows.product_column())
+  var lines = List<OrderLine>()
+  for row in rows.rows {
+    when = row.stamp(row.when(times), style) catch problem {
+      problems.push(problem)
+      continue
+    }
+
+    lines.push(OrderLine { number: row.line, stamp: when, product: row.cell(products) })
+  }
+
+  lines
+}
+
+// If only the orders have dates, the show was on the day when most of them came in during it.
+fn likeliest_date(show: RunningOrder, aired: Span, lines: [OrderLine]) -> Date? {
+  var votes = Map<Date, Int>()
+  for line in lines {
+    placed = show.place(line.stamp)
+    written = line.stamp.date else continue
+    date = written.plus_days((line.stamp.seconds - placed) / full_day) else continue
+    votes.get_or_insert(date, 0) += if aired.has(placed) { 1 } else { 0 }
+  }
+
+  votes.keys().max_by(date => votes.get(date) else 0)
+}
+
+fn place_orders(
+  edit show: RunningOrder,
+  aired: Span,
+  lines: [OrderLine],
+  edit problems: List<Problem>,
+) -> List<Order> {
+  earliest = min(aired.start - margin, 0)
+  latest = max(aired.end + margin, aired.end.ceil_div(full_day) * full_day)
+
+  // A bare time can be given a product only if there's just one, or it might go to another's pitch.
+  unnamed: Text = if show.catalog.names is [only] { only } else { unnamed_product }
+  var orders = List<Order>()
+  for line in lines {
+    var placed = show.place(line.stamp)
+    if line.stamp.date is none and not (earliest <= placed < latest) { placed = line.stamp.seconds }
+    if earliest <= placed < latest {
+      name = if line.product.is_empty() { unnamed } else { line.product }
+      orders.push(Order { time: placed, product: show.catalog.find_or_add(name) })
+    } else {
+      date = show.date.map(it => " ({it})") else ""
+      problems.push(Problem {
+        line: line.number,
+        message: "This isn't on the day of the show{date}.",
+      })
+    }
+  }
+
+  orders.sorted_by(order => order.time)
+}
+
+fn cautions(day: Day, show: RunningOrder, lines: [OrderLine]) -> List<Text> {
+  var found = List<Text>()
+  if not show.unknown_kinds.is_empty() {
+    found.push("These kinds of moment count as talk: {listed(show.unknown_kinds)}.")
+  }
+
+  pitched = Set.of(day.pitches.map(pitch => pitch.product))
+  strays = day.orders.filter(order => not pitched.has(order.product))
+  if not strays.is_empty() {
+    names = listed(Set.of(strays.map(order => day.products[order.product])))
+    count = strays.size.with_noun("order", "orders")
+    found.push("{count} can only be background, as the product is never on air: {names}.")
+  }
+
+  if lines.any(line => line.stamp.has_zone) {
+    found.push("Time zones are ignored, so check that both lists use the same clock.")
+  }
+
+  found
+}
+
+fn listed(names: Set<Text>) -> Text {
+  var shown = List<Text>()
+  for name in names {
+    if shown.size == 3 { return "{shown.join(", ")} and {names.size - 3} more" }
+    shown.push(quoted(name))
+  }
+
+  shown.join(", ")
+}

@@ -1,0 +1,59 @@
+const morning = "9:00,Kettle,demo\n9:10,Quilt,demo\n9:20,end"
+const late_show = "23:50,Ring,demo\n0:10,end"
+
+fn orders_in(reading: Reading) -> List<Text> {
+  day = reading.day else return []
+  day.orders.map(order => "{order.time} {day.products[order.product]}")
+}
+
+test "orders are sorted, matched to products, and covered by the day's span" {
+  reading = parse(morning, "9:30,QUILT\n8:00,kettle\n8:00,kettle")
+  expect orders_in(reading) == ["28800 Kettle", "28800 Kettle", "34200 Quilt"]
+  expect reading.day?.span == Span { start: 28_800, end: 34_201 }
+  expect reading.cautions.is_empty() and reading.flaws() == (0, 0)
+}
+
+test "an order with no date is on the day of the show, however far from it" {
+  expect orders_in(parse(morning, "23:00,Quilt")) == ["82800 Quilt"]
+}
+
+test "bare times go to the only product, but never to one of several" {
+  expect orders_in(parse(late_show, "23:55")) == ["86100 Ring"]
+  reading = parse(morning, "9:05\n9:06,Mop")
+  expect orders_in(reading) == ["32700 No product given", "32760 Mop"]
+  expect reading.cautions == [
+    "2 orders can only be background, as the product is never on air: “No product given”, “Mop”.",
+  ]
+}
+
+test "orders after midnight follow a late show, however their dates are written" {
+  orders = each(
+    "0:05\n23:45",
+    "24:05\n23:45",
+    "2027-01-09 00:05\n2027-01-08 23:45",
+    "9/1/27 0:05\n8/1/27 23:45",
+    "1/9/27 12:05 am\n1/8/27 11:45 pm",
+  )
+  expect orders_in(parse(late_show, orders)) == ["85500 Ring", "86700 Ring"]
+}
+
+test "yesterday's order can't pass for one of today's" {
+  reading = parse(morning, "2027-01-07 9:05,Kettle\n2027-01-08 9:05,Kettle\n2027-01-08 9:06,Kettle")
+  expect orders_in(reading).size == 2
+  expect reading.order_problems
+    == [Problem { line: 1, message: "This isn't on the day of the show (2027-01-08)." }]
+}
+
+test "a bad order is left out, but a bad moment stops the whole day" {
+  reading = parse(morning, "soon,Kettle\n9:05,Kettle")
+  expect orders_in(reading).size == 1 and reading.flaws() == (0, 1)
+  expect parse("{morning}\nlater,Kettle,sold out", "9:05,Kettle").day is none
+  expect parse(morning, "").day is none and parse("", "9:05,Kettle").day is none
+}
+
+test "guesses are pointed out" {
+  expect parse("9:00,Mop,Q&A\n9:10,end", "2027-01-08T09:05:00Z").cautions == [
+    "These kinds of moment count as talk: “Q&A”.",
+    "Time zones are ignored, so check that both lists use the same clock.",
+  ]
+}
