@@ -10,12 +10,24 @@ import ./lag { Lag, everyone }
 pub const fewest_seconds = 10
 
 // The orders and the airtime of one pitch, or of several together.
-pub data Score { orders: Int, airtime: Airtime }
+pub data Score {
+  orders: Int,
+  airtime: Airtime,
+  // The sum of those orders' chances of being credited rightly.
+  chances: F64 = 0.0,
+}
 
 // Orders per minute of counted airtime.
 pub fn Score.rate(self) -> F64? {
   if @airtime.counted < fewest_seconds * everyone { return none }
   F64(@orders) * F64(minute * everyone) / F64(@airtime.counted)
+}
+
+// Roughly how far luck alone could have moved the rate. It's wider when orders are few, and when
+// they could as well have come from a neighboring pitch. samples.tests checks the factor.
+pub fn Score.margin(self) -> F64? {
+  if @chances <= 0.0 { return none }
+  2.5 * (try @rate()) / @chances.sqrt()
 }
 
 pub type Report {
@@ -49,7 +61,10 @@ pub fn Report.new(take day: Day, take lag: Lag) -> Report {
   for given in credits {
     match given.source {
       :background => background += 1
-      :pitch(position) => scores[position].orders += 1
+      :pitch(position) => {
+        scores[position].orders += 1
+        scores[position].chances += given.chance
+      }
     }
   }
 
@@ -69,6 +84,7 @@ pub fn Report.pooled(self, positions: [Size]) -> Score {
   for position in positions {
     score = @scores[position]
     total.orders += score.orders
+    total.chances += score.chances
     total.airtime.counted += score.airtime.counted
     total.airtime.sold_out += score.airtime.sold_out
     total.airtime.turned_away += score.airtime.turned_away

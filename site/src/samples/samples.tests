@@ -1,4 +1,5 @@
-import ../rules/report { Report }
+import ../rules/comparison
+import ../rules/report { Report, Score }
 import ../rules/reveals
 
 test "every line of a sample is read without a guess" {
@@ -14,26 +15,38 @@ test "the estimated lag is within a tenth of the true one" {
   expect (F64(found.lag.usual) - sample.true_lag).abs() < sample.true_lag / 10.0
 }
 
-// Replays a sample with other callers. For demonstrations, testimonials and countdowns, this gives
-// the orders credited as a percentage of those that they really prompted.
-fn percents_found(sample: Sample, aired: Day, seed: Int) -> List<Int> {
+// What the page finds for one kind of moment, beside the orders that it really prompted.
+type Finding { kind: Kind, score: Score, truth: Int }
+
+// Plays a sample twenty times, with other callers each time.
+fn replay(sample: Sample) -> List<Finding> {
   show = running_order.parse(sheet.parse(sample.moments()), :day_first)
-  calls = simulate_calls(sample, show, seed)
-  day = Day { ..aired, orders: calls.map(call => call.order) }
-  report = Report(day, reveals.estimate(day).lag)
-  [Kind.demonstration, Kind.testimonial, Kind.countdown].map(kind => {
-    credited = report.credits.count(it => it.source is :pitch(at) and day.pitches[at].kind == kind)
-    100 * credited / calls.count(call => call.prompted_by == kind)
-  })
+  var day = sample.day(), findings = List<Finding>()
+  for seed in 0..20 {
+    calls = simulate_calls(sample, show, seed)
+    day.orders = calls.map(call => call.order)
+    report = Report(day, reveals.estimate(day).lag)
+    for standing in comparison.standings(report, comparison.pitches_in(report, day.span, none)) {
+      truth = calls.count(call => call.prompted_by == standing.kind)
+      findings.push(Finding { kind: standing.kind, score: standing.score, truth })
+    }
+  }
+
+  findings
 }
 
-// One quiet night can be out by a quarter through luck alone, so this takes the mean of many.
-test "no kind is favored: on average each gets within 5% of the orders that it prompted" {
+fn Finding.is_within_margin(self) -> Bool {
+  (some(rate), some(margin)) = (@score.rate(), @score.margin()) else return false
+  (rate - rate * F64(@truth) / F64(@score.orders)).abs() <= margin
+}
+
+// One quiet night can be out by a quarter through luck alone, so this looks at many.
+test "each kind gets within 5% of its true orders on average, and the margin covers the luck" {
   set_time_limit(120s)
-  sample = each(Sample.saturday, Sample.late_night)
-  aired = sample.day()
-  replays = List.filled_by(20, seed => percents_found(sample, aired, seed))
-  for kind in 0..3 {
-    expect 95 <= replays.sum(percents => percents[kind]) / 20 <= 105
+  all_findings = replay(each(Sample.saturday, Sample.late_night))
+  for kind in [Kind.demonstration, Kind.testimonial, Kind.countdown] {
+    findings = all_findings.filter(it => it.kind == kind)
+    expect 95 <= 100 * findings.sum(it => it.score.orders) / findings.sum(it => it.truth) <= 105
+    expect findings.count(it => it.is_within_margin()) >= 18
   }
 }

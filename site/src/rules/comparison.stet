@@ -1,0 +1,49 @@
+// Ranks the kinds of moment by orders per minute of airtime.
+import ./clock { Span }
+import ./day { Kind, Product }
+import ./report { Report, Score }
+
+pub data Standing { key kind: Kind, pitches: List<Size>, score: Score }
+
+// The positions of the pitches that are at least partly inside a span, for one product or for all.
+pub fn pitches_in(report: Report, span: Span, product: Product?) -> List<Size> {
+  var positions = List<Size>()
+  for position, pitch in report.day.pitches {
+    is_wanted = product is none or product == pitch.product
+    if is_wanted and pitch.span.overlaps(span.start, span.end) { positions.push(position) }
+  }
+
+  positions
+}
+
+// The best kind comes first, and one that can't be rated comes last.
+pub fn standings(report: Report, positions: [Size]) -> List<Standing> {
+  var found = List<Standing>()
+  for kind in Kind.all {
+    pitches = positions.filter(position => report.day.pitches[position].kind == kind)
+    if not pitches.is_empty() {
+      found.push(Standing { kind, score: report.pooled(pitches), pitches })
+    }
+  }
+
+  found.sort_with((a, b) => (a.score.rate() else -1.0) > (b.score.rate() else -1.0))
+  found
+}
+
+// Says which way of selling did best. A price reveal is over in a minute and can't be stretched,
+// so it doesn't compete, and nor does talk.
+pub fn verdict(ranked: [Standing]) -> Text {
+  rivals = ranked.filter(it => it.kind is not :price_reveal | :talk and it.score.rate() is not none)
+  [first, second, ..] = rivals else return "Too few kinds of moment to compare."
+  if first.score.orders == 0 { return "No way of selling moved viewers here." }
+  if is_clearly_ahead(first.score, second.score) {
+    return "{first.kind.plural} moved viewers most."
+  }
+
+  "{first.kind.plural} and {second.kind.plural.lower_ascii()} are too close to call."
+}
+
+fn is_clearly_ahead(leader: Score, other: Score) -> Bool {
+  lead = (leader.rate() else 0.0) - (other.rate() else 0.0)
+  lead > (leader.margin() else 0.0).hypot(other.margin() else 0.0)
+}

@@ -1,0 +1,35 @@
+import ./fixtures { day_of, kettle, minutes, orders_of, pitch_of, quilt, sellout_of }
+import ./lag { Lag }
+
+// The demonstration has ten minutes and the countdown has two. The testimonial has no stock.
+fn report_with(demonstration_orders: Size, countdown_orders: Size) -> Report {
+  pitches = [
+    pitch_of(kettle, :demonstration, 0, 10),
+    pitch_of(quilt, :countdown, 10, 12),
+    pitch_of(quilt, :testimonial, 60, 65),
+  ]
+  orders =
+    orders_of(kettle, demonstration_orders, 3, 13) + orders_of(quilt, countdown_orders, 13, 15)
+  Report(day_of(pitches, orders: orders, sellouts: [sellout_of(quilt, 50, 70)]), Lag(180))
+}
+
+fn verdict_on(report: Report) -> Text { verdict(standings(report, [0, 1, 2])) }
+
+test "kinds rank by rate and not by orders, with the unrated last" {
+  ranked = standings(report_with(100, 80), [0, 1, 2])
+  expect ranked.map(it => it.kind) == [Kind.countdown, Kind.demonstration, Kind.testimonial]
+  expect ranked.map(it => it.score.rate()) == [some(40.0), some(10.0), none]
+}
+
+test "a winner is named only if its lead is more than luck" {
+  expect verdict_on(report_with(100, 80)) == "Countdowns moved viewers most."
+  expect verdict_on(report_with(100, 22)) == "Countdowns and demonstrations are too close to call."
+  expect verdict_on(report_with(0, 0)) == "No way of selling moved viewers here."
+  expect verdict(standings(report_with(100, 80), [1, 2])) == "Too few kinds of moment to compare."
+}
+
+test "a pitch is in a span if any of it is" {
+  report = report_with(0, 0)
+  expect pitches_in(report, minutes(9, 60), none) == [0, 1]
+  expect pitches_in(report, minutes(9, 61), quilt) == [1, 2]
+}
