@@ -15,6 +15,10 @@ pub type Product = Size
 // A pitch is one on-air moment. Stet already uses the name Moment for a point in time.
 pub data Pitch { span: Span, product: Product, kind: Kind, note: Text = "" }
 
+pub fn Pitch.title(self) -> Text {
+  if @note.is_empty() { @kind.label } else { @note }
+}
+
 pub data Order { time: Time, product: Product }
 
 pub data Sellout { span: Span, product: Product }
@@ -39,3 +43,21 @@ pub fn Day.is_sold_out(self, product: Product, time: Int) -> Bool {
 
 // Returns the position of the pitch that's on air.
 pub fn Day.pitch_at(self, time: Int) -> Size? { @pitches.find_where(pitch => pitch.span.has(time)) }
+
+// A show is a run of pitches for one product, with nothing between them.
+pub data Show { span: Span, product: Product }
+
+pub fn Day.shows(self) -> List<Show> {
+  var shows = List<Show>()
+  for pitch in @pitches {
+    if shows.last() is some(last)
+        and last.product == pitch.product
+        and last.span.end == pitch.span.start {
+      shows[shows.size - 1].span.end = pitch.span.end
+    } else {
+      shows.push(Show { span: pitch.span, product: pitch.product })
+    }
+  }
+
+  shows
+}

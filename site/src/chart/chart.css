@@ -1,0 +1,3 @@
+#chart { display: block; width: 100%; height: 452px; overflow: visible; user-select: none }
+.caption { font-size: 12px; fill: var(--muted-foreground) }
+.caption tspan { font-weight: 650; fill: var(--foreground) }

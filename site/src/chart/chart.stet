@@ -1,0 +1,63 @@
+// The day's orders, laid beneath its running order.
+import page
+import ../rules/causes
+import ../rules/clock { minute }
+import ../rules/comparison
+import ../state/focus
+import ../state/study
+import ./arrivals
+import ./geometry { Plot }
+import ./lanes
+
+var width = 900.0
+
+live stocked = causes.of_day(study.day)
+live column_seconds = geometry.column_seconds(focus.viewport, @width)
+live all_columns = arrivals.columns(study.report, @column_seconds, none)
+
+live columns =
+  @all_columns.filter(it => focus.viewport.span().overlaps(it.start, it.start + @column_seconds))
+
+live plot = Plot {
+  viewport: focus.viewport,
+  width: @width,
+  top_rate: geometry.ceiling(highest_rate()),
+}
+
+fn highest_rate() -> F64 {
+  var highest = F64((@columns.map(it => it.orders).max() else 0) * minute) / F64(@column_seconds)
+  for position in comparison.pitches_in(study.report, focus.viewport.span(), none) {
+    highest = max(highest, study.report.scores[position].rate() else 0.0)
+  }
+
+  highest
+}
+
+pub view Chart() {
+  // The drawing is in screen pixels, so that its text is the same size on any screen.
+  task measure {
+    await page.watch_rect("#chart", box => { @width = max(box?.width else @width, 100.0) })
+  }
+
+  <svg
+    id="chart"
+    viewBox="0 0 {@width} {geometry.height}"
+    height={geometry.height}
+    role="img"
+    aria-label="Orders beneath the running order"
+  >
+    <lanes.Grid plot={@plot}/>
+    // The scale is in the margin, but all that's in here is cut off at the chart's edges.
+    <svg width={@width} height={geometry.height}>
+      <lanes.RunningOrder plot={@plot}/>
+      <lanes.Credited plot={@plot} stocked={@stocked}/>
+      <lanes.Received plot={@plot} columns={@columns} seconds={@column_seconds}/>
+    </svg>
+    <text class="caption" x="0" y="98">
+      <tspan>"Shifted back"</tspan>" orders per minute of airtime"
+    </text>
+    <text class="caption" x="0" y={geometry.height - 6.0}>
+      <tspan>"As received"</tspan>" orders per minute, colored by cause"
+    </text>
+  </svg>
+}

@@ -1,0 +1,12 @@
+text { font-size: 11.5px; fill: var(--muted-foreground); font-variant-numeric: tabular-nums }
+.gridline { stroke: #ffffff14 }
+.scale { text-anchor: end }
+
+.show rect { fill: #2b3350; stroke: var(--monitor) }
+.show text { fill: var(--foreground); font-weight: 600 }
+
+.pitch rect, .credited rect { fill: var(--kind); stroke: var(--monitor); stroke-width: 0.75 }
+.pitch text { fill: #0d1120; font-weight: 500 }
+.credited text { text-anchor: middle; font-size: 11px; fill: var(--foreground) }
+.ribbon { fill: var(--kind); opacity: 0.34 }
+.received { fill: var(--kind); stroke: var(--monitor); stroke-width: 0.4 }

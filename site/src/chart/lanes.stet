@@ -1,0 +1,91 @@
+// The chart's layers.
+import ../rules/causes { Cause }
+import ../rules/clock { Span, minute, time_text }
+import ../rules/credit { Source }
+import ../rules/day { Day }
+import ../state/study
+import ./arrivals { Column }
+import ./geometry {
+  Plot, credited_base, fitted, height, pitches_height, pitches_top, products_top, received_base,
+}
+
+pub view Grid(plot: Plot) {
+  for time in plot.ticks() {
+    x = plot.x(time)
+    <line class="gridline" x1={x} x2={x} y1="4" y2={height}/>
+    if x + 40.0 < plot.width {
+      <text class="tick" x={x + 5.0} y="15">{time_text(time)}</text>
+    }
+  }
+
+  for rate in [plot.top_rate / 2, plot.top_rate] {
+    rise = plot.rise(F64(rate))
+    for side, y in [credited_base - rise, received_base + rise] key side {
+      <line class="gridline" x1="0" x2={plot.width} y1={y} y2={y}/>
+      <text class="scale" x="-6" y={y + 4.0}>"{rate}"</text>
+    }
+  }
+}
+
+pub view RunningOrder(plot: Plot) {
+  for show in study.day.shows() key show.span.start {
+    if not plot.shows(show.span) { continue }
+    (x, width) = plot.extent(show.span)
+    <g class="show">
+      <rect x={x} y={products_top} width={width} height="22" rx="3"/>
+      <text x={x + 6.0} y={products_top + 15.0}>
+        {fitted(study.day.products[show.product], width)}
+      </text>
+    </g>
+  }
+
+  for position, pitch in study.day.pitches key position {
+    if not plot.shows(pitch.span) { continue }
+    (x, width) = plot.extent(pitch.span)
+    <g class="pitch kind-{pitch.kind.name}">
+      <rect x={x} y={pitches_top} width={width} height={pitches_height} rx="3"/>
+      <text x={x + 6.0} y={pitches_top + 18.0}>{fitted(pitch.title(), width)}</text>
+    </g>
+  }
+}
+
+// A bar stands only over airtime when there was something to sell.
+pub view Credited(plot: Plot, stocked: [Cause]) {
+  for cause in stocked key cause.span.start {
+    rate = study.report.scores[cause.pitch].rate() else continue
+    lag = study.report.lag.usual
+    if not plot.viewport.span().overlaps(cause.span.start, cause.span.end + lag) { continue }
+    (x, width) = plot.extent(cause.span)
+    rise = plot.rise(rate)
+    <g class="credited kind-{study.day.pitches[cause.pitch].kind.name}">
+      <path class="ribbon" d={plot.ribbon(cause.span, lag)}/>
+      if width > 0.0 {
+        <rect x={x} y={credited_base - rise} width={width} height={rise}/>
+      }
+      if width >= 22.0 {
+        <text x={x + width / 2.0} y={credited_base - rise - 5.0}>{rate.to_fixed(1)}</text>
+      }
+    </g>
+  }
+}
+
+pub view Received(plot: Plot, columns: [Column], seconds: Int) {
+  per_minute = F64(minute) / F64(seconds)
+
+  for column in columns {
+    (x, width) = plot.extent(Span { start: column.start, end: column.start + seconds })
+    for layer, part in column.parts key layer {
+      <rect
+        class="received kind-{color_of(study.day, part.source)}"
+        x={x}
+        y={received_base + plot.rise(F64(part.below) * per_minute)}
+        width={width}
+        height={plot.rise(F64(part.orders) * per_minute)}
+      />
+    }
+  }
+}
+
+pub fn color_of(day: Day, source: Source) -> Literal {
+  if source is :pitch(position) { day.pitches[position].kind.name } else { "background" }
+}
