@@ -1,6 +1,12 @@
+import icons { Icon }
+import widgets/dialog
 import ./chart/chart { Chart }
+import ./panels/paste_dialog { PasteDialog }
 import ./panels/totals { Totals }
 import ./rules/day { Kind }
+import ./samples/samples { Sample }
+import ./state/focus
+import ./state/shelf
 
 view Page() {
   <main>
@@ -9,13 +15,50 @@ view Page() {
         <h1>"Sales Pitch Response Chart"</h1>
         <p>"Orders arrive minutes after the pitch. Shift them back, and see what really sold."</p>
       </hgroup>
+      <div class="row">
+        <DayPicker/>
+        <button class="primary" on.click={paste_dialog.open()}>
+          <Icon name={icons.clipboard_paste}/>
+          if shelf.has_own { "Edit your day" } else { "Paste your day" }
+        </button>
+      </div>
     </header>
     <Totals/>
+    <Cautions/>
     <section class="monitor dark" aria-label="Chart">
       <Chart/>
       <Legend/>
     </section>
+    <PasteDialog/>
+    <dialog.ConfirmDialog/>
   </main>
+}
+
+view DayPicker() {
+  fn open(sample: Sample?) {
+    if sample == shelf.sample { return }
+    shelf.choose(sample)
+    focus.start_over()
+  }
+
+  if not shelf.has_own { <small class="muted wide-only">"Made-up samples"</small> }
+  <div class="segmented" role="group" aria-label="Day">
+    for sample in Sample.all {
+      <button aria-pressed={shelf.sample == sample} on.click={open(sample)}>{sample.title}</button>
+    }
+    if shelf.has_own {
+      <button aria-pressed={shelf.sample is none} on.click={open(none)}>"Your day"</button>
+    }
+  </div>
+}
+
+view Cautions() {
+  if shelf.reading.cautions.is_empty() { return }
+  <div class="cautions alert warning">
+    <div>
+      for caution in shelf.reading.cautions { <p>{caution}</p> }
+    </div>
+  </div>
 }
 
 view Legend() {

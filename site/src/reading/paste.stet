@@ -63,7 +63,7 @@ fn parse_as(moment_rows: Sheet, order_rows: Sheet, style: DateStyle) -> Reading 
     sellouts: show.sellouts,
   }
 
-  Reading { cautions: cautions(day, show, lines), day, order_problems: problems }
+  Reading { cautions: cautions(day, show, lines, problems), day, order_problems: problems }
 }
 
 fn parse_orders(rows: Sheet, style: DateStyle, edit problems: List<Problem>) -> List<OrderLine> {
@@ -124,8 +124,13 @@ fn place_orders(
   orders.sorted_by(order => order.time)
 }
 
-fn cautions(day: Day, show: RunningOrder, lines: [OrderLine]) -> List<Text> {
+fn cautions(day: Day, show: RunningOrder, lines: [OrderLine], left_out: [Problem]) -> List<Text> {
   var found = List<Text>()
+  if left_out.first() is some(first) {
+    count = left_out.size.with_noun("line", "lines")
+    found.push("The chart leaves out {count} of your orders, starting at line {first.line}.")
+  }
+
   if not show.unknown_kinds.is_empty() {
     found.push("These kinds of moment count as talk: {listed(show.unknown_kinds)}.")
   }

@@ -1,11 +1,11 @@
 // Made-up days to explore. Their running orders are written out, and their callers are simulated,
 // so tests can compare what the page finds with what really prompted each order.
 import random { Rng }
-import ../reading/paste
+import ../reading/paste { Reading }
 import ../reading/running_order { RunningOrder }
 import ../reading/sheet
 import ../rules/clock { minute, time_text }
-import ../rules/day { Day, Kind, Order, Product }
+import ../rules/day { Kind, Order, Product }
 
 const saturday_moments: Str = embed "saturday.csv"
 const late_night_moments: Str = embed "late_night.csv"
@@ -50,9 +50,7 @@ pub fn Sample.orders(self) -> Text {
 }
 
 // A sample is read in the same way as a producer's own lists.
-pub fn Sample.day(self) -> Day {
-  paste.parse(@moments(), @orders()).day else panic("a sample is valid")
-}
+pub fn Sample.reading(self) -> Reading { paste.parse(@moments(), @orders()) }
 
 type Call { order: Order, prompted_by: Kind? }
 

@@ -1,16 +1,19 @@
 import ../rules/comparison
+import ../rules/day { Day }
 import ../rules/report { Report, Score }
 import ../rules/reveals
 
+fn day_of(sample: Sample) -> Day { sample.reading().day else panic("a sample is valid") }
+
 test "every line of a sample is read without a guess" {
   sample = each(Sample.saturday, Sample.late_night)
-  reading = paste.parse(sample.moments(), sample.orders())
+  reading = sample.reading()
   expect reading.order_problems.is_empty() and reading.cautions.is_empty()
 }
 
 test "the estimated lag is within a tenth of the true one" {
   sample = each(Sample.saturday, Sample.late_night)
-  found = reveals.estimate(sample.day())
+  found = reveals.estimate(day_of(sample))
   expect found.is_measured
   expect (F64(found.lag.usual) - sample.true_lag).abs() < sample.true_lag / 10.0
 }
@@ -21,7 +24,7 @@ type Finding { kind: Kind, score: Score, truth: Int }
 // Plays a sample twenty times, with other callers each time.
 fn replay(sample: Sample) -> List<Finding> {
   show = running_order.parse(sheet.parse(sample.moments()), :day_first)
-  var day = sample.day(), findings = List<Finding>()
+  var day = day_of(sample), findings = List<Finding>()
   for seed in 0..20 {
     calls = simulate_calls(sample, show, seed)
     day.orders = calls.map(call => call.order)

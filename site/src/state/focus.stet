@@ -6,6 +6,9 @@ import ./study
 
 pub var viewport = first_viewport()
 
+// Call this when another day has been opened.
+pub fn start_over() { @viewport = first_viewport() }
+
 // A day opens on its busiest stretch, close enough for the shift to be seen.
 fn first_viewport() -> Viewport {
   var first = Viewport(study.day.span)

@@ -1,0 +1,65 @@
+// A day that's small enough to work out by hand, and the steps that page tests share.
+//
+// The isolated reveal's 31 orders come 45 to 75 seconds after its middle, so the usual lag is one
+// minute. After that, each group of orders has just one pitch that could have prompted it.
+//
+//   09:00 Kettle price reveal    1m   31 orders   31.0 a minute
+//   09:20 Kettle demonstration   4m   40 orders   10.0, and the last 10 come during the quilt
+//   09:24 Quilt testimonial      6m   30 orders    5.0
+//   09:40 Quilt countdown        2m   60 orders   30.0
+//   09:42 Kettle demonstration   1m   20 orders   20.0
+//   09:50 Quilt demonstration   10m   sold out throughout
+//
+// Two more orders come before their product's first pitch, and so are background.
+import test_tabs { BrowserTab, css, open_tab }
+import ./rules/clock { hour, minute, time_text }
+
+pub const small_moments = """
+  9:00, Kettle, price reveal, Teaser
+  9:01, break
+  9:20, Kettle, demo, Boiling
+  9:24, Quilt, testimonial, Maureen
+  9:30, break
+  9:40, Quilt, countdown, Hurry
+  9:42, Kettle, demo, Pouring
+  9:43, break
+  9:50, Quilt, sold out
+  9:50, Quilt, demo, Folding
+  10:00, end
+  """
+
+pub fn small_orders() -> Text {
+  rush("Kettle", 31, 75, 1)
+    + rush("Quilt", 2, 21 * minute, 1)
+    + rush("Kettle", 40, 21 * minute, 6)
+    + rush("Quilt", 30, 25 * minute, 12)
+    + rush("Quilt", 60, 41 * minute, 2)
+    + rush("Kettle", 20, 43 * minute, 3)
+}
+
+// Orders that begin this many seconds after nine o'clock, and come `gap` seconds apart.
+pub fn rush(product: Str, count: Int, start: Int, gap: Int) -> Text {
+  var text = ""
+  for i in 0..count {
+    text.add("{time_text(9 * hour + start + i * gap)}, {product}\n")
+  }
+
+  text
+}
+
+pub fn fill_in(tab: BrowserTab, moments: Str, orders: Str) {
+  tab.click("Paste your day")
+  tab.paste("Running order", moments)
+  tab.paste(css("textarea[aria-label=Orders]"), orders)
+}
+
+pub fn open_day(moments: Str, orders: Str) -> BrowserTab {
+  tab = open_tab("/")
+  fill_in(tab, moments, orders)
+  tab.click("Chart it")
+  tab
+}
+
+pub fn open_small_day() -> BrowserTab { open_day(small_moments, small_orders()) }
+
+pub fn totals(tab: BrowserTab) -> List<Text> { tab.texts(css(".totals dd")) }

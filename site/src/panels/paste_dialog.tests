@@ -1,0 +1,78 @@
+import test_tabs { css, open_tab, role }
+import ../driving { fill_in, open_day, open_small_day, small_moments, small_orders, totals }
+
+with test_tabs
+
+test "a pasted day is charted" { expect totals(open_small_day()) == ["183", "181", "2", "1m"] }
+
+test "empty lists are refused, and the example fills them" {
+  tab = open_tab("/")
+  tab.click("Paste your day")
+  tab.click("Chart it")
+  expect tab.has_text(role(:alert), "A chart needs a running order")
+  tab.click("Fill in an example")
+  tab.click("Chart it")
+  expect totals(tab)[0] == "1,710"
+}
+
+test "a mistake in the running order can't be skipped" {
+  tab = open_day("9:00, Kettle, demo\n9.30, end", "9:05, Kettle")
+  expect tab.texts(css(".problems p")) == ["Line 2: “9.30” isn't a time, such as 14:05:30."]
+  expect not tab.is_visible("Leave out 1 line")
+}
+
+test "a bad order is left out only if she says so, and the page goes on saying it" {
+  tab = open_day(small_moments, "{small_orders()}noon, Kettle")
+  expect tab.texts(css(".problems p")) == ["Line 184: “noon” isn't a time, such as 14:05:30."]
+  tab.click("Leave out 1 line")
+  expect totals(tab)[0] == "183"
+  expect tab.has_text(css(".cautions"), "1 line of your orders, starting at line 184")
+}
+
+test "the offer to leave lines out goes once the lists change" {
+  tab = open_day(small_moments, "9:05, Kettle\nnoon, Kettle")
+  expect tab.is_visible("Leave out 1 line")
+  tab.type("Running order", "x")
+  expect not tab.is_visible("Leave out 1 line")
+}
+
+test "closing the dialog keeps the draft, and leaves the chart alone" {
+  tab = open_tab("/")
+  fill_in(tab, small_moments, "9:05")
+  tab.click("Close")
+  expect totals(tab)[0] == "4,650"
+  tab.click("Paste your day")
+  expect tab.value("Running order") == small_moments
+}
+
+test "files can be dropped on the lists, if they're text" {
+  tab = open_tab("/")
+  tab.add_file("moments.csv", "text/csv", small_moments.bytes)
+  tab.add_file("orders.csv", "text/csv", small_orders().bytes)
+  tab.add_file("orders.xlsx", "application/zip", [0xff, 0xfe, 0x80])
+  tab.click("Paste your day")
+  tab.drop_files(css(".list-field:first-child"), ["moments.csv"])
+  tab.drop_files(css(".list-field:last-child"), ["orders.xlsx"])
+  expect tab.has_text(role(:alert), "That file isn't text.")
+  tab.drop_files(css(".list-field:last-child"), ["orders.csv"])
+  tab.click("Chart it")
+  expect totals(tab)[0] == "183"
+}
+
+test "a day that can't be saved is still charted" {
+  tab = open_tab("/")
+  tab.set_storage_full(true)
+  fill_in(tab, small_moments, small_orders())
+  tab.click("Chart it")
+  expect totals(tab)[0] == "183"
+}
+
+test "a forgotten day doesn't come back" {
+  tab = open_small_day()
+  tab.click("Edit your day")
+  tab.click("Forget my day")
+  tab.click("Forget it")
+  expect totals(tab)[0] == "4,650"
+  tab.reload()
+  expect totals(tab)[0] == "4,650" and tab.is_visible("Paste your day")
+}
