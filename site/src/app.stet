@@ -1,6 +1,9 @@
 import icons { Icon }
 import widgets/dialog
+import widgets/tooltips
 import ./chart/chart { Chart }
+import ./chart/overview { Overview }
+import ./chart/toolbar { Toolbar }
 import ./panels/paste_dialog { PasteDialog }
 import ./panels/totals { Totals }
 import ./rules/day { Kind }
@@ -26,11 +29,14 @@ view Page() {
     <Totals/>
     <Cautions/>
     <section class="monitor dark" aria-label="Chart">
+      <Toolbar/>
+      <Overview/>
       <Chart/>
       <Legend/>
     </section>
     <PasteDialog/>
     <dialog.ConfirmDialog/>
+    <tooltips.Tooltips/>
   </main>
 }
 

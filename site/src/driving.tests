@@ -63,3 +63,10 @@ pub fn open_day(moments: Str, orders: Str) -> BrowserTab {
 pub fn open_small_day() -> BrowserTab { open_day(small_moments, small_orders()) }
 
 pub fn totals(tab: BrowserTab) -> List<Text> { tab.texts(css(".totals dd")) }
+
+pub fn shown_times(tab: BrowserTab) -> Text { tab.texts(css("#shown"))[0] }
+
+// The x coordinate that's this share of the way across the chart.
+pub fn chart_x(tab: BrowserTab, across: F64) -> F64 {
+  tab.bounding_box(css("#chart")).width * across
+}

@@ -1,5 +1,6 @@
 // The day's orders, laid beneath its running order.
 import page
+import extra/gestures { Motion }
 import ../rules/causes
 import ../rules/clock { minute }
 import ../rules/comparison
@@ -33,7 +34,29 @@ fn highest_rate() -> F64 {
   highest
 }
 
+fn follow(motion: Motion) {
+  focus.pan(-motion.dx / @width)
+  focus.zoom(motion.scale, motion.x / @width)
+}
+
+// Scrolling up or down is left to the page.
+fn turn_wheel(event: PointerEvent) {
+  motion = gestures.wheel(event)
+  if motion.scale == 1.0 and motion.dx.abs() <= motion.dy.abs() { return }
+  event.prevent_default()
+  follow(motion)
+}
+
+fn press_key(event: KeyEvent) {
+  motion = gestures.key(event, @width, geometry.height) else return
+  if motion.dy != 0.0 { return }
+  event.prevent_default()
+  follow(motion)
+}
+
 pub view Chart() {
+  var pointers = gestures.Pointers.new()
+
   // The drawing is in screen pixels, so that its text is the same size on any screen.
   task measure {
     await page.watch_rect("#chart", box => { @width = max(box?.width else @width, 100.0) })
@@ -44,7 +67,14 @@ pub view Chart() {
     viewBox="0 0 {@width} {geometry.height}"
     height={geometry.height}
     role="img"
-    aria-label="Orders beneath the running order"
+    aria-label="Orders beneath the running order. The arrow keys move it, and + and - zoom."
+    tabindex="0"
+    on.pointerdown={if event.button == 0 { @pointers.press(event) }}
+    on.pointermove={if @pointers.move(event) is some(motion) { follow(motion) }}
+    on.pointerup={@pointers.lift(event)}
+    on.pointercancel={@pointers.cancel(event)}
+    on.wheel={turn_wheel(event)}
+    on.keydown={press_key(event)}
   >
     <lanes.Grid plot={@plot}/>
     // The scale is in the margin, but all that's in here is cut off at the chart's edges.

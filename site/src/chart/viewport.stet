@@ -40,7 +40,7 @@ pub fn Viewport.zoom(edit self, scale: F64, across: F64) {
 // Moves later by this share of the chart's width.
 pub fn Viewport.pan(edit self, share: F64) { @show(@start + @millis(share), @length) }
 
-pub fn Viewport.center_on(edit self, time: Time) { @show(time * 1000 - @length / 2, @length) }
+pub fn Viewport.center_on(edit self, time: Int) { @show(time * 1000 - @length / 2, @length) }
 
 pub fn Viewport.frame(edit self, middle: Time, seconds: Int) {
   length = @allowed(seconds * 1000)

@@ -16,3 +16,11 @@ fn first_viewport() -> Viewport {
   first.frame(arrivals.busiest_time(study.day), minutes * minute)
   first
 }
+
+pub fn zoom(scale: F64, across: F64) { @viewport.zoom(scale, across) }
+
+pub fn pan(share: F64) { @viewport.pan(share) }
+
+pub fn center_on(time: Int) { @viewport.center_on(time) }
+
+pub fn show_whole_day() { @viewport = Viewport(study.day.span) }
