@@ -3,6 +3,7 @@ import widgets/dialog
 import widgets/tooltips
 import ./chart/chart { Chart }
 import ./chart/overview { Overview }
+import ./chart/scrubber { Scrubber }
 import ./chart/toolbar { Toolbar }
 import ./panels/paste_dialog { PasteDialog }
 import ./panels/totals { Totals }
@@ -32,6 +33,7 @@ view Page() {
       <Toolbar/>
       <Overview/>
       <Chart/>
+      <Scrubber/>
       <Legend/>
     </section>
     <PasteDialog/>

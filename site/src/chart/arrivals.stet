@@ -1,7 +1,7 @@
 // Counts orders by when they came in, and by what they were credited to.
-import ../rules/clock { hour, minute }
+import ../rules/clock { minute }
 import ../rules/credit { Source }
-import ../rules/day { Day, Product }
+import ../rules/day { Product }
 import ../rules/report { Report }
 
 // `below` is the number of orders that are stacked before this part of its column.
@@ -34,13 +34,8 @@ fn stack(start: Int, counts: Map<Source, Int>) -> Column {
   column
 }
 
-// The middle of the hour in which most orders came in.
-pub fn busiest_time(day: Day) -> Int {
-  var best = day.span.middle(), most = 0
-  for earlier, order in day.orders {
-    orders = day.orders.partition_point(it => it.time < order.time + hour) - earlier
-    if orders > most { (best, most) = (order.time + hour / 2, orders) }
-  }
-
-  (best.floor_div(minute) * minute).clamp(day.span.start, day.span.end - 1)
+// The middle of the minute in which most orders came in.
+pub fn busiest_time(report: Report) -> Int {
+  busiest = columns(report, minute, none).max_by(column => column.orders)
+  (busiest?.start else report.day.span.start) + minute / 2
 }

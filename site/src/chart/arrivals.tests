@@ -21,6 +21,6 @@ test "every order is drawn once, whatever the width of the columns" {
   expect columns(small_report(), seconds, quilt).sum(column => column.orders) == 3
 }
 
-test "the busiest hour begins at the first of its orders" {
-  expect busiest_time(small_report().day) == 43 * minute
+test "the busiest time is in the minute with the most orders" {
+  expect busiest_time(small_report()) == 870
 }

@@ -6,14 +6,14 @@ import ../rules/clock { minute }
 import ../rules/comparison
 import ../state/focus
 import ../state/study
-import ./arrivals
+import ./arrivals { Column }
 import ./geometry { Plot }
 import ./lanes
 
 var width = 900.0
 
 live stocked = causes.of_day(study.day)
-live column_seconds = geometry.column_seconds(focus.viewport, @width)
+pub live column_seconds = geometry.column_seconds(focus.viewport, @width)
 live all_columns = arrivals.columns(study.report, @column_seconds, none)
 
 live columns =
@@ -25,6 +25,13 @@ live plot = Plot {
   top_rate: geometry.ceiling(highest_rate()),
 }
 
+pub live scrubbed_column = column_at(focus.playhead)
+
+fn column_at(time: Int) -> Column {
+  start = time.floor_div(@column_seconds) * @column_seconds
+  @columns.first_where(it => it.start == start) else Column { start, orders: 0, parts: [] }
+}
+
 fn highest_rate() -> F64 {
   var highest = F64((@columns.map(it => it.orders).max() else 0) * minute) / F64(@column_seconds)
   for position in comparison.pitches_in(study.report, focus.viewport.span(), none) {
@@ -33,6 +40,8 @@ fn highest_rate() -> F64 {
 
   highest
 }
+
+fn time_under(event: PointerEvent) -> Int { focus.viewport.time_at(event.x / @width) }
 
 fn follow(motion: Motion) {
   focus.pan(-motion.dx / @width)
@@ -57,6 +66,14 @@ fn press_key(event: KeyEvent) {
 pub view Chart() {
   var pointers = gestures.Pointers.new()
 
+  fn move_pointer(event: PointerEvent) {
+    if @pointers.move(event) is some(motion) {
+      follow(motion)
+    } else {
+      focus.scrub(time_under(event))
+    }
+  }
+
   // The drawing is in screen pixels, so that its text is the same size on any screen.
   task measure {
     await page.watch_rect("#chart", box => { @width = max(box?.width else @width, 100.0) })
@@ -70,8 +87,8 @@ pub view Chart() {
     aria-label="Orders beneath the running order. The arrow keys move it, and + and - zoom."
     tabindex="0"
     on.pointerdown={if event.button == 0 { @pointers.press(event) }}
-    on.pointermove={if @pointers.move(event) is some(motion) { follow(motion) }}
-    on.pointerup={@pointers.lift(event)}
+    on.pointermove={move_pointer(event)}
+    on.pointerup={if @pointers.lift(event) { focus.scrub(time_under(event)) }}
     on.pointercancel={@pointers.cancel(event)}
     on.wheel={turn_wheel(event)}
     on.keydown={press_key(event)}
@@ -82,6 +99,8 @@ pub view Chart() {
       <lanes.RunningOrder plot={@plot}/>
       <lanes.Credited plot={@plot} stocked={@stocked}/>
       <lanes.Received plot={@plot} columns={@columns} seconds={@column_seconds}/>
+      <lanes.Sellouts plot={@plot}/>
+      <lanes.Playhead plot={@plot} column={@scrubbed_column}/>
     </svg>
     <text class="caption" x="0" y="98">
       <tspan>"Shifted back"</tspan>" orders per minute of airtime"

@@ -81,3 +81,8 @@ test "the overview's frame follows a drag, and stays when it's let go" {
   tab.point_at(css("#overview"), 100.0, 20.0)
   expect shown_times(tab) == "09:21 to 09:51"
 }
+
+test "airtime with nothing to sell is hatched" {
+  tab = open_small_day()
+  expect tab.count(css(".sellout")) == 1 and boxes(tab, ".sellout rect")[0].starts_with("50-60:")
+}

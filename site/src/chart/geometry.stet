@@ -42,6 +42,12 @@ pub fn Plot.ribbon(self, aired: Span, lag: Int) -> Text {
   "M{@x(aired.start)},{credited_base} {down} H{@x(aired.end + lag)} {up} Z"
 }
 
+// A line down to an order's time, from the middle of as much of a pitch as had aired by then.
+pub fn Plot.thread(self, aired: Span, time: Int) -> Text {
+  prompted = (aired.start + time.clamp(aired.start, aired.end)) / 2
+  "M{@x(prompted)},{credited_base} {bend(@x(prompted), @x(max(time, prompted)), received_base)}"
+}
+
 fn bend(from_x: F64, to_x: F64, to_y: F64) -> Text {
   middle = (credited_base + received_base) / 2.0
   "C{from_x},{middle} {to_x},{middle} {to_x},{to_y}"

@@ -10,3 +10,7 @@ text { font-size: 11.5px; fill: var(--muted-foreground); font-variant-numeric: t
 .credited text { text-anchor: middle; font-size: 11px; fill: var(--foreground) }
 .ribbon { fill: var(--kind); opacity: 0.34 }
 .received { fill: var(--kind); stroke: var(--monitor); stroke-width: 0.4 }
+
+.sellout text { text-anchor: middle; font-weight: 600; fill: var(--foreground) }
+.thread { fill: none; stroke: #fff; stroke-linecap: round; opacity: 0.9 }
+.playhead { stroke: #fff; stroke-width: 1.25 }

@@ -3,6 +3,7 @@ import ../rules/causes { Cause }
 import ../rules/clock { Span, minute, time_text }
 import ../rules/credit { Source }
 import ../rules/day { Day }
+import ../state/focus
 import ../state/study
 import ./arrivals { Column }
 import ./geometry {
@@ -88,4 +89,51 @@ pub view Received(plot: Plot, columns: [Column], seconds: Int) {
 
 pub fn color_of(day: Day, source: Source) -> Literal {
   if source is :pitch(position) { day.pitches[position].kind.name } else { "background" }
+}
+
+// Threads run from the orders under the playhead back to the pitches that they're credited to.
+pub view Playhead(plot: Plot, column: Column) {
+  for layer, part in column.parts key layer {
+    :pitch(position) = part.source else continue
+    pitch = study.day.pitches.get(position) else continue
+    <path
+      class="thread"
+      d={plot.thread(pitch.span, focus.playhead)}
+      stroke-width={1.0 + 4.0 * F64(part.orders) / F64(column.orders)}
+    />
+  }
+
+  x = plot.x(focus.playhead)
+
+  <line class="playhead" x1={x} x2={x} y1={products_top - 4.0} y2={height}/>
+}
+
+// Hatches the airtime when there was nothing to sell.
+pub view Sellouts(plot: Plot) {
+  <pattern
+    id="hatch"
+    width="7"
+    height="7"
+    patternUnits="userSpaceOnUse"
+    patternTransform="rotate(45)"
+  >
+    <rect width="7" height="7" fill="#12162a66"/>
+    <rect width="1.5" height="7" fill="#ffffff38"/>
+  </pattern>
+  for span in study.day.sold_out_airtime() key span.start {
+    if not plot.shows(span) { continue }
+    (x, width) = plot.extent(span)
+    <g class="sellout">
+      <rect
+        x={x}
+        y={pitches_top}
+        width={width}
+        height={credited_base - pitches_top}
+        fill="url(#hatch)"
+      />
+      if width >= 46.0 {
+        <text x={x + width / 2.0} y={credited_base - 8.0}>"Sold out"</text>
+      }
+    </g>
+  }
 }

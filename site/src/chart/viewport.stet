@@ -42,7 +42,7 @@ pub fn Viewport.pan(edit self, share: F64) { @show(@start + @millis(share), @len
 
 pub fn Viewport.center_on(edit self, time: Int) { @show(time * 1000 - @length / 2, @length) }
 
-pub fn Viewport.frame(edit self, middle: Time, seconds: Int) {
+pub fn Viewport.frame(edit self, middle: Int, seconds: Int) {
   length = @allowed(seconds * 1000)
   @show(middle * 1000 - length / 2, length)
 }

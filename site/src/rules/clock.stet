@@ -19,8 +19,9 @@ pub fn Span.middle(self) -> Time { @start + @seconds() / 2 }
 
 pub fn Span.overlaps(self, start: Int, end: Int) -> Bool { @start < end and start < @end }
 
-pub fn Span.seconds_within(self, other: Span) -> Int {
-  max(min(@end, other.end) - max(@start, other.start), 0)
+pub fn Span.shared_with(self, other: Span) -> Span? {
+  (start, end) = (max(@start, other.start), min(@end, other.end))
+  if start < end { Span { start, end } } else { none }
 }
 
 pub fn Span.text(self) -> Text { "{time_text(@start)}–{time_text(@end)}" }

@@ -61,3 +61,11 @@ pub fn Day.shows(self) -> List<Show> {
 
   shows
 }
+
+// The times when a product was on air though it was sold out.
+pub fn Day.sold_out_airtime(self) -> List<Span> {
+  @shows().flat_map(show => {
+    own = @sellouts.filter(sellout => sellout.product == show.product)
+    own.filter_map(sellout => sellout.span.shared_with(show.span))
+  })
+}

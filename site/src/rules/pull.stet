@@ -70,7 +70,7 @@ fn divide(edit orders: [F64], seconds: [F64]) {
 
 fn seconds_in_stock(day: Day, product: Product) -> Int {
   sellouts = day.sellouts.filter(sellout => sellout.product == product)
-  day.span.seconds() - sellouts.sum(sellout => sellout.span.seconds_within(day.span))
+  day.span.seconds() - sellouts.sum(sellout => sellout.span.shared_with(day.span)?.seconds() else 0)
 }
 
 // Orders that came during a sellout are left out, as the time itself is.
