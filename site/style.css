@@ -23,12 +23,28 @@ main { display: grid; grid-template-columns: minmax(0, 1fr); gap: 1rem; max-widt
 .masthead { display: flex; flex-wrap: wrap; gap: 0.75rem; align-items: center; justify-content: space-between }
 .masthead h1 { font-size: 1.35rem; letter-spacing: -0.01em }
 
+.with-sidebar { display: grid; grid-template-columns: minmax(0, 1fr) 22rem; gap: 1rem }
+.sidebar { display: grid; grid-template: auto 1fr / minmax(0, 1fr); gap: 1rem }
+
+.panel {
+  display: grid; grid-template-columns: minmax(0, 1fr); gap: 0.7rem; align-content: start;
+  padding: 0.9rem 1.1rem; border: 1px solid var(--border); border-radius: 14px;
+  background: light-dark(#fff, var(--monitor)); overflow-wrap: break-word;
+}
+.panel h2 { font-size: 1rem }
+.panel hgroup p, .panel .fine { margin: 0; font-size: 0.8rem; color: var(--muted-foreground) }
+
 .monitor {
   display: grid; grid-template-columns: minmax(0, 1fr); gap: 0.6rem; align-content: start;
   padding: 0.9rem 1.1rem 0.9rem 2.4rem; border-radius: 14px; background: var(--monitor);
 }
 .legend { display: flex; flex-wrap: wrap; gap: 0.1rem 1rem; margin: 0; padding: 0; list-style: none; font-size: 0.78rem }
 .legend li { margin: 0 }
+
+@media (max-width: 1000px) {
+  .with-sidebar { grid-template-columns: minmax(0, 1fr) }
+  .sidebar { grid-template: auto / repeat(auto-fit, minmax(min(20rem, 100%), 1fr)) }
+}
 
 @media (max-width: 700px) {
   main { padding: 0.75rem 0.6rem 2rem }

@@ -6,6 +6,7 @@ import ./chart/overview { Overview }
 import ./chart/scrubber { Scrubber }
 import ./chart/toolbar { Toolbar }
 import ./panels/paste_dialog { PasteDialog }
+import ./panels/ranking { Ranking }
 import ./panels/totals { Totals }
 import ./rules/day { Kind }
 import ./samples/samples { Sample }
@@ -29,13 +30,10 @@ view Page() {
     </header>
     <Totals/>
     <Cautions/>
-    <section class="monitor dark" aria-label="Chart">
-      <Toolbar/>
-      <Overview/>
-      <Chart/>
-      <Scrubber/>
-      <Legend/>
-    </section>
+    <div class="with-sidebar">
+      <Monitor/>
+      <div class="sidebar"><Ranking/></div>
+    </div>
     <PasteDialog/>
     <dialog.ConfirmDialog/>
     <tooltips.Tooltips/>
@@ -67,6 +65,16 @@ view Cautions() {
       for caution in shelf.reading.cautions { <p>{caution}</p> }
     </div>
   </div>
+}
+
+view Monitor() {
+  <section class="monitor dark" aria-label="Chart">
+    <Toolbar/>
+    <Overview/>
+    <Chart/>
+    <Scrubber/>
+    <Legend/>
+  </section>
 }
 
 view Legend() {

@@ -3,7 +3,6 @@ import page
 import extra/gestures { Motion }
 import ../rules/causes
 import ../rules/clock { minute }
-import ../rules/comparison
 import ../state/focus
 import ../state/study
 import ./arrivals { Column }
@@ -12,9 +11,9 @@ import ./lanes
 
 var width = 900.0
 
-live stocked = causes.of_day(study.day)
+live stocked = causes.of_day(study.day).filter(cause => focus.includes(cause.product))
 pub live column_seconds = geometry.column_seconds(focus.viewport, @width)
-live all_columns = arrivals.columns(study.report, @column_seconds, none)
+live all_columns = arrivals.columns(study.report, @column_seconds, focus.product)
 
 live columns =
   @all_columns.filter(it => focus.viewport.span().overlaps(it.start, it.start + @column_seconds))
@@ -33,12 +32,8 @@ fn column_at(time: Int) -> Column {
 }
 
 fn highest_rate() -> F64 {
-  var highest = F64((@columns.map(it => it.orders).max() else 0) * minute) / F64(@column_seconds)
-  for position in comparison.pitches_in(study.report, focus.viewport.span(), none) {
-    highest = max(highest, study.report.scores[position].rate() else 0.0)
-  }
-
-  highest
+  most_orders = @columns.map(it => it.orders).max() else 0
+  max(F64(most_orders * minute) / F64(@column_seconds), focus.best_rate)
 }
 
 fn time_under(event: PointerEvent) -> Int { focus.viewport.time_at(event.x / @width) }

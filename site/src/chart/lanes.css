@@ -11,6 +11,7 @@ text { font-size: 11.5px; fill: var(--muted-foreground); font-variant-numeric: t
 .ribbon { fill: var(--kind); opacity: 0.34 }
 .received { fill: var(--kind); stroke: var(--monitor); stroke-width: 0.4 }
 
+.faded { opacity: 0.25 }
 .sellout text { text-anchor: middle; font-weight: 600; fill: var(--foreground) }
 .thread { fill: none; stroke: #fff; stroke-linecap: round; opacity: 0.9 }
 .playhead { stroke: #fff; stroke-width: 1.25 }

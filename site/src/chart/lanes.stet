@@ -43,7 +43,7 @@ pub view RunningOrder(plot: Plot) {
   for position, pitch in study.day.pitches key position {
     if not plot.shows(pitch.span) { continue }
     (x, width) = plot.extent(pitch.span)
-    <g class="pitch kind-{pitch.kind.name}">
+    <g class="pitch kind-{pitch.kind.name}" class.faded={not focus.includes(pitch.product)}>
       <rect x={x} y={pitches_top} width={width} height={pitches_height} rx="3"/>
       <text x={x + 6.0} y={pitches_top + 18.0}>{fitted(pitch.title(), width)}</text>
     </g>

@@ -1,11 +1,22 @@
 import icons { Icon }
 import ../rules/clock { minute, time_text }
 import ../state/focus
+import ../state/study
 
 pub view Toolbar() {
   <div class="toolbar">
     shown = focus.viewport.span()
     <h2 id="shown">"{to_the_minute(shown.start)} to {to_the_minute(shown.end)}"</h2>
+    <select
+      aria-label="Product to show"
+      value={focus.product}
+      on.change={focus.show_product(value)}
+    >
+      <option value="">"All products"</option>
+      for product, name in study.day.products key product {
+        <option value="{product}">{name}</option>
+      }
+    </select>
     <button
       class="ghost icon small"
       aria-label="Zoom out"

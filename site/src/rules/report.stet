@@ -17,10 +17,12 @@ pub data Score {
   chances: F64 = 0.0,
 }
 
+pub fn Score.minutes(self) -> F64 { F64(@airtime.counted) / F64(minute * everyone) }
+
 // Orders per minute of counted airtime.
 pub fn Score.rate(self) -> F64? {
   if @airtime.counted < fewest_seconds * everyone { return none }
-  F64(@orders) * F64(minute * everyone) / F64(@airtime.counted)
+  F64(@orders) / @minutes()
 }
 
 // Roughly how far luck alone could have moved the rate. It's wider when orders are few, and when

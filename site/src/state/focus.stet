@@ -2,6 +2,8 @@
 import ../chart/arrivals
 import ../chart/viewport { Viewport }
 import ../rules/clock { minute }
+import ../rules/comparison
+import ../rules/day { Product }
 import ./study
 
 pub var viewport = first_viewport()
@@ -9,8 +11,18 @@ pub var viewport = first_viewport()
 var scrubbed_to = arrivals.busiest_time(study.report)
 pub live playhead: Int = @scrubbed_to.clamp(@viewport.span().start, @viewport.span().end - 1)
 
+// This is none while all the products are shown.
+pub var product: Product? = none
+
+// The positions of the pitches in view, and the highest of their rates.
+pub live pitches = comparison.pitches_in(study.report, @viewport.span(), @product)
+
+pub live best_rate =
+  @pitches.filter_map(position => study.report.scores[position].rate()).max() else 0.0
+
 // Call this when another day has been opened.
 pub fn start_over() {
+  @product = none
   @viewport = first_viewport()
   @scrubbed_to = arrivals.busiest_time(study.report)
 }
@@ -22,6 +34,10 @@ fn first_viewport() -> Viewport {
   first.frame(arrivals.busiest_time(study.report), minutes * minute)
   first
 }
+
+pub fn show_product(choice: Product?) { @product = choice }
+
+pub fn includes(other: Product) -> Bool { @product is none or @product == other }
 
 pub fn scrub(time: Int) { @scrubbed_to = time }
 

@@ -1,0 +1,14 @@
+ol { display: grid; gap: 0.55rem; margin: 0; padding: 0; list-style: none }
+li { margin: 0 }
+
+.figures { display: flex; gap: 0.4rem; align-items: baseline; white-space: nowrap; font-variant-numeric: tabular-nums }
+.figures span { font-weight: 550 }
+.figures b { margin-left: auto; font-size: 1rem }
+small { font-size: 0.72rem; color: var(--muted-foreground) }
+
+.track { position: relative; height: 12px; margin-right: 4px; border-radius: 3px; background: var(--secondary) }
+.bar { height: 100%; border-radius: 3px; background: var(--kind) }
+.dot {
+  position: absolute; top: 50%; width: 5px; height: 5px; translate: -50% -50%;
+  border-radius: 50%; background: var(--foreground); opacity: 0.7;
+}

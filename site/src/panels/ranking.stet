@@ -1,0 +1,42 @@
+// Compares the kinds of moment that the chart is showing.
+import ../rules/comparison { Standing }
+import ../state/focus
+import ../state/study
+
+live standings = comparison.standings(study.report, focus.pitches)
+
+pub view Ranking() {
+  <section class="panel" aria-label="Comparison">
+    <hgroup>
+      <h2 id="verdict">{comparison.verdict(@standings)}</h2>
+      <p>
+        "Orders per minute of airtime, for the {focus.pitches.size.with_noun("moment", "moments")} in view. Each dot is one."
+      </p>
+    </hgroup>
+    <ol>
+      for standing in @standings { <KindRow standing={standing}/> }
+    </ol>
+  </section>
+}
+
+view KindRow(standing: Standing) {
+  score = standing.score
+
+  <li class="standing kind-{standing.kind.name}">
+    <div class="figures">
+      <span>{standing.kind.plural}</span>
+      <small>"{score.orders.with_commas()} in {score.minutes().to_fixed(1)} min"</small>
+      <b>{score.rate()?.to_fixed(1) else "Not rated"}</b>
+      if score.margin() is some(margin) { <small>"±{margin.to_fixed(1)}"</small> }
+    </div>
+    <div class="track">
+      <div class="bar" style.width="{percent(score.rate() else 0.0)}%"></div>
+      for position in standing.pitches {
+        rate = study.report.scores.get(position)?.rate() else continue
+        <i class="dot" style.left="{percent(rate)}%"></i>
+      }
+    </div>
+  </li>
+}
+
+fn percent(rate: F64) -> F64 { 100.0 * rate / max(focus.best_rate, 0.1) }
