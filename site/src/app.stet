@@ -5,6 +5,7 @@ import ./chart/chart { Chart }
 import ./chart/overview { Overview }
 import ./chart/scrubber { Scrubber }
 import ./chart/toolbar { Toolbar }
+import ./panels/details { Details }
 import ./panels/paste_dialog { PasteDialog }
 import ./panels/ranking { Ranking }
 import ./panels/totals { Totals }
@@ -32,7 +33,7 @@ view Page() {
     <Cautions/>
     <div class="with-sidebar">
       <Monitor/>
-      <div class="sidebar"><Ranking/></div>
+      <div class="sidebar"><Ranking/><Details/></div>
     </div>
     <PasteDialog/>
     <dialog.ConfirmDialog/>

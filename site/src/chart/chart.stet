@@ -31,12 +31,28 @@ fn column_at(time: Int) -> Column {
   @columns.first_where(it => it.start == start) else Column { start, orders: 0, parts: [] }
 }
 
+fn rate_of(orders_in_column: Int) -> F64 { F64(orders_in_column * minute) / F64(@column_seconds) }
+
 fn highest_rate() -> F64 {
-  most_orders = @columns.map(it => it.orders).max() else 0
-  max(F64(most_orders * minute) / F64(@column_seconds), focus.best_rate)
+  max(rate_of(@columns.map(it => it.orders).max() else 0), focus.best_rate)
 }
 
 fn time_under(event: PointerEvent) -> Int { focus.viewport.time_at(event.x / @width) }
+
+fn tap(event: PointerEvent) {
+  focus.scrub(time_under(event))
+  tapped = pitch_under(event)
+  focus.pin(if tapped == focus.pinned { none } else { tapped })
+}
+
+// Among the orders received, this is the pitch that they're credited to.
+fn pitch_under(event: PointerEvent) -> Size? {
+  depth = event.y - geometry.received_base
+  if depth < 0.0 { return study.day.pitch_at(time_under(event)) }
+  column = column_at(time_under(event))
+  part = try column.parts.first_where(it => depth <= @plot.rise(rate_of(it.below + it.orders)))
+  if part.source is :pitch(position) { position } else { none }
+}
 
 fn follow(motion: Motion) {
   focus.pan(-motion.dx / @width)
@@ -83,7 +99,7 @@ pub view Chart() {
     tabindex="0"
     on.pointerdown={if event.button == 0 { @pointers.press(event) }}
     on.pointermove={move_pointer(event)}
-    on.pointerup={if @pointers.lift(event) { focus.scrub(time_under(event)) }}
+    on.pointerup={if @pointers.lift(event) { tap(event) }}
     on.pointercancel={@pointers.cancel(event)}
     on.wheel={turn_wheel(event)}
     on.keydown={press_key(event)}

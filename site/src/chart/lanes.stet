@@ -58,7 +58,10 @@ pub view Credited(plot: Plot, stocked: [Cause]) {
     if not plot.viewport.span().overlaps(cause.span.start, cause.span.end + lag) { continue }
     (x, width) = plot.extent(cause.span)
     rise = plot.rise(rate)
-    <g class="credited kind-{study.day.pitches[cause.pitch].kind.name}">
+    <g
+      class="credited kind-{study.day.pitches[cause.pitch].kind.name}"
+      class.faded={is_faded(:pitch(cause.pitch))}
+    >
       <path class="ribbon" d={plot.ribbon(cause.span, lag)}/>
       if width > 0.0 {
         <rect x={x} y={credited_base - rise} width={width} height={rise}/>
@@ -78,6 +81,7 @@ pub view Received(plot: Plot, columns: [Column], seconds: Int) {
     for layer, part in column.parts key layer {
       <rect
         class="received kind-{color_of(study.day, part.source)}"
+        class.faded={is_faded(part.source)}
         x={x}
         y={received_base + plot.rise(F64(part.below) * per_minute)}
         width={width}
@@ -87,7 +91,11 @@ pub view Received(plot: Plot, columns: [Column], seconds: Int) {
   }
 }
 
-pub fn color_of(day: Day, source: Source) -> Literal {
+fn is_faded(source: Source) -> Bool {
+  focus.pinned is some(position) and source != :pitch(position)
+}
+
+fn color_of(day: Day, source: Source) -> Literal {
   if source is :pitch(position) { day.pitches[position].kind.name } else { "background" }
 }
 

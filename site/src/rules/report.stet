@@ -79,6 +79,12 @@ pub fn Report.credited(self) -> Int {
   @scores.sum(score => score.orders)
 }
 
+// How many of a pitch's orders came in after it had gone off the air.
+pub fn Report.late_orders(self, position: Size) -> Int {
+  first_late = @day.orders.partition_point(order => order.time < @day.pitches[position].span.end)
+  @credits[first_late..].count(given => given.source == :pitch(position))
+}
+
 // Several pitches are rated by their total orders and total airtime, and not by the mean of their
 // rates, which one short and lucky pitch could swing.
 pub fn Report.pooled(self, positions: [Size]) -> Score {

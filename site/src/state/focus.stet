@@ -20,9 +20,20 @@ pub live pitches = comparison.pitches_in(study.report, @viewport.span(), @produc
 pub live best_rate =
   @pitches.filter_map(position => study.report.scores[position].rate()).max() else 0.0
 
+pub var pinned: Size? = none
+pub live subject: Size? = if @pinned is none { study.day.pitch_at(@playhead) } else { @pinned }
+
+pub live all_pitches = comparison.pitches_in(study.report, study.day.span, @product)
+live subject_start: Int = if @subject is some(position) { start_of(position) } else { @playhead }
+pub live previous: Size? = @all_pitches.last_where(position => start_of(position) < @subject_start)
+pub live next: Size? = @all_pitches.first_where(position => start_of(position) > @subject_start)
+
+fn start_of(position: Size) -> Int { study.day.pitches[position].span.start }
+
 // Call this when another day has been opened.
 pub fn start_over() {
   @product = none
+  @pinned = none
   @viewport = first_viewport()
   @scrubbed_to = arrivals.busiest_time(study.report)
 }
@@ -35,7 +46,26 @@ fn first_viewport() -> Viewport {
   first
 }
 
-pub fn show_product(choice: Product?) { @product = choice }
+pub fn show_product(choice: Product?) {
+  @product = choice
+  @pinned = none
+}
+
+pub fn pin(choice: Size?) {
+  @pinned = choice
+  if choice is some(position) and not includes(study.day.pitches[position].product) {
+    @product = none
+  }
+}
+
+// Pins a pitch, and brings it into view.
+pub fn go_to(target: Size?) {
+  position = target else return
+  aired = study.day.pitches[position].span
+  pin(position)
+  if aired.shared_with(@viewport.span()) != aired { center_on(aired.middle()) }
+  scrub(aired.middle())
+}
 
 pub fn includes(other: Product) -> Bool { @product is none or @product == other }
 
