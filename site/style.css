@@ -20,7 +20,10 @@ html, body { background: light-dark(#f2f3f8, #090b15) }
 
 main { display: grid; grid-template-columns: minmax(0, 1fr); gap: 1rem; max-width: 110rem; margin: auto; padding: 1rem 1.5rem 3rem }
 
-.masthead { display: flex; flex-wrap: wrap; gap: 0.75rem; align-items: center; justify-content: space-between }
+h2, h3 { margin: 0 }
+
+.masthead, .summary { display: flex; flex-wrap: wrap; gap: 0.75rem; align-items: center; justify-content: space-between }
+.summary { align-items: end }
 .masthead h1 { font-size: 1.35rem; letter-spacing: -0.01em }
 
 .with-sidebar { display: grid; grid-template-columns: minmax(0, 1fr) 22rem; gap: 1rem }

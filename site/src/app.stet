@@ -29,7 +29,7 @@ view Page() {
         </button>
       </div>
     </header>
-    <Totals/>
+    <div class="summary"><Totals/><Legend/></div>
     <Cautions/>
     <div class="with-sidebar">
       <Monitor/>
@@ -74,7 +74,6 @@ view Monitor() {
     <Overview/>
     <Chart/>
     <Scrubber/>
-    <Legend/>
   </section>
 }
 

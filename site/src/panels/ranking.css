@@ -1,6 +1,8 @@
 ol { display: grid; gap: 0.55rem; margin: 0; padding: 0; list-style: none }
 li { margin: 0 }
 
+.panel .divider { margin-bottom: -0.45rem; padding-top: 0.5rem; border-top: 1px solid var(--border) }
+
 .figures { display: flex; gap: 0.4rem; align-items: baseline; white-space: nowrap; font-variant-numeric: tabular-nums }
 .figures span { font-weight: 550 }
 .figures b { margin-left: auto; font-size: 1rem }

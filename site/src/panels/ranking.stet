@@ -14,8 +14,15 @@ pub view Ranking() {
       </p>
     </hgroup>
     <ol>
-      for standing in @standings { <KindRow standing={standing}/> }
+      for standing in @standings.filter(it => it.competes()) { <KindRow standing={standing}/> }
     </ol>
+    others = @standings.filter(it => not it.competes())
+    if not others.is_empty() {
+      <p class="fine divider">"Other airtime, for scale"</p>
+      <ol>
+        for standing in others { <KindRow standing={standing}/> }
+      </ol>
+    }
   </section>
 }
 

@@ -7,13 +7,13 @@ test "each kind is rated by its pooled airtime, without the sold-out minutes" {
   tab = open_small_day()
   expect tab.texts(css("#verdict")) == ["Countdowns moved viewers most."]
   expect tab.texts(css(".standing")) == [
-    "Price reveals 31 in 1.0 min 31.0 ±13.9",
     "Countdowns 60 in 2.0 min 30.0 ±9.7",
     "Demonstrations 60 in 5.0 min 12.0 ±3.9",
     "Testimonials 30 in 6.0 min 5.0 ±2.3",
+    "Price reveals 31 in 1.0 min 31.0 ±13.9",
   ]
   bars = tab.bounding_boxes(css(".standing .bar"))
-  expect bars.map(bar => (31.0 * bar.width / bars[0].width).to_fixed(0)) == ["31", "30", "12", "5"]
+  expect bars.map(bar => (30.0 * bar.width / bars[0].width).to_fixed(0)) == ["30", "12", "5", "31"]
   expect tab.count(css(".kind-demonstration .dot")) == 2
 }
 

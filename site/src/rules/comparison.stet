@@ -30,10 +30,13 @@ pub fn standings(report: Report, positions: [Size]) -> List<Standing> {
   found
 }
 
-// Says which way of selling did best. A price reveal is over in a minute and can't be stretched,
-// so it doesn't compete, and nor does talk.
+// A price reveal is over in a minute and can't be stretched, so it doesn't compete for airtime with
+// the ways of selling, and nor does talk.
+pub fn Standing.competes(self) -> Bool { @kind is not :price_reveal | :talk }
+
+// Says which way of selling did best.
 pub fn verdict(ranked: [Standing]) -> Text {
-  rivals = ranked.filter(it => it.kind is not :price_reveal | :talk and it.score.rate() is not none)
+  rivals = ranked.filter(it => it.competes() and it.score.rate() is not none)
   [first, second, ..] = rivals else return "Too few kinds of moment to compare."
   if first.score.orders == 0 { return "No way of selling moved viewers here." }
   if is_clearly_ahead(first.score, second.score) {
