@@ -6,6 +6,7 @@ import ./chart/overview { Overview }
 import ./chart/scrubber { Scrubber }
 import ./chart/toolbar { Toolbar }
 import ./panels/details { Details }
+import ./panels/lag_panel { LagPanel }
 import ./panels/paste_dialog { PasteDialog }
 import ./panels/ranking { Ranking }
 import ./panels/totals { Totals }
@@ -35,6 +36,7 @@ view Page() {
       <Monitor/>
       <div class="sidebar"><Ranking/><Details/></div>
     </div>
+    <LagPanel/>
     <PasteDialog/>
     <dialog.ConfirmDialog/>
     <tooltips.Tooltips/>

@@ -2,7 +2,7 @@
 // selling that product, the rush of orders that follows shows how long callers take.
 import ./clock { Span, minute }
 import ./day { Day, Pitch, Product }
-import ./lag { Lag, longest_usual, shortest_usual }
+import ./lag { Lag, everyone, longest_usual, shortest_usual }
 
 // A reveal is followed for this long, and needs as much quiet on each side.
 pub const window = 15 * minute
@@ -49,6 +49,20 @@ pub fn estimate(day: Day) -> Estimate {
 }
 
 pub fn Estimate.isolated(self) -> Size { @reveals.count(found => found.verdict == :isolated) }
+
+// How many of the orders came in each step of the window.
+pub fn Estimate.counts(self, step: Int) -> List<Int> {
+  List.filled_by(window / step, i => Int(@delays.count(delay => delay / step == i)))
+}
+
+// What those counts would be if callers followed this lag exactly.
+pub fn Estimate.expected_counts(self, lag: Lag, step: Int) -> List<F64> {
+  prompted = F64(@delays.size) - @background
+  List.filled_by(window / step, i => {
+    share = F64(lag.within((i + 1) * step) - lag.within(i * step)) / F64(everyone)
+    prompted * share + @background * F64(step) / F64(window)
+  })
+}
 
 fn judge(day: Day, pitch: Pitch) -> Verdict {
   is_crowded =

@@ -57,3 +57,10 @@ test "a reveal isn't used if it's long, or if the stock ran out" {
   )
   expect found.reveals == [Reveal { pitch: 0, verdict: :too_long }] and not found.is_measured
 }
+
+test "the counts that are drawn, and those that the lag expects, cover the same orders" {
+  found = estimate_for(orders_of(kettle, 120, 62, 64) + orders_of(kettle, 3000, 0, 300))
+  expect found.counts(minute)[..4] == [10, 70, 70, 10]
+  expect found.expected_counts(found.lag, minute).sum().to_fixed(0) == "270"
+  expect found.expected_counts(Lag(60), minute)[0].to_fixed(0) == "70"
+}

@@ -32,6 +32,7 @@ fn start_of(position: Size) -> Int { study.day.pitches[position].span.start }
 
 // Call this when another day has been opened.
 pub fn start_over() {
+  study.try_lag(none)
   @product = none
   @pinned = none
   @viewport = first_viewport()
@@ -65,6 +66,12 @@ pub fn go_to(target: Size?) {
   pin(position)
   if aired.shared_with(@viewport.span()) != aired { center_on(aired.middle()) }
   scrub(aired.middle())
+}
+
+// This is for controls that are far enough down the page for the chart to be out of sight.
+pub fn jump_to(position: Size) {
+  go_to(position)
+  Window.scroll_into_view("chart")
 }
 
 pub fn includes(other: Product) -> Bool { @product is none or @product == other }

@@ -1,0 +1,119 @@
+// The evidence for the lag, and a slider to try another.
+import ../rules/clock { length_text, minute, time_text }
+import ../rules/lag { Usual, longest_usual, shortest_usual }
+import ../rules/reveals { window }
+import ../state/focus
+import ../state/study
+
+const width = 300.0
+const height = 110.0
+const bar_seconds = 30
+
+live counts = study.estimate.counts(bar_seconds)
+live expected = study.estimate.expected_counts(study.report.lag, bar_seconds)
+live tallest = max(F64(@counts.max() else 0), @expected.max() else 0.0)
+
+pub view LagPanel() {
+  <section class="panel lag" aria-label="Lag">
+    <hgroup>
+      <h2>"How long callers take"</h2>
+      <p>{evidence()}</p>
+    </hgroup>
+    if study.estimate.is_measured { <Delays/> }
+    <LagSlider/>
+    if not study.estimate.reveals.is_empty() { <RevealList/> }
+  </section>
+}
+
+fn evidence() -> Text {
+  usual = length_text(study.estimate.lag.usual)
+  isolated = study.estimate.isolated().with_noun("isolated price reveal", "isolated price reveals")
+  if study.estimate.is_measured {
+    "Half of the orders prompted by {isolated} came within {usual}."
+  } else if study.estimate.isolated() == 0 {
+    "No price reveal is isolated, so the estimate is only a guess of {usual}."
+  } else {
+    "Too few orders followed {isolated}, so the estimate is only a guess of {usual}."
+  }
+}
+
+fn x_of(seconds: Int) -> F64 { F64(seconds) * width / F64(window) }
+
+fn y_of(orders: F64) -> F64 { height - orders / @tallest * height }
+
+view Delays() {
+  <svg
+    viewBox="0 -4 {width} {height + 22.0}"
+    role="img"
+    aria-label="Orders by minutes after a reveal"
+  >
+    for i, orders in @counts key i {
+      if orders == 0 { continue }
+      top = y_of(F64(orders))
+      <rect
+        class="kind-price_reveal"
+        x={x_of(i * bar_seconds)}
+        y={top}
+        width={x_of(bar_seconds) - 1.0}
+        height={height - top}
+      />
+    }
+    <polyline points={curve()}/>
+    usual = x_of(study.report.lag.usual)
+    <line x1={usual} x2={usual} y1="0" y2={height}/>
+    for minutes in 0..window / minute by 3 {
+      <text x={x_of(minutes * minute)} y={height + 14.0}>"{minutes}m"</text>
+    }
+  </svg>
+  <p class="fine">"The bars are orders after those reveals. The curve is the lag in use."</p>
+}
+
+fn curve() -> Text {
+  var points = ""
+  for i, orders in @expected {
+    points.add("{x_of(i * bar_seconds + bar_seconds / 2)},{y_of(orders).to_fixed(1)} ")
+  }
+
+  points
+}
+
+view LagSlider() {
+  usual = study.report.lag.usual
+
+  <label for="lag">"Usual lag"<b>{length_text(usual)}</b></label>
+  <input
+    id="lag"
+    type="range"
+    aria-label="Usual lag"
+    aria-valuetext={length_text(usual)}
+    min={shortest_usual}
+    max={longest_usual}
+    value={Int(usual)}
+    on.input={study.try_lag(Usual.of(value))}
+  />
+  if study.tried_lag is none {
+    <p class="fine">"Drag it to see whether the ranking depends on the lag."</p>
+  } else {
+    <button class="small" on.click={study.try_lag(none)}>"Go back to the estimate"</button>
+  }
+}
+
+view RevealList() {
+  <details>
+    <summary>"Which reveals were used?"</summary>
+    <p class="fine">
+      "A reveal is isolated if its product has no other pitch and no sellout within {window / minute} minutes."
+    </p>
+    <ul>
+      for found in study.estimate.reveals {
+        pitch = study.day.pitches.get(found.pitch) else continue
+        <li>
+          <button class="link" on.click={focus.jump_to(found.pitch)}>
+            "{time_text(pitch.span.start)} {study.day.products[pitch.product]}"
+          </button>
+          <small class.success={found.verdict == :isolated}>{found.verdict.reason}</small>
+        </li>
+      }
+    </ul>
+  </details>
+}

@@ -1,0 +1,44 @@
+import test_tabs { css }
+import ../driving { open_day, open_small_day, rush, totals }
+
+with test_tabs
+
+test "the panel shows the orders that the estimate rests on" {
+  tab = open_small_day()
+  expect tab.has_text(
+    css(".lag"),
+    "Half of the orders prompted by 1 isolated price reveal came within 1m.",
+  )
+
+  // 15 orders came in the second half minute, and 16 in the third.
+  bars = tab.bounding_boxes(css(".lag rect"))
+  expect bars.map(bar => (16.0 * bar.height / bars[1].height).to_fixed(0)) == ["15", "16"]
+  expect tab.attribute(css(".lag rect:first-of-type"), "x") == "10"
+  expect tab.attribute(css(".lag line"), "x1") == "20"
+  tab.click("Which reveals were used?")
+  tab.click("09:00 Kettle")
+  expect tab.texts(css(".details h2")) == ["Teaser"]
+}
+
+test "a lag that's only a guess says so, and why" {
+  tab = open_day("9:00, Mop, price\n9:01, Mop, demo\n9:10, end", rush("Mop", 50, 120, 5))
+  expect tab.is_visible("usual lag, guessed") and totals(tab)[3] == "3m"
+  tab.click("Which reveals were used?")
+  expect tab.texts(css(".lag li small")) == ["Too near another pitch for this product"]
+}
+
+// Nobody takes over five times the usual lag, so at 15 seconds these orders are all too late.
+test "another lag credits the orders again, until it's undone or another day is opened" {
+  tab = open_day(
+    "9:00, Mop, countdown\n9:01, break\n11:00, Pan, talk\n11:05, end",
+    rush("Mop", 20, 180, 3),
+  )
+  expect totals(tab) == ["20", "20", "0", "3m"]
+  tab.type("Usual lag", "15")
+  expect totals(tab) == ["20", "0", "20", "15s"] and tab.is_visible("usual lag, set by you")
+  tab.click("Go back to the estimate")
+  expect totals(tab) == ["20", "20", "0", "3m"]
+  tab.type("Usual lag", "15")
+  tab.click("Saturday at home")
+  expect totals(tab)[3] == "2m 47s" and tab.is_visible("usual lag, measured")
+}
