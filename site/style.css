@@ -30,9 +30,11 @@ h2, h3 { margin: 0 }
 .sidebar { display: grid; grid-template: auto 1fr / minmax(0, 1fr); gap: 1rem }
 
 .panel {
+  --background: light-dark(#fff, var(--monitor));
+  --secondary: light-dark(#ebedf4, #272d48);
   display: grid; grid-template-columns: minmax(0, 1fr); gap: 0.7rem; align-content: start;
   padding: 0.9rem 1.1rem; border: 1px solid var(--border); border-radius: 14px;
-  background: light-dark(#fff, var(--monitor)); overflow-wrap: break-word;
+  background: var(--background); overflow-wrap: break-word;
 }
 .panel h2 { font-size: 1rem }
 .panel hgroup p, .panel .fine { margin: 0; font-size: 0.8rem; color: var(--muted-foreground) }

@@ -7,6 +7,7 @@ import ./chart/scrubber { Scrubber }
 import ./chart/toolbar { Toolbar }
 import ./panels/details { Details }
 import ./panels/lag_panel { LagPanel }
+import ./panels/moment_table { MomentTable }
 import ./panels/paste_dialog { PasteDialog }
 import ./panels/ranking { Ranking }
 import ./panels/totals { Totals }
@@ -36,7 +37,7 @@ view Page() {
       <Monitor/>
       <div class="sidebar"><Ranking/><Details/></div>
     </div>
-    <LagPanel/>
+    <div class="with-sidebar"><MomentTable key={focus.days_opened}/><LagPanel/></div>
     <PasteDialog/>
     <dialog.ConfirmDialog/>
     <tooltips.Tooltips/>

@@ -30,8 +30,12 @@ pub live next: Size? = @all_pitches.first_where(position => start_of(position) >
 
 fn start_of(position: Size) -> Int { study.day.pitches[position].span.start }
 
+// A view that has this as its key starts over with each day.
+pub var days_opened = 1
+
 // Call this when another day has been opened.
 pub fn start_over() {
+  @days_opened += 1
   study.try_lag(none)
   @product = none
   @pinned = none

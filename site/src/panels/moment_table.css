@@ -1,0 +1,2 @@
+small { color: var(--muted-foreground) }
+.product { display: block }
