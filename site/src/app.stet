@@ -6,6 +6,7 @@ import ./chart/overview { Overview }
 import ./chart/scrubber { Scrubber }
 import ./chart/toolbar { Toolbar }
 import ./panels/details { Details }
+import ./panels/help { Help }
 import ./panels/lag_panel { LagPanel }
 import ./panels/moment_table { MomentTable }
 import ./panels/paste_dialog { PasteDialog }
@@ -17,20 +18,8 @@ import ./state/focus
 import ./state/shelf
 
 view Page() {
-  <main>
-    <header class="masthead">
-      <hgroup>
-        <h1>"Sales Pitch Response Chart"</h1>
-        <p>"Orders arrive minutes after the pitch. Shift them back, and see what really sold."</p>
-      </hgroup>
-      <div class="row">
-        <DayPicker/>
-        <button class="primary" on.click={paste_dialog.open()}>
-          <Icon name={icons.clipboard_paste}/>
-          if shelf.has_own { "Edit your day" } else { "Paste your day" }
-        </button>
-      </div>
-    </header>
+  <main on.keydown={help.press_key(event)}>
+    <Masthead/>
     <div class="summary"><Totals/><Legend/></div>
     <Cautions/>
     <div class="with-sidebar">
@@ -39,9 +28,29 @@ view Page() {
     </div>
     <div class="with-sidebar"><MomentTable key={focus.days_opened}/><LagPanel/></div>
     <PasteDialog/>
+    <Help/>
     <dialog.ConfirmDialog/>
     <tooltips.Tooltips/>
   </main>
+}
+
+view Masthead() {
+  <header class="masthead">
+    <hgroup>
+      <h1>"Sales Pitch Response Chart"</h1>
+      <p>
+        "Orders arrive minutes after the pitch. Shift them back, and see what really sold. "
+        <button class="link" on.click={help.open()}>"How it works"</button>
+      </p>
+    </hgroup>
+    <div class="row">
+      <DayPicker/>
+      <button class="primary" on.click={paste_dialog.open()}>
+        <Icon name={icons.clipboard_paste}/>
+        if shelf.has_own { "Edit your day" } else { "Paste your day" }
+      </button>
+    </div>
+  </header>
 }
 
 view DayPicker() {

@@ -1,0 +1,64 @@
+// How the page works, and its keyboard shortcuts.
+import widgets/dialog
+import widgets/shortcuts { Command }
+import ../state/focus
+
+type Shortcut = next | previous | unpin | whole_day | help
+
+live commands = [
+  Command { id: Shortcut.next, label: "Pin the next moment", keys: "n" },
+  Command { id: Shortcut.previous, label: "Pin the previous moment", keys: "p" },
+  Command { id: Shortcut.unpin, label: "Let go of the pinned moment", keys: "escape" },
+  Command { id: Shortcut.whole_day, label: "Show the whole day", keys: "w" },
+  Command { id: Shortcut.help, label: "Open this page", keys: "?" },
+]
+
+var listener = shortcuts.Listener()
+var is_open = false
+
+pub fn open() { @is_open = true }
+
+pub fn press_key(event: KeyEvent) {
+  shortcut = @listener.press(event, @commands) else return
+  match shortcut {
+    :next => focus.go_to(focus.next)
+    :previous => focus.go_to(focus.previous)
+    :unpin => focus.pin(none)
+    :whole_day => focus.show_whole_day()
+    :help => open()
+  }
+}
+
+pub view Help() {
+  if not @is_open { return }
+  <dialog.Dialog class="help" aria-label="The method" on.close={@is_open = false}>
+    <header class="row">
+      <h2>"How it works"</h2>
+      <button class="small end" on.click={@is_open = false}>"Close"</button>
+    </header>
+    <ol>
+      <li>
+        <b>"Time the callers. "</b>
+        "When a price is revealed and nothing else is selling that product, the rush that follows "
+        "shows how long people take to order."
+      </li>
+      <li>
+        <b>"Shift the orders back. "</b>
+        "Orders are shared among their own product's earlier moments, by how well each explains "
+        "their timing. The steady trickle that would have come anyway is background."
+      </li>
+      <li>
+        <b>"Divide by fair airtime. "</b>
+        "Sold-out minutes don't count, and nor does the airtime whose callers got through to find "
+        "the stock gone. Any order taken during a sellout is background."
+      </li>
+    </ol>
+    <p class="muted">
+      "These are estimates. A ± is roughly how far luck could have moved one, if the lag is right. "
+      "Products differ in appeal, so choose one above the chart for the fairest comparison."
+    </p>
+    <h3>"Getting around"</h3>
+    <p>"Hover to scrub, drag to move and click to pin. To zoom, pinch or hold Ctrl and scroll."</p>
+    <shortcuts.Sheet commands={@commands}/>
+  </dialog.Dialog>
+}
