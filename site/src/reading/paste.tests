@@ -1,3 +1,8 @@
+import ../rules/airtime
+import ../rules/clock { time_text }
+import ../rules/report { Report }
+import ../rules/reveals
+
 const morning = "9:00,Kettle,demo\n9:10,Quilt,demo\n9:20,end"
 const late_show = "23:50,Ring,demo\n0:10,end"
 
@@ -56,4 +61,87 @@ test "guesses are pointed out" {
     "These kinds of moment count as talk: “Q&A”.",
     "Time zones are ignored, so check that both lists use the same clock.",
   ]
+}
+
+type Name = kettle | quilt
+type Word = demo | price | countdown | ads | sellout | restock
+type Gap = Int where 1 <= it <= 600
+type Second = Int where 0 <= it <= 3000
+
+// Each line comes some seconds after the last. The show starts just before midnight.
+type Entry { gap: Gap, name: Name, word: Word }
+const show_start = 86_000
+
+// The model plays the entries through a second at a time, and knows nothing of spans.
+fn is_out_of_stock(entries: [Entry], name: Str, second: Int) -> Bool {
+  var now = show_start, is_out = false
+  for entry in entries {
+    now += entry.gap
+    if now <= second and entry.name.name == name and entry.word is :sellout | :restock {
+      is_out = entry.word == :sellout
+    }
+  }
+
+  is_out
+}
+
+fn moments_text(entries: [Entry]) -> Text {
+  var text = "23:50,kettle,talk\n23:51,quilt,talk\n", now = show_start
+  for entry in entries {
+    now += entry.gap
+
+    // A restock with no sellout before it is refused, as running_order.tests shows.
+    if entry.word == :restock and not is_out_of_stock(entries, entry.name.name, now - 1) {
+      continue
+    }
+
+    text.add("{time_text(now)},{entry.name.name},{entry.word.name}\n")
+  }
+
+  "{text}{time_text(now + 60)},end"
+}
+
+test "the rules hold from the pasted text to the report" (
+  drawn: List<Entry>,
+  calls: List<(Second, Name)>,
+) {
+  entries = drawn[..min(drawn.size, 12)]
+  orders = calls.map(((second, name)) => "{time_text(show_start + second)},{name.name}\n").join("")
+  day = parse(moments_text(entries), "{orders}23:49,quilt").day else panic("the lists are valid")
+  report = Report(day, reveals.estimate(day).lag)
+  expect report.credited() + report.background == calls.size + 1
+
+  for i, order in day.orders {
+    :pitch(position) = report.credits[i].source else continue
+    expect day.pitches[position].product == order.product
+      and day.pitches[position].span.start < order.time
+  }
+
+  for position, pitch in day.pitches {
+    var sold_out = 0
+    for second in pitch.span.start..pitch.span.end {
+      if is_out_of_stock(entries, day.products[pitch.product], second) { sold_out += 1 }
+    }
+
+    expect airtime.whole_seconds(report.scores[position].airtime.sold_out) == sold_out
+  }
+}
+
+table Cell | text: Str {
+  early    | "0:00"
+  late     | "47:59:59"
+  noon     | "12:00"
+  ancient  | "0032-01-01 0:00"
+  distant  | "9999-12-31 47:00"
+  mop      | "Mop"
+  demo     | "demo"
+  sold_out | "sold out"
+  end      | "end"
+  heading  | "time"
+  quote    | "\""
+}
+
+test "no jumble of cells makes it panic" (rows: List<(Cell, Cell, Cell)>) {
+  text = rows.map(row => "{row.0.text},{row.1.text},{row.2.text}").join("\n")
+  for moments in [text, Text(morning), "{morning}\n{text}"] { _ = parse(moments, text) }
 }

@@ -55,3 +55,9 @@ test "a day may have no orders or no pitches" {
   expect totals(day_of([pitch_of(kettle, :talk, 0, 5)])) == [0, 0]
   expect totals(day_of([], orders: orders_of(quilt, 3, 0, 5))) == [3]
 }
+
+test "a product that's on air all day doesn't lose its orders to the background" {
+  pitches = List.filled_by(30, i => pitch_of(kettle, :demonstration, i * 10, i * 10 + 10))
+  counts = totals(day_of(pitches, orders: orders_of(kettle, 3000, 3, 300)))
+  expect counts[30] < 60
+}

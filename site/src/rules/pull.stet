@@ -39,7 +39,7 @@ pub fn fit(day: Day, lag: Lag, all_causes: [Cause], airtimes: [Airtime]) -> Pull
   counted = airtimes.map(airtime => F64(airtime.counted) / F64(everyone))
   stocked = List.filled_by(day.products.size, product => F64(seconds_in_stock(day, product)))
 
-  var pulls = filled(day, 1.0)
+  var pulls = first_guess(day, batches, stocked)
   for _ in 0..rounds {
     var shares = filled(day, 0.0)
     for batch in batches { share_out(batch, pulls, edit shares) }
@@ -48,6 +48,18 @@ pub fn fit(day: Day, lag: Lag, all_causes: [Cause], airtimes: [Airtime]) -> Pull
     pulls = shares
   }
 
+  pulls
+}
+
+// The background starts from the orders that no pitch can explain. If it started high, a product
+// that's on air all day would have too little quiet time to bring it down again.
+fn first_guess(day: Day, batches: [Batch], stocked: [F64]) -> Pulls {
+  var pulls = filled(day, 1.0)
+  for batch in batches {
+    if batch.echoes.is_empty() { pulls.backgrounds[batch.product] += batch.orders }
+  }
+
+  divide(edit pulls.backgrounds, stocked)
   pulls
 }
 
