@@ -1,5 +1,6 @@
 import test_tabs { css, open_tab }
 import ./driving { open_small_day, totals }
+import ./rules/clock { time_text }
 
 with test_tabs
 
@@ -19,4 +20,26 @@ test "her own day is still there after a sample, and after a reload" {
   expect totals(tab)[0] == "183"
   tab.reload()
   expect totals(tab)[0] == "183"
+}
+
+test "a whole channel's day, with 470 moments and 47,000 orders" {
+  set_time_limit(120s)
+  var moments = "", orders = ""
+  for i in 0..470 {
+    (start, product) = (i * 180, "Product {i / 10 % 24}")
+    moments.add("{time_text(start)},{product},{Kind.all[i % 5].name}\n")
+    for call in 0..100 {
+      orders.add("2027-01-08 {time_text(start + 120 + call * 2)},{product}\n")
+    }
+  }
+
+  tab = open_tab("/")
+  tab.add_file("orders.csv", "text/csv", orders.bytes)
+  tab.click("Paste your day")
+  tab.paste("Running order", "{moments}23:30,end")
+  tab.drop_files(css(".list-field:last-child"), ["orders.csv"])
+  tab.click("Chart it")
+  tab.click("Whole day")
+  tab.type("Usual lag", "150")
+  expect totals(tab)[0] == "47,000" and tab.count(css(".credited")) == 470
 }
