@@ -4,7 +4,7 @@ import ./sheet
 
 pub type Cue = pitch(Kind) | off_air | sold_out | restocked
 
-pub fn parse(cell: Str) -> Cue? { cue_named(sheet.words_of(cell).join("")) }
+pub fn parse(cell: Str) -> Cue? { cue_named(sheet.words_of(cell.replace("!", "")).join("")) }
 
 table cue_named(name: Str) -> Cue? {
   "demonstration" or "demo"                 => :pitch(:demonstration)
@@ -14,10 +14,10 @@ table cue_named(name: Str) -> Cue? {
   "talk" or "intro" or "recap" or "chat"    => :pitch(:talk)
   "break" or "adbreak" or "ads" or "end" or "offair" => :off_air
   "soldout" or "sellout" or "outofstock"    => :sold_out
-  "backinstock" or "restock" or "restocked" => :restocked
+  "backinstock" or "instock" or "restock" or "restocked" => :restocked
   _                                         => none
 }
 
 expect parse("Price-Reveal") == :pitch(:price_reveal)
-expect parse("SOLD OUT") == :sold_out
+expect parse("SOLD OUT!") == :sold_out
 expect parse("Kettle") is none

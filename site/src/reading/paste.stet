@@ -143,11 +143,21 @@ fn cautions(day: Day, show: RunningOrder, lines: [OrderLine], left_out: [Problem
     found.push("{count} can only be background, as the product is never on air: {names}.")
   }
 
+  if misses_pitches(day) {
+    found.push("The orders don't cover the whole running order, so some moments will look weak.")
+  }
+
   if lines.any(line => line.stamp.has_zone) {
     found.push("Time zones are ignored, so check that both lists use the same clock.")
   }
 
   found
+}
+
+// An export that was cut short leaves a long silence at one end of the show.
+fn misses_pitches(day: Day) -> Bool {
+  (first, last) = (day.orders[0].time, day.orders[day.orders.size - 1].time)
+  day.pitches.any(pitch => not pitch.span.overlaps(first - hour / 2, last + hour / 2))
 }
 
 fn listed(names: Set<Text>) -> Text {

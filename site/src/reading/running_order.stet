@@ -44,6 +44,10 @@ fn RunningOrder.parse_line(edit self, rows: Sheet, row: Row, style: DateStyle) -
   kind = row.cell(rows.column(["kind", "type", "moment", "segment", "event"], usual: 2))
   note = row.cell(rows.column(["note", "notes", "description", "title"], usual: 3))
 
+  if sheet.is_time(product) {
+    fail Problem { line: row.line, message: "End times need a header: Start, End, Product, Kind." }
+  }
+
   // A break or the end of the show needs no product, so its word may come straight after the time.
   known = cue.parse(if kind.is_empty() { product } else { kind })
   if known != :off_air and (product.is_empty() or kind.is_empty()) {

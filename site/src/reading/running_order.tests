@@ -48,6 +48,7 @@ test "each mistake is named with its line" {
   (text, message) = each(
     ("9:00,Quilt,talk\n9.05,end", "2: “9.05” isn't a time, such as 14:05:30."),
     ("9:00,Quilt\n9:05,end", "1: This needs a product and a kind of moment."),
+    ("9:00,9:05,Quilt,talk", "1: End times need a header: Start, End, Product, Kind."),
     ("9:00,sold out", "1: This needs a product and a kind of moment."),
     ("9:00,Quilt,talk", "1: When does this end? Add a last line such as “21:00, end”."),
     ("9:00,Quilt,talk\n8:00,end", "2: This is earlier than the line above it."),

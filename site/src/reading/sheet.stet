@@ -33,7 +33,7 @@ pub fn parse(text: Str) -> Sheet {
   Sheet { headings, rows }
 }
 
-fn is_time(cell: Str) -> Bool {
+pub fn is_time(cell: Str) -> Bool {
   DateStyle.all.any(style => stamp.parse(cell, style) is not none)
 }
 
@@ -64,7 +64,13 @@ pub fn words_of(text: Str) -> List<Text> {
 // in its usual place.
 pub fn Sheet.column(self, words: [Text], usual: Size? = none) -> Size? {
   if @headings.is_empty() { return usual }
-  words.filter_map(word => @headings.find_where(heading => heading.has(word))).first()
+  words.filter_map(word => @headed(word)).first()
+}
+
+// "Product" and "Product name" are preferred to a heading such as "Product ID".
+fn Sheet.headed(self, word: Text) -> Size? {
+  plain = @headings.find_where(heading => heading == [word] or heading == [word, "name"])
+  if plain is none { @headings.find_where(heading => heading.has(word)) } else { plain }
 }
 
 pub fn Sheet.product_column(self) -> Size? { @column(["product", "item", "sku"], usual: 1) }
