@@ -2,7 +2,13 @@
 
 @palette { color: #3d56d6; gray: cool }
 
-:root { --monitor: #12162a; --radius: 8px }
+:root {
+  --radius: 8px;
+  --monitor: #12162a;
+  --background: light-dark(#fff, #12162a);
+  --popover: light-dark(#fff, #1a1f38);
+  --secondary: light-dark(#ebedf4, #272d48);
+}
 html, body { background: light-dark(#f2f3f8, #090b15) }
 
 /* Each kind of moment has one color, wherever it's drawn. */
@@ -26,12 +32,12 @@ h2, h3 { margin: 0 }
 .summary { align-items: end }
 .masthead h1 { font-size: 1.35rem; letter-spacing: -0.01em }
 
+.cautions p { margin: 0 }
+
 .with-sidebar { display: grid; grid-template-columns: minmax(0, 1fr) 22rem; gap: 1rem }
 .sidebar { display: grid; grid-template: auto 1fr / minmax(0, 1fr); gap: 1rem }
 
 .panel {
-  --background: light-dark(#fff, var(--monitor));
-  --secondary: light-dark(#ebedf4, #272d48);
   display: grid; grid-template-columns: minmax(0, 1fr); gap: 0.7rem; align-content: start;
   padding: 0.9rem 1.1rem; border: 1px solid var(--border); border-radius: 14px;
   background: var(--background); overflow-wrap: break-word;
@@ -46,7 +52,7 @@ h2, h3 { margin: 0 }
 .legend { display: flex; flex-wrap: wrap; gap: 0.1rem 1rem; margin: 0; padding: 0; list-style: none; font-size: 0.78rem }
 .legend li { margin: 0 }
 
-@media (max-width: 1000px) {
+@media (max-width: 1100px) {
   .with-sidebar { grid-template-columns: minmax(0, 1fr) }
   .sidebar { grid-template: auto / repeat(auto-fit, minmax(min(20rem, 100%), 1fr)) }
 }

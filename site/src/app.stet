@@ -60,7 +60,7 @@ view DayPicker() {
     focus.start_over()
   }
 
-  if not shelf.has_own { <small class="muted wide-only">"Made-up samples"</small> }
+  if shelf.sample is not none { <small class="muted">"Showing made-up data"</small> }
   <div class="segmented" role="group" aria-label="Day">
     for sample in Sample.all {
       <button aria-pressed={shelf.sample == sample} on.click={open(sample)}>{sample.title}</button>

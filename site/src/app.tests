@@ -1,5 +1,5 @@
 import test_tabs { css, open_tab }
-import ./driving { open_small_day, totals }
+import ./driving { open_day, open_small_day, totals }
 import ./rules/clock { time_text }
 
 with test_tabs
@@ -42,4 +42,35 @@ test "a whole channel's day, with 470 moments and 47,000 orders" {
   tab.click("Whole day")
   tab.type("Usual lag", "150")
   expect totals(tab)[0] == "47,000" and tab.count(css(".credited")) == 470
+}
+
+test "the smallest day there can be still draws" {
+  tab = open_day("9:00, Mop, demo\n9:00:01, end", "9:00")
+  expect totals(tab) == ["1", "0", "1", "3m"]
+  expect tab.texts(css(".standing b")) == ["Not rated"] and tab.count(css(".received")) == 1
+}
+
+test "a day that's saved in another tab doesn't disturb this one until it's reloaded" {
+  tab = open_small_day()
+  tab.click("Next moment")
+  other = open_tab("/")
+  other.click("Edit your day")
+  other.type(css("textarea[aria-label=Orders]"), "9:05, Kettle")
+  other.click("Chart it")
+  expect totals(tab)[0] == "183" and tab.is_visible("Unpin")
+  tab.reload()
+  expect totals(tab)[0] == "1"
+}
+
+test "the page and its dialog fit a phone" {
+  tab = open_small_day()
+  tab.resize(360, 740)
+  expect not tab.overflows_horizontally(css("html"))
+  tab.click("Edit your day")
+  expect not tab.overflows_horizontally(css("dialog"))
+}
+
+test "nothing that's clicked at random breaks it" {
+  set_time_limit(120s)
+  open_small_day().run_random_steps(80)
 }

@@ -36,6 +36,6 @@ fn stack(start: Int, counts: Map<Source, Int>) -> Column {
 
 // The middle of the minute in which most orders came in.
 pub fn busiest_time(report: Report) -> Int {
-  busiest = columns(report, minute, none).max_by(column => column.orders)
-  (busiest?.start else report.day.span.start) + minute / 2
+  start = columns(report, minute, none).max_by(column => column.orders)?.start
+  (start else report.day.span.start) + minute / 2
 }

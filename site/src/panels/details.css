@@ -1,4 +1,4 @@
-.details { gap: 0.4rem; padding-top: 0.6rem; min-height: 17rem }
+.details { gap: 0.4rem; padding-top: 0.6rem; min-height: 15rem }
 header { display: flex; align-items: center; margin-right: -0.5rem }
 header small { margin-right: auto; font-size: 0.78rem; color: var(--muted-foreground) }
 

@@ -2,12 +2,9 @@
 import icons { Icon }
 import ../rules/airtime { Airtime, whole_seconds }
 import ../rules/clock { length_text }
-import ../rules/comparison
 import ../rules/report { Score }
 import ../state/focus
 import ../state/study
-
-live day_standings = comparison.standings(study.report, focus.all_pitches)
 
 pub view Details() {
   <section class="panel details" aria-label="Moment" tabindex="-1">
@@ -60,7 +57,7 @@ view PitchFigures(position: Size) {
     <Figure label="Came in after it ended" text={study.report.late_orders(position).with_commas()}/>
     <AirtimeFigures aired={score.airtime}/>
   </dl>
-  if @day_standings.first_where(it => it.kind == pitch.kind)?.score.rate() is some(average) {
+  if focus.day_standings.first_where(it => it.kind == pitch.kind)?.score.rate() is some(average) {
     <p class="fine">"{pitch.kind.plural} averaged {average.to_fixed(1)} over the whole day."</p>
   }
 }

@@ -10,7 +10,7 @@ live commands = [
   Command { id: Shortcut.previous, label: "Pin the previous moment", keys: "p" },
   Command { id: Shortcut.unpin, label: "Let go of the pinned moment", keys: "escape" },
   Command { id: Shortcut.whole_day, label: "Show the whole day", keys: "w" },
-  Command { id: Shortcut.help, label: "Open this page", keys: "?" },
+  Command { id: Shortcut.help, label: "Show this help", keys: "?" },
 ]
 
 var listener = shortcuts.Listener()

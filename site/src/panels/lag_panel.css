@@ -9,5 +9,5 @@ text { font-size: 11px; text-anchor: middle; fill: var(--muted-foreground) }
 label { display: flex; justify-content: space-between; margin-bottom: -0.6rem }
 input { width: 100% }
 
-ul { margin: 0.5rem 0 0; padding: 0; list-style: none }
+ul { max-height: 16rem; overflow: auto; margin: 0.5rem 0 0; padding: 0; list-style: none }
 li { display: grid; justify-items: start; margin: 0.3rem 0 }

@@ -1,5 +1,6 @@
 // The evidence for the lag, and a slider to try another.
 import ../rules/clock { length_text, minute, time_text }
+import ../rules/comparison
 import ../rules/lag { Usual, longest_usual, shortest_usual }
 import ../rules/reveals { window }
 import ../state/focus
@@ -94,6 +95,9 @@ view LagSlider() {
   if study.tried_lag is none {
     <p class="fine">"Drag it to see whether the ranking depends on the lag."</p>
   } else {
+    <p class="fine" role="status">
+      "With this lag, over the whole day: {comparison.verdict(focus.day_standings)}"
+    </p>
     <button class="small" on.click={study.try_lag(none)}>"Go back to the estimate"</button>
   }
 }

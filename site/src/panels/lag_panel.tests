@@ -20,6 +20,12 @@ test "the panel shows the orders that the estimate rests on" {
   expect tab.texts(css(".details h2")) == ["Teaser"]
 }
 
+test "the slider has the verdict beside it" {
+  tab = open_small_day()
+  tab.type("Usual lag", "70")
+  expect tab.is_visible("With this lag, over the whole day: Countdowns moved viewers most.")
+}
+
 test "a lag that's only a guess says so, and why" {
   tab = open_day("9:00, Mop, price\n9:01, Mop, demo\n9:10, end", rush("Mop", 50, 120, 5))
   expect tab.is_visible("usual lag, guessed") and totals(tab)[3] == "3m"

@@ -13,21 +13,28 @@ live rows = focus.all_pitches.map(position => moment_rows.of_pitch(study.report,
 live kinds = Kind.all.map(kind => FilterOption { value: kind.name, label: kind.label })
 
 live columns = [
-  data_table.column("title", "Moment", width: 260, also_shows: ["product"]),
+  data_table.column("title", "Moment", cell_class: "wrap", also_shows: ["product"]),
   data_table.column("kind", "Kind", options: @kinds),
   data_table.column("start", "On air", searchable: false),
-  data_table.column("counted_minutes", "Minutes counted", searchable: false),
-  data_table.column("orders", "Credited", searchable: false),
+  data_table.column(
+    "counted_minutes",
+    "Minutes counted",
+    cell_class: "wide-only",
+    searchable: false,
+  ),
+  data_table.column("orders", "Credited", cell_class: "wide-only", searchable: false),
   data_table.column("rate", "Orders a minute", searchable: false),
 ]
 
 pub view MomentTable() {
+  var query = data_table.Query { page_size: 10 }
   live table = data_table.table(
     @rows,
     row => "{row.position}",
     @columns,
+    @query,
     default_sort: "-rate",
-    is_paged: false,
+    on.query: @query = value,
   )
 
   <section class="panel moments" aria-label="Moments">
@@ -38,12 +45,8 @@ pub view MomentTable() {
       </button>
     </header>
     <data_table.Toolbar table={@table}/>
-    <data_table.Table
-      table={@table}
-      label="The day's moments"
-      cell={Cell}
-      style.max-height="28rem"
-    />
+    <data_table.Table table={@table} label="The day's moments" cell={Cell}/>
+    <data_table.Footer table={@table}/>
   </section>
 }
 

@@ -12,5 +12,5 @@ small { font-size: 0.72rem; color: var(--muted-foreground) }
 .bar { height: 100%; border-radius: 3px; background: var(--kind) }
 .dot {
   position: absolute; top: 50%; width: 5px; height: 5px; translate: -50% -50%;
-  border-radius: 50%; background: var(--foreground); opacity: 0.7;
+  border-radius: 50%; background: var(--foreground); box-shadow: 0 0 0 1px var(--background);
 }

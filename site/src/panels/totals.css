@@ -11,7 +11,8 @@ dt { font-size: 0.8rem; font-weight: 400; color: var(--muted-foreground) }
 .apart dd { color: var(--primary-text) }
 
 @media (max-width: 700px) {
-  .totals { column-gap: 1.75rem }
-  .equals::before, .plus::before { left: -1.4rem }
-  dt { font-size: 0.72rem }
+  .totals { flex-wrap: nowrap; column-gap: 1.5rem }
+  .equals::before, .plus::before { top: -0.1rem; left: -1.4rem }
+  dd { font-size: 1.2rem; white-space: nowrap }
+  dt { font-size: 0.72rem; line-height: 1.25 }
 }

@@ -20,10 +20,14 @@ pub live pitches = comparison.pitches_in(study.report, @viewport.span(), @produc
 pub live best_rate =
   @pitches.filter_map(position => study.report.scores[position].rate()).max() else 0.0
 
+// The subject is the pitch whose figures are shown.
 pub var pinned: Size? = none
 pub live subject: Size? = if @pinned is none { study.day.pitch_at(@playhead) } else { @pinned }
 
+// These cover the whole day, for the products that are shown.
 pub live all_pitches = comparison.pitches_in(study.report, study.day.span, @product)
+pub live day_standings = comparison.standings(study.report, @all_pitches)
+
 live subject_start: Int = if @subject is some(position) { start_of(position) } else { @playhead }
 pub live previous: Size? = @all_pitches.last_where(position => start_of(position) < @subject_start)
 pub live next: Size? = @all_pitches.first_where(position => start_of(position) > @subject_start)
