@@ -41,7 +41,7 @@ pub spec fn seconds_with_stock(day: Day, pitch: Pitch) -> Int {
     .count(time => not day.is_sold_out(pitch.product, time))
 }
 
-spec fn is_stocked_from(day: Day, product: Product, time: Time) -> Bool {
+pub spec fn is_stocked_from(day: Day, product: Product, time: Time) -> Bool {
   every sellout in day.sellouts { sellout.product != product or sellout.span.end <= time }
 }
 

@@ -52,6 +52,12 @@ pub type Report {
   claim every position, pitch in @day.pitches {
     @scores[position].airtime.counted <= airtime.seconds_with_stock(@day, pitch) * everyone
   }
+  // And no airtime is let off unless the pitch's own product sells out.
+  claim every position, pitch in @day.pitches {
+    if airtime.is_stocked_from(@day, pitch.product, pitch.span.start) {
+      @scores[position].airtime.counted == (pitch.span.end - pitch.span.start) * everyone
+    }
+  }
 
 pub fn Report.new(take day: Day, take lag: Lag) -> Report {
   claim result.day == day

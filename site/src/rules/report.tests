@@ -1,3 +1,4 @@
+import ./day { Order }
 import ./fixtures { day_of, kettle, orders_of, pitch_of, quilt, sellout_of }
 
 test "a rate is the credited orders over the minutes on air" {
@@ -22,4 +23,16 @@ test "talking on after a sellout doesn't lower the rate" {
 
   // 531 of the 600 seconds count, as airtime.tests shows.
   expect rates == ["9.9", "9.9", "9.9"]
+}
+
+// The pitch prompts 60 orders a minute, and they come after the lag's mean of 69 seconds.
+test "a pitch keeps its rate wherever a sellout cuts off its callers" {
+  sold_out_at = each(15, 18, 20, 21, 100)
+  prompted = orders_of(kettle, 600, 10, 20).map(order => Order { ..order, time: order.time + 69 })
+  day = day_of(
+    [pitch_of(kettle, :countdown, 10, 20)],
+    orders: prompted.filter(order => order.time < sold_out_at * minute),
+    sellouts: [sellout_of(kettle, sold_out_at, 300)],
+  )
+  expect 59.5 < (Report(day, Lag(60)).scores[0].rate() else 0.0) < 61.5
 }
