@@ -1,5 +1,5 @@
 import test_tabs { BrowserTab, css }
-import ../driving { chart_x, open_small_day, shown_times }
+import ../driving { chart_x, open_day, open_small_day, rush, shown_times }
 
 with test_tabs
 
@@ -32,6 +32,15 @@ test "orders hang where they came in, in the color of their cause, one lag along
     == ["21-22: 10", "22-23: 10", "23-24: 10", "24-25: 10", "43-44: 20"]
   expect boxes(tab, ".received.kind-background") == ["21-22: 2"]
   expect boxes(tab, ".kind-countdown .ribbon")[0].starts_with("40-43:")
+}
+
+test "a column that's several minutes wide still shows orders per minute" {
+  tab = open_day("9:00, Mop, demo\n19:00, end", rush("Mop", 150, 600, 2))
+  tab.click("Whole day")
+  expect tab.texts(css(".readout p")) == ["09:10–09:15 150 orders came in, with Mop on air"]
+  expect tab.texts(css(".scale")) == ["15", "15", "30", "30"]
+  height = tab.bounding_boxes(css(".received")).sum(box => box.height)
+  expect (height / geometry.lane_height * 30.0).to_fixed(0) == "30"
 }
 
 test "the buttons zoom in, out and to the whole day" {

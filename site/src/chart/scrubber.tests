@@ -8,7 +8,12 @@ test "hovering traces a minute's orders back to the last product's pitch" {
   tab.point_at(css("#chart"), chart_x(tab, 24.5 / 60.0), 200.0)
   expect tab.texts(css(".readout p")) == ["09:24 10 orders came in, with Quilt on air"]
   expect tab.texts(css(".readout li")) == ["10 from the 09:20 Kettle demonstration"]
-  expect tab.count(css(".thread")) == 1
+
+  // The thread runs from the middle of the demonstration to the playhead.
+  (frame, thread) = (tab.bounding_box(css("#chart")), tab.bounding_box(css(".thread")))
+  playhead = tab.attribute(css(".playhead"), "x1")?.to_float() else panic("it's a number")
+  places = [thread.x - frame.x, thread.x + thread.width - frame.x, playhead]
+  expect places.map(x => (x / frame.width * 60.0).to_fixed(1)) == ["22.0", "24.5", "24.5"]
 }
 
 test "the slider scrubs too, over background orders and empty minutes" {

@@ -14,7 +14,8 @@ test "each kind is rated by its pooled airtime, without the sold-out minutes" {
   ]
   bars = tab.bounding_boxes(css(".standing .bar"))
   expect bars.map(bar => (30.0 * bar.width / bars[0].width).to_fixed(0)) == ["30", "12", "5", "31"]
-  expect tab.count(css(".kind-demonstration .dot")) == 2
+  dots = tab.bounding_boxes(css(".kind-demonstration .dot")).map(dot => dot.x + dot.width / 2.0)
+  expect dots.map(x => (30.0 * (x - bars[0].x) / bars[0].width).to_fixed(0)) == ["10", "20"]
 }
 
 test "the comparison follows the zoom" {
