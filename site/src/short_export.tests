@@ -1,0 +1,95 @@
+// Days whose orders stop before their callers have. The lag is the guessed 3 minutes.
+import test_tabs { BrowserTab, css }
+import ./driving { open_day, rush, totals }
+import ./rules/clock { hour, minute }
+
+with test_tabs
+
+const fryer_show = "14:00, Fryer, demo\n14:16, Fryer, countdown\n14:20, end"
+const mop_show = "9:00, Mop, demo\n9:10, end"
+const mop_and_quilt_show = "9:00, Mop, demo\n9:10, Quilt, testimonial\n9:15, end"
+
+// Ten orders a minute from 14:03, and then this many at twenty a minute from 14:19.
+fn fryer_orders(closing: Int) -> Text {
+  rush("Fryer", 160, 5 * hour + 3 * minute, 6) + rush("Fryer", closing, 5 * hour + 19 * minute, 3)
+}
+
+// Twelve orders a minute, from 9:03:00 to 9:09:55.
+fn mop_orders() -> Text { rush("Mop", 84, 3 * minute, 5) }
+
+type Row { minutes: Text, orders: Int, rate: Text }
+
+// Reads back the table's row for the one moment of this kind.
+fn row_of(tab: BrowserTab, kind: Str) -> Row {
+  [_, _, _, minutes, orders, rate] =
+    tab.texts(css(".moments tr:has(.kind-{kind}) > *")) else panic("a row has six cells")
+
+  Row { minutes, orders: orders.to_int() else panic("it's a number"), rate: rate.cut_text(" ±").0 }
+}
+
+fn Row.is_rated(self, low: F64, high: F64) -> Bool {
+  @rate.to_float() is some(rate) and low <= rate <= high
+}
+
+fn downloaded(tab: BrowserTab) -> List<Text> {
+  tab.click("Download CSV")
+  tab.downloads()[0].text().lines().map(line => "{line}")
+}
+
+test "a closing countdown is rated by the airtime whose callers had time to order" {
+  tab = open_day(fryer_show, fryer_orders(20))
+  (demo, countdown) = (row_of(tab, "demonstration"), row_of(tab, "countdown"))
+  expect totals(tab)[0] == "180"
+  expect countdown.minutes == "1.1 of 4.0" and countdown.is_rated(17.0, 25.0)
+  expect demo.minutes == "15.4 of 16.0" and demo.is_rated(9.5, 11.0)
+  expect tab.texts(css("#verdict")) != ["Demonstrations moved viewers most."]
+  expect tab.texts(css(".credited text")) == [demo.rate, countdown.rate]
+  expect tab.texts(css(".standing b")) == [countdown.rate, demo.rate]
+}
+
+test "with the later orders too, all of the countdown counts" {
+  tab = open_day(fryer_show, "{fryer_orders(80)}14:40:00, Fryer")
+  expect totals(tab) == ["241", "239", "2", "3m"]
+  expect row_of(tab, "demonstration") == Row { minutes: "16.0", orders: 163, rate: "10.2" }
+  expect row_of(tab, "countdown") == Row { minutes: "4.0", orders: 76, rate: "19.0" }
+  expect tab.count(css(".cautions")) == 0
+}
+
+test "a short show's only pitch keeps its orders, and its airtime follows the lag" {
+  tab = open_day(mop_show, mop_orders())
+  demo = row_of(tab, "demonstration")
+  expect demo.orders >= 80 and demo.minutes == "6.5 of 10.0"
+  tab.type("Usual lag", "60")
+  expect row_of(tab, "demonstration").minutes == "8.8 of 10.0"
+}
+
+test "a pitch after the last order isn't rated, and changes nothing before it" {
+  tab = open_day(mop_and_quilt_show, mop_orders())
+  demo = row_of(tab, "demonstration")
+  expect row_of(tab, "testimonial") == Row { minutes: "0.0 of 5.0", orders: 0, rate: "Not rated" }
+  expect demo.orders >= 80 and demo.minutes == "6.5 of 10.0"
+  expect tab.texts(css("#verdict")) == ["Too few kinds of moment to compare."]
+  expect tab.count(css(".credited")) == 1 and tab.count(css(".sellout")) == 0
+  expect downloaded(tab)[2] == "09:10,Quilt,Testimonial,Testimonial,0,5.00,0.00,,"
+}
+
+test "one late order, wherever it's listed and whatever it's for, shows that a silence was real" {
+  tab = open_day(mop_and_quilt_show, "9:40:00, Mop\n{mop_orders()}")
+  expect totals(tab) == ["85", "84", "1", "3m"]
+  expect row_of(tab, "demonstration") == Row { minutes: "10.0", orders: 84, rate: "8.4" }
+  expect row_of(tab, "testimonial") == Row { minutes: "5.0", orders: 0, rate: "0.0" }
+  expect tab.count(css(".cautions")) == 0
+}
+
+test "callers who'd have found the stock gone anyway aren't taken off again" {
+  tab = open_day("{mop_show}\n9:08, Mop, sold out", mop_orders())
+  expect totals(tab) == ["84", "60", "24", "3m"]
+  expect row_of(tab, "demonstration").minutes == "4.6 of 10.0"
+  expect tab.count(css(".cautions")) == 0
+}
+
+test "a sellout and the list's end can each take a part of one pitch" {
+  tab = open_day("{mop_show}\n9:05, Mop, sold out\n9:07, Mop, back in stock", mop_orders())
+  demo = row_of(tab, "demonstration")
+  expect 55 <= demo.orders <= 60 and demo.minutes == "3.5 of 10.0"
+}
