@@ -45,6 +45,21 @@ pub spec fn is_stocked_from(day: Day, product: Product, time: Time) -> Bool {
   every sellout in day.sellouts { sellout.product != product or sellout.span.end <= time }
 }
 
+pub spec fn seconds_until_last_order(day: Day, pitch: Pitch) -> Int {
+  last = day.orders.last() else return 0
+  range_list(pitch.span.start, pitch.span.end).count(time => time <= last.time)
+}
+
+// Each second, by the share of its callers who'd have ordered when the last order's second ends.
+pub spec fn answered_in_time(day: Day, pitch: Pitch, lag: Lag) -> Int {
+  last = day.orders.last() else return 0
+  range_list(pitch.span.start, pitch.span.end).sum(time => lag.within(last.time + 1 - time))
+}
+
+pub spec fn orders_outlast(day: Day, pitch: Pitch, lag: Lag) -> Bool {
+  day.orders.last() is some(last) and last.time + 1 >= pitch.span.end + 5 * lag.usual
+}
+
 // The share of the callers prompted at `time` who'll get through while the product is sold out.
 fn share_turned_away(day: Day, product: Product, time: Time, lag: Lag) -> Share {
   claim if is_stocked_from(day, product, time) { result == 0 }

@@ -52,9 +52,22 @@ pub type Report {
   claim every position, pitch in @day.pitches {
     @scores[position].airtime.counted <= airtime.seconds_with_stock(@day, pitch) * everyone
   }
-  // And no airtime is let off unless the pitch's own product sells out.
+  // Nor does time after the last order, or the airtime whose callers would have come then.
+  claim every position, pitch in @day.pitches {
+    @scores[position].airtime.counted <= airtime.seconds_until_last_order(@day, pitch) * everyone
+  }
+  claim every position, pitch in @day.pitches {
+    @scores[position].airtime.counted <= airtime.answered_in_time(@day, pitch, @lag)
+  }
+  // And no other airtime is let off unless the pitch's own product sells out.
   claim every position, pitch in @day.pitches {
     if airtime.is_stocked_from(@day, pitch.product, pitch.span.start) {
+      @scores[position].airtime.counted == airtime.answered_in_time(@day, pitch, @lag)
+    }
+  }
+  claim every position, pitch in @day.pitches {
+    if airtime.is_stocked_from(@day, pitch.product, pitch.span.start)
+        and airtime.orders_outlast(@day, pitch, @lag) {
       @scores[position].airtime.counted == (pitch.span.end - pitch.span.start) * everyone
     }
   }

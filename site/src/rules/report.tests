@@ -1,5 +1,5 @@
-import ./day { Order }
-import ./fixtures { day_of, kettle, orders_of, pitch_of, quilt, sellout_of }
+import ./day { Order, Pitch }
+import ./fixtures { day_of, kettle, minutes, orders_of, pitch_of, quilt, sellout_of }
 
 test "a rate is the credited orders over the minutes on air" {
   pitches = [pitch_of(kettle, :countdown, 10, 12), pitch_of(quilt, :countdown, 12, 20)]
@@ -35,4 +35,49 @@ test "a pitch keeps its rate wherever a sellout cuts off its callers" {
     sellouts: [sellout_of(kettle, sold_out_at, 300)],
   )
   expect 59.5 < (Report(day, Lag(60)).scores[0].rate() else 0.0) < 61.5
+}
+
+type Minutes = Int where 1 <= it <= 40
+type ShortUsual = Int where 15 <= it <= 240
+
+// The orders of a pitch that prompts one a second, from callers who follow the lag exactly.
+fn steady_orders(pitch: Pitch, lag: Lag) -> List<Order> {
+  var orders = List<Order>(), due = 0.5
+  for time in pitch.span.start..pitch.span.end + lag.longest() {
+    due += lag.echo(pitch.span, time)
+    while F64(orders.size + 1) <= due { orders.push(Order { time, product: pitch.product }) }
+  }
+
+  orders
+}
+
+test "a pitch keeps its rate wherever the list is cut" (
+  length: Minutes,
+  cut: Minutes,
+  usual: ShortUsual,
+) {
+  (pitch, lag) = (pitch_of(kettle, :countdown, 0, 2 + length), Lag(usual))
+  orders = steady_orders(pitch, lag).filter(order => order.time < 2 * usual + cut * minute)
+  expect 57.0 < (Report(day_of([pitch], orders: orders), lag).scores[0].rate() else 0.0) < 63.0
+}
+
+// The trickle is there so that the background has a share to lose.
+test "whatever airs after the last order, no order moves and no rate changes" (
+  cut: Minutes,
+  overrun: Minutes,
+  usual: ShortUsual,
+) {
+  end = 20 + cut
+  orders = orders_of(kettle, 4 * end, 0, end) + orders_of(kettle, 10 * (end - 12), 12, end)
+  opening = pitch_of(kettle, :demonstration, 10, 20)
+  on_time = [opening, pitch_of(kettle, :countdown, 20, end)]
+  running_on = [
+    opening,
+    pitch_of(kettle, :countdown, 20, end + overrun),
+    pitch_of(kettle, :talk, end + overrun, 300),
+  ]
+  short = Report(Day { ..day_of(on_time, orders: orders), span: minutes(0, end) }, Lag(usual))
+  long = Report(day_of(running_on, orders: orders), Lag(usual))
+  expect long.scores.map(it => it.rate()) == short.scores.map(it => it.rate()) + [none]
+  expect long.credits == short.credits
 }
