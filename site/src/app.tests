@@ -17,9 +17,9 @@ test "her own day is still there after a sample, and after a reload" {
   tab.click("Saturday at home")
   expect totals(tab)[0] == "4,650"
   tab.click("Your day")
-  expect totals(tab)[0] == "183"
+  expect totals(tab)[0] == "184"
   tab.reload()
-  expect totals(tab)[0] == "183"
+  expect totals(tab)[0] == "184"
 }
 
 test "a whole channel's day, with 470 moments and 47,000 orders" {
@@ -57,7 +57,7 @@ test "a day that's saved in another tab doesn't disturb this one until it's relo
   other.click("Edit your day")
   other.type(css("textarea[aria-label=Orders]"), "9:05, Kettle")
   other.click("Chart it")
-  expect totals(tab)[0] == "183" and tab.is_visible("Unpin")
+  expect totals(tab)[0] == "184" and tab.is_visible("Unpin")
   tab.reload()
   expect totals(tab)[0] == "1"
 }

@@ -10,7 +10,8 @@
 //   09:42 Kettle demonstration   1m   20 orders   20.0
 //   09:50 Quilt demonstration   10m   sold out throughout
 //
-// Two more orders come before their product's first pitch, and so are background.
+// Two more orders come before their product's first pitch, and so are background. So is one at
+// 09:59, which makes the list run on until all of those pitches' callers have ordered.
 import test_tabs { BrowserTab, css, open_tab }
 import ./rules/clock { hour, minute, time_text }
 
@@ -35,6 +36,7 @@ pub fn small_orders() -> Text {
     + rush("Quilt", 30, 25 * minute, 12)
     + rush("Quilt", 60, 41 * minute, 2)
     + rush("Kettle", 20, 43 * minute, 3)
+    + rush("Quilt", 1, 59 * minute, 1)
 }
 
 // Orders that begin this many seconds after nine o'clock, and come `gap` seconds apart.

@@ -30,7 +30,7 @@ test "orders hang where they came in, in the color of their cause, one lag along
   tab = open_small_day()
   expect boxes(tab, ".received.kind-demonstration")
     == ["21-22: 10", "22-23: 10", "23-24: 10", "24-25: 10", "43-44: 20"]
-  expect boxes(tab, ".received.kind-background") == ["21-22: 2"]
+  expect boxes(tab, ".received.kind-background") == ["21-22: 2", "59-60: 1"]
   expect boxes(tab, ".kind-countdown .ribbon")[0].starts_with("40-43:")
 }
 

@@ -24,7 +24,7 @@ test "a search finds a product's moments, a row pins one, and another day starts
   expect tab.value(css(".moments input[type=search]")) == ""
 }
 
-test "the download has the whole day, whatever is shown, and adds up to the 183 orders" {
+test "the download has the whole day, whatever is shown, and adds up to the 184 orders" {
   tab = open_small_day()
   tab.type("Product to show", "Quilt")
   tab.click("Download CSV")
@@ -35,6 +35,6 @@ test "the download has the whole day, whatever is shown, and adds up to the 183 
     "09:40,Quilt,Countdown,Hurry,60,2.00,2.00,30.00,9.69",
     "09:42,Kettle,Demonstration,Pouring,20,1.00,1.00,20.00,11.18",
     "09:50,Quilt,Demonstration,Folding,0,10.00,0.00,,",
-    ",,Background,,2,,,,",
+    ",,Background,,3,,,,",
   ]
 }

@@ -3,7 +3,7 @@ import ../driving { fill_in, open_day, open_small_day, small_moments, small_orde
 
 with test_tabs
 
-test "a pasted day is charted" { expect totals(open_small_day()) == ["183", "181", "2", "1m"] }
+test "a pasted day is charted" { expect totals(open_small_day()) == ["184", "181", "3", "1m"] }
 
 test "empty lists are refused, and the example fills them" {
   tab = open_tab("/")
@@ -23,10 +23,10 @@ test "a mistake in the running order can't be skipped" {
 
 test "a bad order is left out only if she says so, and the page goes on saying it" {
   tab = open_day(small_moments, "{small_orders()}noon, Kettle")
-  expect tab.texts(css(".problems p")) == ["Line 184: “noon” isn't a time, such as 14:05:30."]
+  expect tab.texts(css(".problems p")) == ["Line 185: “noon” isn't a time, such as 14:05:30."]
   tab.click("Leave out 1 line")
-  expect totals(tab)[0] == "183"
-  expect tab.has_text(css(".cautions"), "1 line of your orders, starting at line 184")
+  expect totals(tab)[0] == "184"
+  expect tab.has_text(css(".cautions"), "1 line of your orders, starting at line 185")
 }
 
 test "the offer to leave lines out goes once the lists change" {
@@ -56,7 +56,7 @@ test "files can be dropped on the lists, if they're text" {
   expect tab.has_text(role(:alert), "That file isn't text.")
   tab.drop_files(css(".list-field:last-child"), ["orders.csv"])
   tab.click("Chart it")
-  expect totals(tab)[0] == "183"
+  expect totals(tab)[0] == "184"
 }
 
 test "a day that can't be saved is still charted" {
@@ -64,7 +64,7 @@ test "a day that can't be saved is still charted" {
   tab.set_storage_full(true)
   fill_in(tab, small_moments, small_orders())
   tab.click("Chart it")
-  expect totals(tab)[0] == "183"
+  expect totals(tab)[0] == "184"
 }
 
 test "a forgotten day doesn't come back" {

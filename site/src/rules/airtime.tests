@@ -1,10 +1,10 @@
-import ./day { Sellout }
-import ./fixtures { day_of, kettle, minutes, pitch_of, quilt, sellout_of }
+import ./day { Order, Sellout }
+import ./fixtures { closing_order, day_of, kettle, minutes, pitch_of, quilt, sellout_of }
 
 // The counted, sold-out and turned-away seconds of a pitch from minute 10 to minute 20.
 fn parts(sellouts: [Sellout]) -> List<Int> {
   pitch = pitch_of(kettle, :demonstration, 10, 20)
-  airtime = of_pitch(day_of([pitch], sellouts: sellouts), pitch, Lag(60))
+  airtime = of_pitch(day_of([pitch], orders: closing_order(), sellouts: sellouts), pitch, Lag(60))
   [airtime.counted, airtime.sold_out, airtime.turned_away].map(whole_seconds)
 }
 
@@ -28,4 +28,45 @@ test "a sellout splits a pitch into the parts that had stock" {
   pitch = pitch_of(kettle, :demonstration, 10, 20)
   day = day_of([pitch], sellouts: [sellout_of(kettle, 12, 15), sellout_of(kettle, 19, 30)])
   expect stocked_spans(day, pitch) == [minutes(10, 12), minutes(15, 19)]
+}
+
+// Follows each second's callers to the second in which they get through.
+fn follow_callers(day: Day, pitch: Pitch, lag: Lag) -> Airtime {
+  var airtime = Airtime {}
+  for prompted in pitch.span.start..pitch.span.end {
+    for delay in 0..lag.longest() {
+      callers = lag.within(delay + 1) - lag.within(delay)
+      if day.is_sold_out(pitch.product, prompted) {
+        airtime.sold_out += callers
+      } else if day.is_sold_out(pitch.product, prompted + delay) {
+        airtime.turned_away += callers
+      } else if day.orders.all(order => order.time < prompted + delay) {
+        airtime.after_list += callers
+      } else {
+        airtime.counted += callers
+      }
+    }
+  }
+
+  airtime
+}
+
+type Second = Int where 0 <= it <= 160
+type Gap = Int where 0 <= it <= 50
+type Shortage { stocked_for: Gap, length: Gap, is_kettle: Bool }
+type Shortages = List<Shortage> where it.size <= 4
+
+test "every caller is counted or taken off exactly once" (last: Second, shortages: Shortages) {
+  var sellouts = List<Sellout>()
+  for shortage in shortages {
+    start = (sellouts.last()?.span.end else 0) + shortage.stocked_for
+    sellouts.push(Sellout {
+      span: Span { start, end: start + 1 + shortage.length },
+      product: if shortage.is_kettle { kettle } else { quilt },
+    })
+  }
+
+  pitch = Pitch { span: Span { start: 20, end: 80 }, product: kettle, kind: :demonstration }
+  day = day_of([pitch], orders: [Order { time: last, product: quilt }], sellouts: sellouts)
+  expect of_pitch(day, pitch, Lag(15)) == follow_callers(day, pitch, Lag(15))
 }

@@ -1,4 +1,4 @@
-import ./fixtures { day_of, kettle, minutes, orders_of, pitch_of, quilt, sellout_of }
+import ./fixtures { closing_order, day_of, kettle, minutes, orders_of, pitch_of, quilt, sellout_of }
 import ./lag { Lag }
 
 // The demonstration has ten minutes and the countdown has two. The testimonial has no stock.
@@ -8,8 +8,9 @@ fn report_with(demonstration_orders: Size, countdown_orders: Size) -> Report {
     pitch_of(quilt, :countdown, 10, 12),
     pitch_of(quilt, :testimonial, 60, 65),
   ]
-  orders =
-    orders_of(kettle, demonstration_orders, 3, 13) + orders_of(quilt, countdown_orders, 13, 15)
+  orders = orders_of(kettle, demonstration_orders, 3, 13)
+    + orders_of(quilt, countdown_orders, 13, 15)
+    + closing_order()
   Report(day_of(pitches, orders: orders, sellouts: [sellout_of(quilt, 50, 70)]), Lag(180))
 }
 

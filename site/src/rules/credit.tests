@@ -1,5 +1,5 @@
 import ./airtime
-import ./fixtures { day_of, kettle, orders_of, pitch_of, quilt, sellout_of }
+import ./fixtures { closing_order, day_of, kettle, orders_of, pitch_of, quilt, sellout_of }
 
 // The orders that each pitch gets, and then the background's.
 fn totals(day: Day) -> List<Int> {
@@ -26,7 +26,8 @@ test "orders before a pitch, as it begins or long after it are background" {
 
 test "a rush goes to the pitch one lag earlier, and not to the one on air" {
   pitches = [pitch_of(kettle, :demonstration, 10, 12), pitch_of(kettle, :talk, 12, 18)]
-  expect totals(day_of(pitches, orders: orders_of(kettle, 40, 13, 15))) == [40, 0, 0]
+  orders = orders_of(kettle, 40, 13, 15) + closing_order()
+  expect totals(day_of(pitches, orders: orders)) == [40, 0, 1]
 }
 
 test "a steady trickle stays in the background while a pitch is on" {

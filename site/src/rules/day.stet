@@ -1,5 +1,5 @@
 // What happened on one broadcast day: what was on air, what was ordered and what was sold out.
-import ./clock { Span, Time }
+import ./clock { Span, Time, full_day }
 
 pub table Kind  | label: Str      | plural: Str {
   demonstration | "Demonstration" | "Demonstrations"
@@ -39,6 +39,12 @@ pub fn Day.is_sold_out(self, product: Product, time: Int) -> Bool {
   }
 
   @sellouts.any(sellout => sellout.product == product and sellout.span.has(time))
+}
+
+// A list can't say when it was cut, so it's taken to end with the second of its latest order.
+// Nothing is known from this time on, and without an order nothing is known at all.
+pub fn Day.list_end(self) -> Int {
+  if @orders.last() is some(last) { last.time + 1 } else { -full_day }
 }
 
 // Returns the position of the pitch that's on air.

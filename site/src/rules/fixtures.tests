@@ -21,6 +21,9 @@ pub fn orders_of(product: Product, count: Size, start: Int, end: Int) -> List<Or
   List.filled_by(count, i => Order { time: span.start + span.seconds() * i / count, product })
 }
 
+// An order in the day's last minute, which shows that the silence before it was real.
+pub fn closing_order() -> List<Order> { orders_of(quilt, 1, 299, 300) }
+
 pub fn day_of(pitches: [Pitch], orders: [Order] = [], sellouts: [Sellout] = []) -> Day {
   Day {
     span: Span { start: 0, end: 5 * hour },

@@ -24,6 +24,7 @@ pub type Lag {
   // The share that has ordered after each whole second.
   shares: List<Share>,
 }
+  claim @shares.size == @usual * patience
 
 pub fn Lag.new(usual: Usual, sharpness: F64 = typical_sharpness) -> Lag {
   at_cutoff = curve(F64(patience), sharpness)

@@ -4,6 +4,7 @@
 // the current pulls, and then sets each pull to its share divided by its airtime.
 import ./airtime { Airtime }
 import ./causes { Cause }
+import ./clock { Span }
 import ./day { Day, Order, Product }
 import ./lag { Lag, everyone }
 
@@ -80,9 +81,12 @@ fn divide(edit orders: [F64], seconds: [F64]) {
   for i in 0..orders.size { orders[i] /= max(seconds[i], 1.0) }
 }
 
+// The background is judged, as a pitch is, only by the time that the list of orders covers.
 fn seconds_in_stock(day: Day, product: Product) -> Int {
+  if day.orders.is_empty() { return 0 }
+  listed = Span { start: day.span.start, end: day.list_end() }
   sellouts = day.sellouts.filter(sellout => sellout.product == product)
-  day.span.seconds() - sellouts.sum(sellout => sellout.span.shared_with(day.span)?.seconds() else 0)
+  listed.seconds() - sellouts.sum(sellout => sellout.span.shared_with(listed)?.seconds() else 0)
 }
 
 // Orders that came during a sellout are left out, as the time itself is.

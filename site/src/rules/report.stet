@@ -115,6 +115,7 @@ pub fn Report.pooled(self, positions: [Size]) -> Score {
     total.airtime.counted += score.airtime.counted
     total.airtime.sold_out += score.airtime.sold_out
     total.airtime.turned_away += score.airtime.turned_away
+    total.airtime.after_list += score.airtime.after_list
   }
 
   total
@@ -127,8 +128,20 @@ pub proof fn sold_out_pitch_is_unrated(report: Report, position: Size) {
   claim report.scores[position].rate() is none
 }
 
-// However much time a sellout takes, the rate is that of the time which is left.
-pub proof fn rate_ignores_sellouts(score: Score, sold_out: Int, turned_away: Int) {
-  spec longer = Airtime { counted: score.airtime.counted, sold_out, turned_away }
+// So is a pitch that began after the last order.
+pub proof fn pitch_after_list_is_unrated(report: Report, position: Size) {
+  require position < report.scores.size
+  require every order in report.day.orders { order.time < report.day.pitches[position].span.start }
+  claim report.scores[position].rate() is none
+}
+
+// However much time a sellout or the list's end takes, the rate is that of the time which is left.
+pub proof fn rate_ignores_lost_time(
+  score: Score,
+  sold_out: Int,
+  turned_away: Int,
+  after_list: Int,
+) {
+  spec longer = Airtime { counted: score.airtime.counted, sold_out, turned_away, after_list }
   claim identical(Score { ..score, airtime: longer }.rate(), score.rate())
 }
