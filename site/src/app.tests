@@ -48,6 +48,7 @@ test "the smallest day there can be still draws" {
   tab = open_day("9:00, Mop, demo\n9:00:01, end", "9:00")
   expect totals(tab) == ["1", "0", "1", "3m"]
   expect tab.texts(css(".standing b")) == ["Not rated"] and tab.count(css(".received")) == 1
+  expect tab.texts(css(".details .rate")) == ["Not rated Too little airtime"]
 }
 
 test "a day that's saved in another tab doesn't disturb this one until it's reloaded" {

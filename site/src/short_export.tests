@@ -31,6 +31,12 @@ fn Row.is_rated(self, low: F64, high: F64) -> Bool {
   @rate.to_float() is some(rate) and low <= rate <= high
 }
 
+// Pins a moment, and reads back the lines about its airtime.
+fn airtime_lines(tab: BrowserTab, title: Str) -> List<Text> {
+  tab.click(css(".row-link", text: title))
+  tab.texts(css(".details dl div"))[2..]
+}
+
 fn downloaded(tab: BrowserTab) -> List<Text> {
   tab.click("Download CSV")
   tab.downloads()[0].text().lines().map(line => "{line}")
@@ -59,6 +65,8 @@ test "a short show's only pitch keeps its orders, and its airtime follows the la
   tab = open_day(mop_show, mop_orders())
   demo = row_of(tab, "demonstration")
   expect demo.orders >= 80 and demo.minutes == "6.5 of 10.0"
+  expect airtime_lines(tab, "Demonstration")
+    == ["Airtime counted 6m 30s", "Not counted: after the last order 3m 30s"]
   tab.type("Usual lag", "60")
   expect row_of(tab, "demonstration").minutes == "8.8 of 10.0"
 }
@@ -71,9 +79,12 @@ test "a pitch after the last order isn't rated, and changes nothing before it" {
   expect tab.texts(css("#verdict")) == ["Too few kinds of moment to compare."]
   expect tab.count(css(".credited")) == 1 and tab.count(css(".sellout")) == 0
   expect downloaded(tab)[2] == "09:10,Quilt,Testimonial,Testimonial,0,5.00,0.00,,"
+  expect airtime_lines(tab, "Testimonial")
+    == ["Airtime counted 0s", "Not counted: after the last order 5m"]
+  expect tab.texts(css(".details .rate")) == ["Not rated The list of orders ends too soon"]
 }
 
-test "one late order, wherever it's listed and whatever it's for, shows that a silence was real" {
+test "one late order, wherever it's listed, shows that any product's silence was real" {
   tab = open_day(mop_and_quilt_show, "9:40:00, Mop\n{mop_orders()}")
   expect totals(tab) == ["85", "84", "1", "3m"]
   expect row_of(tab, "demonstration") == Row { minutes: "10.0", orders: 84, rate: "8.4" }
@@ -85,6 +96,11 @@ test "callers who'd have found the stock gone anyway aren't taken off again" {
   tab = open_day("{mop_show}\n9:08, Mop, sold out", mop_orders())
   expect totals(tab) == ["84", "60", "24", "3m"]
   expect row_of(tab, "demonstration").minutes == "4.6 of 10.0"
+  expect airtime_lines(tab, "Demonstration") == [
+    "Airtime counted 4m 37s",
+    "Not counted: sold out 2m",
+    "Not counted: callers found it gone 3m 23s",
+  ]
   expect tab.count(css(".cautions")) == 0
 }
 
@@ -92,4 +108,10 @@ test "a sellout and the list's end can each take a part of one pitch" {
   tab = open_day("{mop_show}\n9:05, Mop, sold out\n9:07, Mop, back in stock", mop_orders())
   demo = row_of(tab, "demonstration")
   expect 55 <= demo.orders <= 60 and demo.minutes == "3.5 of 10.0"
+  expect airtime_lines(tab, "Demonstration") == [
+    "Airtime counted 3m 29s",
+    "Not counted: sold out 2m",
+    "Not counted: callers found it gone 1m 39s",
+    "Not counted: after the last order 2m 52s",
+  ]
 }

@@ -68,22 +68,23 @@ view Rate(score: Score) {
       <b>{rate.to_fixed(1)}</b>
       if score.margin() is some(margin) { " ±{margin.to_fixed(1)}" }
       " orders a minute"
-    } else {
+    } else if score.shortfall() is some(shortfall) {
       <b>"Not rated"</b>
-      " Too little airtime with stock"
+      " {shortfall.reason}"
     }
   </p>
 }
 
 view AirtimeFigures(aired: Airtime) {
-  (sold_out, turned_away) = (whole_seconds(aired.sold_out), whole_seconds(aired.turned_away))
-
   <Figure label="Airtime counted" text={length_text(whole_seconds(aired.counted))}/>
-  if sold_out > 0 {
-    <Figure label="Not counted: sold out" text={length_text(sold_out)}/>
-  }
-  if turned_away > 0 {
-    <Figure label="Not counted: callers found it gone" text={length_text(turned_away)}/>
+  <NotCounted why="sold out" seconds={whole_seconds(aired.sold_out)}/>
+  <NotCounted why="callers found it gone" seconds={whole_seconds(aired.turned_away)}/>
+  <NotCounted why="after the last order" seconds={whole_seconds(aired.after_list)}/>
+}
+
+view NotCounted(why: Str, seconds: Int) {
+  if seconds > 0 {
+    <Figure label="Not counted: {why}" text={length_text(seconds)}/>
   }
 }
 

@@ -23,7 +23,7 @@ test "the panel follows the playhead" {
   expect tab.texts(css(".details dd")) == ["40", "10", "4m"]
   expect tab.texts(css(".details .fine")) == ["Demonstrations averaged 12.0 over the whole day."]
   point(tab, 55.0)
-  expect tab.texts(css(".details b")) == ["Not rated"]
+  expect tab.texts(css(".details .rate")) == ["Not rated Too little airtime with stock"]
   expect tab.texts(css(".details dd")) == ["0", "0", "0s", "10m"]
   point(tab, 10.0)
   expect tab.is_visible("No pitch is on air here.")

@@ -25,6 +25,23 @@ pub fn Score.rate(self) -> F64? {
   F64(@orders) / @minutes()
 }
 
+pub table Shortfall | reason: Str {
+  too_short         | "Too little airtime"
+  no_stock          | "Too little airtime with stock"
+  list_ended        | "The list of orders ends too soon"
+}
+
+// Why a score has no rate. The stock is blamed only if no longer list could have made up for it.
+pub fn Score.shortfall(self) -> Shortfall? {
+  claim (result is none) == (@rate() is not none)
+
+  if @rate() is not none { return none }
+  with_stock = @airtime.counted + @airtime.after_list
+  aired = with_stock + @airtime.sold_out + @airtime.turned_away
+  if aired < fewest_seconds * everyone { return :too_short }
+  if with_stock < fewest_seconds * everyone { :no_stock } else { :list_ended }
+}
+
 // Roughly how far luck alone could have moved the rate. It's wider when orders are few, and when
 // they could as well have come from a neighboring pitch. samples.tests checks the factor.
 pub fn Score.margin(self) -> F64? {
@@ -63,6 +80,8 @@ pub type Report {
   claim every position, pitch in @day.pitches {
     if airtime.is_stocked_from(@day, pitch.product, pitch.span.start) {
       @scores[position].airtime.counted == airtime.answered_in_time(@day, pitch, @lag)
+        and @scores[position].airtime.sold_out == 0
+        and @scores[position].airtime.turned_away == 0
     }
   }
   claim every position, pitch in @day.pitches {
@@ -133,6 +152,17 @@ pub proof fn pitch_after_list_is_unrated(report: Report, position: Size) {
   require position < report.scores.size
   require every order in report.day.orders { order.time < report.day.pitches[position].span.start }
   claim report.scores[position].rate() is none
+}
+
+// Wherever the list ends, a pitch that had stock is never said to have lacked it.
+pub proof fn stocked_pitch_is_never_called_sold_out(report: Report, position: Size) {
+  require position < report.scores.size
+
+  spec pitch = report.day.pitches[position]
+
+  require airtime.is_stocked_from(report.day, pitch.product, pitch.span.start)
+
+  claim report.scores[position].shortfall() != Shortfall.no_stock
 }
 
 // However much time a sellout or the list's end takes, the rate is that of the time which is left.

@@ -81,3 +81,25 @@ test "whatever airs after the last order, no order moves and no rate changes" (
   expect long.scores.map(it => it.rate()) == short.scores.map(it => it.rate()) + [none]
   expect long.credits == short.credits
 }
+
+// The parts are in seconds.
+fn shortfall_of(counted: Int, sold_out: Int, turned_away: Int, after_list: Int) -> Text {
+  aired = Airtime {
+    counted: counted * everyone,
+    sold_out: sold_out * everyone,
+    turned_away: turned_away * everyone,
+    after_list: after_list * everyone,
+  }
+
+  Score { orders: 0, airtime: aired }.shortfall()?.name else "rated"
+}
+
+test shortfall_of {
+  10, 60, 60, 60 => "rated"
+  9, 0, 0, 0     => "too_short"
+  0, 0, 0, 9     => "too_short"
+  9, 0, 0, 1     => "list_ended"
+  0, 200, 90, 10 => "list_ended"
+  9, 0, 1, 0     => "no_stock"
+  4, 200, 0, 5   => "no_stock"
+}
