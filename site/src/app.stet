@@ -16,6 +16,7 @@ import ./rules/day { Kind }
 import ./samples/samples { Sample }
 import ./state/focus
 import ./state/shelf
+import ./state/study
 
 view Page() {
   <main on.keydown={help.press_key(event)}>
@@ -72,10 +73,10 @@ view DayPicker() {
 }
 
 view Cautions() {
-  if shelf.reading.cautions.is_empty() { return }
+  if study.cautions.is_empty() { return }
   <div class="cautions alert warning">
     <div>
-      for caution in shelf.reading.cautions { <p>{caution}</p> }
+      for caution in study.cautions { <p>{caution}</p> }
     </div>
   </div>
 }

@@ -6,10 +6,10 @@ with test_tabs
 
 test "the page opens on a sample day, and there's another to try" {
   tab = open_tab("/")
-  expect totals(tab) == ["4,650", "4,033", "617", "2m 47s"]
+  expect totals(tab) == ["4,650", "4,033", "617", "2m 47s"] and tab.count(css(".cautions")) == 0
   expect tab.count(css(".credited rect")) > 10 and tab.count(css(".received")) > 100
   tab.click("Late-night jewelry")
-  expect totals(tab) == ["1,710", "1,555", "155", "4m 39s"]
+  expect totals(tab) == ["1,710", "1,555", "155", "4m 39s"] and tab.count(css(".cautions")) == 0
 }
 
 test "her own day is still there after a sample, and after a reload" {

@@ -37,6 +37,11 @@ fn airtime_lines(tab: BrowserTab, title: Str) -> List<Text> {
   tab.texts(css(".details dl div"))[2..]
 }
 
+fn caution_at(time: Str) -> Text {
+  "The last order is at {time}, before some moments' callers had time to order. "
+    + "Their airtime isn't all counted, so try a longer export."
+}
+
 fn downloaded(tab: BrowserTab) -> List<Text> {
   tab.click("Download CSV")
   tab.downloads()[0].text().lines().map(line => "{line}")
@@ -51,6 +56,7 @@ test "a closing countdown is rated by the airtime whose callers had time to orde
   expect tab.texts(css("#verdict")) != ["Demonstrations moved viewers most."]
   expect tab.texts(css(".credited text")) == [demo.rate, countdown.rate]
   expect tab.texts(css(".standing b")) == [countdown.rate, demo.rate]
+  expect tab.texts(css(".cautions p")) == [caution_at("14:19:57")]
 }
 
 test "with the later orders too, all of the countdown counts" {
@@ -114,4 +120,25 @@ test "a sellout and the list's end can each take a part of one pitch" {
     "Not counted: callers found it gone 1m 39s",
     "Not counted: after the last order 2m 52s",
   ]
+}
+
+test "the caution follows the lag in use" {
+  tab = open_day(mop_show, mop_orders())
+  expect tab.texts(css(".cautions p")) == [caution_at("09:09:55")]
+  tab.type("Usual lag", "30")
+  expect tab.count(css(".cautions")) == 0
+}
+
+test "a list that stops hours early gets that caution alone, as nothing will look weak" {
+  tab = open_day("9:00, Mop, demo\n9:10, break\n11:00, Mop, countdown\n11:10, end", "9:05")
+  expect tab.texts(css(".cautions p")) == [caution_at("09:05")]
+}
+
+test "an order that's left out of the chart doesn't make the list run on" {
+  tab = open_day(
+    "2027-01-08 9:00, Mop, demo\n2027-01-08 9:10, end",
+    "2027-01-08 9:09:55\n2027-01-10 9:40",
+  )
+  tab.click("Leave out 1 line")
+  expect tab.texts(css(".cautions p"))[1..] == [caution_at("09:09:55")]
 }

@@ -143,7 +143,7 @@ fn cautions(day: Day, show: RunningOrder, lines: [OrderLine], left_out: [Problem
     found.push("{count} can only be background, as the product is never on air: {names}.")
   }
 
-  if misses_pitches(day) {
+  if begins_late(day) {
     found.push("The orders don't cover the whole running order, so some moments will look weak.")
   }
 
@@ -154,10 +154,9 @@ fn cautions(day: Day, show: RunningOrder, lines: [OrderLine], left_out: [Problem
   found
 }
 
-// An export that was cut short leaves a long silence at one end of the show.
-fn misses_pitches(day: Day) -> Bool {
-  (first, last) = (day.orders[0].time, day.orders[day.orders.size - 1].time)
-  day.pitches.any(pitch => not pitch.span.overlaps(first - hour / 2, last + hour / 2))
+// An export that begins late leaves a long silence at the start of the show.
+fn begins_late(day: Day) -> Bool {
+  day.pitches.any(pitch => pitch.span.end <= day.orders[0].time - hour / 2)
 }
 
 fn listed(names: Set<Text>) -> Text {

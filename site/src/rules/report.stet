@@ -117,6 +117,15 @@ pub fn Report.credited(self) -> Int {
   @scores.sum(score => score.orders)
 }
 
+// Whether any pitch loses over a tenth of its airtime because the list of orders ends.
+pub fn Report.is_cut_short(self) -> Bool {
+  for position, pitch in @day.pitches {
+    if @scores[position].airtime.after_list * 10 > pitch.span.seconds() * everyone { return true }
+  }
+
+  false
+}
+
 // How many of a pitch's orders came in after it had gone off the air.
 pub fn Report.late_orders(self, position: Size) -> Int {
   first_late = @day.orders.partition_point(order => order.time < @day.pitches[position].span.end)

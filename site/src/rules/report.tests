@@ -103,3 +103,13 @@ test shortfall_of {
   9, 0, 1, 0     => "no_stock"
   4, 200, 0, 5   => "no_stock"
 }
+
+// The list ends at minute 30:01. The lag's mean is 69 seconds, so a pitch up to minute 30 loses 68.
+test "a list is cut short if it takes over a tenth of any one pitch" {
+  cut_short = [18, 19].map(start => {
+    pitches = [pitch_of(kettle, :talk, 0, start), pitch_of(kettle, :countdown, start, 30)]
+    Report(day_of(pitches, orders: orders_of(quilt, 1, 30, 31)), Lag(60)).is_cut_short()
+  })
+
+  expect cut_short == [false, true]
+}

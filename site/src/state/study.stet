@@ -1,4 +1,5 @@
 // The day that's open, and all that's worked out from it.
+import ../rules/clock { time_text }
 import ../rules/lag { Lag, Usual }
 import ../rules/report { Report }
 import ../rules/reveals
@@ -13,5 +14,16 @@ pub live estimate = reveals.estimate(@day)
 
 pub live report =
   Report(@day, Lag(@tried_lag else @estimate.lag.usual, sharpness: @estimate.lag.sharpness))
+
+pub live cautions = shelf.reading.cautions + list_end_cautions()
+
+// This isn't among the reading's cautions, since it depends on the lag in use.
+fn list_end_cautions() -> List<Text> {
+  if not @report.is_cut_short() { return [] }
+  [
+    "The last order is at {time_text(@day.list_end() - 1)}, before some moments' callers had time to order. "
+      + "Their airtime isn't all counted, so try a longer export.",
+  ]
+}
 
 pub fn try_lag(usual: Usual?) { @tried_lag = usual }
