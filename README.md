@@ -30,6 +30,7 @@ are a table with a CSV download, and the evidence for the lag, with a slider to 
 - A moment lasts until the next moment, `break` or `end`, unless an End or Duration column says
   otherwise. `sold out` and `back in stock` don't interrupt it. An unknown kind counts as talk.
 - Each line of orders is one order. It needs a product, unless the show has only one.
+- Export the orders until well after the show, so that the closing pitch's callers are among them.
 - With a header row, columns can be in any order. Times may have dates and am/pm, and a show may run
   past midnight. Time zones are ignored, so both lists have to use the same clock.
 - A mistake in the running order has to be mended. An order that can't be read, or is from another
@@ -44,8 +45,17 @@ are a table with a CSV download, and the evidence for the lag, with a slider to 
 - **Each order goes whole** to one pitch or to the background, in proportion to how well each explains
   its timing. Nobody is taken to need over five times the usual lag.
 - **A sellout** takes off a pitch's sold-out airtime, and also the share of its earlier airtime whose
-  callers would have found the stock gone. Orders taken during a sellout are background. A pitch with
-  under 10 seconds left isn't rated.
+  callers would have found the stock gone. Orders taken during a sellout are background.
+- **The list of orders ends** with the second of its latest charted order, whatever the product, and
+  nothing is known after that. Each second of a pitch counts only by the share of its callers who, at
+  the lag in use, would have ordered by then and found stock. Orders are shared out on the same footing.
+  The time that's lost shows as "Not counted: after the last order", unless a sellout takes it anyway.
+  If a moment loses over a tenth of its airtime in this way, a caution suggests a longer export.
+- **A real silence at the very end looks like a cut,** since a list can't say when it was cut. So a
+  closing pitch that truly sold nothing may go unrated, or be rated too well. No such allowance is made
+  at the start of the list, or in estimating the lag.
+- **A pitch with under 10 seconds counted isn't rated.** Its figures give the first reason that fits:
+  it was that short, a sellout alone left that little, or the list ends too soon.
 - **A ± is a rough margin for luck,** and a winner is named only if its lead is wider than that. These
   are estimates from timing alone, and have been checked against simulated callers but no real ones.
 
@@ -58,8 +68,12 @@ These are proved for every day and every lag, in `site/src/rules/report.stet`.
 2. **Credited and background orders add up to the orders received,** and each pitch's total is the
    number of orders that were credited to it.
 3. **Minutes when the product was sold out never count against a pitch.** The airtime that's counted is
-   at most the time with stock, and a pitch with none is unrated, and not rated zero. If its product
-   is in stock from its start onward, all of its airtime counts.
+   at most the time with stock, and a pitch with none is unrated, and not rated zero.
+4. **Time after the last order never counts against a pitch.** The airtime that's counted is at most
+   the share whose callers would have ordered by then, and a pitch that begins later is unrated.
+5. **Nothing but its own product's sellout or the list's end takes airtime off a pitch.** If its product
+   is in stock from its start onward, exactly that share counts, and it's never said to have lacked
+   stock. If the list also runs on five times the usual lag past the pitch, all of its airtime counts.
 
 It's also proved that no zoom or drag can take the chart outside the day.
 
@@ -69,8 +83,13 @@ The rest is only tested:
   above. So each sample is replayed with 20 sets of simulated callers. Demonstrations, testimonials
   and countdowns each get within 5% of their true orders overall, and the ± covers the truth at least
   18 times in 20. The ± of a single moment isn't checked in that way.
-- **Reading the lists,** including the dates, product names and sellouts that the proofs take as given.
-- **The arithmetic** of the lag, the callers turned away, the rates and the ranking.
+- **That the list's end doesn't skew the credit.** On generated days, a steady pitch keeps its rate to
+  within 5% when the list is cut, and nothing that airs after the last order moves an order or a rate.
+- **That no caller is taken off twice** where a sellout meets the list's end. The airtime is compared
+  with a model that follows every caller.
+- **Reading the lists,** including the dates, product names and sellouts that the proofs take as given,
+  and the sorting that puts the latest order last.
+- **The arithmetic** of the lag, the callers turned away, the rates, the ranking and the caution.
 - **What's drawn.** Page tests read the figures, bars and download back from a day worked out by hand.
 
 ## The code
