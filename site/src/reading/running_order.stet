@@ -139,10 +139,14 @@ fn RunningOrder.add_sellout(edit self, line: Line) {
     if start < now {
       @sellouts.push(Sellout { span: Span { start, end: now }, product })
     }
-  } else if current is none {
+  } else {
     length = line.length else 0
     end = if length > 0 { min(now + length, forever) } else { forever }
-    @sellouts.push(Sellout { span: Span { start: now, end }, product })
+    if current is some(position) {
+      @sellouts[position].span.end = max(@sellouts[position].span.end, end)
+    } else {
+      @sellouts.push(Sellout { span: Span { start: now, end }, product })
+    }
   }
 }
 

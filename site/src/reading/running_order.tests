@@ -71,3 +71,64 @@ test "each mistake is named with its line" {
   )
   expect lines_of(text) == [message]
 }
+
+test "a sellout that's announced during another lasts as long as either" {
+  (end, expected) = each(("9:20", "09:20"), ("9:08", "09:10"), ("", "09:30"))
+  restock = if end.is_empty() { "9:30,,Quilt,back in stock" } else { "" }
+  text = """
+    Start,End,Product,Kind
+    9:00,9:40,Quilt,talk
+    9:05,9:10,Quilt,sold out
+    9:07,{end},Quilt,sold out
+    {restock}
+    """
+  expect lines_of(text) == ["09:00–09:40 Quilt talk", "09:05–{expected} Quilt sold out"]
+}
+
+// There are few minutes, so that lines often tie or overlap. A length of 0 is left blank.
+type Minute = Int where 0 <= it <= 6
+type StockLine { at: Minute, is_mop: Bool, is_restock: Bool, length: Minute }
+type StockLines = List<StockLine> where it.size <= 8
+
+// Plays the lines through a minute at a time, and knows nothing of spans. Returns whether the
+// product was sold out in each minute, or none if it's restocked while it has stock.
+fn play_stock(lines: [StockLine], is_mop: Bool) -> List<Bool>? {
+  var minutes = List<Bool>(), minutes_left = 0
+  for now in 0..15 {
+    for line in lines.filter(it => it.at == now and it.is_mop == is_mop) {
+      if line.is_restock and minutes_left == 0 { return none }
+      length = if line.length == 0 { 99 } else { line.length }
+      minutes_left = if line.is_restock { 0 } else { max(minutes_left, length) }
+    }
+
+    minutes.push(minutes_left > 0)
+    minutes_left = max(minutes_left - 1, 0)
+  }
+
+  minutes
+}
+
+test "stock lines in any order give just the minutes that they announce" (lines: StockLines) {
+  var text = "Time,Length,Product,Kind\n0:00,5:00,Mop,demo\n0:05,5:00,Quilt,demo\n"
+  var accepted = List<StockLine>()
+  for line in lines {
+    length = if line.length == 0 { "" } else { "{line.length}:00" }
+    product = if line.is_mop { "Mop" } else { "Quilt" }
+    kind = if line.is_restock { "back in stock" } else { "sold out" }
+    longer = "{text}0:0{line.at},{length},{product},{kind}\n"
+    order = parse(sheet.parse(longer), :day_first)
+    played = [true, false].filter_map(is_mop => play_stock(accepted + [line], is_mop))
+    expect order.problems.is_empty() == (played.size == 2)
+    if played.size < 2 { continue }
+
+    for number, minutes in played {
+      for now, is_out in minutes {
+        covering = order.sellouts.count(it => it.product == number and it.span.has(now * 60))
+        expect covering == if is_out { 1 } else { 0 }
+      }
+    }
+
+    text = longer
+    accepted.push(line)
+  }
+}
