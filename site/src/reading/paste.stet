@@ -8,9 +8,6 @@ import ./stamp { DateStyle, Stamp }
 
 const unnamed_product = "No product given"
 
-// Orders this near to the show belong with it, even if they're on another date.
-const margin = 2 * hour
-
 pub data Reading {
   // This is none unless the whole running order, and at least one order, could be read.
   day: Day? = none,
@@ -46,7 +43,7 @@ fn parse_as(moment_rows: Sheet, order_rows: Sheet, style: DateStyle) -> Reading 
     else return Reading { running_order_problems: show.problems, order_problems: problems }
 
   if show.date is none { show.date = likeliest_date(show, aired, lines) }
-  orders = place_orders(edit show, aired, lines, edit problems)
+  orders = place_orders(edit show, lines, edit problems)
   problems.sort_by(problem => problem.line)
   if orders.is_empty() { return Reading { order_problems: problems } }
 
@@ -96,20 +93,15 @@ fn likeliest_date(show: RunningOrder, aired: Span, lines: [OrderLine]) -> Date? 
 
 fn place_orders(
   edit show: RunningOrder,
-  aired: Span,
   lines: [OrderLine],
   edit problems: List<Problem>,
 ) -> List<Order> {
-  earliest = min(aired.start - margin, 0)
-  latest = max(aired.end + margin, aired.end.ceil_div(full_day) * full_day)
-
   // A bare time can be given a product only if there's just one, or it might go to another's pitch.
   unnamed: Text = if show.catalog.names is [only] { only } else { unnamed_product }
   var orders = List<Order>()
   for line in lines {
-    var placed = show.place(line.stamp)
-    if line.stamp.date is none and not (earliest <= placed < latest) { placed = line.stamp.seconds }
-    if earliest <= placed < latest {
+    placed = show.place_on_day(line.stamp)
+    if show.is_on_day(placed) {
       name = if line.product.is_empty() { unnamed } else { line.product }
       orders.push(Order { time: placed, product: show.catalog.find_or_add(name) })
     } else {

@@ -22,6 +22,26 @@ test "an order with no date is on the day of the show, however far from it" {
   expect orders_in(parse(morning, "23:00,Quilt")) == ["82800 Quilt"]
 }
 
+test "a sellout with no date is on the side of the show that it's written on" {
+  evening = "21:00,Kettle,demo\n21:20,end"
+  (moments, hours) = each(
+    ("{morning}\n22:00,Kettle,sold out", 22),
+    ("22:00,Kettle,sold out\n{morning}", -2),
+    ("8:00,Kettle,sold out\n{evening}", 8),
+    ("{evening}\n8:00,Kettle,sold out", 32),
+  )
+  expect parse(moments, "9:05,Kettle").day.map(day => day.sellouts[0].span.start) == hours * hour
+}
+
+test "a sellout that's near the show can be written on either side of it" {
+  (moments, hours) = each(
+    ("{morning}\n8:00,Kettle,sold out", 8),
+    (Text("0:30,Kettle,demo\n0:40,end\n23:00,Kettle,sold out"), -1),
+    ("1:00,Ring,sold out\n{late_show}", 25),
+  )
+  expect parse(moments, "9:05,Kettle").day.map(day => day.sellouts[0].span.start) == hours * hour
+}
+
 test "bare times go to the only product, but never to one of several" {
   expect orders_in(parse(late_show, "23:55")) == ["86100 Ring"]
   reading = parse(morning, "9:05\n9:06,Mop")

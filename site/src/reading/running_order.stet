@@ -11,9 +11,14 @@ import ./stamp { DateStyle, Stamp }
 // A sellout that's never restocked lasts until this time.
 const forever = 3 * full_day
 
+// A time this near to the show belongs with it, even if it's on another date.
+const margin = 2 * hour
+
 pub data RunningOrder {
   // The date of time zero, if the lines have dates.
   date: Date? = none,
+  // The number of the line that opens the show.
+  first_line: Int = 0,
   catalog: Catalog = Catalog(),
   pitches: List<Pitch> = [],
   sellouts: List<Sellout> = [],
@@ -73,6 +78,7 @@ fn parse_length(rows: Sheet, row: Row, start: Stamp, style: DateStyle) -> Int? {
 
 fn RunningOrder.add_pitches(edit self, lines: [Line]) {
   @date = lines.first()?.stamp.date
+  @first_line = lines.first()?.number else 0
   var starts = List<Time>()
   for line in lines {
     starts.push(@start_of(line, starts)) catch problem {
@@ -121,7 +127,7 @@ fn RunningOrder.add_pitch(edit self, line: Line, kind: Kind, start: Time, next: 
 
 // These lines don't interrupt what's on air, so they may be anywhere in the list.
 fn RunningOrder.add_sellouts(edit self, lines: [Line]) {
-  for line in lines.sorted_by(line => @place(line.stamp)) {
+  for line in lines.sorted_by(line => @stock_time(line)) {
     @add_sellout(line) catch problem { @problems.push(problem) }
   }
 }
@@ -129,7 +135,7 @@ fn RunningOrder.add_sellouts(edit self, lines: [Line]) {
 fn RunningOrder.add_sellout(edit self, line: Line) {
   product =
     @catalog.find(line.product) else fail line.problem("{quoted(line.product)} is never on air.")
-  now = @place(line.stamp)
+  now = @stock_time(line)
   if not (-full_day <= now < 2 * full_day) { fail line.problem("This is on another day.") }
 
   current = @sellouts.find_where(sellout => sellout.product == product and sellout.span.has(now))
@@ -150,6 +156,13 @@ fn RunningOrder.add_sellout(edit self, line: Line) {
   }
 }
 
+// Far from the show, 22:00 could be the night before or the night after. It's taken to be on the
+// show's own day, unless the other is nearer and the line is written on that side of the show.
+fn RunningOrder.stock_time(self, line: Line) -> Int {
+  nearest = @place(line.stamp)
+  if (nearest < 0) == (line.number < @first_line) { nearest } else { @place_on_day(line.stamp) }
+}
+
 // From the start of the first pitch to the end of the last.
 pub fn RunningOrder.span(self) -> Span? {
   Span { start: (try @pitches.first()).span.start, end: (try @pitches.last()).span.end }
@@ -162,6 +175,19 @@ pub fn RunningOrder.place(self, when: Stamp) -> Int {
   middle = @span()?.middle() else 0
   @dated(when)
     else (when.seconds + (middle - when.seconds + 12 * hour - 1).floor_div(full_day) * full_day)
+}
+
+// This is like `place`, but a time with no date is never put outside the day of the show.
+pub fn RunningOrder.place_on_day(self, when: Stamp) -> Int {
+  nearest = @place(when)
+  if when.date is none and not @is_on_day(nearest) { when.seconds } else { nearest }
+}
+
+pub fn RunningOrder.is_on_day(self, placed: Int) -> Bool {
+  aired = @span() else return false
+  earliest = min(aired.start - margin, 0)
+  latest = max(aired.end + margin, aired.end.ceil_div(full_day) * full_day)
+  earliest <= placed < latest
 }
 
 fn RunningOrder.dated(self, when: Stamp) -> Int? {
