@@ -7,6 +7,7 @@ import ./catalog { Catalog }
 import ./cue { Cue }
 import ./sheet { Problem, Row, Sheet, quoted }
 import ./stamp { DateStyle, Stamp }
+import ./stock { Notice }
 
 // A sellout that's never restocked lasts until this time.
 const forever = 3 * full_day
@@ -127,33 +128,31 @@ fn RunningOrder.add_pitch(edit self, line: Line, kind: Kind, start: Time, next: 
 
 // These lines don't interrupt what's on air, so they may be anywhere in the list.
 fn RunningOrder.add_sellouts(edit self, lines: [Line]) {
-  for line in lines.sorted_by(line => @stock_time(line)) {
-    @add_sellout(line) catch problem { @problems.push(problem) }
+  var notices = List<Notice>()
+  for line in lines {
+    notices.push(@notice_of(line)) catch problem { @problems.push(problem) }
+  }
+
+  followed = stock.follow(notices)
+  @sellouts = followed.sellouts
+  for notice in followed.unmatched {
+    name = quoted(@catalog.names[notice.product])
+    @problems.push(Problem { line: notice.line, message: "{name} hadn't sold out by then." })
   }
 }
 
-fn RunningOrder.add_sellout(edit self, line: Line) {
+fn RunningOrder.notice_of(self, line: Line) -> Notice {
   product =
     @catalog.find(line.product) else fail line.problem("{quoted(line.product)} is never on air.")
   now = @stock_time(line)
   if not (-full_day <= now < 2 * full_day) { fail line.problem("This is on another day.") }
-
-  current = @sellouts.find_where(sellout => sellout.product == product and sellout.span.has(now))
   if line.cue == :restocked {
-    position = current else fail line.problem("{quoted(line.product)} hadn't sold out by then.")
-    start = @sellouts.remove(position).span.start
-    if start < now {
-      @sellouts.push(Sellout { span: Span { start, end: now }, product })
-    }
-  } else {
-    length = line.length else 0
-    end = if length > 0 { min(now + length, forever) } else { forever }
-    if current is some(position) {
-      @sellouts[position].span.end = max(@sellouts[position].span.end, end)
-    } else {
-      @sellouts.push(Sellout { span: Span { start: now, end }, product })
-    }
+    return Notice { line: line.number, product, time: now, end: none }
   }
+
+  length = line.length else 0
+  end = if length > 0 { min(now + length, forever) } else { forever }
+  Notice { line: line.number, product, time: now, end }
 }
 
 // Far from the show, 22:00 could be the night before or the night after. It's taken to be on the

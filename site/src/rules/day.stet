@@ -23,6 +23,20 @@ pub data Order { time: Time, product: Product }
 
 pub data Sellout { span: Span, product: Product }
 
+pub spec fn is_covered(sellouts: [Sellout], product: Product, time: Int) -> Bool {
+  any sellout in sellouts {
+    sellout.product == product and sellout.span.start <= time and time < sellout.span.end
+  }
+}
+
+pub spec fn are_apart(sellouts: [Sellout]) -> Bool {
+  every i, a in sellouts {
+    every j, b in sellouts {
+      i == j or a.product != b.product or a.span.end <= b.span.start or b.span.end <= a.span.start
+    }
+  }
+}
+
 // Pitches and orders are in order of time, and one product's sellouts don't overlap. The span
 // covers them all.
 pub data Day {
@@ -34,9 +48,7 @@ pub data Day {
 }
 
 pub fn Day.is_sold_out(self, product: Product, time: Int) -> Bool {
-  claim result == any sellout in @sellouts {
-    sellout.product == product and sellout.span.start <= time and time < sellout.span.end
-  }
+  claim result == is_covered(@sellouts, product, time)
 
   @sellouts.any(sellout => sellout.product == product and sellout.span.has(time))
 }
