@@ -31,8 +31,8 @@ test "the download has the whole day, whatever is shown, and adds up to the 184 
   expect tab.downloads()[0].text().lines()[1..] == [
     "09:00,Kettle,Price reveal,Teaser,31,1.00,1.00,31.00,13.92",
     "09:20,Kettle,Demonstration,Boiling,40,4.00,4.00,10.00,3.95",
-    "09:24,Quilt,Testimonial,Maureen,30,6.00,6.00,5.00,2.29",
-    "09:40,Quilt,Countdown,Hurry,60,2.00,2.00,30.00,9.69",
+    "09:24,Quilt,Testimonial,Maureen,30,6.00,6.00,5.00,2.31",
+    "09:40,Quilt,Countdown,Hurry,60,2.00,2.00,30.00,9.70",
     "09:42,Kettle,Demonstration,Pouring,20,1.00,1.00,20.00,11.18",
     "09:50,Quilt,Demonstration,Folding,0,10.00,0.00,,",
     ",,Background,,3,,,,",

@@ -46,7 +46,8 @@ pub fn Score.shortfall(self) -> Shortfall? {
 // they could as well have come from a neighboring pitch. samples.tests checks the factor.
 pub fn Score.margin(self) -> F64? {
   if @chances <= 0.0 { return none }
-  2.5 * (try @rate()) / @chances.sqrt()
+  certainty = @chances / F64(@orders)
+  2.5 * (try @rate()) / (F64(@orders).sqrt() * certainty)
 }
 
 pub type Report {

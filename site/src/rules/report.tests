@@ -11,6 +11,13 @@ test "a rate is the credited orders over the minutes on air" {
   expect report.pooled([]).rate() is none
 }
 
+test "orders that are half as certain have twice the margin" {
+  aired = Airtime { counted: 5 * minute * everyone }
+  margins =
+    [100.0, 50.0, 0.0].map(chances => Score { orders: 100, airtime: aired, chances }.margin())
+  expect margins == [some(5.0), some(10.0), none]
+}
+
 test "talking on after a sellout doesn't lower the rate" {
   rates = [20, 25, 60].map(end => {
     day = day_of(
