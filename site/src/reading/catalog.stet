@@ -3,12 +3,15 @@ import unicode
 import ../rules/day { Product }
 
 pub type Catalog { pub readonly names: List<Text>, products: Map<Text, Product> }
+  claim every _, product in @products { product < @names.size }
 
 pub fn Catalog.new() -> Catalog { Catalog { names: [], products: Map() } }
 
 pub fn Catalog.find(self, name: Str) -> Product? { @products.get(key_of(name)) }
 
 pub fn Catalog.find_or_add(edit self, name: Str) -> Product {
+  claim result < @names.size and (old @names).is_prefix_of(@names)
+
   if @find(name) is some(product) { return product }
   @products[key_of(name)] = @names.size
   @names.push(name)

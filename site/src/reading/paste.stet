@@ -2,6 +2,7 @@
 import time { Date }
 import ../rules/clock { Span, full_day, hour }
 import ../rules/day { Day, Order }
+import ./catalog { Catalog }
 import ./running_order { RunningOrder }
 import ./sheet { Problem, Row, Sheet, quoted }
 import ./stamp { DateStyle, Stamp }
@@ -43,23 +44,12 @@ fn parse_as(moment_rows: Sheet, order_rows: Sheet, style: DateStyle) -> Reading 
     else return Reading { running_order_problems: show.problems, order_problems: problems }
 
   if show.date is none { show.date = likeliest_date(show, aired, lines) }
-  orders = place_orders(edit show, lines, edit problems)
+  var catalog = copy show.catalog
+  orders = place_orders(show, lines, edit catalog, edit problems)
   problems.sort_by(problem => problem.line)
   if orders.is_empty() { return Reading { order_problems: problems } }
 
-  span = Span {
-    start: min(aired.start, orders[0].time),
-    end: max(aired.end, orders[orders.size - 1].time + 1),
-  }
-
-  day = Day {
-    span,
-    products: show.catalog.names,
-    pitches: show.pitches,
-    orders,
-    sellouts: show.sellouts,
-  }
-
+  day = Day(aired, catalog.names, show.pitches, orders, show.sellouts)
   Reading { cautions: cautions(day, show, lines, problems), day, order_problems: problems }
 }
 
@@ -91,11 +81,16 @@ fn likeliest_date(show: RunningOrder, aired: Span, lines: [OrderLine]) -> Date? 
   votes.keys().max_by(date => votes.get(date) else 0)
 }
 
+// A product that's never on air is added to the catalog.
 fn place_orders(
-  edit show: RunningOrder,
+  show: RunningOrder,
   lines: [OrderLine],
+  edit catalog: Catalog,
   edit problems: List<Problem>,
 ) -> List<Order> {
+  claim every order in result { order.product < catalog.names.size }
+  claim (old catalog.names).is_prefix_of(catalog.names)
+
   // A bare time can be given a product only if there's just one, or it might go to another's pitch.
   unnamed: Text = if show.catalog.names is [only] { only } else { unnamed_product }
   var orders = List<Order>()
@@ -103,7 +98,7 @@ fn place_orders(
     placed = show.place_on_day(line.stamp)
     if show.is_on_day(placed) {
       name = if line.product.is_empty() { unnamed } else { line.product }
-      orders.push(Order { time: placed, product: show.catalog.find_or_add(name) })
+      orders.push(Order { time: placed, product: catalog.find_or_add(name) })
     } else {
       date = show.date.map(it => " ({it})") else ""
       problems.push(Problem {
@@ -113,7 +108,7 @@ fn place_orders(
     }
   }
 
-  orders.sorted_by(order => order.time)
+  orders
 }
 
 fn cautions(day: Day, show: RunningOrder, lines: [OrderLine], left_out: [Problem]) -> List<Text> {

@@ -2,7 +2,7 @@
 // lasts until the next line unless a column gives its end or its length.
 import time { Date }
 import ../rules/clock { Span, Time, full_day, hour }
-import ../rules/day { Kind, Pitch, Sellout }
+import ../rules/day { Kind, Pitch, Sellout, are_apart, run_in_turn }
 import ./catalog { Catalog }
 import ./cue { Cue }
 import ./sheet { Problem, Row, Sheet, quoted }
@@ -15,18 +15,21 @@ const forever = 3 * full_day
 // A time this near to the show belongs with it, even if it's on another date.
 const margin = 2 * hour
 
-pub data RunningOrder {
+pub type RunningOrder {
   // The date of time zero, if the lines have dates.
-  date: Date? = none,
+  pub date: Date? = none,
   // The number of the line that opens the show.
   first_line: Int = 0,
-  catalog: Catalog = Catalog(),
-  pitches: List<Pitch> = [],
-  sellouts: List<Sellout> = [],
+  pub readonly catalog: Catalog = Catalog(),
+  pub readonly pitches: List<Pitch> = [],
+  pub readonly sellouts: List<Sellout> = [],
   // The kinds that weren't recognized, and so were taken as talk.
-  unknown_kinds: Set<Text> = Set(),
-  problems: List<Problem> = [],
+  pub readonly unknown_kinds: Set<Text> = Set(),
+  pub readonly problems: List<Problem> = [],
 }
+  claim run_in_turn(@pitches) and are_apart(@sellouts)
+  claim every pitch in @pitches { pitch.product < @catalog.names.size }
+  claim every sellout in @sellouts { sellout.product < @catalog.names.size }
 
 type Line { number: Int, stamp: Stamp, length: Int?, product: Text, cue: Cue, note: Text }
 
@@ -78,10 +81,14 @@ fn parse_length(rows: Sheet, row: Row, start: Stamp, style: DateStyle) -> Int? {
 }
 
 fn RunningOrder.add_pitches(edit self, lines: [Line]) {
+  proved require @pitches.is_empty()
+
   @date = lines.first()?.stamp.date
   @first_line = lines.first()?.number else 0
   var starts = List<Time>()
   for line in lines {
+    invariant every i in 1..starts.size { starts[i - 1] <= starts[i] }
+
     starts.push(@start_of(line, starts)) catch problem {
       @problems.push(problem)
       return
@@ -89,6 +96,8 @@ fn RunningOrder.add_pitches(edit self, lines: [Line]) {
   }
 
   for i, line in lines {
+    invariant every pitch in @pitches { i == starts.size or pitch.span.end <= starts[i] }
+
     :pitch(kind) = line.cue else continue
     @add_pitch(line, kind, starts[i], starts.get(i + 1)) catch problem { @problems.push(problem) }
   }
@@ -110,6 +119,8 @@ fn RunningOrder.start_of(self, line: Line, earlier: [Time]) -> Time {
 }
 
 fn RunningOrder.add_pitch(edit self, line: Line, kind: Kind, start: Time, next: Time?) {
+  proved require every pitch in @pitches { pitch.span.end <= start }
+
   end = line.length.map(length => start + length)
     else next
     else fail line.problem("When does this end? Add a last line such as “21:00, end”.")

@@ -37,14 +37,64 @@ pub spec fn are_apart(sellouts: [Sellout]) -> Bool {
   }
 }
 
-// Pitches and orders are in order of time, and one product's sellouts don't overlap. The span
-// covers them all.
-pub data Day {
-  span: Span,
-  products: List<Text>,
-  pitches: List<Pitch>,
-  orders: List<Order>,
-  sellouts: List<Sellout>,
+pub spec fn run_in_turn(pitches: [Pitch]) -> Bool {
+  every later in 0..pitches.size {
+    every earlier in 0..later { pitches[earlier].span.end <= pitches[later].span.start }
+  }
+}
+
+spec fn come_in_turn(orders: [Order]) -> Bool {
+  every later in 0..orders.size {
+    every earlier in 0..later { orders[earlier].time <= orders[later].time }
+  }
+}
+
+pub type Day {
+  pub readonly span: Span,
+  pub readonly products: List<Text>,
+  pub readonly pitches: List<Pitch>,
+  pub readonly orders: List<Order>,
+  pub readonly sellouts: List<Sellout>,
+}
+  // Pitches and orders are in order of time, and only one pitch is on air at once.
+  claim run_in_turn(@pitches) and come_in_turn(@orders)
+  // One product's sellouts don't overlap.
+  claim are_apart(@sellouts)
+  // Every product is on the list.
+  claim every pitch in @pitches { pitch.product < @products.size }
+  claim every order in @orders { order.product < @products.size }
+  claim every sellout in @sellouts { sellout.product < @products.size }
+  // The span covers the pitches and the orders, though a sellout may run past it.
+  claim every pitch in @pitches {
+    @span.start <= pitch.span.start and pitch.span.end <= @span.end
+  }
+  claim every order in @orders { @span.start <= order.time < @span.end }
+
+// The orders may be in any order, and the day's span is widened to take them in.
+pub fn Day.new(
+  aired: Span,
+  take products: List<Text>,
+  take pitches: List<Pitch>,
+  take orders: List<Order>,
+  take sellouts: List<Sellout>,
+) -> Day {
+  proved require run_in_turn(pitches) and are_apart(sellouts)
+  proved require every pitch in pitches {
+    pitch.product < products.size
+      and aired.start <= pitch.span.start
+      and pitch.span.end <= aired.end
+  }
+
+  proved require every order in orders { order.product < products.size }
+  proved require every sellout in sellouts { sellout.product < products.size }
+  claim result.products == products and result.pitches == pitches and result.sellouts == sellouts
+  claim is_permutation(result.orders, old orders)
+
+  orders.sort_by(order => order.time)
+  var span = aired
+  if orders.first() is some(first) { span.start = min(span.start, first.time) }
+  if orders.last() is some(last) { span.end = max(span.end, last.time + 1) }
+  Day { span, products, pitches, orders, sellouts }
 }
 
 pub fn Day.is_sold_out(self, product: Product, time: Int) -> Bool {
@@ -56,6 +106,9 @@ pub fn Day.is_sold_out(self, product: Product, time: Int) -> Bool {
 // A list can't say when it was cut, so it's taken to end with the second of its latest order.
 // Nothing is known from this time on, and without an order nothing is known at all.
 pub fn Day.list_end(self) -> Int {
+  claim every order in @orders { order.time < result }
+  claim @orders.is_empty() or any order in @orders { order.time + 1 == result }
+
   if @orders.last() is some(last) { last.time + 1 } else { -full_day }
 }
 

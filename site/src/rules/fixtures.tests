@@ -1,5 +1,5 @@
 // Small days for tests, with their times in minutes.
-import ./clock { Span, hour, minute }
+import ./clock { Span, minute }
 import ./day { Day, Kind, Order, Pitch, Product, Sellout }
 
 pub const kettle = 0
@@ -24,12 +24,12 @@ pub fn orders_of(product: Product, count: Size, start: Int, end: Int) -> List<Or
 // An order in the day's last minute, which shows that the silence before it was real.
 pub fn closing_order() -> List<Order> { orders_of(quilt, 1, 299, 300) }
 
-pub fn day_of(pitches: [Pitch], orders: [Order] = [], sellouts: [Sellout] = []) -> Day {
-  Day {
-    span: Span { start: 0, end: 5 * hour },
-    products: ["Kettle", "Quilt"],
-    pitches,
-    orders: orders.sorted_by(order => order.time),
-    sellouts,
-  }
+pub fn day_of(
+  pitches: [Pitch],
+  orders: [Order] = [],
+  sellouts: [Sellout] = [],
+  end: Int = 300,
+) -> Day {
+  in_turn = pitches.sorted_by(pitch => pitch.span.start)
+  Day(minutes(0, end), ["Kettle", "Quilt"], in_turn, orders, sellouts)
 }

@@ -1,5 +1,5 @@
 import ./day { Order, Pitch }
-import ./fixtures { closing_order, day_of, kettle, minutes, orders_of, pitch_of, quilt, sellout_of }
+import ./fixtures { closing_order, day_of, kettle, orders_of, pitch_of, quilt, sellout_of }
 
 test "a rate is the credited orders over the minutes on air" {
   pitches = [pitch_of(kettle, :countdown, 10, 12), pitch_of(quilt, :countdown, 12, 20)]
@@ -83,7 +83,7 @@ test "whatever airs after the last order, no order moves and no rate changes" (
     pitch_of(kettle, :countdown, 20, end + overrun),
     pitch_of(kettle, :talk, end + overrun, 300),
   ]
-  short = Report(Day { ..day_of(on_time, orders: orders), span: minutes(0, end) }, Lag(usual))
+  short = Report(day_of(on_time, orders: orders, end: end), Lag(usual))
   long = Report(day_of(running_on, orders: orders), Lag(usual))
   expect long.scores.map(it => it.rate()) == short.scores.map(it => it.rate()) + [none]
   expect long.credits == short.credits

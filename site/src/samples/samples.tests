@@ -24,10 +24,11 @@ type Finding { kind: Kind, score: Score, truth: Int }
 // Plays a sample twenty times, with other callers each time.
 fn replay(sample: Sample) -> List<Finding> {
   show = running_order.parse(sheet.parse(sample.moments()), :day_first)
-  var day = day_of(sample), findings = List<Finding>()
+  aired = show.span() else panic("a sample has pitches")
+  var findings = List<Finding>()
   for seed in 0..20 {
     calls = simulate_calls(sample, show, seed)
-    day.orders = calls.map(call => call.order)
+    day = Day(aired, show.catalog.names, show.pitches, calls.map(call => call.order), show.sellouts)
     report = Report(day, reveals.estimate(day).lag)
     for standing in comparison.standings(report, comparison.pitches_in(report, day.span, none)) {
       truth = calls.count(call => call.prompted_by == standing.kind)
