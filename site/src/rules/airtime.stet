@@ -3,15 +3,22 @@
 // A sellout could count against a pitch in two ways. The pitch may be on air with nothing to sell,
 // or it may air just before the stock goes, so that its callers find nothing left. Both are taken
 // off its airtime. So is the time whose callers would have ordered after the list of orders ends.
-import ./clock { Span, Time }
-import ./day { Day, Pitch, Product }
+import ./clock { Span, Time, full_day }
+import ./day { Day, Pitch, Product, Sellout, are_apart, is_covered }
 import ./lag { Lag, Share, everyone }
+
+part airtime_proofs
+
+// From any time to any other.
+type Delay = Int where -5 * full_day <= it <= 5 * full_day
 
 // Each part is in millionths of a second, since a second counts by the share of its callers who
 // could still buy, and be on the list. A caller who misses on both counts is only `turned_away`.
 pub data Airtime { counted: Int = 0, sold_out: Int = 0, turned_away: Int = 0, after_list: Int = 0 }
 
 pub fn of_pitch(day: Day, pitch: Pitch, lag: Lag) -> Airtime {
+  claim is_exact(result, day, pitch, lag)
+
   spec seconds = range_list(pitch.span.start, pitch.span.end)
   claim result.sold_out == seconds.count(time => day.is_sold_out(pitch.product, time)) * everyone
   claim result.counted + result.sold_out + result.turned_away + result.after_list
@@ -19,9 +26,10 @@ pub fn of_pitch(day: Day, pitch: Pitch, lag: Lag) -> Airtime {
   claim 0 <= result.counted <= seconds_with_stock(day, pitch) * everyone
   claim result.counted <= seconds_until_last_order(day, pitch) * everyone
   claim result.counted <= answered_in_time(day, pitch, lag)
+  claim result.counted >= clear_seconds(day, pitch, lag) * everyone
 
-  // Another product's sellout takes nothing off, and nor does one that's already over.
-  claim if is_stocked_from(day, pitch.product, pitch.span.start) {
+  // Another product's sellout takes nothing off, and nor does one that's over or comes much later.
+  claim if is_stocked_for_callers(day, pitch, lag) {
     result.counted == answered_in_time(day, pitch, lag)
       and result.sold_out == 0
       and result.turned_away == 0
@@ -35,16 +43,52 @@ pub fn of_pitch(day: Day, pitch: Pitch, lag: Lag) -> Airtime {
     if day.is_sold_out(pitch.product, time) {
       airtime.sold_out += everyone
     } else {
-      in_time = lag.within(list_end - time)
-      counted = in_time - share_turned_away(day, pitch.product, time, lag, in_time)
-      turned_away = share_turned_away(day, pitch.product, time, lag, everyone)
+      time_left = list_end - time
+      counted = lag.within(time_left) - share_turned_away(day, pitch.product, time, lag, time_left)
+      turned_away = share_turned_away(day, pitch.product, time, lag, lag.longest())
+      proof one_second(day, pitch.product, lag, time)
       airtime.counted += counted
       airtime.turned_away += turned_away
       airtime.after_list += everyone - counted - turned_away
     }
   }
 
+  proof whole_pitch(day, pitch, lag)
+  prove is_exact(airtime, day, pitch, lag)
   airtime
+}
+
+// Says what each part is, by following every second's callers to the second when they get through.
+pub spec fn is_exact(airtime: Airtime, day: Day, pitch: Pitch, lag: Lag) -> Bool {
+  seconds = range_list(pitch.span.start, pitch.span.end)
+  airtime.counted == seconds.sum(time => served(day, pitch.product, lag, time))
+    and airtime.turned_away == seconds.sum(time => disappointed(day, pitch.product, lag, time))
+    and airtime.sold_out == seconds.count(time => day.is_sold_out(pitch.product, time)) * everyone
+    and airtime.after_list
+      == seconds.size * everyone - airtime.counted - airtime.turned_away - airtime.sold_out
+}
+
+// The callers of a second with stock who get through to find stock, and before the list ends.
+spec fn served(day: Day, product: Product, lag: Lag, time: Int) -> Int {
+  if is_covered(day.sellouts, product, time) { return 0 }
+  range_list(0, 5 * lag.usual).sum(delay => {
+    is_served =
+      time + delay < day.list_end() and not is_covered(day.sellouts, product, time + delay)
+    if is_served { callers(lag, delay) } else { 0 }
+  })
+}
+
+// The callers of a second with stock who get through to find it gone.
+spec fn disappointed(day: Day, product: Product, lag: Lag, time: Int) -> Int {
+  if is_covered(day.sellouts, product, time) { return 0 }
+  range_list(0, 5 * lag.usual).sum(delay => {
+    if is_covered(day.sellouts, product, time + delay) { callers(lag, delay) } else { 0 }
+  })
+}
+
+// The share of callers who take this many whole seconds.
+spec fn callers(lag: Lag, delay: Int) -> Int {
+  if 0 <= delay < 5 * lag.usual { lag.within(delay + 1) - lag.within(delay) } else { 0 }
 }
 
 pub spec fn seconds_with_stock(day: Day, pitch: Pitch) -> Int {
@@ -52,8 +96,23 @@ pub spec fn seconds_with_stock(day: Day, pitch: Pitch) -> Int {
     .count(time => not day.is_sold_out(pitch.product, time))
 }
 
-pub spec fn is_stocked_from(day: Day, product: Product, time: Time) -> Bool {
-  every sellout in day.sellouts { sellout.product != product or sellout.span.end <= time }
+spec fn is_stocked(day: Day, product: Product, start: Int, end: Int) -> Bool {
+  every sellout in day.sellouts {
+    sellout.product != product or sellout.span.end <= start or end <= sellout.span.start
+  }
+}
+
+// There's stock from the start of the pitch until its slowest caller is through.
+pub spec fn is_stocked_for_callers(day: Day, pitch: Pitch, lag: Lag) -> Bool {
+  is_stocked(day, pitch.product, pitch.span.start, pitch.span.end + 5 * lag.usual)
+}
+
+// The seconds after which both the stock and the list last for five times the usual lag.
+pub spec fn clear_seconds(day: Day, pitch: Pitch, lag: Lag) -> Int {
+  range_list(pitch.span.start, pitch.span.end).count(time => {
+    through = time + 5 * lag.usual
+    is_stocked(day, pitch.product, time, through) and through <= day.list_end()
+  })
 }
 
 pub spec fn seconds_until_last_order(day: Day, pitch: Pitch) -> Int {
@@ -71,21 +130,23 @@ pub spec fn orders_outlast(day: Day, pitch: Pitch, lag: Lag) -> Bool {
   day.orders.last() is some(last) and last.time + 1 >= pitch.span.end + 5 * lag.usual
 }
 
-// The share of the callers prompted at `time` who are among the `quickest`, and who'll get through
-// while the product is sold out.
-fn share_turned_away(day: Day, product: Product, time: Time, lag: Lag, quickest: Share) -> Share {
-  claim result <= quickest
-  claim if is_stocked_from(day, product, time) { result == 0 }
+// The share of the callers prompted at `time` who'll get through within `cutoff` seconds, and while
+// the product is sold out.
+fn share_turned_away(day: Day, product: Product, time: Time, lag: Lag, cutoff: Delay) -> Share {
+  claim result == caught(day.sellouts, product, lag, time, cutoff)
+  claim result <= lag.within(cutoff)
+  claim if is_stocked(day, product, time, time + 5 * lag.usual) { result == 0 }
 
   var share = 0
   for sellout in day.sellouts {
     if sellout.product != product { continue }
-    by_start = min(lag.within(sellout.span.start - time), quickest)
-    by_end = min(lag.within(sellout.span.end - time), quickest)
+    by_start = lag.within(min(sellout.span.start - time, cutoff))
+    by_end = lag.within(min(sellout.span.end - time, cutoff))
     share += by_end - by_start
   }
 
-  share.clamp(0, quickest)
+  proof caught_by_caller(day.sellouts, product, lag, time, cutoff)
+  share
 }
 
 // The parts of a pitch during which its product was in stock.

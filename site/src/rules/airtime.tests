@@ -24,6 +24,12 @@ test "a sellout also takes off the time whose callers came too late" {
   expect parts([sellout_of(kettle, 20, 60)]) == [531, 0, 69]
 }
 
+test "a sellout hours later takes nothing more off" {
+  brief = sellout_of(kettle, 16, 18)
+  expect parts([sellout_of(kettle, 200, 300)]) == [600, 0, 0]
+  expect parts([sellout_of(kettle, 200, 300), brief]) == parts([brief])
+}
+
 test "a sellout splits a pitch into the parts that had stock" {
   pitch = pitch_of(kettle, :demonstration, 10, 20)
   day = day_of([pitch], sellouts: [sellout_of(kettle, 12, 15), sellout_of(kettle, 19, 30)])

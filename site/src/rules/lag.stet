@@ -25,13 +25,20 @@ pub type Lag {
   shares: List<Share>,
 }
   claim @shares.size == @usual * patience
+  claim every later in 0..@shares.size {
+    every earlier in 0..later { @shares[earlier] <= @shares[later] }
+  }
 
 pub fn Lag.new(usual: Usual, sharpness: F64 = typical_sharpness) -> Lag {
+  claim result.usual == usual
+
   at_cutoff = curve(F64(patience), sharpness)
   var shares = List<Share>()
   for delay in 0..usual * patience {
     share = curve(F64(delay) / F64(usual), sharpness) / at_cutoff
-    shares.push((share * F64(everyone)).to_int_clamped(0, everyone))
+
+    // The curve only rises, and no rounding of floats may make it dip.
+    shares.push((share * F64(everyone)).to_int_clamped(shares.last() else 0, everyone))
   }
 
   Lag { usual, sharpness, shares }
@@ -46,6 +53,10 @@ pub fn Lag.longest(self) -> Size { @shares.size }
 
 // The share of callers who have ordered within `delay` seconds of being prompted.
 pub fn Lag.within(self, delay: Int) -> Share {
+  // Nobody orders before being prompted, and nobody needs over five times the usual lag.
+  claim if delay <= 0 { result == 0 }
+  claim if delay >= 5 * @usual { result == everyone }
+
   if delay <= 0 { 0 } else if delay < @shares.size { @shares[delay] } else { everyone }
 }
 

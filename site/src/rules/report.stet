@@ -77,23 +77,31 @@ pub type Report {
   claim every position, pitch in @day.pitches {
     @scores[position].airtime.counted <= airtime.answered_in_time(@day, pitch, @lag)
   }
-  // And no other airtime is let off unless the pitch's own product sells out.
+  // Each second counts by exactly the share of its callers who'd find stock and be on the list.
   claim every position, pitch in @day.pitches {
-    if airtime.is_stocked_from(@day, pitch.product, pitch.span.start) {
+    airtime.is_exact(@scores[position].airtime, @day, pitch, @lag)
+  }
+  // So a sellout can't flatter a pitch by taking off time whose callers were all through by then.
+  claim every position, pitch in @day.pitches {
+    @scores[position].airtime.counted >= airtime.clear_seconds(@day, pitch, @lag) * everyone
+  }
+  // And no other airtime is let off unless the product sells out before its callers are through.
+  claim every position, pitch in @day.pitches {
+    if airtime.is_stocked_for_callers(@day, pitch, @lag) {
       @scores[position].airtime.counted == airtime.answered_in_time(@day, pitch, @lag)
         and @scores[position].airtime.sold_out == 0
         and @scores[position].airtime.turned_away == 0
     }
   }
   claim every position, pitch in @day.pitches {
-    if airtime.is_stocked_from(@day, pitch.product, pitch.span.start)
+    if airtime.is_stocked_for_callers(@day, pitch, @lag)
         and airtime.orders_outlast(@day, pitch, @lag) {
       @scores[position].airtime.counted == (pitch.span.end - pitch.span.start) * everyone
     }
   }
 
 pub fn Report.new(take day: Day, take lag: Lag) -> Report {
-  claim result.day == day
+  claim result.day == day and identical(result.lag, lag)
 
   airtimes = day.pitches.map(pitch => airtime.of_pitch(day, pitch, lag))
   credits = credit.assign(day, lag, airtimes)
@@ -170,7 +178,7 @@ pub proof fn stocked_pitch_is_never_called_sold_out(report: Report, position: Si
 
   spec pitch = report.day.pitches[position]
 
-  require airtime.is_stocked_from(report.day, pitch.product, pitch.span.start)
+  require airtime.is_stocked_for_callers(report.day, pitch, report.lag)
 
   claim report.scores[position].shortfall() != Shortfall.no_stock
 }

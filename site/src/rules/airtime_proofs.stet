@@ -1,0 +1,122 @@
+// The code adds up the callers that each sellout catches, and the claims follow each caller. These
+// lemmas show that the two agree, which they do only because a product's sellouts don't overlap.
+part of airtime
+
+spec fn caught(sellouts: [Sellout], product: Product, lag: Lag, time: Time, cutoff: Delay) -> Int {
+  sellouts.sum(sellout => caught_by(sellout, product, lag, time, cutoff))
+}
+
+spec fn caught_by(sellout: Sellout, product: Product, lag: Lag, time: Time, cutoff: Delay) -> Int {
+  if sellout.product != product { return 0 }
+  lag.within(min(sellout.span.end - time, cutoff))
+    - lag.within(min(sellout.span.start - time, cutoff))
+}
+
+// Waiting one second longer adds that second's callers, once, if there's no stock then.
+proof fn one_delay(sellouts: [Sellout], product: Product, lag: Lag, time: Time, delay: Int) {
+  require are_apart(sellouts) and 0 <= delay < 5 * lag.usual
+  claim caught(sellouts, product, lag, time, delay + 1)
+      - caught(sellouts, product, lag, time, delay)
+    == if is_covered(sellouts, product, time + delay) { callers(lag, delay) } else { 0 }
+
+  if sellouts.size > 0 {
+    one_delay(sellouts[..sellouts.size - 1], product, lag, time, delay)
+  }
+}
+
+proof fn first_delays(
+  sellouts: [Sellout],
+  product: Product,
+  lag: Lag,
+  time: Time,
+  cutoff: Delay,
+  count: Int,
+) {
+  require are_apart(sellouts) and 0 <= count <= 5 * lag.usual
+
+  spec lost = caught(sellouts, product, lag, time, min(cutoff, count))
+  claim lost == range_list(0, count).sum(delay => {
+    if delay < cutoff and is_covered(sellouts, product, time + delay) {
+      callers(lag, delay)
+    } else {
+      0
+    }
+  })
+
+  claim lag.within(min(cutoff, count)) - lost == range_list(0, count).sum(delay => {
+    if delay < cutoff and not is_covered(sellouts, product, time + delay) {
+      callers(lag, delay)
+    } else {
+      0
+    }
+  })
+
+  claim 0 <= lost <= lag.within(min(cutoff, count))
+
+  if count > 0 {
+    first_delays(sellouts, product, lag, time, cutoff, count - 1)
+    one_delay(sellouts, product, lag, time, count - 1)
+  }
+}
+
+proof fn caught_by_caller(
+  sellouts: [Sellout],
+  product: Product,
+  lag: Lag,
+  time: Time,
+  cutoff: Delay,
+) {
+  require are_apart(sellouts)
+  claim caught(sellouts, product, lag, time, cutoff)
+    == caught(sellouts, product, lag, time, min(cutoff, 5 * lag.usual))
+  claim 0 <= caught(sellouts, product, lag, time, cutoff) <= lag.within(cutoff)
+
+  first_delays(sellouts, product, lag, time, cutoff, 5 * lag.usual)
+}
+
+proof fn one_second(day: Day, product: Product, lag: Lag, time: Time) {
+  require not is_covered(day.sellouts, product, time)
+
+  spec time_left = day.list_end() - time
+  claim served(day, product, lag, time)
+    == lag.within(time_left) - caught(day.sellouts, product, lag, time, time_left)
+  claim disappointed(day, product, lag, time)
+    == caught(day.sellouts, product, lag, time, 5 * lag.usual)
+
+  caught_by_caller(day.sellouts, product, lag, time, time_left)
+  first_delays(day.sellouts, product, lag, time, time_left, 5 * lag.usual)
+  first_delays(day.sellouts, product, lag, time, 5 * lag.usual, 5 * lag.usual)
+}
+
+proof fn limits_of_second(day: Day, product: Product, lag: Lag, time: Time) {
+  spec in_time = lag.within(day.list_end() - time)
+  claim 0 <= served(day, product, lag, time) <= in_time
+  claim if is_stocked(day, product, time, time + 5 * lag.usual) {
+    served(day, product, lag, time) == in_time and disappointed(day, product, lag, time) == 0
+  }
+
+  if not is_covered(day.sellouts, product, time) {
+    one_second(day, product, lag, time)
+    caught_by_caller(day.sellouts, product, lag, time, day.list_end() - time)
+  }
+}
+
+proof fn whole_pitch(day: Day, pitch: Pitch, lag: Lag) {
+  spec seconds = range_list(pitch.span.start, pitch.span.end)
+  spec counted = seconds.sum(time => served(day, pitch.product, lag, time))
+  claim counted <= seconds_until_last_order(day, pitch) * everyone
+  claim counted <= answered_in_time(day, pitch, lag)
+  claim counted >= clear_seconds(day, pitch, lag) * everyone
+
+  prove every time in pitch.span.start..pitch.span.end {
+    share = served(day, pitch.product, lag, time)
+    in_time = lag.within(day.list_end() - time)
+    if is_stocked(day, pitch.product, time, time + 5 * lag.usual) {
+      share == in_time
+    } else {
+      0 <= share <= in_time
+    }
+  } by {
+    limits_of_second(day, pitch.product, lag, time)
+  }
+}
