@@ -151,12 +151,17 @@ fn share_turned_away(day: Day, product: Product, time: Time, lag: Lag, cutoff: D
 
 // The parts of a pitch during which its product was in stock.
 pub fn stocked_spans(day: Day, pitch: Pitch) -> List<Span> {
-  claim every span in result {
-    pitch.span.has(span.start) and not day.is_sold_out(pitch.product, span.start)
+  claim every span in result { is_stocked_part(span, day, pitch) }
+  claim every time in pitch.span.start..pitch.span.end {
+    day.is_sold_out(pitch.product, time) or any span in result { span.has(time) }
   }
+
+  claim follow_in_turn(result)
 
   var spans = List<Span>()
   for time in pitch.span.start..pitch.span.end {
+    invariant every span in spans { span.end <= time }
+
     if day.is_sold_out(pitch.product, time) { continue }
     if spans.last()?.end == time {
       spans[spans.size - 1].end = time + 1
@@ -166,6 +171,18 @@ pub fn stocked_spans(day: Day, pitch: Pitch) -> List<Span> {
   }
 
   spans
+}
+
+pub spec fn is_stocked_part(span: Span, day: Day, pitch: Pitch) -> Bool {
+  pitch.span.start <= span.start
+    and span.end <= pitch.span.end
+    and is_stocked(day, pitch.product, span.start, span.end)
+}
+
+spec fn follow_in_turn(spans: [Span]) -> Bool {
+  every later in 0..spans.size {
+    every earlier in 0..later { spans[earlier].end <= spans[later].start }
+  }
 }
 
 // Rounds one part of an Airtime.

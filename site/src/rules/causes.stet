@@ -10,17 +10,38 @@ pub data Cause { pitch: Size, product: Product, span: Span }
 
 pub spec fn is_part_of(cause: Cause, day: Day) -> Bool {
   pitch = day.pitches.get(cause.pitch) else return false
-  pitch.product == cause.product
-    and pitch.span.has(cause.span.start)
-    and not day.is_sold_out(cause.product, cause.span.start)
+  pitch.product == cause.product and airtime.is_stocked_part(cause.span, day, pitch)
+}
+
+pub spec fn are_in_turn(causes: [Cause]) -> Bool {
+  every later in 0..causes.size {
+    every earlier in 0..later { causes[earlier].span.end <= causes[later].span.start }
+  }
 }
 
 pub fn of_day(day: Day) -> List<Cause> {
   claim every cause in result { is_part_of(cause, day) }
+  claim are_in_turn(result)
+
+  // No airtime with stock is left out.
+  claim every position, pitch in day.pitches {
+    every time in pitch.span.start..pitch.span.end {
+      day.is_sold_out(pitch.product, time)
+        or any cause in result { cause.pitch == position and cause.span.has(time) }
+    }
+  }
 
   var causes = List<Cause>()
   for position, pitch in day.pitches {
-    for span in airtime.stocked_spans(day, pitch) {
+    invariant are_in_turn(causes)
+    invariant every cause in causes { cause.pitch < position and is_part_of(cause, day) }
+
+    spans = airtime.stocked_spans(day, pitch)
+    for i, span in spans {
+      invariant are_in_turn(causes)
+      invariant every cause in causes { cause.pitch <= position and is_part_of(cause, day) }
+      invariant every cause in causes { i == spans.size or cause.span.end <= spans[i].start }
+
       causes.push(Cause { pitch: position, product: pitch.product, span })
     }
   }
@@ -28,10 +49,17 @@ pub fn of_day(day: Day) -> List<Cause> {
   causes
 }
 
-// The causes have to be in order of time, as a day's are.
+pub spec fn could_prompt(cause: Cause, order: Order, lag: Lag) -> Bool {
+  cause.product == order.product and cause.span.start < order.time < cause.span.end + 5 * lag.usual
+}
+
 pub fn of_order(causes: [Cause], order: Order, lag: Lag) -> List<Cause> {
-  claim every cause in result {
-    causes.has(cause) and cause.product == order.product and cause.span.start < order.time
+  proved require are_in_turn(causes)
+  claim every cause in result { causes.has(cause) and could_prompt(cause, order, lag) }
+
+  // The search skips no pitch that could have prompted the order.
+  claim every cause in causes {
+    if could_prompt(cause, order, lag) { result.has(cause) }
   }
 
   recent = causes[causes.partition_point(cause => cause.span.end + lag.longest() <= order.time)..]

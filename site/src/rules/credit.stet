@@ -1,6 +1,6 @@
 // Gives each order to one pitch or to the background. Orders stay whole, so every total is exact.
 import ./airtime { Airtime }
-import ./causes
+import ./causes { Cause }
 import ./day { Day, Order, Product }
 import ./lag { Lag }
 import ./pull { Echo, Pulls }
@@ -11,18 +11,21 @@ pub type Source = background | pitch(Size)
 pub data Credit { source: Source, chance: F64 }
 
 // A pitch may be credited only with orders for its own product, and only if it had been on air
-// with something to sell before the order came.
-pub spec fn is_fair(day: Day, order: Order, source: Source) -> Bool {
+// with something to sell before the order came, by no more than five times the usual lag.
+pub spec fn is_fair(day: Day, lag: Lag, order: Order, source: Source) -> Bool {
   :pitch(position) = source else return true
   pitch = day.pitches.get(position) else return false
   pitch.product == order.product and any time in pitch.span.start..pitch.span.end {
-    time < order.time and not day.is_sold_out(pitch.product, time)
+    time < order.time <= time + 5 * lag.usual and not day.is_sold_out(pitch.product, time)
   }
 }
 
 pub fn assign(day: Day, lag: Lag, airtimes: [Airtime]) -> List<Credit> {
   claim result.size == day.orders.size
-  claim every i in 0..result.size { is_fair(day, day.orders[i], result[i].source) }
+  claim every i in 0..result.size { is_fair(day, lag, day.orders[i], result[i].source) }
+  claim every i, order in day.orders {
+    if day.is_sold_out(order.product, order.time) { result[i].source == :background }
+  }
 
   all_causes = causes.of_day(day)
   var dealer = Dealer(pull.fit(day, lag, all_causes, airtimes))
@@ -32,11 +35,27 @@ pub fn assign(day: Day, lag: Lag, airtimes: [Airtime]) -> List<Credit> {
       // The airtime behind this order isn't counted, so crediting it would flatter the pitch.
       credits.push(Credit { source: :background, chance: 1.0 })
     } else {
-      credits.push(dealer.deal(order.product, pull.echoes(all_causes, order, lag)))
+      prove every cause in all_causes {
+        if causes.could_prompt(cause, order, lag) { is_fair(day, lag, order, :pitch(cause.pitch)) }
+      } by {
+        cause_is_fair(day, lag, order, cause)
+      }
+
+      credit = dealer.deal(order.product, pull.echoes(all_causes, order, lag))
+      prove is_fair(day, lag, order, credit.source)
+      credits.push(credit)
     }
   }
 
   credits
+}
+
+proof fn cause_is_fair(day: Day, lag: Lag, order: Order, cause: Cause) {
+  require causes.is_part_of(cause, day) and causes.could_prompt(cause, order, lag)
+  claim is_fair(day, lag, order, :pitch(cause.pitch))
+
+  // The cause's last second before the order is near enough.
+  prove not day.is_sold_out(cause.product, min(cause.span.end, order.time) - 1)
 }
 
 // Giving every order to its likeliest source would rob a weak pitch that's next to a strong one.

@@ -24,6 +24,15 @@ test "orders before a pitch, as it begins or long after it are background" {
   expect totals(day_of([pitch_of(kettle, :countdown, 10, 12)], orders: orders)) == [0, 15]
 }
 
+// The pitch's last second begins at 719, and five usual lags are 900.
+test "nobody needs over five times the usual lag" {
+  all_causes = causes.of_day(day_of([pitch_of(kettle, :countdown, 10, 12)]))
+  found = [600, 601, 1619, 1620].map(
+    time => causes.of_order(all_causes, Order { time, product: kettle }, Lag(180)).size
+  )
+  expect found == [0, 1, 1, 0]
+}
+
 test "a rush goes to the pitch one lag earlier, and not to the one on air" {
   pitches = [pitch_of(kettle, :demonstration, 10, 12), pitch_of(kettle, :talk, 12, 18)]
   orders = orders_of(kettle, 40, 13, 15) + closing_order()

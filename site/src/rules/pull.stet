@@ -23,6 +23,13 @@ pub data Echo { pitch: Size, strength: F64 }
 type Batch { product: Product, orders: F64, echoes: List<Echo> }
 
 pub fn echoes(all_causes: [Cause], order: Order, lag: Lag) -> List<Echo> {
+  proved require causes.are_in_turn(all_causes)
+  claim every echo in result {
+    any cause in all_causes {
+      cause.pitch == echo.pitch and causes.could_prompt(cause, order, lag)
+    }
+  }
+
   causes.of_order(all_causes, order, lag)
     .map(cause => Echo { pitch: cause.pitch, strength: lag.echo(cause.span, order.time) })
 }
@@ -36,6 +43,8 @@ pub fn Pulls.from_all(self, product: Product, heard: [Echo]) -> F64 {
 }
 
 pub fn fit(day: Day, lag: Lag, all_causes: [Cause], airtimes: [Airtime]) -> Pulls {
+  proved require causes.are_in_turn(all_causes)
+
   batches = batch_orders(day, lag, all_causes)
   counted = airtimes.map(airtime => F64(airtime.counted) / F64(everyone))
   stocked = List.filled_by(day.products.size, product => F64(seconds_in_stock(day, product)))
@@ -91,6 +100,8 @@ fn seconds_in_stock(day: Day, product: Product) -> Int {
 
 // Orders that came during a sellout are left out, as the time itself is.
 fn batch_orders(day: Day, lag: Lag, all_causes: [Cause]) -> List<Batch> {
+  proved require causes.are_in_turn(all_causes)
+
   var groups = Map<(Product, Int), List<Order>>()
   for order in day.orders {
     if day.is_sold_out(order.product, order.time) { continue }

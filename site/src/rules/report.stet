@@ -59,8 +59,16 @@ pub type Report {
   pub readonly background: Int,
 }
   claim @credits.size == @day.orders.size and @scores.size == @day.pitches.size
-  // An order is never credited to a later moment or to another product's pitch.
-  claim every i in 0..@credits.size { credit.is_fair(@day, @day.orders[i], @credits[i].source) }
+  // An order is never credited to a later moment or to another product's pitch, nor to airtime
+  // that's over five times the usual lag before it.
+  claim every i in 0..@credits.size {
+    credit.is_fair(@day, @lag, @day.orders[i], @credits[i].source)
+  }
+  // An order that's taken while its product is sold out is background.
+  claim every i, order in @day.orders {
+    if @day.is_sold_out(order.product, order.time) { @credits[i].source == :background }
+  }
+  claim @background == @credits.count(given => given.source == :background)
   claim every position, score in @scores {
     score.orders == @credits.count(given => given.source == :pitch(position))
   }
@@ -137,8 +145,21 @@ pub fn Report.is_cut_short(self) -> Bool {
 
 // How many of a pitch's orders came in after it had gone off the air.
 pub fn Report.late_orders(self, position: Size) -> Int {
+  claim result == range_list(0, @credits.size).count(i => is_late(self, position, i))
+
   first_late = @day.orders.partition_point(order => order.time < @day.pitches[position].span.end)
+  prove every end in first_late..=@credits.size {
+    @credits[first_late..end].count(given => given.source == :pitch(position))
+      == range_list(0, end).count(i => is_late(self, position, i))
+  }
+
   @credits[first_late..].count(given => given.source == :pitch(position))
+}
+
+spec fn is_late(report: Report, position: Size, i: Int) -> Bool {
+  pitch = report.day.pitches.get(position) else return false
+  order = report.day.orders.get(i) else return false
+  report.credits[i].source == :pitch(position) and order.time >= pitch.span.end
 }
 
 // Several pitches are rated by their total orders and total airtime, and not by the mean of their
