@@ -1,12 +1,19 @@
 // Ranks the kinds of moment by orders per minute of airtime.
 import ./clock { Span }
 import ./day { Kind, Product }
-import ./report { Report, Score }
+import ./report { Report, Score, is_sum }
 
 pub data Standing { key kind: Kind, pitches: List<Size>, score: Score }
 
 // The positions of the pitches that are at least partly inside a span, for one product or for all.
 pub fn pitches_in(report: Report, span: Span, product: Product?) -> List<Size> {
+  claim every position in result { position < report.day.pitches.size }
+  claim every i in 1..result.size { result[i - 1] < result[i] }
+  claim every position, pitch in report.day.pitches {
+    is_in_view = pitch.span.start < span.end and span.start < pitch.span.end
+    result.has(position) == (is_in_view and (product else pitch.product) == pitch.product)
+  }
+
   var positions = List<Size>()
   for position, pitch in report.day.pitches {
     is_wanted = product is none or product == pitch.product
@@ -18,8 +25,27 @@ pub fn pitches_in(report: Report, span: Span, product: Product?) -> List<Size> {
 
 // The best kind comes first, and one that can't be rated comes last.
 pub fn standings(report: Report, positions: [Size]) -> List<Standing> {
+  require positions.all(position => position < report.scores.size)
+
+  // A kind's score is the sum of its own pitches' scores.
+  claim every standing in result {
+    standing.pitches
+        == positions.filter(position => report.day.pitches[position].kind == standing.kind)
+      and is_sum(standing.score, standing.pitches.map(position => report.scores[position]))
+  }
+
+  // No pitch is left out of the comparison, or is in it twice.
+  claim every position in positions {
+    result.count(standing => standing.kind == report.day.pitches[position].kind) == 1
+  }
+
   var found = List<Standing>()
-  for kind in Kind.all {
+  for done, kind in Kind.all {
+    invariant every position in positions {
+      own = report.day.pitches[position].kind
+      found.count(standing => standing.kind == own) == if Int(own) < done { 1 } else { 0 }
+    }
+
     pitches = positions.filter(position => report.day.pitches[position].kind == kind)
     if not pitches.is_empty() {
       found.push(Standing { kind, score: report.pooled(pitches), pitches })

@@ -22,6 +22,26 @@ test "kinds rank by rate and not by orders, with the unrated last" {
   expect ranked.map(it => it.score.rate()) == [some(40.0), some(10.0), none]
 }
 
+// The two demonstrations differ in length and in rate, and one of them meets a sellout.
+test "a kind's figures are the totals of its own pitches" {
+  pitches = [
+    pitch_of(kettle, :demonstration, 0, 10),
+    pitch_of(quilt, :countdown, 10, 12),
+    pitch_of(kettle, :demonstration, 60, 68),
+  ]
+  orders = orders_of(kettle, 100, 1, 11)
+    + orders_of(quilt, 7, 11, 13)
+    + orders_of(kettle, 20, 61, 65)
+    + closing_order()
+  day = day_of(pitches, orders: orders, sellouts: [sellout_of(kettle, 66, 80)])
+  [first, second] = standings(Report(day, Lag(60)), [0, 1, 2]) else panic("there are two kinds")
+  expect first.pitches == [0, 2] and first.score.orders == 120 and second.score.orders == 7
+  expect first.score.chances.to_fixed(0) == "120"
+
+  // That's 600 seconds, and then 360 less the lag's mean of 69.
+  expect first.score.minutes().to_fixed(2) == "14.85"
+}
+
 test "a winner is named only if its lead is more than luck" {
   expect verdict_on(report_with(100, 80)) == "Countdowns moved viewers most."
   expect verdict_on(report_with(100, 22)) == "Countdowns and demonstrations are too close to call."

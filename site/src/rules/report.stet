@@ -21,6 +21,8 @@ pub fn Score.minutes(self) -> F64 { F64(@airtime.counted) / F64(minute * everyon
 
 // Orders per minute of counted airtime.
 pub fn Score.rate(self) -> F64? {
+  claim (result is none) == (@airtime.counted < 10 * everyone)
+
   if @airtime.counted < fewest_seconds * everyone { return none }
   F64(@orders) / @minutes()
 }
@@ -165,6 +167,9 @@ spec fn is_late(report: Report, position: Size, i: Int) -> Bool {
 // Several pitches are rated by their total orders and total airtime, and not by the mean of their
 // rates, which one short and lucky pitch could swing.
 pub fn Report.pooled(self, positions: [Size]) -> Score {
+  proved require every position in positions { position < @scores.size }
+  claim is_sum(result, positions.map(position => @scores[position]))
+
   var total = Score { orders: 0, airtime: Airtime {} }
   for position in positions {
     score = @scores[position]
@@ -177,6 +182,14 @@ pub fn Report.pooled(self, positions: [Size]) -> Score {
   }
 
   total
+}
+
+pub spec fn is_sum(total: Score, scores: [Score]) -> Bool {
+  total.orders == scores.sum(score => score.orders)
+    and total.airtime.counted == scores.sum(score => score.airtime.counted)
+    and total.airtime.sold_out == scores.sum(score => score.airtime.sold_out)
+    and total.airtime.turned_away == scores.sum(score => score.airtime.turned_away)
+    and total.airtime.after_list == scores.sum(score => score.airtime.after_list)
 }
 
 // A pitch that had nothing to sell is left unrated, and is never shown as having sold nothing.
