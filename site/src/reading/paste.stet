@@ -6,6 +6,7 @@ import ./catalog { Catalog }
 import ./running_order { RunningOrder }
 import ./sheet { Problem, Row, Sheet, quoted }
 import ./stamp { DateStyle, Stamp }
+import ./stock { Notice }
 
 const unnamed_product = "No product given"
 
@@ -19,8 +20,27 @@ pub data Reading {
   cautions: List<Text> = [],
 }
 
+// The day is sold out at just those times that the rows announce.
+spec fn has_stock_of(day: Day, rows: Sheet, style: DateStyle) -> Bool {
+  any notices: List<Notice> {
+    running_order.are_stock_lines(notices, day.products, rows, style)
+      and stock.are_announced(day.sellouts, notices)
+  }
+}
+
 // A date such as 3/4/27 is read whichever way round leaves fewer lines unread.
 pub fn parse(moments: Str, orders: Str) -> Reading {
+  // Every sold-out minute in the pasted running order reaches the day, and no other does.
+  claim if result.day is some(day) {
+    sheet.parse(moments) returns rows and any style: DateStyle { has_stock_of(day, rows, style) }
+  }
+
+  // Every row of orders is either charted or reported.
+  claim if result.day is some(day) {
+    sheet.parse(orders) returns rows
+      and day.orders.size + result.order_problems.size == rows.rows.size
+  }
+
   moment_rows = sheet.parse(moments) catch problem {
     return Reading { running_order_problems: [problem] }
   }
@@ -37,6 +57,11 @@ fn Reading.flaws(self) -> (Int, Int) { (@running_order_problems.size, @order_pro
 type OrderLine { number: Int, stamp: Stamp, product: Text }
 
 fn parse_as(moment_rows: Sheet, order_rows: Sheet, style: DateStyle) -> Reading {
+  claim if result.day is some(day) { has_stock_of(day, moment_rows, style) }
+  claim if result.day is some(day) {
+    day.orders.size + result.order_problems.size == order_rows.rows.size
+  }
+
   var show = running_order.parse(moment_rows, style)
   var problems = List<Problem>()
   lines = parse_orders(order_rows, style, edit problems)
@@ -54,6 +79,8 @@ fn parse_as(moment_rows: Sheet, order_rows: Sheet, style: DateStyle) -> Reading 
 }
 
 fn parse_orders(rows: Sheet, style: DateStyle, edit problems: List<Problem>) -> List<OrderLine> {
+  claim result.size + problems.size == rows.rows.size + old problems.size
+
   (times, products) = (rows.time_columns(), rows.product_column())
   var lines = List<OrderLine>()
   for row in rows.rows {
@@ -89,6 +116,7 @@ fn place_orders(
   edit problems: List<Problem>,
 ) -> List<Order> {
   claim every order in result { order.product < catalog.names.size }
+  claim result.size + problems.size == lines.size + old problems.size
   claim (old catalog.names).is_prefix_of(catalog.names)
 
   // A bare time can be given a product only if there's just one, or it might go to another's pitch.

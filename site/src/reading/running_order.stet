@@ -22,32 +22,99 @@ pub type RunningOrder {
   first_line: Int = 0,
   pub readonly catalog: Catalog = Catalog(),
   pub readonly pitches: List<Pitch> = [],
+  pub readonly notices: List<Notice> = [],
   pub readonly sellouts: List<Sellout> = [],
   // The kinds that weren't recognized, and so were taken as talk.
   pub readonly unknown_kinds: Set<Text> = Set(),
   pub readonly problems: List<Problem> = [],
 }
   claim run_in_turn(@pitches) and are_apart(@sellouts)
+  claim stock.are_announced(@sellouts, @notices)
   claim every pitch in @pitches { pitch.product < @catalog.names.size }
   claim every sellout in @sellouts { sellout.product < @catalog.names.size }
 
-type Line { number: Int, stamp: Stamp, length: Int?, product: Text, cue: Cue, note: Text }
+type Line {
+  number: Int,
+  stamp: Stamp,
+  length: Int?,
+  product: Text,
+  cue: Cue,
+  note: Text,
+  unknown_kind: Text?,
+}
+
+// Every "sold out" and "back in stock" row is among the notices, and nothing else is.
+pub spec fn are_stock_lines(
+  notices: [Notice],
+  names: [Text],
+  rows: Sheet,
+  style: DateStyle,
+) -> Bool {
+  is_none_lost = every row in rows.rows {
+    parse_line(rows, row, style) returns line
+      and (line.cue is not :sold_out | :restocked
+        or any notice in notices { says(line, notice, names) })
+  }
+
+  is_none_lost and every notice in notices {
+    any row in rows.rows {
+      parse_line(rows, row, style) returns line and says(line, notice, names)
+    }
+  }
+}
+
+// The notice has the line's product, time of day and length. Which date it's on is only tested.
+spec fn says(line: Line, notice: Notice, names: [Text]) -> Bool {
+  length = line.length else 0
+  has_end = match notice.end {
+    none => line.cue == :restocked
+    some(end) => line.cue == :sold_out
+      and end == if length > 0 { min(notice.time + length, forever) } else { forever }
+  }
+
+  has_end
+    and notice.line == line.number
+    and catalog.is_called(names, notice.product, line.product)
+    and (notice.time - line.stamp.seconds) % full_day == 0
+}
 
 pub fn parse(rows: Sheet, style: DateStyle) -> RunningOrder {
-  var order = RunningOrder {}, lines = List<Line>()
-  for row in rows.rows {
-    lines.push(order.parse_line(rows, row, style)) catch problem { order.problems.push(problem) }
+  claim if result.problems.is_empty() {
+    are_stock_lines(result.notices, result.catalog.names, rows, style)
   }
+
+  var order = RunningOrder {}, lines = List<Line>()
+  for done, row in rows.rows {
+    invariant if order.problems.is_empty() {
+      lines.size == done and every i in 0..done {
+        parse_line(rows, rows.rows[i], style) returns line and line == lines[i]
+      }
+    }
+
+    lines.push(parse_line(rows, row, style)) catch problem { order.problems.push(problem) }
+  }
+
+  order.unknown_kinds = Set.of(lines.filter_map(line => line.unknown_kind))
 
   // A line that's missing would make its neighbors look wrong too.
   if not order.problems.is_empty() { return order }
   order.add_pitches(lines.filter(line => line.cue is :pitch(_) | :off_air))
   if not order.problems.is_empty() { return order }
   order.add_sellouts(lines.filter(line => line.cue is :sold_out | :restocked))
+  prove every notice in order.notices {
+    any line in lines { says(line, notice, order.catalog.names) }
+  }
+
+  prove every line in lines {
+    if order.problems.is_empty() and line.cue is :sold_out | :restocked {
+      any notice in order.notices { says(line, notice, order.catalog.names) }
+    }
+  }
+
   order
 }
 
-fn RunningOrder.parse_line(edit self, rows: Sheet, row: Row, style: DateStyle) -> Line {
+fn parse_line(rows: Sheet, row: Row, style: DateStyle) -> Line {
   start = row.stamp(row.when(rows.time_columns()), style)
   product = row.cell(rows.product_column())
   kind = row.cell(rows.column(["kind", "type", "moment", "segment", "event"], usual: 2))
@@ -63,9 +130,17 @@ fn RunningOrder.parse_line(edit self, rows: Sheet, row: Row, style: DateStyle) -
     fail Problem { line: row.line, message: "This needs a product and a kind of moment." }
   }
 
-  if known is none { @unknown_kinds.add(kind) }
+  unknown_kind: Text? = if known is none { kind } else { none }
   length = parse_length(rows, row, start, style)
-  Line { number: row.line, stamp: start, length, product, cue: known else :pitch(:talk), note }
+  Line {
+    number: row.line,
+    stamp: start,
+    length,
+    product,
+    cue: known else :pitch(:talk),
+    note,
+    unknown_kind,
+  }
 }
 
 fn parse_length(rows: Sheet, row: Row, start: Stamp, style: DateStyle) -> Int? {
@@ -139,13 +214,24 @@ fn RunningOrder.add_pitch(edit self, line: Line, kind: Kind, start: Time, next: 
 
 // These lines don't interrupt what's on air, so they may be anywhere in the list.
 fn RunningOrder.add_sellouts(edit self, lines: [Line]) {
+  proved require every line in lines { line.cue is :sold_out | :restocked }
+  claim if @problems.is_empty() {
+    every line in lines {
+      any notice in @notices { says(line, notice, @catalog.names) }
+    }
+  }
+
+  claim every notice in @notices {
+    any line in lines { says(line, notice, @catalog.names) }
+  }
+
   var notices = List<Notice>()
   for line in lines {
     notices.push(@notice_of(line)) catch problem { @problems.push(problem) }
   }
 
   followed = stock.follow(notices)
-  @sellouts = followed.sellouts
+  (@notices, @sellouts) = (notices, followed.sellouts)
   for notice in followed.unmatched {
     name = quoted(@catalog.names[notice.product])
     @problems.push(Problem { line: notice.line, message: "{name} hadn't sold out by then." })
@@ -153,6 +239,9 @@ fn RunningOrder.add_sellouts(edit self, lines: [Line]) {
 }
 
 fn RunningOrder.notice_of(self, line: Line) -> Notice {
+  proved require line.cue is :sold_out | :restocked
+  claim if succeeds { says(line, result, @catalog.names) }
+
   product =
     @catalog.find(line.product) else fail line.problem("{quoted(line.product)} is never on air.")
   now = @stock_time(line)

@@ -6,7 +6,16 @@ import ../rules/day { Product, Sellout, are_apart, is_covered }
 pub data Notice { line: Int, product: Product, time: Time, end: Time? }
   where time < (end else time + 1)
 
-pub spec fn is_announced(notices: [Notice], product: Product, time: Int) -> Bool {
+// A product is sold out at just those times that a notice announces.
+pub spec fn are_announced(sellouts: [Sellout], notices: [Notice]) -> Bool {
+  every product: Product {
+    every time: Int {
+      is_covered(sellouts, product, time) == is_announced(notices, product, time)
+    }
+  }
+}
+
+spec fn is_announced(notices: [Notice], product: Product, time: Int) -> Bool {
   any notice in notices {
     notice.product == product
       and notice.end is some(end)
@@ -16,7 +25,7 @@ pub spec fn is_announced(notices: [Notice], product: Product, time: Int) -> Bool
 }
 
 // Of two lines with the same time, the lower one has the last word.
-pub spec fn restocks(later: Notice, notice: Notice) -> Bool {
+spec fn restocks(later: Notice, notice: Notice) -> Bool {
   later.end is none
     and later.product == notice.product
     and (later.time > notice.time or (later.time == notice.time and later.line >= notice.line))
@@ -26,12 +35,7 @@ pub spec fn restocks(later: Notice, notice: Notice) -> Bool {
 pub data Stock { sellouts: List<Sellout>, unmatched: List<Notice> }
 
 pub fn follow(notices: [Notice]) -> Stock {
-  claim every product: Product {
-    every time: Int {
-      is_covered(result.sellouts, product, time) == is_announced(notices, product, time)
-    }
-  }
-
+  claim are_announced(result.sellouts, notices)
   claim are_apart(result.sellouts)
   claim every sellout in result.sellouts {
     any notice in notices { notice.product == sellout.product }
@@ -42,11 +46,7 @@ pub fn follow(notices: [Notice]) -> Stock {
   for at, notice in in_turn {
     invariant are_apart(sellouts)
     invariant every sellout in sellouts { at > 0 and sellout.span.start <= in_turn[at - 1].time }
-    invariant every product: Product {
-      every time: Int {
-        is_covered(sellouts, product, time) == is_announced(in_turn[..at], product, time)
-      }
-    }
+    invariant are_announced(sellouts, in_turn[..at])
 
     prove every product: Product {
       every time: Int {
