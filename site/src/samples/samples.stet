@@ -5,6 +5,7 @@ import ../reading/paste { Reading }
 import ../reading/running_order { RunningOrder }
 import ../reading/sheet
 import ../rules/clock { minute, time_text }
+import ../rules/credit { Source }
 import ../rules/day { Kind, Order, Product }
 
 const saturday_moments: Str = embed "saturday.csv"
@@ -52,7 +53,7 @@ pub fn Sample.orders(self) -> Text {
 // A sample is read in the same way as a producer's own lists.
 pub fn Sample.reading(self) -> Reading { paste.parse(@moments(), @orders()) }
 
-type Call { order: Order, prompted_by: Kind? }
+type Call { order: Order, source: Source }
 
 fn simulate_calls(sample: Sample, show: RunningOrder, seed: Int) -> List<Call> {
   aired = show.span() else panic("a sample has pitches")
@@ -64,7 +65,7 @@ fn simulate_calls(sample: Sample, show: RunningOrder, seed: Int) -> List<Call> {
       aired.end + 20 * minute,
       background_per_minute,
     ) {
-      calls.push(Call { order: Order { time, product }, prompted_by: none })
+      calls.push(Call { order: Order { time, product }, source: :background })
     }
 
     calls.append(prompted_calls(edit rng, sample, show, product))
@@ -86,13 +87,16 @@ fn prompted_calls(
 ) -> List<Call> {
   popularity = 0.7 + 0.6 * rng.float()
   var calls = List<Call>()
-  for pitch in show.pitches {
+  for position, pitch in show.pitches {
     if pitch.product != product { continue }
     rate = true_rate(sample, pitch.kind) * popularity * (0.55 + 0.9 * rng.float())
     for prompted in random_times(edit rng, pitch.span.start, pitch.span.end, rate) {
       // These delays are log-normal, so the page isn't handed the very curve that it assumes.
       delay = (sample.true_lag * (0.45 * rng.normal()).exp()).to_int_clamped(1, 30 * minute)
-      calls.push(Call { order: Order { time: prompted + delay, product }, prompted_by: pitch.kind })
+      calls.push(Call {
+        order: Order { time: prompted + delay, product },
+        source: :pitch(position),
+      })
     }
   }
 

@@ -18,25 +18,46 @@ test "the estimated lag is within a tenth of the true one" {
   expect (F64(found.lag.usual) - sample.true_lag).abs() < sample.true_lag / 10.0
 }
 
-// What the page finds for one kind of moment, beside the orders that it really prompted.
+// What the page finds for one kind or one moment, beside the orders that it really prompted.
 type Finding { kind: Kind, score: Score, truth: Int }
+
+// `rightly_credited` counts the orders that went to the very pitch that prompted them.
+type Trial { kinds: List<Finding> = [], moments: List<Finding> = [], rightly_credited: Int = 0 }
+
+// Plays a running order to a new set of callers, who behave like the sample's.
+fn Trial.play(edit self, sample: Sample, moments: Str, seed: Int) {
+  show = running_order.parse(sheet.parse(moments), :day_first)
+  (some(aired), true) = (show.span(), show.problems.is_empty()) else panic("the show is valid")
+  calls = simulate_calls(sample, show, seed)
+  day = Day(aired, show.catalog.names, show.pitches, calls.map(call => call.order), show.sellouts)
+  report = Report(day, reveals.estimate(day).lag)
+
+  var truths = List.filled(day.pitches.size, 0)
+  for i, call in calls {
+    :pitch(position) = call.source else continue
+    truths[position] += 1
+    if report.credits[i].source == call.source { @rightly_credited += 1 }
+  }
+
+  for position, pitch in day.pitches {
+    @moments.push(Finding {
+      kind: pitch.kind,
+      score: report.scores[position],
+      truth: truths[position],
+    })
+  }
+
+  for standing in comparison.standings(report, comparison.pitches_in(report, day.span, none)) {
+    truth = standing.pitches.sum(position => truths[position])
+    @kinds.push(Finding { kind: standing.kind, score: standing.score, truth })
+  }
+}
 
 // Plays a sample twenty times, with other callers each time.
 fn replay(sample: Sample) -> List<Finding> {
-  show = running_order.parse(sheet.parse(sample.moments()), :day_first)
-  aired = show.span() else panic("a sample has pitches")
-  var findings = List<Finding>()
-  for seed in 0..20 {
-    calls = simulate_calls(sample, show, seed)
-    day = Day(aired, show.catalog.names, show.pitches, calls.map(call => call.order), show.sellouts)
-    report = Report(day, reveals.estimate(day).lag)
-    for standing in comparison.standings(report, comparison.pitches_in(report, day.span, none)) {
-      truth = calls.count(call => call.prompted_by == standing.kind)
-      findings.push(Finding { kind: standing.kind, score: standing.score, truth })
-    }
-  }
-
-  findings
+  var trial = Trial {}
+  for seed in 0..20 { trial.play(sample, sample.moments(), seed) }
+  trial.kinds
 }
 
 fn Finding.is_within_margin(self) -> Bool {
@@ -52,5 +73,108 @@ test "each kind gets within 5% of its true orders on average, and the margin cov
     findings = all_findings.filter(it => it.kind == kind)
     expect 95 <= 100 * findings.sum(it => it.score.orders) / findings.sum(it => it.truth) <= 105
     expect findings.count(it => it.is_within_margin()) >= 18
+  }
+}
+
+const ways_of_selling: List<Kind> = [:demonstration, :testimonial, :countdown]
+
+// One that's rated but has no margin counts as a miss.
+fn percent_covered(findings: [Finding]) -> Int {
+  100 * findings.count(it => it.is_within_margin())
+    / findings.count(it => it.score.rate() is not none)
+}
+
+fn percent_credited(findings: [Finding]) -> Int {
+  100 * findings.sum(it => it.score.orders) / findings.sum(it => it.truth)
+}
+
+// Twenty replays once passed a margin that covered the late countdowns only 88 times in 100.
+test "the margin covers the luck over hundreds of replays" {
+  set_time_limit(120s)
+  var trial = Trial {}
+  for seed in 0..200 { trial.play(:late_night, Sample.late_night.moments(), seed) }
+  for kind in Kind.all {
+    expect percent_covered(trial.kinds.filter(it => it.kind == kind)) >= 90
+  }
+}
+
+// Three to five products take turns, from any time of day, and some come back. A turn has the kinds
+// in any order, perhaps a sellout, and then a glimpse of another product's price.
+fn random_moments(seed: Int, shortest: Int, longest: Int) -> Text {
+  var rng = random.new(seed), text = "", now = rng.below(24 * 60) * minute
+  products = 3 + rng.below(3)
+  for turn in 0..products + rng.below(3) {
+    (name, start) = ("Product {turn % products}", now)
+    var kinds = Kind.all.map(kind => kind)
+    rng.shuffle(edit kinds)
+    for kind in kinds {
+      text.add("{time_text(now)},{name},{kind.label}\n")
+      now += if kind == :price_reveal {
+        45 + rng.below(45)
+      } else {
+        shortest + rng.below(longest - shortest)
+      }
+    }
+
+    if rng.below(4) == 0 {
+      gone = start + rng.below(now - start)
+      text.add("{time_text(gone)},{name},sold out\n")
+      text.add("{time_text(gone + minute + rng.below(15 * minute))},{name},back in stock\n")
+    }
+
+    text.add("{time_text(now)},Product {(turn + 2) % products},price reveal\n")
+    now += minute
+    if rng.below(2) == 0 {
+      text.add("{time_text(now)},,break\n")
+      now += 4 * minute
+    }
+  }
+
+  "{text}{time_text(now)},,end"
+}
+
+// Apart from the price reveals, each moment lasts between these numbers of minutes.
+fn play_random_shows(sample: Sample, shortest: Int, longest: Int) -> Trial {
+  var trial = Trial {}
+  for seed in 0..200 {
+    trial.play(sample, random_moments(1000 + seed, shortest * minute, longest * minute), seed)
+  }
+
+  trial
+}
+
+test "on random running orders, the credit goes to the right pitch and the margins hold" {
+  set_time_limit(120s)
+  trial = play_random_shows(each(Sample.saturday, Sample.late_night), 2, 9)
+  for kind in ways_of_selling {
+    findings = trial.kinds.filter(it => it.kind == kind)
+    expect 95 <= percent_credited(findings) <= 105
+  }
+
+  for kind in Kind.all {
+    expect percent_covered(trial.kinds.filter(it => it.kind == kind)) >= 90
+  }
+
+  // A kind's total would hide orders that went to the wrong one of its moments.
+  prompted = trial.moments.sum(it => it.truth)
+  expect 100 * trial.moments.sum(it => (it.score.orders - it.truth).abs()) <= 20 * prompted
+  expect 3 * trial.rightly_credited >= 2 * prompted
+  for kind in ways_of_selling {
+    expect percent_covered(trial.moments.filter(it => it.kind == kind)) >= 90
+  }
+
+  // The margins rest on the page's own guess at how many it credited rightly.
+  expect 0.95 < trial.moments.sum(it => it.score.chances) / F64(trial.rightly_credited) < 1.05
+}
+
+// The late callers take over four minutes, which is longer than most of these moments last.
+test "moments that are shorter than the lag blur together, but only so far" {
+  set_time_limit(120s)
+  (sample, error, covered) = each((Sample.saturday, 5, 90), (Sample.late_night, 15, 85))
+  trial = play_random_shows(sample, 1, 5)
+  for kind in ways_of_selling {
+    findings = trial.kinds.filter(it => it.kind == kind)
+    expect 100 - error <= percent_credited(findings) <= 100 + error
+    expect percent_covered(findings) >= covered
   }
 }
