@@ -2,7 +2,7 @@
 import ../rules/clock { Span, Time }
 import ../rules/day { Product, Sellout, are_apart, is_covered }
 
-// One such line. Only a sellout has an end, which holds unless a restock comes first.
+// One such line. A sellout lasts until its end, unless it's restocked first. A restock has no end.
 pub data Notice { line: Int, product: Product, time: Time, end: Time? }
   where time < (end else time + 1)
 
@@ -120,6 +120,7 @@ spec fn is_out_after(notice: Notice, was_out: Bool, product: Product, time: Int)
   notice.end is some(end) and (was_out or time < end)
 }
 
+// Taken in order of time, each notice changes only what comes after it.
 proof fn one_more_notice(in_turn: [Notice], at: Int, product: Product, time: Int) {
   require 0 <= at < in_turn.size
   require every earlier in in_turn[..at] {

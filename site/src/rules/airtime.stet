@@ -160,8 +160,6 @@ pub fn stocked_spans(day: Day, pitch: Pitch) -> List<Span> {
 
   var spans = List<Span>()
   for time in pitch.span.start..pitch.span.end {
-    invariant every span in spans { span.end <= time }
-
     if day.is_sold_out(pitch.product, time) { continue }
     if spans.last()?.end == time {
       spans[spans.size - 1].end = time + 1

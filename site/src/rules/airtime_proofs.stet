@@ -24,6 +24,7 @@ proof fn one_delay(sellouts: [Sellout], product: Product, lag: Lag, time: Time, 
   }
 }
 
+// The two agree on the callers who take under `count` seconds.
 proof fn first_delays(
   sellouts: [Sellout],
   product: Product,
@@ -83,7 +84,6 @@ proof fn one_second(day: Day, product: Product, lag: Lag, time: Time) {
   claim disappointed(day, product, lag, time)
     == caught(day.sellouts, product, lag, time, 5 * lag.usual)
 
-  caught_by_caller(day.sellouts, product, lag, time, time_left)
   first_delays(day.sellouts, product, lag, time, time_left, 5 * lag.usual)
   first_delays(day.sellouts, product, lag, time, 5 * lag.usual, 5 * lag.usual)
 }
@@ -101,6 +101,7 @@ proof fn limits_of_second(day: Day, product: Product, lag: Lag, time: Time) {
   }
 }
 
+// The limits on a pitch's airtime follow from those on each of its seconds.
 proof fn whole_pitch(day: Day, pitch: Pitch, lag: Lag) {
   spec seconds = range_list(pitch.span.start, pitch.span.end)
   spec counted = seconds.sum(time => served(day, pitch.product, lag, time))

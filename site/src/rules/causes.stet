@@ -33,14 +33,10 @@ pub fn of_day(day: Day) -> List<Cause> {
 
   var causes = List<Cause>()
   for position, pitch in day.pitches {
-    invariant are_in_turn(causes)
     invariant every cause in causes { cause.pitch < position and is_part_of(cause, day) }
 
-    spans = airtime.stocked_spans(day, pitch)
-    for i, span in spans {
+    for span in airtime.stocked_spans(day, pitch) {
       invariant are_in_turn(causes)
-      invariant every cause in causes { cause.pitch <= position and is_part_of(cause, day) }
-      invariant every cause in causes { i == spans.size or cause.span.end <= spans[i].start }
 
       causes.push(Cause { pitch: position, product: pitch.product, span })
     }

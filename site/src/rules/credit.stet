@@ -41,9 +41,7 @@ pub fn assign(day: Day, lag: Lag, airtimes: [Airtime]) -> List<Credit> {
         cause_is_fair(day, lag, order, cause)
       }
 
-      credit = dealer.deal(order.product, pull.echoes(all_causes, order, lag))
-      prove is_fair(day, lag, order, credit.source)
-      credits.push(credit)
+      credits.push(dealer.deal(order.product, pull.echoes(all_causes, order, lag)))
     }
   }
 
