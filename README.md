@@ -29,6 +29,11 @@ are a table with a CSV download, and the evidence for the lag, with a slider to 
 
 - A moment lasts until the next moment, `break` or `end`, unless an End or Duration column says
   otherwise. `sold out` and `back in stock` don't interrupt it. An unknown kind counts as talk.
+- A sellout lasts until `back in stock`, or its own End or Duration. Two that overlap are joined, and
+  if two stock lines have the same time, the lower one has the last word.
+- A stock line with no date is put on the day that's nearest to the show. If that's another day, and
+  over two hours away, the line also has to be written on that side of the first moment. So above a
+  morning show, `22:00, sold out` is the night before, and below it, it's that evening.
 - Each line of orders is one order. It needs a product, unless the show has only one.
 - Export the orders until well after the show, so that the closing pitch's callers are among them.
 - With a header row, columns can be in any order. Times may have dates and am/pm, and a show may run
@@ -56,40 +61,68 @@ are a table with a CSV download, and the evidence for the lag, with a slider to 
   at the start of the list, or in estimating the lag.
 - **A pitch with under 10 seconds counted isn't rated.** Its figures give the first reason that fits:
   it was that short, a sellout alone left that little, or the list ends too soon.
-- **A ± is a rough margin for luck,** and a winner is named only if its lead is wider than that. These
-  are estimates from timing alone, and have been checked against simulated callers but no real ones.
+- **A ± is a rough margin for luck,** which is wider where orders are few or could be a neighbor's. A
+  winner is named only if its lead is wider than that. These are estimates from timing alone, and have
+  been checked against simulated callers but no real ones.
+- **Moments that are shorter than the lag blur together,** and a weak one then gains from its neighbors.
+  In the simulations, talk gets 5 to 12% too many orders, and 31 to 58% if moments last under 5 minutes.
 
 ## The rules, and what's proved
 
 These are proved for every day and every lag, in `site/src/rules/report.stet`.
 
 1. **An order is never credited to a later moment or to another product's pitch.** Its pitch is for
-   the same product, and was on air with stock before the order came.
+   the same product, and was on air with stock before the order came, by at most five times the usual lag.
 2. **Credited and background orders add up to the orders received,** and each pitch's total is the
-   number of orders that were credited to it.
+   number of orders that were credited to it. An order taken during its product's sellout is background.
 3. **Minutes when the product was sold out never count against a pitch.** The airtime that's counted is
    at most the time with stock, and a pitch with none is unrated, and not rated zero.
 4. **Time after the last order never counts against a pitch.** The airtime that's counted is at most
    the share whose callers would have ordered by then, and a pitch that begins later is unrated.
-5. **Nothing but its own product's sellout or the list's end takes airtime off a pitch.** If its product
-   is in stock from its start onward, exactly that share counts, and it's never said to have lacked
-   stock. If the list also runs on five times the usual lag past the pitch, all of its airtime counts.
+5. **No other airtime is taken off.** Each second with stock counts by exactly the share of its callers
+   who'd find stock and be on the list. So it counts whole if both last five times the usual lag longer.
+   A pitch whose stock outlasts it by that much is never said to have lacked stock, whatever sells out later.
 
-It's also proved that no zoom or drag can take the chart outside the day.
+These are proved of what goes into a report, and what's made from one.
+
+6. **Every sold-out minute in the pasted running order reaches the day, and no other does**
+   (`reading/paste.stet`). If a day is charted, a product is sold out from each of its `sold out` rows
+   until that row's end or the next restock, however the rows are ordered or overlap.
+7. **The orders that are charted and those reported as left out add up to the rows pasted** (the same file).
+8. **A day is in order** (`rules/day.stet`). Its orders and pitches are in order of time, its pitches
+   don't overlap, nor do one product's sellouts, and every product is on its list. The list of orders
+   ends with its latest order.
+9. **No pitch that could have prompted an order is skipped** in the search for its causes
+   (`rules/causes.stet`).
+10. **A kind's orders and airtime are the sums of its own pitches'** (`rules/comparison.stet`), and each
+    pitch that's in view is in the comparison once.
+11. **No zoom or drag can take the chart outside the day** (`chart/viewport.stet`).
+
+The proofs cover calls that return. Indexes, overflow and the ranges of times are checked at run time.
 
 The rest is only tested:
 
 - **That the credit goes to the right pitch.** Calling every order background would keep the rules
-  above. So each sample is replayed with 20 sets of simulated callers. Demonstrations, testimonials
-  and countdowns each get within 5% of their true orders overall, and the ± covers the truth at least
-  18 times in 20. The ± of a single moment isn't checked in that way.
+  above. So simulated callers, with usual lags of about 3 and 4 minutes, are played these running orders.
+  The figures are for each of demonstrations, testimonials and countdowns.
+
+  | Running orders | Orders credited, against the truth | The ± covers the truth |
+  |-|-|-|
+  | Each sample, 20 times | within 5% overall | at least 18 times in 20 |
+  | 200 random ones, with moments of 2 to 9 minutes | within 5% | at least 18 in 20 |
+  | 200 with moments of 1 to 5 minutes, at the shorter lag | within 5% | at least 18 in 20 |
+  | The same at the longer lag | within 15% | at least 17 in 20 |
+
+  In the second row, a single such moment's ± also covers the truth 18 times in 20, and two in three
+  prompted orders go to the very pitch that prompted them. A moment with no orders has no ±.
 - **That the list's end doesn't skew the credit.** On generated days, a steady pitch keeps its rate to
   within 5% when the list is cut, and nothing that airs after the last order moves an order or a rate.
-- **That no caller is taken off twice** where a sellout meets the list's end. The airtime is compared
-  with a model that follows every caller.
-- **Reading the lists,** including the dates, product names and sellouts that the proofs take as given,
-  and the sorting that puts the latest order last.
-- **The arithmetic** of the lag, the callers turned away, the rates, the ranking and the caution.
+- **Reading the text.** Rules 6 and 7 take as given how it's split into rows, and what each cell's time,
+  length, name or word means. Also only tested are which date a time falls on, each pitch's and order's
+  time and product, and that a valid day is accepted.
+- **The lag's estimate and its curve.** The proofs know only that the curve rises from nobody to
+  everyone by five times the usual lag.
+- **The arithmetic** of the rates, the ± (a kind's too), the ranking and the caution.
 - **What's drawn.** Page tests read the figures, bars and download back from a day worked out by hand.
 
 ## The code
