@@ -172,3 +172,9 @@ test "no jumble of cells makes it panic" (rows: List<(Cell, Cell, Cell)>) {
   text = rows.map(row => "{row.0.text},{row.1.text},{row.2.text}").join("\n")
   for moments in [text, Text(morning), "{morning}\n{text}"] { _ = parse(moments, text) }
 }
+
+test "another product's order never goes to the show's only product" {
+  expect orders_in(parse(late_show, "Time,ProductName\n23:55,Mop\n23:56,Ring"))
+    == ["86100 Mop", "86160 Ring"]
+  expect orders_in(parse(late_show, "23:55,\n23:56,Mop")) == ["86100 No product given", "86160 Mop"]
+}
