@@ -178,3 +178,31 @@ test "another product's order never goes to the show's only product" {
     == ["86100 Mop", "86160 Ring"]
   expect orders_in(parse(late_show, "23:55,\n23:56,Mop")) == ["86100 No product given", "86160 Mop"]
 }
+
+table ProductHeading | text: Str {
+  product            | "Product"
+  item_name          | "Item name"
+  joined             | "ProductName"
+  plural             | "Products"
+  description        | "Description"
+  foreign            | "Artikel"
+}
+
+table Bought | text: Str {
+  ring       | "Ring"
+  mop        | "Mop"
+  blank      | ""
+}
+
+test "however an export is laid out, the only product has just its own orders" (
+  heading: ProductHeading,
+  others: List<Bought>,
+  is_time_last: Bool,
+) {
+  bought = others + [Bought.ring]
+  var rows: List<List<Text>> = [["Time", "Price", heading.text, "Customer"]]
+  for i, item in bought { rows.push(["23:55", "19.99", item.text, "Caller {i}"]) }
+  text = rows.map(row => if is_time_last { row.reversed().join(",") } else { row.join(",") })
+  expect orders_in(parse(late_show, text.join("\n"))).map(order => order == "86100 Ring")
+    == bought.map(item => item == :ring or (item == :blank and not bought.has(:mop)))
+}
