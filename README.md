@@ -34,7 +34,8 @@ are a table with a CSV download, and the evidence for the lag, with a slider to 
 - A stock line with no date is put on the day that's nearest to the show. If that's another day, and
   over two hours away, the line also has to be written on that side of the first moment. So above a
   morning show, `22:00, sold out` is the night before, and below it, it's that evening.
-- Each line of orders is one order. It needs a product, unless the show has only one.
+- Each line of orders is one order. It needs a product, unless the two lists have only one between
+  them. If no column is headed Product, Item or SKU, one that names a product on air is used, with a caution.
 - Export the orders until well after the show, so that the closing pitch's callers are among them.
 - With a header row, columns can be in any order. Times may have dates and am/pm, and a show may run
   past midnight. Time zones are ignored, so both lists have to use the same clock.

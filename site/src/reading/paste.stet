@@ -64,7 +64,8 @@ fn parse_as(moment_rows: Sheet, order_rows: Sheet, style: DateStyle) -> Reading 
 
   var show = running_order.parse(moment_rows, style)
   var problems = List<Problem>()
-  lines = parse_orders(order_rows, style, edit problems)
+  products = product_column(order_rows, show.catalog)
+  lines = parse_orders(order_rows, products, style, edit problems)
   (some(aired), true) = (show.span(), show.problems.is_empty())
     else return Reading { running_order_problems: show.problems, order_problems: problems }
 
@@ -75,13 +76,45 @@ fn parse_as(moment_rows: Sheet, order_rows: Sheet, style: DateStyle) -> Reading 
   if orders.is_empty() { return Reading { order_problems: problems } }
 
   day = Day(aired, catalog.names, show.pitches, orders, show.sellouts)
-  Reading { cautions: cautions(day, show, lines, problems), day, order_problems: problems }
+  doubts =
+    cautions(day, show, lines, problems) + column_cautions(order_rows, products, show.catalog)
+  Reading { cautions: doubts, day, order_problems: problems }
 }
 
-fn parse_orders(rows: Sheet, style: DateStyle, edit problems: List<Problem>) -> List<OrderLine> {
+// Without a heading to go by, it's a column that names a product on air. If several do, it's the
+// most varied, since another may only name the show.
+fn product_column(rows: Sheet, on_air: Catalog) -> Size? {
+  headed = rows.product_column()
+  if not rows.values_in(headed).is_empty() { return headed }
+
+  width = rows.rows.map(row => row.cells.size).max() else 0
+  List
+    .filled_by(width, column => Size(column))
+    .filter(column => rows.values_in(column).any(name => on_air.find(name) is not none))
+    .max_by(column => rows.values_in(column).size)
+}
+
+fn column_cautions(rows: Sheet, products: Size?, on_air: Catalog) -> List<Text> {
+  if products is some(column) and products != rows.product_column() {
+    return ["Each order's product is taken from column {column + 1}, so check that it's there."]
+  }
+
+  if products is none and on_air.names is [only] and rows.rows.any(row => row.cells.size > 1) {
+    return ["The orders have no Product column, so they're all taken to be for {quoted(only)}."]
+  }
+
+  []
+}
+
+fn parse_orders(
+  rows: Sheet,
+  products: Size?,
+  style: DateStyle,
+  edit problems: List<Problem>,
+) -> List<OrderLine> {
   claim result.size + problems.size == rows.rows.size + old problems.size
 
-  (times, products) = (rows.time_columns(), rows.product_column())
+  times = rows.time_columns()
   var lines = List<OrderLine>()
   for row in rows.rows {
     when = row.stamp(row.when(times), style) catch problem {
@@ -119,8 +152,16 @@ fn place_orders(
   claim result.size + problems.size == lines.size + old problems.size
   claim (old catalog.names).is_prefix_of(catalog.names)
 
-  // A bare time can be given a product only if there's just one, or it might go to another's pitch.
-  unnamed: Text = if show.catalog.names is [only] { only } else { unnamed_product }
+  // A bare time can be given a product only if the two lists have just one between them, or it
+  // might go to another's pitch.
+  are_all_on_air =
+    lines.all(it => it.product.is_empty() or show.catalog.find(it.product) is not none)
+  unnamed: Text = if show.catalog.names is [only] and are_all_on_air {
+    only
+  } else {
+    unnamed_product
+  }
+
   var orders = List<Order>()
   for line in lines {
     placed = show.place_on_day(line.stamp)

@@ -206,3 +206,11 @@ test "however an export is laid out, the only product has just its own orders" (
   expect orders_in(parse(late_show, text.join("\n"))).map(order => order == "86100 Ring")
     == bought.map(item => item == :ring or (item == :blank and not bought.has(:mop)))
 }
+
+test "a guess at the orders' products is pointed out" {
+  expect parse(late_show, "Time,Show,Name\n23:55,Ring,Ring\n23:56,Ring,Mop").cautions.last()
+    == "Each order's product is taken from column 3, so check that it's there."
+  expect parse(late_show, "Time,Code\n23:55,R7").cautions
+    == ["The orders have no Product column, so they're all taken to be for “Ring”."]
+  expect parse(late_show, "Time\n23:55").cautions.is_empty()
+}

@@ -75,6 +75,11 @@ fn Sheet.headed(self, word: Text) -> Size? {
 
 pub fn Sheet.product_column(self) -> Size? { @column(["product", "item", "sku"], usual: 1) }
 
+// The different things that a column says, apart from blanks.
+pub fn Sheet.values_in(self, column: Size?) -> Set<Text> {
+  Set.of(@rows.map(row => Text(row.cell(column))).filter(cell => not cell.is_empty()))
+}
+
 // A row's time is in one column, and its date may be in another.
 pub data TimeColumns { time: Size?, date: Size? }
 
