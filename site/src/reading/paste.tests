@@ -214,3 +214,17 @@ test "a guess at the orders' products is pointed out" {
     == ["The orders have no Product column, so they're all taken to be for “Ring”."]
   expect parse(late_show, "Time\n23:55").cautions.is_empty()
 }
+
+fn hours_in(reading: Reading) -> List<Int> {
+  reading.day.map(day => day.orders.map(order => order.time.floor_div(hour))) else []
+}
+
+test "last night's orders, at the top of a day's export, don't follow tonight's show" {
+  reading = parse("23:40,Ring,demo\n0:00,end", "0:01\n0:02\n6:00\n12:00\n18:00\n23:45")
+  expect hours_in(reading) == [0, 0, 6, 12, 18, 23]
+}
+
+test "orders after midnight, at the foot of an export, aren't put in the morning before the show" {
+  reading = parse("21:00,Ring,demo\n21:30,end", "21:05\n23:00\n0:30")
+  expect hours_in(reading) == [21, 23] and reading.order_problems.size == 1
+}
