@@ -228,3 +228,34 @@ test "orders after midnight, at the foot of an export, aren't put in the morning
   reading = parse("21:00,Ring,demo\n21:30,end", "21:05\n23:00\n0:30")
   expect hours_in(reading) == [21, 23] and reading.order_problems.size == 1
 }
+
+type MinuteOfDay = Int where 0 <= it < 1440
+type ShowMinutes = Int where 1 <= it <= 720
+type QuietMinutes = Int where 0 <= it <= 480
+
+// The time is counted from the midnight that begins 8 January.
+fn with_date(time: Int) -> Text {
+  "2027-01-{(8 + time.floor_div(full_day)).zero_pad(2)} {time_text(time)}"
+}
+
+// The export grows outward from an order in the show's first second.
+test "an export of under a day is read the same with its dates and without" (
+  start: MinuteOfDay,
+  length: ShowMinutes,
+  gaps: List<(QuietMinutes, Bool)>,
+  is_latest_first: Bool,
+) {
+  var times: List<Int> = [start * 60]
+  for (gap, is_later) in gaps {
+    (first, last) = (times[0], times[times.size - 1])
+    if last - first + gap * 60 >= full_day { continue }
+    if is_later { times.push(last + gap * 60) } else { times.insert(0, first - gap * 60) }
+  }
+
+  if is_latest_first { times.reverse() }
+  moments = "{with_date(start * 60)},Ring,demo\n{with_date((start + length) * 60)},end"
+  dated = parse(moments, times.map(with_date).join("\n"))
+  undated = parse(moments, times.map(time_text).join("\n"))
+  expect dated.day is not none and orders_in(undated) == orders_in(dated)
+  expect undated.order_problems == dated.order_problems
+}
