@@ -36,6 +36,10 @@ are a table with a CSV download, and the evidence for the lag, with a slider to 
   morning show, `22:00, sold out` is the night before, and below it, it's that evening.
 - Each line of orders is one order. It needs a product, unless the two lists have only one between
   them. If no column is headed Product, Item or SKU, one that names a product on air is used, with a caution.
+- Orders with no dates are read as one stretch of time, if each is within 8 hours of the line above
+  and they cover less than a day. Otherwise each is put as near to the show as it can be, which may be
+  a day out. A caution asks for dates if that moves a long list's orders to another day, or if a
+  stretch meets the show's hours at both of its ends.
 - Export the orders until well after the show, so that the closing pitch's callers are among them.
 - With a header row, columns can be in any order. Times may have dates and am/pm, and a show may run
   past midnight. Time zones are ignored, so both lists have to use the same clock.

@@ -3,6 +3,7 @@ import time { Date }
 import ../rules/clock { Span, full_day, hour }
 import ../rules/day { Day, Order }
 import ./catalog { Catalog }
+import ./order_times
 import ./running_order { RunningOrder }
 import ./sheet { Problem, Row, Sheet, quoted }
 import ./stamp { DateStyle, Stamp }
@@ -71,13 +72,18 @@ fn parse_as(moment_rows: Sheet, order_rows: Sheet, style: DateStyle) -> Reading 
 
   if show.date is none { show.date = likeliest_date(show, aired, lines) }
   var catalog = copy show.catalog
-  orders = place_orders(show, lines, edit catalog, edit problems)
+  placed = order_times.place(show, aired, lines.map(line => line.stamp))
+  orders = place_orders(show, lines, placed.times, edit catalog, edit problems)
   problems.sort_by(problem => problem.line)
   if orders.is_empty() { return Reading { order_problems: problems } }
 
   day = Day(aired, catalog.names, show.pitches, orders, show.sellouts)
-  doubts =
+  var doubts =
     cautions(day, show, lines, problems) + column_cautions(order_rows, products, show.catalog)
+  if placed.is_guess {
+    doubts.push("Some orders could be from the day before or after, so add their dates.")
+  }
+
   Reading { cautions: doubts, day, order_problems: problems }
 }
 
@@ -145,6 +151,7 @@ fn likeliest_date(show: RunningOrder, aired: Span, lines: [OrderLine]) -> Date? 
 fn place_orders(
   show: RunningOrder,
   lines: [OrderLine],
+  times: [Int],
   edit catalog: Catalog,
   edit problems: List<Problem>,
 ) -> List<Order> {
@@ -163,8 +170,8 @@ fn place_orders(
   }
 
   var orders = List<Order>()
-  for line in lines {
-    placed = show.place_on_day(line.stamp)
+  for i, line in lines {
+    placed = times[i]
     if show.is_on_day(placed) {
       name = if line.product.is_empty() { unnamed } else { line.product }
       orders.push(Order { time: placed, product: catalog.find_or_add(name) })

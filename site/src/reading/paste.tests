@@ -229,6 +229,15 @@ test "orders after midnight, at the foot of an export, aren't put in the morning
   expect hours_in(reading) == [21, 23] and reading.order_problems.size == 1
 }
 
+fn asks_for_dates(reading: Reading) -> Bool {
+  reading.cautions.has("Some orders could be from the day before or after, so add their dates.")
+}
+
+test "a long list that jumps about is asked for its dates, if any order changes day" {
+  expect asks_for_dates(parse(late_show, "0:05\n13:00\n23:55\n10:00"))
+  expect not asks_for_dates(parse(morning, "0:05\n13:00\n23:55\n10:00"))
+}
+
 type MinuteOfDay = Int where 0 <= it < 1440
 type ShowMinutes = Int where 1 <= it <= 720
 type QuietMinutes = Int where 0 <= it <= 480
@@ -256,6 +265,13 @@ test "an export of under a day is read the same with its dates and without" (
   moments = "{with_date(start * 60)},Ring,demo\n{with_date((start + length) * 60)},end"
   dated = parse(moments, times.map(with_date).join("\n"))
   undated = parse(moments, times.map(time_text).join("\n"))
+
+  // A list that reaches into the show's hours on a second day could be either day's.
+  aired = Span { start: start * 60, end: (start + length) * 60 }
+  is_ambiguous = times.any(time => aired.has(time - full_day) or aired.has(time + full_day))
+  expect asks_for_dates(undated) == is_ambiguous and not asks_for_dates(dated)
+  if is_ambiguous { return }
+
   expect dated.day is not none and orders_in(undated) == orders_in(dated)
   expect undated.order_problems == dated.order_problems
 }
