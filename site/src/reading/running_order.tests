@@ -132,3 +132,27 @@ test "stock lines in any order give just the minutes that they announce" (lines:
     accepted.push(line)
   }
 }
+
+// The hours at which each sellout starts and ends.
+fn sellout_hours(text: Str) -> List<(Int, Int)> {
+  sellouts = parse(sheet.parse(text), :day_first).sellouts
+  sellouts.map(it => (it.span.start.floor_div(hour), it.span.end.floor_div(hour)))
+}
+
+test "a morning's sellout, above a show that passes midnight, is before it" {
+  expect sellout_hours("9:00,Ring,sold out\n23:50,Ring,demo\n0:10,end") == [(9, 72)]
+}
+
+test "a sellout lasts until the date of its End" {
+  text = """
+    Start,End,Product,Kind
+    2027-01-08 9:00,2027-01-08 9:30,Mop,demo
+    2027-01-07 10:00,2027-01-08 11:00,Mop,sold out
+    """
+  expect sellout_hours(text) == [(-14, 11)]
+}
+
+test "a date that can't be set against the show's isn't ignored" {
+  expect lines_of("2027-01-07 15:00,Mop,sold out\n9:00,Mop,demo\n9:10,end")
+    == ["1: This has a date, so line 2 needs one too."]
+}
