@@ -156,3 +156,46 @@ test "a date that can't be set against the show's isn't ignored" {
   expect lines_of("2027-01-07 15:00,Mop,sold out\n9:00,Mop,demo\n9:10,end")
     == ["1: This has a date, so line 2 needs one too."]
 }
+
+type HourOfDay = Int where 0 <= it < 24
+type ShowHours = Int where 1 <= it <= 12
+type HoursAway = Int where -24 <= it <= 23
+type SelloutHours = Int where 1 <= it <= 26
+
+// The hours are counted from the midnight that begins 8 January.
+fn written(hours: Int, has_date: Bool) -> Text {
+  on_clock = "{hours.floor_mod(24)}:00"
+  if has_date { "{8 + hours.floor_div(24)}/1/27 {on_clock}" } else { on_clock }
+}
+
+test "a sellout with dates is just when it says, or else it's refused" (
+  start: HourOfDay,
+  away: HoursAway,
+  length: SelloutHours,
+) {
+  (is_show_dated, is_sellout_dated) = each((true, true), (false, true), (true, false))
+  gone = start + away
+  text = """
+    Start,End,Product,Kind
+    {written(start, is_show_dated)},{written(start + 1, false)},Mop,demo
+    {written(gone, is_sellout_dated)},{written(gone + length, true)},Mop,sold out
+    """
+  if is_show_dated and is_sellout_dated {
+    expect sellout_hours(text) == [(gone, gone + length)]
+  } else {
+    expect parse(sheet.parse(text), :day_first).problems.map(it => it.line) == [3]
+  }
+}
+
+test "a sellout in its place among the lines, on the day that a show starts, needs no date" (
+  start: HourOfDay,
+  length: ShowHours,
+  gone: HourOfDay,
+) {
+  cues: List<(Int, Text)> = [(start, "demo"), (start + length, "end"), (gone, "sold out")]
+  lines = cues.sorted().map(((hours, kind)) => "{written(hours, false)},Mop,{kind}")
+
+  // A time that's within two hours of the show belongs with it, wherever it's written.
+  near = [gone - 24, gone + 24].first_where(it => start - 2 <= it < start + length + 2)
+  expect sellout_hours(lines.join("\n")) == [(near else Int(gone), 72)]
+}
