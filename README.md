@@ -31,9 +31,10 @@ are a table with a CSV download, and the evidence for the lag, with a slider to 
   otherwise. `sold out` and `back in stock` don't interrupt it. An unknown kind counts as talk.
 - A sellout lasts until `back in stock`, or its own End or Duration. Two that overlap are joined, and
   if two stock lines have the same time, the lower one has the last word.
-- A stock line with no date is put on the day that's nearest to the show. If that's another day, and
-  over two hours away, the line also has to be written on that side of the first moment. So above a
-  morning show, `22:00, sold out` is the night before, and below it, it's that evening.
+- A stock line with no date is put on the day that's nearest to the show. If that isn't the day when
+  the show starts, and is over two hours from it, the line also has to be written on that side of the
+  first moment. So above a morning show, `22:00, sold out` is the night before, and below it, it's that
+  evening. A stock line can have a date only if the first moment has one, and an End only if its start has.
 - Each line of orders is one order. It needs a product, unless the two lists have only one between
   them. If no column is headed Product, Item or SKU, one that names a product on air is used, with a caution.
 - Orders with no dates are read as one stretch of time, if each is within 8 hours of the line above

@@ -145,14 +145,27 @@ fn parse_line(rows: Sheet, row: Row, style: DateStyle) -> Line {
 
 fn parse_length(rows: Sheet, row: Row, start: Stamp, style: DateStyle) -> Int? {
   end = row.cell(rows.column(["end", "until"]))
-  if not end.is_empty() {
-    return (row.stamp(end, style).seconds - start.seconds).floor_mod(full_day)
-  }
+  if not end.is_empty() { return length_until(row, start, row.stamp(end, style)) }
 
   length = row.cell(rows.column(["duration", "length"]))
   if length.is_empty() { return none }
   stamp.parse_length(length)
     else fail Problem { line: row.line, message: "{quoted(length)} isn't a length, such as 2:30." }
+}
+
+// An end with no date is the next time that the clock shows it.
+fn length_until(row: Row, start: Stamp, end: Stamp) -> Int {
+  on_clock = end.seconds - start.seconds
+  end_date = end.date else return on_clock.floor_mod(full_day)
+  start_date = start.date
+    else fail Problem { line: row.line, message: "The end has a date, so the start needs one too." }
+
+  length = time.days_between(start_date, end_date) * full_day + on_clock
+  if length < 0 {
+    fail Problem { line: row.line, message: "This ends before it starts." }
+  }
+
+  length
 }
 
 fn RunningOrder.add_pitches(edit self, lines: [Line]) {
@@ -182,8 +195,8 @@ fn RunningOrder.start_of(self, line: Line, earlier: [Time]) -> Time {
   earliest = earlier.last() else 0
   seconds = line.stamp.seconds
 
-  // A clock that goes back by more than half a day has passed midnight.
-  undated = if seconds < earliest - 12 * hour { seconds + full_day } else { seconds }
+  // A clock that goes back by half a day or more has passed midnight.
+  undated = if seconds <= earliest - 12 * hour { seconds + full_day } else { seconds }
   start = @dated(line.stamp) else undated
   if start < earliest { fail line.problem("This is earlier than the line above it.") }
   if start >= 2 * full_day or start - (earlier.first() else start) > full_day {
@@ -244,6 +257,10 @@ fn RunningOrder.notice_of(self, line: Line) -> Notice {
 
   product =
     @catalog.find(line.product) else fail line.problem("{quoted(line.product)} is never on air.")
+  if line.stamp.date is not none and @date is none {
+    fail line.problem("This has a date, so line {@first_line} needs one too.")
+  }
+
   now = @stock_time(line)
   if not (-full_day <= now < 2 * full_day) { fail line.problem("This is on another day.") }
   if line.cue == :restocked {
@@ -256,10 +273,16 @@ fn RunningOrder.notice_of(self, line: Line) -> Notice {
 }
 
 // Far from the show, 22:00 could be the night before or the night after. It's taken to be on the
-// show's own day, unless the other is nearer and the line is written on that side of the show.
+// day that the show starts, unless another is nearer and the line is written on that side.
 fn RunningOrder.stock_time(self, line: Line) -> Int {
   nearest = @place(line.stamp)
-  if (nearest < 0) == (line.number < @first_line) { nearest } else { @place_on_day(line.stamp) }
+  is_near = @span() is some(aired) and aired.start - margin <= nearest < aired.end + margin
+  is_on_its_side = (nearest < 0) == (line.number < @first_line)
+  if line.stamp.date is not none or is_near or is_on_its_side {
+    nearest
+  } else {
+    line.stamp.seconds
+  }
 }
 
 // From the start of the first pitch to the end of the last.

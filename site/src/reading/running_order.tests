@@ -33,6 +33,10 @@ test "a show can run past midnight" {
   expect parse(sheet.parse(text), :day_first).span() == Span { start: 85_800, end: 87_000 }
 }
 
+test "a moment can last from noon until midnight" {
+  expect lines_of("12:00,Quilt,talk\n0:00,end") == ["12:00–00:00 Quilt talk"]
+}
+
 test "stock lines go anywhere, and don't cut a pitch short" {
   text =
     "9:00,Quilt,talk\n9:30,Quilt,back in stock\n9:40,end\n9:10,Quilt,sold out\n9:12,Quilt,sold out"
@@ -67,6 +71,7 @@ test "each mistake is named with its line" {
       "time,end,item,kind\n9:00,8:00,A,talk",
       "2: This lasts over 12 hours, or ends before it starts.",
     ),
+    ("time,end,item,kind\n8/1/27 9:00,7/1/27 9:05,A,talk", "2: This ends before it starts."),
     ("time,length,item,kind\n9:00,3,A,talk", "2: “3” isn't a length, such as 2:30."),
   )
   expect lines_of(text) == [message]
