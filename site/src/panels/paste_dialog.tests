@@ -1,4 +1,5 @@
-import test_tabs { css, open_tab, role }
+import json
+import test_tabs { BrowserTab, css, open_blank_tab, open_tab, role }
 import ../driving { fill_in, open_day, open_small_day, small_moments, small_orders, totals }
 
 with test_tabs
@@ -75,4 +76,23 @@ test "a forgotten day doesn't come back" {
   expect totals(tab)[0] == "4,650"
   tab.reload()
   expect totals(tab)[0] == "4,650" and tab.is_visible("Paste your day")
+}
+
+// Opens the page in a browser where some version of it saved these lists.
+fn open_saved(lists: Lists) -> BrowserTab {
+  tab = open_blank_tab()
+  tab.store(:local, "own-day", json.encode(lists))
+  tab.visit("/")
+  tab
+}
+
+const needs_mending = "Your saved day can't be charted as it is. Choose Edit your day to mend it."
+
+test "a saved day that's no longer accepted doesn't just vanish" {
+  moments = "9:00,Mop,demo\n9:10,end\n2027-01-08 9:05,Mop,sold out"
+  tab = open_saved(Lists { moments, orders: "9:03" })
+  expect tab.texts(css(".cautions p")) == [needs_mending]
+  tab.click("Edit your day")
+  tab.click("Chart it")
+  expect tab.texts(css(".problems p")) == ["Line 3: This has a date, so line 1 needs one too."]
 }
