@@ -96,3 +96,15 @@ test "a saved day that's no longer accepted doesn't just vanish" {
   tab.click("Chart it")
   expect tab.texts(css(".problems p")) == ["Line 3: This has a date, so line 1 needs one too."]
 }
+
+test "whatever is saved, it's charted or pointed out, and can be edited and forgotten" {
+  lists = Lists { moments: each("9:00,Mop,demo\n9:10,end", "9:00"), orders: each("9:30", "\"", "") }
+  tab = open_saved(lists)
+  expect tab.is_visible(needs_mending) != (totals(tab)[0] == "1")
+  tab.click("Edit your day")
+  expect tab.value("Running order") == lists.moments
+  tab.click("Forget my day")
+  tab.click("Forget it")
+  tab.reload()
+  expect tab.is_visible("Paste your day") and not tab.is_visible(needs_mending)
+}
