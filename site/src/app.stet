@@ -48,7 +48,7 @@ view Masthead() {
       <DayPicker/>
       <button class="primary" on.click={paste_dialog.open()}>
         <Icon name={icons.clipboard_paste}/>
-        if shelf.has_own { "Edit your day" } else { "Paste your day" }
+        if shelf.has_lists { "Edit your day" } else { "Paste your day" }
       </button>
     </div>
   </header>

@@ -99,7 +99,7 @@ pub view PasteDialog() {
 
 view Buttons() {
   <footer>
-    if shelf.has_own {
+    if shelf.has_lists {
       <button type="button" class="ghost aside" on.click={forget()}>"Forget my day"</button>
     } else if @draft == (Lists {}) {
       <button type="button" class="ghost aside" on.click={fill_in_example()}>

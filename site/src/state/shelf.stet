@@ -15,6 +15,9 @@ pub var own = @saved.value
 live own_reading = paste.parse(@own.moments, @own.orders)
 pub live has_own = @own_reading.day is not none
 
+// Lists that another version of the page saved may not make a day.
+pub live has_lists = @own != (Lists {})
+
 var chosen_sample: Sample? = none
 
 // This is none while her own day is open.

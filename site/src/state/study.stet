@@ -15,7 +15,12 @@ pub live estimate = reveals.estimate(@day)
 pub live report =
   Report(@day, Lag(@tried_lag else @estimate.lag.usual, sharpness: @estimate.lag.sharpness))
 
-pub live cautions = shelf.reading.cautions + list_end_cautions()
+pub live cautions = saved_day_cautions() + shelf.reading.cautions + list_end_cautions()
+
+fn saved_day_cautions() -> List<Text> {
+  if shelf.has_own or not shelf.has_lists { return [] }
+  ["Your saved day can't be charted as it is. Choose Edit your day to mend it."]
+}
 
 // This isn't among the reading's cautions, since it depends on the lag in use.
 fn list_end_cautions() -> List<Text> {
