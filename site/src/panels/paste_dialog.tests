@@ -108,3 +108,9 @@ test "whatever is saved, it's charted or pointed out, and can be edited and forg
   tab.reload()
   expect tab.is_visible("Paste your day") and not tab.is_visible(needs_mending)
 }
+
+test "a running order that's typed but refused isn't lost to a reload without asking" {
+  tab = open_day("9:00, Kettle, demo", "9:05, Kettle")
+  tab.reload()
+  expect tab.browser_messages() == ["Leave site?"]
+}
