@@ -114,3 +114,18 @@ test "a running order that's typed but refused isn't lost to a reload without as
   tab.reload()
   expect tab.browser_messages() == ["Leave site?"]
 }
+
+test "the browser asks before a reload just when that would lose something" {
+  tab = open_saved(each(Lists {}, Lists { moments: "8:00,Mop,demo\n8:10,end", orders: "8:05" }))
+  tab.set_storage_full(each(false, true))
+  typed = each("9:00,Mop,demo\n9:10,end", "9:00")
+  tab.click(css(".masthead .primary"))
+  tab.type("Running order", typed)
+  tab.type(css("textarea[aria-label=Orders]"), "9:05")
+  tab.click(each("Close", "Chart it"))
+
+  tab.reload()
+  tab.click(css(".masthead .primary"))
+  is_kept = tab.value("Running order") == typed
+  expect tab.browser_messages().is_empty() == is_kept
+}
