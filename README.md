@@ -46,7 +46,8 @@ are a table with a CSV download, and the evidence for the lag, with a slider to 
   past midnight. Time zones are ignored, so both lists have to use the same clock.
 - A mistake in the running order has to be mended. An order that can't be read, or is from another
   day, is left out only if you say so, and the page goes on saying that it was.
-- The latest day that you charted is kept in this browser, until you choose Forget my day.
+- The latest day that you charted is kept in this browser, until you choose Forget my day. The browser
+  asks before you leave lists that aren't kept: a draft, or a day that didn't fit or that another tab replaced.
 
 ## How it decides
 

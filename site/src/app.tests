@@ -60,7 +60,7 @@ test "a day that's saved in another tab doesn't disturb this one until it's relo
   other.click("Chart it")
   expect totals(tab)[0] == "184" and tab.is_visible("Unpin")
   tab.reload()
-  expect totals(tab)[0] == "1"
+  expect totals(tab)[0] == "1" and tab.browser_messages() == ["Leave site?"]
 }
 
 test "the page and its dialog fit a phone" {

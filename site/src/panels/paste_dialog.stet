@@ -1,4 +1,5 @@
 // Where a producer pastes her running order and her orders.
+import router
 import uploads
 import extra/code_view { CodeField }
 import widgets/dialog
@@ -18,6 +19,12 @@ var draft = shelf.own
 // The lists that were last refused, and what was wrong with them.
 var refused: Lists? = none
 var faults = Reading {}
+
+task guard_unsaved_lists {
+  run while @draft != shelf.own or not shelf.is_saved
+
+  await router.ask_before_leaving("Your lists aren't saved. Leave anyway?")
+}
 
 pub fn open() { @is_open = true }
 

@@ -29,6 +29,9 @@ pub live sample: Sample? = if @has_own {
 
 pub live reading: Reading = if @sample is some(shown) { shown.reading() } else { @own_reading }
 
+// A save may have failed, or another tab may have saved over it.
+pub live is_saved = not @has_lists or (not @saved.has_failed and @saved.value == @own)
+
 pub fn choose(choice: Sample?) { @chosen_sample = choice }
 
 pub fn replace_own(lists: Lists) {
