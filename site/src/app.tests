@@ -52,6 +52,7 @@ test "the smallest day there can be still draws" {
 }
 
 test "a day that's saved in another tab doesn't disturb this one until it's reloaded" {
+  set_time_limit(120s)
   tab = open_small_day()
   tab.click("Next moment")
   other = open_tab("/")

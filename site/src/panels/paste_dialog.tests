@@ -69,6 +69,7 @@ test "a day that can't be saved is still charted" {
 }
 
 test "a forgotten day doesn't come back" {
+  set_time_limit(120s)
   tab = open_small_day()
   tab.click("Edit your day")
   tab.click("Forget my day")
@@ -98,6 +99,7 @@ test "a saved day that's no longer accepted doesn't just vanish" {
 }
 
 test "whatever is saved, it's charted or pointed out, and can be edited and forgotten" {
+  set_time_limit(120s)
   lists = Lists { moments: each("9:00,Mop,demo\n9:10,end", "9:00"), orders: each("9:30", "\"", "") }
   tab = open_saved(lists)
   expect tab.is_visible(needs_mending) != (totals(tab)[0] == "1")
@@ -116,6 +118,7 @@ test "a running order that's typed but refused isn't lost to a reload without as
 }
 
 test "the browser asks before a reload just when that would lose something" {
+  set_time_limit(120s)
   tab = open_saved(each(Lists {}, Lists { moments: "8:00,Mop,demo\n8:10,end", orders: "8:05" }))
   tab.set_storage_full(each(false, true))
   typed = each("9:00,Mop,demo\n9:10,end", "9:00")

@@ -19,10 +19,10 @@ pub fn place(show: RunningOrder, aired: Span, stamps: [Stamp]) -> Placed {
   best = choices.max_by(times => {
     agree = List.filled_by(times.size, i => times[i] == singly.times[i])
     (times.count(time => aired.has(time)), agree.count(is_same => is_same))
-  })
+  }) else panic("there are four choices")
 
   Placed {
-    times: best else panic("there are four choices"),
+    times: best,
     is_guess: choices.count(times => times.any(time => aired.has(time))) > 1,
   }
 }
