@@ -275,3 +275,12 @@ test "an export of under a day is read the same with its dates and without" (
   expect dated.day is not none and orders_in(undated) == orders_in(dated)
   expect undated.order_problems == dated.order_problems
 }
+
+test "a full stop or a no-break space doesn't hide a sellout, a product or a time" {
+  reading = parse(
+    "21:00,Air fryer,demo\n21:05,Air fryer,Sold out.\n21:10,end",
+    "9:03\u{202f}PM,Air\u{a0}fryer\n9:04 p.m.,Air fryer",
+  )
+  expect reading.day?.sellouts.size == 1
+  expect orders_in(reading) == ["75780 Air fryer", "75840 Air fryer"]
+}
