@@ -284,3 +284,35 @@ test "a full stop or a no-break space doesn't hide a sellout, a product or a tim
   expect reading.day?.sellouts.size == 1
   expect orders_in(reading) == ["75780 Air fryer", "75840 Air fryer"]
 }
+
+table Space | text: Str {
+  plain     | " "
+  double    | "  "
+  no_break  | "\u{a0}"
+  narrow    | "\u{202f}"
+  wide      | "\u{3000}"
+}
+
+table Emphasis | before: Str | after: Str {
+  plain        | ""          | ""
+  full_stop    | ""          | "."
+  stars        | "**"        | "**"
+  brackets     | "["         | "]"
+  dashes       | "— "        | " —"
+}
+
+fn typeset(space: Space, emphasis: Emphasis, pm: Str) -> Reading {
+  kinds: List<Text> = ["price reveal", "sold out", "last call", "back in stock", "off air"]
+  var moments = ""
+  for i, kind in kinds {
+    moments.add("9:0{i} {pm},Air fryer,{emphasis.before}{kind}{emphasis.after}\n")
+  }
+
+  parse(moments.replace(" ", space.text), "9:30{space.text}{pm},Air fryer")
+}
+
+test "spacing and punctuation make no difference to a day" (space: Space, emphasis: Emphasis) {
+  (plain, fancy) = (typeset(:plain, :plain, "pm"), typeset(space, emphasis, each("PM", "p.m.")))
+  expect fancy.day?.pitches == plain.day?.pitches and fancy.day?.orders == plain.day?.orders
+  expect fancy.day?.sellouts == plain.day?.sellouts and fancy.day?.sellouts.size == 1
+}
