@@ -1,10 +1,18 @@
 // What a line of the running order announces, going by the words that producers use for it.
+import unicode
 import ../rules/day { Kind }
-import ./sheet
 
 pub type Cue = pitch(Kind) | off_air | sold_out | restocked
 
-pub fn parse(cell: Str) -> Cue? { cue_named(sheet.words_of(cell.replace("!", "")).join("")) }
+// Spaces and punctuation don't matter, but a question isn't an announcement.
+pub fn parse(cell: Str) -> Cue? {
+  var name = ""
+  for letter in cell.lower_ascii().chars {
+    if unicode.is_letter(letter) or letter.is_digit() or letter == '?' { name.push_char(letter) }
+  }
+
+  cue_named(name)
+}
 
 table cue_named(name: Str) -> Cue? {
   "demonstration" or "demo"                 => :pitch(:demonstration)
@@ -20,4 +28,4 @@ table cue_named(name: Str) -> Cue? {
 
 expect parse("Price-Reveal") == :pitch(:price_reveal)
 expect parse("SOLD OUT!") == :sold_out
-expect parse("Kettle") is none
+expect parse("Kettle") is none and parse("Sold out?") is none

@@ -47,14 +47,24 @@ fn split(text: Str) -> List<Row> {
   var reader = csv.reader(repaired, separator)
   var rows = List<Row>()
   while reader.next() {
-    cells = reader.row.map(cell => Text(unicode.trim(cell)))
+    cells = reader.row.map(cell => with_plain_spaces(unicode.trim(cell)))
     if cells.any(cell => not cell.is_empty()) { rows.push(Row { line: reader.line, cells }) }
   }
 
   rows
 }
 
-pub fn words_of(text: Str) -> List<Text> {
+// Text from a document or a web page may have spaces that only look like the usual one.
+fn with_plain_spaces(cell: Str) -> Text {
+  var plain = ""
+  for letter in cell.chars {
+    plain.push_char(if unicode.category(letter) == :space_separator { ' ' } else { letter })
+  }
+
+  plain
+}
+
+fn words_of(text: Str) -> List<Text> {
   var words = List<Text>()
   for word in text.lower_ascii().replace("_", " ").replace("-", " ").words() { words.push(word) }
   words

@@ -17,7 +17,8 @@ pub fn parse(cell: Str, style: DateStyle) -> Stamp? {
 
   before = text[..start].trim()
   date = if before.is_empty() { none } else { some(try parse_date(before, style)) }
-  (seconds, zone) = try apply_half_day(try parse_clock(text[start..end]), text[end..].trim())
+  suffix = text[end..].trim().replace(".m.", "m")
+  (seconds, zone) = try apply_half_day(try parse_clock(text[start..end]), suffix)
 
   // Without a date, what looks like an offset is more likely a range, as in 14:00-14:05.
   if not zone.is_empty() and (date is none or not is_zone(zone)) { return none }
