@@ -31,3 +31,8 @@ test "names may have commas and quotes" {
 }
 
 test "blank text has no rows" { expect parse(each("", " \n\n")).rows.is_empty() }
+
+test "two ditto marks don't swallow the sellout between them" {
+  text = "9:00,Mop,demo\n9:05,\",sold out\n9:06,\",countdown\n9:20,end"
+  expect parse(text) fails Problem { line: 2, .. }
+}
