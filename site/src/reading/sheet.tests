@@ -36,3 +36,31 @@ test "two ditto marks don't swallow the sellout between them" {
   text = "9:00,Mop,demo\n9:05,\",sold out\n9:06,\",countdown\n9:20,end"
   expect parse(text) fails Problem { line: 2, .. }
 }
+
+table Name   | text: Str                         | is_well_quoted: Bool {
+  plain      | "Pan"                             | true
+  with_comma | "\"Pan, large\""                  | true
+  two_lines  | "\"Pan, large\nuntil 9:30, red\"" | true
+  inches     | "Pan 12\""                        | true
+  unclosed   | "\"Pan"                           | false
+  ditto      | "\""                              | false
+}
+
+test "every row that's written is read, unless a quote is left open and the text is refused" (
+  names: List<Name>,
+  is_time_last: Bool,
+) {
+  gap = each(",", "\t")
+  rows = ([Name.plain] + names).map(name => if is_time_last {
+    "{name.text}{gap}9:00"
+  } else {
+    "9:00{gap}{name.text}"
+  })
+
+  sheet = parse(rows.join("\n")) catch _ {
+    expect names.any(name => not name.is_well_quoted)
+    return
+  }
+
+  expect sheet.rows.size == rows.size
+}
