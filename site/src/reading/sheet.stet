@@ -20,9 +20,20 @@ const time_words: List<Text> = ["time", "timestamp", "start", "placed", "created
 
 // Fails with a Problem if the quotes are so broken that the rows can't be told apart.
 pub fn parse(text: Str) -> Sheet {
-  var rows = split(text) catch error {
+  separator = separator_of(text)
+  var rows = split(text, separator) catch error {
     fail Problem { line: error.line, message: "The quotes or line breaks here can't be read." }
   }
+
+  if rows.first_where(row => row.cells.any(cell => holds_a_row(cell, separator))) is some(row) {
+    fail Problem { line: row.line, message: "A quote here runs on into the rows below it." }
+  }
+
+  for edit row in rows {
+    row.cells = row.cells.map(cell => with_plain_spaces(unicode.trim(cell)))
+  }
+
+  rows.retain(row => row.cells.any(cell => not cell.is_empty()))
 
   first = rows.first() else return Sheet { headings: [], rows }
   headings = first.cells.map(words_of)
@@ -37,18 +48,26 @@ pub fn is_time(cell: Str) -> Bool {
   DateStyle.all.any(style => stamp.parse(cell, style) is not none)
 }
 
-fn split(text: Str) -> List<Row> {
+fn separator_of(text: Str) -> csv.Separator {
   // Cells that are copied from a spreadsheet have tabs between them, and their commas aren't
   // quoted.
   has_tabs = text.trim().cut('\n').0.trim().has('\t')
-  separator = if has_tabs { '\t' } else { csv.guess_separator(text) }
+  if has_tabs { '\t' } else { csv.guess_separator(text) }
+}
+
+// A quoted note may have several lines, but a line with a cell that's a time was meant as a row.
+fn holds_a_row(cell: Str, separator: csv.Separator) -> Bool {
+  cell.has('\n')
+    and cell.lines().any(line => line.has(separator) and line.split(separator).list().any(is_time))
+}
+
+fn split(text: Str, separator: csv.Separator) -> List<Row> {
   repaired =
     csv.repair(text, separator, csv.Leniency { quotes: :allow_bare, trim_around_quotes: true })
   var reader = csv.reader(repaired, separator)
   var rows = List<Row>()
   while reader.next() {
-    cells = reader.row.map(cell => with_plain_spaces(unicode.trim(cell)))
-    if cells.any(cell => not cell.is_empty()) { rows.push(Row { line: reader.line, cells }) }
+    rows.push(Row { line: reader.line, cells: reader.row.map(cell => Text(cell)) })
   }
 
   rows
