@@ -64,3 +64,9 @@ test "every row that's written is read, unless a quote is left open and the text
 
   expect sheet.rows.size == rows.size
 }
+
+test "a column about shipping or waiting isn't taken for the order's time or date" {
+  expect times_and_products("Created at,Product,Wait time\n9:03,Mop,2:30") == ["2|9:03|Mop"]
+  expect times_and_products("Created at,Product,Ship date\n2027-01-08 9:03,Mop,2027-01-11")
+    == ["2|2027-01-08 9:03|Mop"]
+}
