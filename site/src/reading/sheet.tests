@@ -70,3 +70,37 @@ test "a column about shipping or waiting isn't taken for the order's time or dat
   expect times_and_products("Created at,Product,Ship date\n2027-01-08 9:03,Mop,2027-01-11")
     == ["2|2027-01-08 9:03|Mop"]
 }
+
+table When   | headings: Str          | cells: Str           | meant: Str {
+  time       | "Time"                 | "9:03"               | "9:03"
+  air_time   | "Air time"             | "9:03"               | "9:03"
+  created_at | "Created at"           | "8/1/27 9:03"        | "8/1/27 9:03"
+  order_date | "Order date"           | "8/1/27 9:03"        | "8/1/27 9:03"
+  slashed    | "Date/Time"            | "8/1/27 9:03"        | "8/1/27 9:03"
+  apart      | "Sale date,Order time" | "8/1/27,9:03"        | "8/1/27 9:03"
+  repeated   | "Date,Timestamp"       | "8/1/27,8/1/27 9:03" | "8/1/27 9:03"
+}
+
+table Spare | heading: Str    | cell: Str {
+  ship_date | "Ship date"     | "11/1/27"
+  birth     | "Date of birth" | "2/3/61"
+  delivery  | "Delivery time" | "12/1/27 14:00"
+  wait      | "Wait time"     | "2:30"
+  call      | "Call time"     | "4:10"
+  end       | "End time"      | "9:10"
+  zone      | "Time zone"     | "GMT"
+  offer     | "Offer start"   | "8:00"
+}
+
+test "spare columns on either side make no difference to a row's time" (
+  when: When,
+  spares: List<(Spare, Bool)>,
+) {
+  var headings = "{when.headings},Product", cells = "{when.cells},Mop"
+  for (spare, is_first) in spares {
+    headings = if is_first { "{spare.heading},{headings}" } else { "{headings},{spare.heading}" }
+    cells = if is_first { "{spare.cell},{cells}" } else { "{cells},{spare.cell}" }
+  }
+
+  expect times_and_products("{headings}\n{cells}") == ["2|{when.meant}|Mop"]
+}
