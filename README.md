@@ -42,7 +42,8 @@ are a table with a CSV download, and the evidence for the lag, with a slider to 
   a day out. A caution asks for dates if that moves a long list's orders to another day, or if a
   stretch meets the show's hours at both of its ends.
 - Export the orders until well after the show, so that the closing pitch's callers are among them.
-- With a header row, columns can be in any order. Times may have dates and am/pm, and a show may run
+- With a header row, columns can be in any order. Of several that hold times, the one with the plainest
+  heading is used, such as Time, Start or Created at. Times may have dates and am/pm, and a show may run
   past midnight. Time zones are ignored, so both lists have to use the same clock.
 - A mistake in the running order has to be mended. An order that can't be read, or is from another
   day, is left out only if you say so, and the page goes on saying that it was.

@@ -44,8 +44,10 @@ pub fn parse(text: Str) -> Sheet {
   Sheet { headings, rows }
 }
 
-pub fn is_time(cell: Str) -> Bool {
-  DateStyle.all.any(style => stamp.parse(cell, style) is not none)
+pub fn is_time(cell: Str) -> Bool { any_stamp(cell) is not none }
+
+fn any_stamp(cell: Str) -> Stamp? {
+  DateStyle.all.filter_map(style => stamp.parse(cell, style)).first()
 }
 
 fn separator_of(text: Str) -> csv.Separator {
@@ -85,7 +87,8 @@ fn with_plain_spaces(cell: Str) -> Text {
 
 fn words_of(text: Str) -> List<Text> {
   var words = List<Text>()
-  for word in text.lower_ascii().replace("_", " ").replace("-", " ").words() { words.push(word) }
+  spaced = text.lower_ascii().replace("_", " ").replace("-", " ").replace("/", " ")
+  for word in spaced.words() { words.push(word) }
   words
 }
 
@@ -112,11 +115,41 @@ pub fn Sheet.values_in(self, column: Size?) -> Set<Text> {
 // A row's time is in one column, and its date may be in another.
 pub data TimeColumns { time: Size?, date: Size? }
 
+// A heading with one of these words is about something other than the row's own time or date.
+const other_events: List<Text> = [
+  "ship", "shipped", "shipping", "delivery", "delivered", "dispatch", "due", "birth", "end", "wait",
+]
+
+// These add nothing to a heading such as "Time".
+const filler_words: List<Text> = ["order", "air", "on", "at", "of"]
+
+// Of several columns that hold times, it's the one with the plainest heading.
 pub fn Sheet.time_columns(self) -> TimeColumns {
-  date = @headings.find_where(heading => heading.has("date") and not heading.has("time"))
-  start = @headings.find_where(heading => heading.has("start") and not heading.has("date"))
-  time = if start is none { @column(time_words, usual: 0) } else { start }
-  TimeColumns { time, date: if date == time { none } else { date } }
+  if @headings.is_empty() { return TimeColumns { time: 0, date: none } }
+
+  candidates = List
+    .filled_by(@headings.size, column => Size(column))
+    .filter(column => @headings[column].any(word => time_words.has(word)))
+    .filter(column => not @headings[column].any(word => other_events.has(word)))
+    .sorted_by(column => rank_of(@headings[column]))
+  timed = candidates.first_where(column => @first_stamp(column) is not none)
+  time = if timed is none { @column(time_words) } else { timed }
+  if @first_stamp(time)?.date is not none { return TimeColumns { time, date: none } }
+  TimeColumns { time, date: candidates.first_where(it => it != time and @headings[it].has("date")) }
+}
+
+// "Start" comes before "Time", which beside it would be a length.
+fn rank_of(heading: [Text]) -> (Int, Bool, Bool) {
+  odd_words = heading.count(word => not time_words.has(word) and not filler_words.has(word))
+  (odd_words, not heading.has("start"), not heading.has("time"))
+}
+
+// The first few rows show what a column holds, even if one of them has a mistake. A column of
+// dates may have midnight after each, so that time shows nothing.
+fn Sheet.first_stamp(self, column: Size?) -> Stamp? {
+  @rows[..min(@rows.size, 10)]
+    .filter_map(row => any_stamp(row.cell(column)))
+    .first_where(when => when.date is none or when.seconds > 0)
 }
 
 pub fn Row.when(self, columns: TimeColumns) -> Text {

@@ -71,6 +71,10 @@ test "a column about shipping or waiting isn't taken for the order's time or dat
     == ["2|2027-01-08 9:03|Mop"]
 }
 
+test "a date that's padded with midnight isn't taken for the time" {
+  expect parse("Date,Sale time\n2027-01-08 00:00:00,9:03").time_columns().time == 1
+}
+
 table When   | headings: Str          | cells: Str           | meant: Str {
   time       | "Time"                 | "9:03"               | "9:03"
   air_time   | "Air time"             | "9:03"               | "9:03"
