@@ -36,6 +36,8 @@ test "lengths" {
   expect ["2:30", "01:02:30", "3"].map(parse_length) == [some(150), some(3750), none]
 }
 
+test "an hour can be written as sixty minutes" { expect parse_length("60:00") == 3600 }
+
 test "a time that the page writes reads back" (seconds: u32) {
   expect parse(time_text(seconds), :day_first)?.seconds == Int(seconds) % 86_400
 }
