@@ -38,6 +38,10 @@ test "lengths" {
 
 test "an hour can be written as sixty minutes" { expect parse_length("60:00") == 3600 }
 
+test "any length in minutes and seconds reads back" (seconds: u16) {
+  expect parse_length("{seconds / 60}:{(seconds % 60).zero_pad(2)}") == Int(seconds)
+}
+
 test "a time that the page writes reads back" (seconds: u32) {
   expect parse(time_text(seconds), :day_first)?.seconds == Int(seconds) % 86_400
 }
