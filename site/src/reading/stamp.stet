@@ -27,7 +27,9 @@ pub fn parse(cell: Str, style: DateStyle) -> Stamp? {
 
 // Reads a length such as 2:30, in minutes and seconds, or 00:02:30.
 pub fn parse_length(text: Str) -> Int? {
-  parse_clock(if text.bytes.count(byte => byte == ':') == 1 { "0:{text}" } else { text })
+  [minutes, seconds] = try numbers(text.cut('.').0, ':') else return parse_clock(text)
+  if minutes >= 48 * 60 or seconds >= 60 { return none }
+  minutes * minute + seconds
 }
 
 // A fraction of a second is dropped, and so are a timecode's frames.
