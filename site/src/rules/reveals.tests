@@ -64,3 +64,9 @@ test "the counts that are drawn, and those that the lag expects, cover the same 
   expect found.expected_counts(found.lag, minute).sum().to_fixed(0) == "270"
   expect found.expected_counts(Lag(60), minute)[0].to_fixed(0) == "70"
 }
+
+test "quick callers who order in the first half of a long reveal are timed too" {
+  orders = orders_of(kettle, 180, 60, 63).map(order => Order { ..order, time: order.time + 30 })
+  found = estimate(day_of([pitch_of(kettle, :price_reveal, 60, 63)], orders: orders))
+  expect 29 <= found.lag.usual <= 30
+}
