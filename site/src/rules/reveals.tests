@@ -70,3 +70,20 @@ test "quick callers who order in the first half of a long reveal are timed too" 
   found = estimate(day_of([pitch_of(kettle, :price_reveal, 60, 63)], orders: orders))
   expect 29 <= found.lag.usual <= 30
 }
+
+type RevealMinutes = Int where 1 <= it <= 3
+type TrueLag = Int where 15 <= it <= 780
+type Trickle = Int where 0 <= it <= 10
+
+// The longest of these lags just fits in the window.
+test "callers who all take the same time are timed truly, however long the reveal" (
+  length: RevealMinutes,
+  true_lag: TrueLag,
+  trickle: Trickle,
+) {
+  prompted = orders_of(kettle, 240 * length, 60, 60 + length)
+  orders = prompted.map(order => Order { ..order, time: order.time + true_lag })
+    + orders_of(kettle, 300 * trickle, 0, 300)
+  found = estimate(day_of([pitch_of(kettle, :price_reveal, 60, 60 + length)], orders: orders))
+  expect found.is_measured and (found.lag.usual - true_lag).abs() <= 1
+}
