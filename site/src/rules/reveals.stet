@@ -24,7 +24,8 @@ pub data Estimate {
   // If the reveals are too few or too quiet to go by, the lag is only assumed.
   is_measured: Bool,
   reveals: List<Reveal>,
-  // For each order after an isolated reveal, the seconds since the reveal's middle, in order.
+  // For each order since an isolated reveal began, the seconds since its middle or else 0, in
+  // order.
   delays: List<Int>,
   // How many of those orders would have come anyway.
   background: F64,
@@ -37,8 +38,9 @@ pub fn estimate(day: Day) -> Estimate {
     verdict = judge(day, pitch)
     reveals.push(Reveal { pitch: position, verdict })
     if verdict == :isolated {
-      delays.append(delays_after(day, pitch))
-      background += quiet_rate(day, pitch.product) * F64(window)
+      quiet = quiet_rate(day, pitch.product)
+      delays.append(delays_after(day, pitch, quiet))
+      background += quiet * F64(window)
     }
   }
 
@@ -80,11 +82,15 @@ fn disturbs(product: Product, span: Span, pitch: Pitch) -> Bool {
   product == pitch.product and span.overlaps(pitch.span.start - window, pitch.span.end + window)
 }
 
-fn delays_after(day: Day, pitch: Pitch) -> List<Int> {
-  day.orders
-    .filter(order => order.product == pitch.product)
+// The quickest callers order before the reveal's middle. That's outside the window, whose
+// background is taken off later, so theirs is taken off here.
+fn delays_after(day: Day, pitch: Pitch, quiet: F64) -> List<Int> {
+  delays = day.orders
+    .filter(order => order.product == pitch.product and order.time >= pitch.span.start)
     .map(order => order.time - pitch.span.middle())
-    .filter(delay => 0 <= delay < window)
+  early = delays.count(delay => delay < 0)
+  unprompted = (quiet * F64(pitch.span.seconds()) / 2.0).round().to_int_clamped(0, early)
+  List.filled(early - unprompted, 0) + delays.filter(delay => 0 <= delay < window)
 }
 
 // The orders a second that come in while a product is in stock and hasn't been pitched lately.
