@@ -54,3 +54,11 @@ test "a pitch is in a span if any of it is" {
   expect pitches_in(report, minutes(9, 60), none) == [0, 1]
   expect pitches_in(report, minutes(9, 61), quilt) == [1, 2]
 }
+
+// A countdown that sold as well as the demonstration would get no order one time in three.
+test "a short moment with no orders isn't taken to be certainly worse" {
+  pitches = [pitch_of(kettle, :demonstration, 0, 30), pitch_of(quilt, :countdown, 30, 31)]
+  day = day_of(pitches, orders: orders_of(kettle, 30, 3, 33) + closing_order())
+  expect verdict(standings(Report(day, Lag(180)), [0, 1]))
+    == "Demonstrations and countdowns are too close to call."
+}
