@@ -47,6 +47,9 @@ pub fn Score.shortfall(self) -> Shortfall? {
 // Roughly how far luck alone could have moved the rate. It's wider when orders are few, and when
 // they could as well have come from a neighboring pitch. samples.tests checks the factor.
 pub fn Score.margin(self) -> F64? {
+  // No rate is given as if it were certain.
+  claim (result is none) == (@rate() is none)
+
   if @chances <= 0.0 { return none }
   certainty = @chances / F64(@orders)
   2.5 * (try @rate()) / (F64(@orders).sqrt() * certainty)

@@ -62,7 +62,7 @@ fn replay(sample: Sample) -> List<Finding> {
 
 fn Finding.is_within_margin(self) -> Bool {
   (some(rate), some(margin)) = (@score.rate(), @score.margin()) else return false
-  (rate - rate * F64(@truth) / F64(@score.orders)).abs() <= margin
+  (rate - F64(@truth) / @score.minutes()).abs() <= margin
 }
 
 // One quiet night can be out by a quarter through luck alone, so this looks at many.
@@ -78,7 +78,6 @@ test "each kind gets within 5% of its true orders on average, and the margin cov
 
 const ways_of_selling: List<Kind> = [:demonstration, :testimonial, :countdown]
 
-// One that's rated but has no margin counts as a miss.
 fn percent_covered(findings: [Finding]) -> Int {
   100 * findings.count(it => it.is_within_margin())
     / findings.count(it => it.score.rate() is not none)
@@ -161,6 +160,11 @@ test "on random running orders, the credit goes to the right pitch and the margi
   expect 3 * trial.rightly_credited >= 2 * prompted
   for kind in ways_of_selling {
     expect percent_covered(trial.moments.filter(it => it.kind == kind)) >= 90
+  }
+
+  // The weakest moments are too few to show in those figures.
+  for orders in 0..=2 {
+    expect percent_covered(trial.moments.filter(it => it.score.orders == orders)) >= 90
   }
 
   // The margins rest on the page's own guess at how many it credited rightly.
