@@ -122,7 +122,8 @@ The rest is only tested:
   | The same at the longer lag | within 15% | at least 17 in 20 |
 
   In the second row, a single such moment's ± also covers the truth 18 times in 20, and two in three
-  prompted orders go to the very pitch that prompted them. A moment with no orders has no ±.
+  prompted orders go to the very pitch that prompted them. The ± does as well for moments with no
+  orders, or one or two. That every rate has a ± is proved.
 - **That the list's end doesn't skew the credit.** On generated days, a steady pitch keeps its rate to
   within 5% when the list is cut, and nothing that airs after the last order moves an order or a rate.
 - **Reading the text.** Rules 6 and 7 take as given how it's split into rows, and what each cell's time,

@@ -3,7 +3,7 @@
 import ./airtime { Airtime }
 import ./clock { minute }
 import ./credit { Credit }
-import ./day { Day }
+import ./day { Day, Pitch }
 import ./lag { Lag, everyone }
 
 // A rate from less airtime than this would be mostly luck.
@@ -15,6 +15,8 @@ pub data Score {
   airtime: Airtime,
   // The sum of those orders' chances of being credited rightly.
   chances: F64 = 0.0,
+  // Its product's orders that came while most of its callers were due, whoever got the credit.
+  crowd: Int = 0,
 }
 
 pub fn Score.minutes(self) -> F64 { F64(@airtime.counted) / F64(minute * everyone) }
@@ -45,14 +47,17 @@ pub fn Score.shortfall(self) -> Shortfall? {
 }
 
 // Roughly how far luck alone could have moved the rate. It's wider when orders are few, and when
-// they could as well have come from a neighboring pitch. samples.tests checks the factor.
+// they could as well have come from a neighboring pitch. samples.tests checks the factors.
 pub fn Score.margin(self) -> F64? {
   // No rate is given as if it were certain.
   claim (result is none) == (@rate() is none)
 
-  if @chances <= 0.0 { return none }
+  rate = try @rate()
+
+  // A pitch that's worth 3 orders gets none one time in 20, and more can be lost in a crowd.
+  if @chances <= 0.0 { return (3.0 + 2.5 * F64(@crowd).sqrt()) / @minutes() }
   certainty = @chances / F64(@orders)
-  2.5 * (try @rate()) / (F64(@orders).sqrt() * certainty)
+  2.5 * rate / (F64(@orders).sqrt() * certainty)
 }
 
 pub type Report {
@@ -118,7 +123,12 @@ pub fn Report.new(take day: Day, take lag: Lag) -> Report {
 
   airtimes = day.pitches.map(pitch => airtime.of_pitch(day, pitch, lag))
   credits = credit.assign(day, lag, airtimes)
-  var scores = airtimes.map(aired => Score { orders: 0, airtime: aired })
+  var scores = List.filled_by(airtimes.size, position => Score {
+    orders: 0,
+    airtime: airtimes[position],
+    crowd: crowd_after(day, day.pitches[position], lag),
+  })
+
   var background = 0
   for given in credits {
     match given.source {
@@ -131,6 +141,12 @@ pub fn Report.new(take day: Day, take lag: Lag) -> Report {
   }
 
   Report { day, lag, credits, scores, background }
+}
+
+fn crowd_after(day: Day, pitch: Pitch, lag: Lag) -> Int {
+  first = day.orders.partition_point(order => order.time < pitch.span.start + lag.usual / 2)
+  end = day.orders.partition_point(order => order.time < pitch.span.end + 2 * lag.usual)
+  day.orders[first..end].count(order => order.product == pitch.product)
 }
 
 pub fn Report.credited(self) -> Int {
@@ -178,6 +194,7 @@ pub fn Report.pooled(self, positions: [Size]) -> Score {
     score = @scores[position]
     total.orders += score.orders
     total.chances += score.chances
+    total.crowd += score.crowd
     total.airtime.counted += score.airtime.counted
     total.airtime.sold_out += score.airtime.sold_out
     total.airtime.turned_away += score.airtime.turned_away

@@ -1,4 +1,4 @@
-import ./day { Order, Pitch }
+import ./day { Order }
 import ./fixtures { closing_order, day_of, kettle, orders_of, pitch_of, quilt, sellout_of }
 
 test "a rate is the credited orders over the minutes on air" {
@@ -15,7 +15,18 @@ test "orders that are half as certain have twice the margin" {
   aired = Airtime { counted: 5 * minute * everyone }
   margins =
     [100.0, 50.0, 0.0].map(chances => Score { orders: 100, airtime: aired, chances }.margin())
-  expect margins == [some(5.0), some(10.0), none]
+  expect margins == [some(5.0), some(10.0), some(0.6)]
+}
+
+// The talk's callers are due from 11:30 to 21:00. A trickle of two a minute puts 19 orders there.
+test "a moment with no orders has a margin, which is wider among its product's other orders" {
+  margins = [quilt, kettle].map(product => {
+    day = day_of([pitch_of(kettle, :talk, 10, 15)], orders: orders_of(product, 600, 0, 300))
+    score = Report(day, Lag(180)).pooled([0])
+    "{score.orders} of {score.crowd}: {score.margin()?.to_fixed(1) else "none"}"
+  })
+
+  expect margins == ["0 of 0: 0.6", "0 of 19: 2.8"]
 }
 
 test "talking on after a sellout doesn't lower the rate" {
