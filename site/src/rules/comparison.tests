@@ -1,5 +1,6 @@
+import ./airtime { Airtime }
 import ./fixtures { closing_order, day_of, kettle, minutes, orders_of, pitch_of, quilt, sellout_of }
-import ./lag { Lag }
+import ./lag { Lag, everyone }
 
 // The demonstration has ten minutes and the countdown has two. The testimonial has no stock.
 fn report_with(demonstration_orders: Size, countdown_orders: Size) -> Report {
@@ -61,4 +62,19 @@ test "a short moment with no orders isn't taken to be certainly worse" {
   day = day_of(pitches, orders: orders_of(kettle, 30, 3, 33) + closing_order())
   expect verdict(standings(Report(day, Lag(180)), [0, 1]))
     == "Demonstrations and countdowns are too close to call."
+}
+
+fn standing_of(kind: Kind, orders: Int, seconds: Int) -> Standing {
+  score = Score { orders, airtime: Airtime { counted: seconds * everyone }, chances: F64(orders) }
+  Standing { kind, pitches: [], score }
+}
+
+// These are 10.0 ± 1.4, 6.7 ± 1.2 and 6.0 ± 8.7.
+test "a winner has to be clear of third place too" {
+  ranked = [
+    standing_of(:demonstration, 300, 1800),
+    standing_of(:testimonial, 200, 1800),
+    standing_of(:countdown, 3, 30),
+  ]
+  expect verdict(ranked) == "Demonstrations and countdowns are too close to call."
 }
