@@ -78,3 +78,30 @@ test "a winner has to be clear of third place too" {
   ]
   expect verdict(ranked) == "Demonstrations and countdowns are too close to call."
 }
+
+type Rate = Int where 1 <= it <= 20
+type Doublings = Int where 0 <= it <= 7
+type Showing { rate: Rate, doublings: Doublings }
+
+fn Showing.standing(self, kind: Kind) -> Standing {
+  standing_of(kind, @rate * 2.pow(@doublings), 60 * 2.pow(@doublings))
+}
+
+test "a kind is named just when its lead over every other is more than luck" (
+  a: Showing,
+  b: Showing,
+  c: Showing,
+) {
+  var ranked: List<Standing> = [
+    a.standing(:demonstration), b.standing(:testimonial), c.standing(:countdown),
+  ]
+  ranked.sort_by(it => -it.score.orders * 60 * everyone / it.score.airtime.counted)
+  for own in ranked {
+    beaten = ranked.count(other => {
+      lead = (own.score.rate() else 0.0) - (other.score.rate() else 0.0)
+      lead > (own.score.margin() else 0.0).hypot(other.score.margin() else 0.0)
+    })
+
+    expect (verdict(ranked) == "{own.kind.plural} moved viewers most.") == (beaten == 2)
+  }
+}
