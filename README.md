@@ -70,8 +70,8 @@ are a table with a CSV download, and the evidence for the lag, with a slider to 
 - **A pitch with under 10 seconds counted isn't rated.** Its figures give the first reason that fits:
   it was that short, a sellout alone left that little, or the list ends too soon.
 - **A ± is a rough margin for luck,** which is wider where orders are few or could be a neighbor's. A
-  winner is named only if its lead is wider than that. These are estimates from timing alone, and have
-  been checked against simulated callers but no real ones.
+  winner is named only if its lead over every other way of selling is wider than that. These are
+  estimates from timing alone, and have been checked against simulated callers but no real ones.
 - **Moments that are shorter than the lag blur together,** and a weak one then gains from its neighbors.
   In the simulations, talk gets 5 to 12% too many orders, and 31 to 58% if moments last under 5 minutes.
 

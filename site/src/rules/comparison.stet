@@ -63,16 +63,15 @@ pub fn Standing.competes(self) -> Bool { @kind is not :price_reveal | :talk }
 // Says which way of selling did best.
 pub fn verdict(ranked: [Standing]) -> Text {
   rivals = ranked.filter(it => it.competes() and it.score.rate() is not none)
-  [first, second, ..] = rivals else return "Too few kinds of moment to compare."
+  [first, _, ..] = rivals else return "Too few kinds of moment to compare."
   if first.score.orders == 0 { return "No way of selling moved viewers here." }
-  if is_clearly_ahead(first.score, second.score) {
-    return "{first.kind.plural} moved viewers most."
-  }
-
-  "{first.kind.plural} and {second.kind.plural.lower_ascii()} are too close to call."
+  close = rivals[1..].first_where(other => not is_clearly_ahead(first.score, other.score))
+    else return "{first.kind.plural} moved viewers most."
+  "{first.kind.plural} and {close.kind.plural.lower_ascii()} are too close to call."
 }
 
 fn is_clearly_ahead(leader: Score, other: Score) -> Bool {
-  lead = (leader.rate() else 0.0) - (other.rate() else 0.0)
-  lead > (leader.margin() else 0.0).hypot(other.margin() else 0.0)
+  (some(high), some(high_margin), some(low), some(low_margin)) =
+    (leader.rate(), leader.margin(), other.rate(), other.margin()) else panic("both are rated")
+  high - low > high_margin.hypot(low_margin)
 }
