@@ -72,3 +72,12 @@ test "a pin doesn't carry over to a day that has fewer moments" {
   tab.click("Your day")
   expect tab.count(css(".faded")) == 0 and not tab.is_visible("Unpin")
 }
+
+test "one product's average isn't passed off as the day's" {
+  tab = open_small_day()
+  tab.type("Product to show", "Kettle")
+  point(tab, 55.0)
+  expect title(tab) == "Folding"
+  expect tab.texts(css(".details .fine"))
+    == ["Demonstrations for Kettle averaged 12.0 over the whole day."]
+}
