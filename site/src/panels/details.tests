@@ -81,3 +81,14 @@ test "one product's average isn't passed off as the day's" {
   expect tab.texts(css(".details .fine"))
     == ["Demonstrations for Kettle averaged 12.0 over the whole day."]
 }
+
+test "every sentence about the whole day names the product that it's limited to" {
+  tab = open_small_day()
+  tab.type("Usual lag", "70")
+  for (product, moment) in [("Kettle", "Boiling"), ("Quilt", "Hurry")] {
+    tab.type("Product to show", product)
+    tab.click(css(".row-link", text: moment))
+    sentences = tab.texts(css("p")).filter(text => text.contains("whole day"))
+    expect sentences.size == 2 and sentences.all(text => text.contains("for {product}"))
+  }
+}
