@@ -58,7 +58,9 @@ view PitchFigures(position: Size) {
     <AirtimeFigures aired={score.airtime}/>
   </dl>
   if focus.day_standings.first_where(it => it.kind == pitch.kind)?.score.rate() is some(average) {
-    <p class="fine">"{pitch.kind.plural} averaged {average.to_fixed(1)} over the whole day."</p>
+    <p class="fine">
+      "{pitch.kind.plural}{focus.for_product} averaged {average.to_fixed(1)} over the whole day."
+    </p>
   }
 }
 

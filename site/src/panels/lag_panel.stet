@@ -96,7 +96,7 @@ view LagSlider() {
     <p class="fine">"Drag it to see whether the ranking depends on the lag."</p>
   } else {
     <p class="fine" role="status">
-      "With this lag, over the whole day: {comparison.verdict(focus.day_standings)}"
+      "With this lag, over the whole day{focus.for_product}: {comparison.verdict(focus.day_standings)}"
     </p>
     <button class="small" on.click={study.try_lag(none)}>"Go back to the estimate"</button>
   }

@@ -28,6 +28,9 @@ pub live subject: Size? = if @pinned is none { study.day.pitch_at(@playhead) } e
 pub live all_pitches = comparison.pitches_in(study.report, study.day.span, @product)
 pub live day_standings = comparison.standings(study.report, @all_pitches)
 
+// A sentence about those standings includes this, so that one product's don't pass for everyone's.
+pub live for_product = @product.map(shown => " for {study.day.products[shown]}") else ""
+
 live subject_start: Int = if @subject is some(position) { start_of(position) } else { @playhead }
 pub live previous: Size? = @all_pitches.last_where(position => start_of(position) < @subject_start)
 pub live next: Size? = @all_pitches.first_where(position => start_of(position) > @subject_start)
