@@ -30,6 +30,11 @@ pub fn echoes(all_causes: [Cause], order: Order, lag: Lag) -> List<Echo> {
     }
   }
 
+  // Every pitch that the search finds is weighed.
+  claim every cause in all_causes {
+    if causes.could_prompt(cause, order, lag) { any echo in result { echo.pitch == cause.pitch } }
+  }
+
   causes.of_order(all_causes, order, lag)
     .map(cause => Echo { pitch: cause.pitch, strength: lag.echo(cause.span, order.time) })
 }
