@@ -56,6 +56,7 @@ pub view Help() {
     </ol>
     <p class="muted">
       "These are estimates. A ± is roughly how far luck could have moved one, if the lag is right. "
+      "Moments that are shorter than the lag blur together, so a weak one gains from its neighbors. "
       "Products differ in appeal, so choose one above the chart for the fairest comparison."
     </p>
     <h3>"Getting around"</h3>
