@@ -30,7 +30,7 @@ are a table with a CSV download, and the evidence for the lag, with a slider to 
 - A moment lasts until the next moment, `break` or `end`, unless an End or Duration column says
   otherwise. `sold out` and `back in stock` don't interrupt it. An unknown kind counts as talk.
 - A sellout lasts until `back in stock`, or its own End or Duration. Two that overlap are joined, and
-  if two stock lines have the same time, the lower one has the last word.
+  if two stock lines have the same time, the lower one has the last word. A length of zero counts as none.
 - A stock line with no date is put on the day that's nearest to the show. If that isn't the day when
   the show starts, and is over two hours from it, the line also has to be written on that side of the
   first moment. So above a morning show, `22:00, sold out` is the night before, and below it, it's that
@@ -65,8 +65,10 @@ are a table with a CSV download, and the evidence for the lag, with a slider to 
   The time that's lost shows as "Not counted: after the last order", unless a sellout takes it anyway.
   If a moment loses over a tenth of its airtime in this way, a caution suggests a longer export.
 - **A real silence at the very end looks like a cut,** since a list can't say when it was cut. So a
-  closing pitch that truly sold nothing may go unrated, or be rated too well. No such allowance is made
-  at the start of the list, or in estimating the lag.
+  closing pitch that truly sold nothing may go unrated, or be rated too well.
+- **No such allowance is made at the start of the list, or in estimating the lag.** A pitch before the
+  first order is rated 0.0, with a caution only if it ended half an hour before. A list that stops within
+  15 minutes of an isolated reveal gives too short a lag, and so do callers who usually take over 7.
 - **A pitch with under 10 seconds counted isn't rated.** Its figures give the first reason that fits:
   it was that short, a sellout alone left that little, or the list ends too soon.
 - **A ± is a rough margin for luck,** which is wider where orders are few or could be a neighbor's. A
@@ -77,7 +79,8 @@ are a table with a CSV download, and the evidence for the lag, with a slider to 
 
 ## The rules, and what's proved
 
-These are proved for every day and every lag, in `site/src/rules/report.stet`.
+These are proved for every day and every lag, in `site/src/rules/report.stet`. They're about the day as
+it was read, and reading each line's time and product is only tested.
 
 1. **An order is never credited to a later moment or to another product's pitch.** Its pitch is for
    the same product, and was on air with stock before the order came, by at most five times the usual lag.
@@ -93,18 +96,19 @@ These are proved for every day and every lag, in `site/src/rules/report.stet`.
 
 These are proved of what goes into a report, and what's made from one.
 
-6. **Every sold-out minute in the pasted running order reaches the day, and no other does**
-   (`reading/paste.stet`). If a day is charted, a product is sold out from each of its `sold out` rows
-   until that row's end or the next restock, however the rows are ordered or overlap.
-7. **The orders that are charted and those reported as left out add up to the rows pasted** (the same file).
+6. **Every row that's read as `sold out` reaches the day, and nothing else sells a product out**
+   (`reading/paste.stet`). If a day is charted, the product is sold out from that row's time of day
+   until its end or the next restock, however the rows are ordered or overlap. Its date is only tested.
+7. **The orders that are charted and those reported as left out add up to the rows read** (the same file).
 8. **A day is in order** (`rules/day.stet`). Its orders and pitches are in order of time, its pitches
    don't overlap, nor do one product's sellouts, and every product is on its list. The list of orders
    ends with its latest order.
 9. **No pitch that could have prompted an order is skipped** in the search for its causes
-   (`rules/causes.stet`).
+   (`rules/causes.stet`, `rules/pull.stet`).
 10. **A kind's orders and airtime are the sums of its own pitches'** (`rules/comparison.stet`), and each
     pitch that's in view is in the comparison once.
 11. **No zoom or drag can take the chart outside the day** (`chart/viewport.stet`).
+12. **Every rate has a ±,** even a rate of zero (`rules/report.stet`). Its size is only tested.
 
 The proofs cover calls that return. Indexes, overflow and the ranges of times are checked at run time.
 
@@ -123,12 +127,13 @@ The rest is only tested:
 
   In the second row, a single such moment's ± also covers the truth 18 times in 20, and two in three
   prompted orders go to the very pitch that prompted them. The ± does as well for moments with no
-  orders, or one or two. That every rate has a ± is proved.
+  orders, or one or two.
 - **That the list's end doesn't skew the credit.** On generated days, a steady pitch keeps its rate to
   within 5% when the list is cut, and nothing that airs after the last order moves an order or a rate.
 - **Reading the text.** Rules 6 and 7 take as given how it's split into rows, and what each cell's time,
   length, name or word means. Also only tested are which date a time falls on, each pitch's and order's
-  time and product, and that a valid day is accepted.
+  time and product, and that a valid day is accepted. Generated lists try dates, spare columns, quotes
+  and spacing.
 - **The lag's estimate and its curve.** The proofs know only that the curve rises from nobody to
   everyone by five times the usual lag.
 - **The arithmetic** of the rates, the ± (a kind's too), the ranking and the caution.

@@ -31,7 +31,7 @@ spec fn has_stock_of(day: Day, rows: Sheet, style: DateStyle) -> Bool {
 
 // A date such as 3/4/27 is read whichever way round leaves fewer lines unread.
 pub fn parse(moments: Str, orders: Str) -> Reading {
-  // Every sold-out minute in the pasted running order reaches the day, and no other does.
+  // Every row that's read as a sellout reaches the day, at its time of day, and no other does.
   claim if result.day is some(day) {
     sheet.parse(moments) returns rows and any style: DateStyle { has_stock_of(day, rows, style) }
   }
