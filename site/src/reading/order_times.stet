@@ -21,10 +21,7 @@ pub fn place(show: RunningOrder, aired: Span, stamps: [Stamp]) -> Placed {
     (times.count(time => aired.has(time)), agree.count(is_same => is_same))
   }) else panic("there are four choices")
 
-  Placed {
-    times: best,
-    is_guess: choices.count(times => times.any(time => aired.has(time))) > 1,
-  }
+  Placed { times: best, is_guess: choices.count(times => times.any(time => aired.has(time))) > 1 }
 }
 
 fn place_singly(show: RunningOrder, stamps: [Stamp]) -> Placed {
@@ -41,7 +38,10 @@ fn as_one_stretch(stamps: [Stamp]) -> List<Int>? {
   for when in stamps {
     previous = times.last() else when.seconds
     step = (when.seconds - previous + 12 * hour).floor_mod(full_day) - 12 * hour
-    if when.date is not none or when.seconds >= full_day or step.abs() > longest_step { return none }
+    if when.date is not none or when.seconds >= full_day or step.abs() > longest_step {
+      return none
+    }
+
     times.push(previous + step)
   }
 

@@ -32,7 +32,9 @@ pub fn echoes(all_causes: [Cause], order: Order, lag: Lag) -> List<Echo> {
 
   // Every pitch that the search finds is weighed.
   claim every cause in all_causes {
-    if causes.could_prompt(cause, order, lag) { any echo in result { echo.pitch == cause.pitch } }
+    if causes.could_prompt(cause, order, lag) {
+      any echo in result { echo.pitch == cause.pitch }
+    }
   }
 
   causes.of_order(all_causes, order, lag)
