@@ -10,8 +10,8 @@
 //   09:42 Kettle demonstration   1m   20 orders   20.0
 //   09:50 Quilt demonstration   10m   sold out throughout
 //
-// Two more orders come before their product's first pitch, and so are background. So is one at
-// 09:59, which makes the list run on until all of those pitches' callers have ordered.
+// Quilt orders at 09:00 and 09:21 come before its first pitch, and so are background. So is one at
+// 09:59. The first and the last make the list cover all of those pitches' callers.
 import test_tabs { BrowserTab, css, open_tab }
 import ./rules/clock { hour, minute, time_text }
 
@@ -30,8 +30,9 @@ pub const small_moments = """
   """
 
 pub fn small_orders() -> Text {
-  rush("Kettle", 31, 75, 1)
-    + rush("Quilt", 2, 21 * minute, 1)
+  rush("Quilt", 1, 0, 1)
+    + rush("Kettle", 31, 75, 1)
+    + rush("Quilt", 1, 21 * minute, 1)
     + rush("Kettle", 40, 21 * minute, 6)
     + rush("Quilt", 30, 25 * minute, 12)
     + rush("Quilt", 60, 41 * minute, 2)

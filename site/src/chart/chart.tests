@@ -30,12 +30,12 @@ test "orders hang where they came in, in the color of their cause, one lag along
   tab = open_small_day()
   expect boxes(tab, ".received.kind-demonstration")
     == ["21-22: 10", "22-23: 10", "23-24: 10", "24-25: 10", "43-44: 20"]
-  expect boxes(tab, ".received.kind-background") == ["21-22: 2", "59-60: 1"]
+  expect boxes(tab, ".received.kind-background") == ["0-1: 1", "21-22: 1", "59-60: 1"]
   expect boxes(tab, ".kind-countdown .ribbon")[0].starts_with("40-43:")
 }
 
 test "a column that's several minutes wide still shows orders per minute" {
-  tab = open_day("9:00, Mop, demo\n19:00, end", rush("Mop", 150, 600, 2))
+  tab = open_day("9:00, Mop, demo\n19:00, end", "9:00, Mop\n{rush("Mop", 150, 600, 2)}")
   tab.click("Whole day")
   expect tab.texts(css(".readout p")) == ["09:10–09:15 150 orders came in, with Mop on air"]
   expect tab.texts(css(".scale")) == ["15", "15", "30", "30"]

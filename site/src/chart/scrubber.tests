@@ -19,7 +19,7 @@ test "hovering traces a minute's orders back to the last product's pitch" {
 test "the slider scrubs too, over background orders and empty minutes" {
   tab = open_small_day()
   tab.type("Playhead", "{9 * 3600 + 21 * 60}")
-  expect tab.texts(css(".readout li")) == ["10 from the 09:20 Kettle demonstration", "2 background"]
+  expect tab.texts(css(".readout li")) == ["10 from the 09:20 Kettle demonstration", "1 background"]
   tab.type("Playhead", "{9 * 3600 + 10 * 60}")
   expect tab.texts(css(".readout p")) == ["09:10 0 orders came in, with no pitch on air"]
   expect tab.count(css(".thread")) == 0

@@ -37,13 +37,13 @@ test "a lag that's only a guess says so, and why" {
 test "another lag credits the orders again, until it's undone or another day is opened" {
   tab = open_day(
     "9:00, Mop, countdown\n9:01, break\n11:00, Pan, talk\n11:05, end",
-    rush("Mop", 20, 180, 3),
+    "9:00, Pan\n{rush("Mop", 20, 180, 3)}",
   )
-  expect totals(tab) == ["20", "20", "0", "3m"]
+  expect totals(tab) == ["21", "20", "1", "3m"]
   tab.type("Usual lag", "15")
-  expect totals(tab) == ["20", "0", "20", "15s"] and tab.is_visible("usual lag, set by you")
+  expect totals(tab) == ["21", "0", "21", "15s"] and tab.is_visible("usual lag, set by you")
   tab.click("Go back to the estimate")
-  expect totals(tab) == ["20", "20", "0", "3m"]
+  expect totals(tab) == ["21", "20", "1", "3m"]
   tab.type("Usual lag", "15")
   tab.click("Saturday at home")
   expect totals(tab)[3] == "2m 47s" and tab.is_visible("usual lag, measured")

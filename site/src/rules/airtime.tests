@@ -1,10 +1,13 @@
 import ./day { Order, Sellout }
-import ./fixtures { closing_order, day_of, kettle, minutes, pitch_of, quilt, sellout_of }
+import ./fixtures {
+  closing_order, day_of, kettle, minutes, opening_order, pitch_of, quilt, sellout_of,
+}
 
 // The counted, sold-out and turned-away seconds of a pitch from minute 10 to minute 20.
 fn parts(sellouts: [Sellout]) -> List<Int> {
   pitch = pitch_of(kettle, :demonstration, 10, 20)
-  airtime = of_pitch(day_of([pitch], orders: closing_order(), sellouts: sellouts), pitch, Lag(60))
+  day = day_of([pitch], orders: opening_order() + closing_order(), sellouts: sellouts)
+  airtime = of_pitch(day, pitch, Lag(60))
   [airtime.counted, airtime.sold_out, airtime.turned_away].map(whole_seconds)
 }
 

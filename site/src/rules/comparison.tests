@@ -1,5 +1,7 @@
 import ./airtime { Airtime }
-import ./fixtures { closing_order, day_of, kettle, minutes, orders_of, pitch_of, quilt, sellout_of }
+import ./fixtures {
+  closing_order, day_of, kettle, minutes, opening_order, orders_of, pitch_of, quilt, sellout_of,
+}
 import ./lag { Lag, everyone }
 
 // The demonstration has ten minutes and the countdown has two. The testimonial has no stock.
@@ -9,7 +11,8 @@ fn report_with(demonstration_orders: Size, countdown_orders: Size) -> Report {
     pitch_of(quilt, :countdown, 10, 12),
     pitch_of(quilt, :testimonial, 60, 65),
   ]
-  orders = orders_of(kettle, demonstration_orders, 3, 13)
+  orders = opening_order()
+    + orders_of(kettle, demonstration_orders, 3, 13)
     + orders_of(quilt, countdown_orders, 13, 15)
     + closing_order()
   Report(day_of(pitches, orders: orders, sellouts: [sellout_of(quilt, 50, 70)]), Lag(180))
@@ -30,7 +33,8 @@ test "a kind's figures are the totals of its own pitches" {
     pitch_of(quilt, :countdown, 10, 12),
     pitch_of(kettle, :demonstration, 60, 68),
   ]
-  orders = orders_of(kettle, 100, 1, 11)
+  orders = opening_order()
+    + orders_of(kettle, 100, 1, 11)
     + orders_of(quilt, 7, 11, 13)
     + orders_of(kettle, 20, 61, 65)
     + closing_order()
@@ -59,7 +63,7 @@ test "a pitch is in a span if any of it is" {
 // A countdown that sold as well as the demonstration would get no order one time in three.
 test "a short moment with no orders isn't taken to be certainly worse" {
   pitches = [pitch_of(kettle, :demonstration, 0, 30), pitch_of(quilt, :countdown, 30, 31)]
-  day = day_of(pitches, orders: orders_of(kettle, 30, 3, 33) + closing_order())
+  day = day_of(pitches, orders: opening_order() + orders_of(kettle, 30, 3, 33) + closing_order())
   expect verdict(standings(Report(day, Lag(180)), [0, 1]))
     == "Demonstrations and countdowns are too close to call."
 }

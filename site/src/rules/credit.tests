@@ -1,5 +1,7 @@
 import ./airtime
-import ./fixtures { closing_order, day_of, kettle, orders_of, pitch_of, quilt, sellout_of }
+import ./fixtures {
+  closing_order, day_of, kettle, opening_order, orders_of, pitch_of, quilt, sellout_of,
+}
 
 // The orders that each pitch gets, and then the background's.
 fn totals(day: Day) -> List<Int> {
@@ -16,7 +18,8 @@ fn totals(day: Day) -> List<Int> {
 
 test "orders that arrive during the next product go back to their own pitch" {
   pitches = [pitch_of(kettle, :countdown, 10, 12), pitch_of(quilt, :demonstration, 12, 20)]
-  expect totals(day_of(pitches, orders: orders_of(kettle, 30, 13, 16))) == [30, 0, 0]
+  orders = opening_order() + orders_of(kettle, 30, 13, 16)
+  expect totals(day_of(pitches, orders: orders)) == [30, 0, 1]
 }
 
 test "orders before a pitch, as it begins or long after it are background" {

@@ -21,6 +21,9 @@ pub fn orders_of(product: Product, count: Size, start: Int, end: Int) -> List<Or
   List.filled_by(count, i => Order { time: span.start + span.seconds() * i / count, product })
 }
 
+// An order in the day's first second, which shows that the silence after it was real.
+pub fn opening_order() -> List<Order> { orders_of(quilt, 1, 0, 1) }
+
 // An order in the day's last minute, which shows that the silence before it was real.
 pub fn closing_order() -> List<Order> { orders_of(quilt, 1, 299, 300) }
 

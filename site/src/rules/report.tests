@@ -1,12 +1,15 @@
 import ./day { Order }
-import ./fixtures { closing_order, day_of, kettle, orders_of, pitch_of, quilt, sellout_of }
+import ./fixtures {
+  closing_order, day_of, kettle, opening_order, orders_of, pitch_of, quilt, sellout_of,
+}
 
 test "a rate is the credited orders over the minutes on air" {
   pitches = [pitch_of(kettle, :countdown, 10, 12), pitch_of(quilt, :countdown, 12, 20)]
-  orders = orders_of(kettle, 30, 13, 16) + orders_of(quilt, 20, 15, 23) + closing_order()
+  orders =
+    opening_order() + orders_of(kettle, 30, 13, 16) + orders_of(quilt, 20, 15, 23) + closing_order()
   report = Report(day_of(pitches, orders: orders), Lag(180))
   expect report.scores.map(score => score.rate()) == [some(15.0), some(2.5)]
-  expect report.credited() == 50 and report.background == 1
+  expect report.credited() == 50 and report.background == 2
   expect report.pooled([0, 1]).rate() == 5.0
   expect report.pooled([]).rate() is none
 }
@@ -33,7 +36,7 @@ test "talking on after a sellout doesn't lower the rate" {
   rates = [20, 25, 60].map(end => {
     day = day_of(
       [pitch_of(kettle, :demonstration, 10, end)],
-      orders: orders_of(kettle, 88, 11, 20) + closing_order(),
+      orders: opening_order() + orders_of(kettle, 88, 11, 20) + closing_order(),
       sellouts: [sellout_of(kettle, 20, 300)],
     )
     Report(day, Lag(60)).scores[0].rate()?.to_fixed(1) else "none"
@@ -49,7 +52,9 @@ test "a pitch keeps its rate wherever a sellout cuts off its callers" {
   prompted = orders_of(kettle, 600, 10, 20).map(order => Order { ..order, time: order.time + 69 })
   day = day_of(
     [pitch_of(kettle, :countdown, 10, 20)],
-    orders: prompted.filter(order => order.time < sold_out_at * minute) + closing_order(),
+    orders: opening_order()
+      + prompted.filter(order => order.time < sold_out_at * minute)
+      + closing_order(),
     sellouts: [sellout_of(kettle, sold_out_at, 300)],
   )
   expect 59.5 < (Report(day, Lag(60)).scores[0].rate() else 0.0) < 61.5
@@ -75,7 +80,8 @@ test "a pitch keeps its rate wherever the list is cut" (
   usual: ShortUsual,
 ) {
   (pitch, lag) = (pitch_of(kettle, :countdown, 0, 2 + length), Lag(usual))
-  orders = steady_orders(pitch, lag).filter(order => order.time < 2 * usual + cut * minute)
+  orders = opening_order()
+    + steady_orders(pitch, lag).filter(order => order.time < 2 * usual + cut * minute)
   expect 57.0 < (Report(day_of([pitch], orders: orders), lag).scores[0].rate() else 0.0) < 63.0
 }
 
