@@ -73,3 +73,28 @@ pub fn shown_times(tab: BrowserTab) -> Text { tab.texts(css("#shown"))[0] }
 pub fn chart_x(tab: BrowserTab, across: F64) -> F64 {
   tab.bounding_box(css("#chart")).width * across
 }
+
+pub data Row { minutes: Text, orders: Int, rate: Text }
+
+// Reads back the table's row for the one moment of this kind.
+pub fn row_of(tab: BrowserTab, kind: Str) -> Row {
+  [_, _, _, minutes, orders, rate] =
+    tab.texts(css(".moments tr:has(.kind-{kind}) > *")) else panic("a row has six cells")
+
+  Row { minutes, orders: orders.to_int() else panic("it's a number"), rate: rate.cut_text(" ±").0 }
+}
+
+pub fn Row.is_rated(self, low: F64, high: F64) -> Bool {
+  @rate.to_float() is some(rate) and low <= rate <= high
+}
+
+// Pins a moment, and reads back the lines about its airtime.
+pub fn airtime_lines(tab: BrowserTab, title: Str) -> List<Text> {
+  tab.click(css(".row-link", text: title))
+  tab.texts(css(".details dl div"))[2..]
+}
+
+pub fn downloaded(tab: BrowserTab) -> List<Text> {
+  tab.click("Download CSV")
+  tab.downloads()[0].text().lines().map(line => "{line}")
+}

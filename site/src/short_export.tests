@@ -1,6 +1,6 @@
 // Days whose orders stop before their callers have. The lag is the guessed 3 minutes.
-import test_tabs { BrowserTab, css }
-import ./driving { open_day, rush, totals }
+import test_tabs { css }
+import ./driving { Row, airtime_lines, downloaded, open_day, row_of, rush, totals }
 import ./rules/clock { hour, minute }
 
 with test_tabs
@@ -23,34 +23,9 @@ fn fryer_orders(closing: Int) -> Text {
 // A pan opens the list, and twelve a minute come from 9:03:00 to 9:09:55.
 fn mop_orders() -> Text { "9:00, Pan\n{rush("Mop", 84, 3 * minute, 5)}" }
 
-type Row { minutes: Text, orders: Int, rate: Text }
-
-// Reads back the table's row for the one moment of this kind.
-fn row_of(tab: BrowserTab, kind: Str) -> Row {
-  [_, _, _, minutes, orders, rate] =
-    tab.texts(css(".moments tr:has(.kind-{kind}) > *")) else panic("a row has six cells")
-
-  Row { minutes, orders: orders.to_int() else panic("it's a number"), rate: rate.cut_text(" ±").0 }
-}
-
-fn Row.is_rated(self, low: F64, high: F64) -> Bool {
-  @rate.to_float() is some(rate) and low <= rate <= high
-}
-
-// Pins a moment, and reads back the lines about its airtime.
-fn airtime_lines(tab: BrowserTab, title: Str) -> List<Text> {
-  tab.click(css(".row-link", text: title))
-  tab.texts(css(".details dl div"))[2..]
-}
-
 fn caution_at(time: Str) -> Text {
   "The last order is at {time}, before some moments' callers had time to order. "
     + "Their airtime isn't all counted, so try a longer export."
-}
-
-fn downloaded(tab: BrowserTab) -> List<Text> {
-  tab.click("Download CSV")
-  tab.downloads()[0].text().lines().map(line => "{line}")
 }
 
 test "a closing countdown is rated by the airtime whose callers had time to order" {
