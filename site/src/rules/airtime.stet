@@ -25,7 +25,7 @@ pub fn of_pitch(day: Day, pitch: Pitch, lag: Lag) -> Airtime {
     == seconds.size * everyone
   claim 0 <= result.counted <= seconds_with_stock(day, pitch) * everyone
   claim result.counted <= seconds_until_last_order(day, pitch) * everyone
-  claim result.counted <= answered_in_time(day, pitch, lag)
+  claim result.counted <= answered_within_list(day, pitch, lag)
   claim result.counted >= clear_seconds(day, pitch, lag) * everyone
 
   // Another product's sellout takes nothing off, and nor does one that's over or comes much later.
@@ -124,6 +124,13 @@ pub spec fn seconds_until_last_order(day: Day, pitch: Pitch) -> Int {
 pub spec fn answered_in_time(day: Day, pitch: Pitch, lag: Lag) -> Int {
   last = day.orders.last() else return 0
   range_list(pitch.span.start, pitch.span.end).sum(time => lag.within(last.time + 1 - time))
+}
+
+// Each second, by the share of its callers who'd order from the first order's second to the last's.
+pub spec fn answered_within_list(day: Day, pitch: Pitch, lag: Lag) -> Int {
+  (some(first), some(last)) = (day.orders.first(), day.orders.last()) else return 0
+  range_list(pitch.span.start, pitch.span.end)
+    .sum(time => lag.within(last.time + 1 - time) - lag.within(first.time - time))
 }
 
 pub spec fn orders_outlast(day: Day, pitch: Pitch, lag: Lag) -> Bool {

@@ -31,8 +31,9 @@ pub fn day_of(
   pitches: [Pitch],
   orders: [Order] = [],
   sellouts: [Sellout] = [],
+  start: Int = 0,
   end: Int = 300,
 ) -> Day {
   in_turn = pitches.sorted_by(pitch => pitch.span.start)
-  Day(minutes(0, end), ["Kettle", "Quilt"], in_turn, orders, sellouts)
+  Day(minutes(start, end), ["Kettle", "Quilt"], in_turn, orders, sellouts)
 }

@@ -88,12 +88,13 @@ pub type Report {
   claim every position, pitch in @day.pitches {
     @scores[position].airtime.counted <= airtime.seconds_with_stock(@day, pitch) * everyone
   }
-  // Nor does time after the last order, or the airtime whose callers would have come then.
+  // Nor does time after the last order.
   claim every position, pitch in @day.pitches {
     @scores[position].airtime.counted <= airtime.seconds_until_last_order(@day, pitch) * everyone
   }
+  // Nor does the airtime whose callers would have come then, or before the first order.
   claim every position, pitch in @day.pitches {
-    @scores[position].airtime.counted <= airtime.answered_in_time(@day, pitch, @lag)
+    @scores[position].airtime.counted <= airtime.answered_within_list(@day, pitch, @lag)
   }
   // Each second counts by exactly the share of its callers who'd find stock and be on the list.
   claim every position, pitch in @day.pitches {
@@ -223,6 +224,17 @@ pub proof fn sold_out_pitch_is_unrated(report: Report, position: Size) {
 pub proof fn pitch_after_list_is_unrated(report: Report, position: Size) {
   require position < report.scores.size
   require every order in report.day.orders { order.time < report.day.pitches[position].span.start }
+  claim report.scores[position].rate() is none
+}
+
+// And so is one whose callers were all through before the first order.
+pub proof fn pitch_before_list_is_unrated(report: Report, position: Size) {
+  require position < report.scores.size
+
+  spec through = report.day.pitches[position].span.end + 5 * report.lag.usual
+
+  require every order in report.day.orders { through <= order.time }
+
   claim report.scores[position].rate() is none
 }
 

@@ -85,6 +85,31 @@ test "a pitch keeps its rate wherever the list is cut" (
   expect 57.0 < (Report(day_of([pitch], orders: orders), lag).scores[0].rate() else 0.0) < 63.0
 }
 
+test "a pitch keeps its rate wherever the list begins" (
+  missed: Minutes,
+  left: Minutes,
+  usual: ShortUsual,
+) {
+  (pitch, lag) = (pitch_of(kettle, :countdown, 0, missed + left + 1), Lag(usual))
+  orders = steady_orders(pitch, lag).filter(order => order.time >= missed * minute)
+  expect 57.0 < (Report(day_of([pitch], orders: orders), lag).scores[0].rate() else 0.0) < 63.0
+}
+
+// The talk's callers are all through by minute 60, when the list begins.
+test "however long the show ran before the list, no order moves and no rate changes" (
+  earlier: Minutes,
+  usual: ShortUsual,
+) {
+  orders = orders_of(kettle, 240, 60, 120) + orders_of(kettle, 100, 72, 82)
+  (talk, demo) =
+    (pitch_of(kettle, :talk, 40 - earlier, 40), pitch_of(kettle, :demonstration, 70, 80))
+  short = Report(day_of([demo], orders: orders, start: 60), Lag(usual))
+  long = Report(day_of([talk, demo], orders: orders, start: 40 - earlier), Lag(usual))
+  expect long.scores.map(it => it.rate()) == [none, short.scores[0].rate()]
+  expect long.credits.map(it => it.chance) == short.credits.map(it => it.chance)
+  expect long.background == short.background
+}
+
 // The trickle is there so that the background has a share to lose.
 test "whatever airs after the last order, no order moves and no rate changes" (
   cut: Minutes,
