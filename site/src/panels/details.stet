@@ -81,6 +81,7 @@ view AirtimeFigures(aired: Airtime) {
   <Figure label="Airtime counted" text={length_text(whole_seconds(aired.counted))}/>
   <NotCounted why="sold out" seconds={whole_seconds(aired.sold_out)}/>
   <NotCounted why="callers found it gone" seconds={whole_seconds(aired.turned_away)}/>
+  <NotCounted why="before the first order" seconds={whole_seconds(aired.before_list)}/>
   <NotCounted why="after the last order" seconds={whole_seconds(aired.after_list)}/>
 }
 

@@ -206,20 +206,11 @@ fn cautions(day: Day, show: RunningOrder, lines: [OrderLine], left_out: [Problem
     found.push("{count} can only be background, as the product is never on air: {names}.")
   }
 
-  if begins_late(day) {
-    found.push("The orders don't cover the whole running order, so some moments will look weak.")
-  }
-
   if lines.any(line => line.stamp.has_zone) {
     found.push("Time zones are ignored, so check that both lists use the same clock.")
   }
 
   found
-}
-
-// An export that begins late leaves a long silence at the start of the show.
-fn begins_late(day: Day) -> Bool {
-  day.pitches.any(pitch => pitch.span.end <= day.orders[0].time - hour / 2)
 }
 
 fn listed(names: Set<Text>) -> Text {

@@ -76,11 +76,12 @@ test "a bad order is left out, but a bad moment stops the whole day" {
   expect parse(morning, "").day is none and parse("", "9:05,Kettle").day is none
 }
 
-test "orders that begin late make moments look weak, but those that stop early don't" {
+// Those cautions depend on the lag, and so are the page's.
+test "reading the orders raises no doubt about where they begin or stop" {
   long_show = "9:00,Mop,demo\n9:10,break\n11:00,Mop,demo\n11:10,end"
   expect parse(long_show, "9:05\n11:05").cautions.is_empty()
   expect parse(long_show, "9:05").cautions.is_empty()
-  expect parse(long_show, "11:05").cautions[0].starts_with("The orders don't cover")
+  expect parse(long_show, "11:05").cautions.is_empty()
 }
 
 test "guesses are pointed out" {

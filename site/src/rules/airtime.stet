@@ -2,7 +2,8 @@
 //
 // A sellout could count against a pitch in two ways. The pitch may be on air with nothing to sell,
 // or it may air just before the stock goes, so that its callers find nothing left. Both are taken
-// off its airtime. So is the time whose callers would have ordered after the list of orders ends.
+// off its airtime. So is the time whose callers would have ordered before the list of orders
+// begins, or after it ends.
 import ./clock { Span, Time, full_day }
 import ./day { Day, Pitch, Product, Sellout, are_apart, is_covered }
 import ./lag { Lag, Share, everyone }
@@ -14,14 +15,24 @@ type Delay = Int where -5 * full_day <= it <= 5 * full_day
 
 // Each part is in millionths of a second, since a second counts by the share of its callers who
 // could still buy, and be on the list. A caller who misses on both counts is only `turned_away`.
-pub data Airtime { counted: Int = 0, sold_out: Int = 0, turned_away: Int = 0, after_list: Int = 0 }
+pub data Airtime {
+  counted: Int = 0,
+  sold_out: Int = 0,
+  turned_away: Int = 0,
+  before_list: Int = 0,
+  after_list: Int = 0,
+}
 
 pub fn of_pitch(day: Day, pitch: Pitch, lag: Lag) -> Airtime {
   claim is_exact(result, day, pitch, lag)
 
   spec seconds = range_list(pitch.span.start, pitch.span.end)
   claim result.sold_out == seconds.count(time => day.is_sold_out(pitch.product, time)) * everyone
-  claim result.counted + result.sold_out + result.turned_away + result.after_list
+  claim result.counted
+      + result.sold_out
+      + result.turned_away
+      + result.before_list
+      + result.after_list
     == seconds.size * everyone
   claim 0 <= result.counted <= seconds_with_stock(day, pitch) * everyone
   claim result.counted <= seconds_until_last_order(day, pitch) * everyone
@@ -30,12 +41,12 @@ pub fn of_pitch(day: Day, pitch: Pitch, lag: Lag) -> Airtime {
 
   // Another product's sellout takes nothing off, and nor does one that's over or comes much later.
   claim if is_stocked_for_callers(day, pitch, lag) {
-    result.counted == answered_in_time(day, pitch, lag)
+    result.counted == answered_within_list(day, pitch, lag)
       and result.sold_out == 0
       and result.turned_away == 0
   }
 
-  list_end = day.list_end()
+  (list_start, list_end) = (day.list_start(), day.list_end())
   var airtime = Airtime {}
   for time in pitch.span.start..pitch.span.end {
     invariant airtime.counted + airtime.sold_out <= (time - pitch.span.start) * everyone
@@ -43,13 +54,14 @@ pub fn of_pitch(day: Day, pitch: Pitch, lag: Lag) -> Airtime {
     if day.is_sold_out(pitch.product, time) {
       airtime.sold_out += everyone
     } else {
-      time_left = list_end - time
-      counted = lag.within(time_left) - share_turned_away(day, pitch.product, time, lag, time_left)
+      by_start = share_with_stock(day, pitch.product, time, lag, list_start - time)
+      by_end = share_with_stock(day, pitch.product, time, lag, list_end - time)
       turned_away = share_turned_away(day, pitch.product, time, lag, lag.longest())
       proof one_second(day, pitch.product, lag, time)
-      airtime.counted += counted
+      airtime.counted += by_end - by_start
       airtime.turned_away += turned_away
-      airtime.after_list += everyone - counted - turned_away
+      airtime.before_list += by_start
+      airtime.after_list += everyone - by_end - turned_away
     }
   }
 
@@ -64,17 +76,32 @@ pub spec fn is_exact(airtime: Airtime, day: Day, pitch: Pitch, lag: Lag) -> Bool
   airtime.counted == seconds.sum(time => served(day, pitch.product, lag, time))
     and airtime.turned_away == seconds.sum(time => disappointed(day, pitch.product, lag, time))
     and airtime.sold_out == seconds.count(time => day.is_sold_out(pitch.product, time)) * everyone
+    and airtime.before_list == seconds.sum(time => too_early(day, pitch.product, lag, time))
     and airtime.after_list
-      == seconds.size * everyone - airtime.counted - airtime.turned_away - airtime.sold_out
+      == seconds.size * everyone
+        - airtime.counted
+        - airtime.turned_away
+        - airtime.sold_out
+        - airtime.before_list
 }
 
-// The callers of a second with stock who get through to find stock, and before the list ends.
+// The callers of a second with stock who get through to find stock, and within the list.
 spec fn served(day: Day, product: Product, lag: Lag, time: Int) -> Int {
   if is_covered(day.sellouts, product, time) { return 0 }
   range_list(0, 5 * lag.usual).sum(delay => {
-    is_served =
-      time + delay < day.list_end() and not is_covered(day.sellouts, product, time + delay)
+    is_served = day.list_start() <= time + delay < day.list_end()
+      and not is_covered(day.sellouts, product, time + delay)
     if is_served { callers(lag, delay) } else { 0 }
+  })
+}
+
+// The callers of a second with stock who get through to find stock, but before the list begins.
+spec fn too_early(day: Day, product: Product, lag: Lag, time: Int) -> Int {
+  if is_covered(day.sellouts, product, time) { return 0 }
+  range_list(0, 5 * lag.usual).sum(delay => {
+    is_early =
+      time + delay < day.list_start() and not is_covered(day.sellouts, product, time + delay)
+    if is_early { callers(lag, delay) } else { 0 }
   })
 }
 
@@ -107,23 +134,19 @@ pub spec fn is_stocked_for_callers(day: Day, pitch: Pitch, lag: Lag) -> Bool {
   is_stocked(day, pitch.product, pitch.span.start, pitch.span.end + 5 * lag.usual)
 }
 
-// The seconds after which both the stock and the list last for five times the usual lag.
+// The seconds from which both the stock and the list last for five times the usual lag.
 pub spec fn clear_seconds(day: Day, pitch: Pitch, lag: Lag) -> Int {
   range_list(pitch.span.start, pitch.span.end).count(time => {
     through = time + 5 * lag.usual
-    is_stocked(day, pitch.product, time, through) and through <= day.list_end()
+    is_stocked(day, pitch.product, time, through)
+      and day.list_start() <= time
+      and through <= day.list_end()
   })
 }
 
 pub spec fn seconds_until_last_order(day: Day, pitch: Pitch) -> Int {
   last = day.orders.last() else return 0
   range_list(pitch.span.start, pitch.span.end).count(time => time <= last.time)
-}
-
-// Each second, by the share of its callers who'd have ordered when the last order's second ends.
-pub spec fn answered_in_time(day: Day, pitch: Pitch, lag: Lag) -> Int {
-  last = day.orders.last() else return 0
-  range_list(pitch.span.start, pitch.span.end).sum(time => lag.within(last.time + 1 - time))
 }
 
 // Each second, by the share of its callers who'd order from the first order's second to the last's.
@@ -133,8 +156,17 @@ pub spec fn answered_within_list(day: Day, pitch: Pitch, lag: Lag) -> Int {
     .sum(time => lag.within(last.time + 1 - time) - lag.within(first.time - time))
 }
 
-pub spec fn orders_outlast(day: Day, pitch: Pitch, lag: Lag) -> Bool {
-  day.orders.last() is some(last) and last.time + 1 >= pitch.span.end + 5 * lag.usual
+// The list runs from the start of the pitch until its slowest caller is through.
+pub spec fn is_listed_for_callers(day: Day, pitch: Pitch, lag: Lag) -> Bool {
+  (some(first), some(last)) = (day.orders.first(), day.orders.last()) else return false
+  first.time <= pitch.span.start and last.time + 1 >= pitch.span.end + 5 * lag.usual
+}
+
+// The share of the callers prompted at `time` who'll get through within `cutoff` seconds, and find
+// stock.
+fn share_with_stock(day: Day, product: Product, time: Time, lag: Lag, cutoff: Delay) -> Share {
+  if cutoff <= 0 { return 0 }
+  lag.within(cutoff) - share_turned_away(day, product, time, lag, cutoff)
 }
 
 // The share of the callers prompted at `time` who'll get through within `cutoff` seconds, and while

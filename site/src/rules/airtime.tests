@@ -49,6 +49,8 @@ fn follow_callers(day: Day, pitch: Pitch, lag: Lag) -> Airtime {
         airtime.sold_out += callers
       } else if day.is_sold_out(pitch.product, prompted + delay) {
         airtime.turned_away += callers
+      } else if day.orders.all(order => order.time > prompted + delay) {
+        airtime.before_list += callers
       } else if day.orders.all(order => order.time < prompted + delay) {
         airtime.after_list += callers
       } else {
@@ -65,7 +67,10 @@ type Gap = Int where 0 <= it <= 50
 type Shortage { stocked_for: Gap, length: Gap, is_kettle: Bool }
 type Shortages = List<Shortage> where it.size <= 4
 
-test "every caller is counted or taken off exactly once" (last: Second, shortages: Shortages) {
+test "every caller is counted or taken off exactly once" (
+  times: (Second, Second),
+  shortages: Shortages,
+) {
   var sellouts = List<Sellout>()
   for shortage in shortages {
     start = (sellouts.last()?.span.end else 0) + shortage.stocked_for
@@ -76,6 +81,7 @@ test "every caller is counted or taken off exactly once" (last: Second, shortage
   }
 
   pitch = Pitch { span: Span { start: 20, end: 80 }, product: kettle, kind: :demonstration }
-  day = day_of([pitch], orders: [Order { time: last, product: quilt }], sellouts: sellouts)
+  orders = [Order { time: times.0, product: quilt }, Order { time: times.1, product: kettle }]
+  day = day_of([pitch], orders: orders, sellouts: sellouts)
   expect of_pitch(day, pitch, Lag(15)) == follow_callers(day, pitch, Lag(15))
 }

@@ -75,21 +75,48 @@ proof fn caught_by_caller(
   first_delays(sellouts, product, lag, time, cutoff, 5 * lag.usual)
 }
 
+// Those who find stock within the list are those who do by its end, less those who do by its start.
+proof fn between_cutoffs(day: Day, product: Product, lag: Lag, time: Time, count: Int) {
+  require 0 <= count <= 5 * lag.usual and are_apart(day.sellouts)
+
+  spec by_start = min(day.list_start() - time, count)
+  spec by_end = min(day.list_end() - time, count)
+  claim range_list(0, count).sum(delay => {
+    is_served = day.list_start() <= time + delay < day.list_end()
+      and not is_covered(day.sellouts, product, time + delay)
+    if is_served { callers(lag, delay) } else { 0 }
+  })
+    == lag.within(by_end)
+      - caught(day.sellouts, product, lag, time, by_end)
+      - lag.within(by_start)
+      + caught(day.sellouts, product, lag, time, by_start)
+
+  if count > 0 {
+    between_cutoffs(day, product, lag, time, count - 1)
+    one_delay(day.sellouts, product, lag, time, count - 1)
+  }
+}
+
 proof fn one_second(day: Day, product: Product, lag: Lag, time: Time) {
   require not is_covered(day.sellouts, product, time)
 
-  spec time_left = day.list_end() - time
-  claim served(day, product, lag, time)
-    == lag.within(time_left) - caught(day.sellouts, product, lag, time, time_left)
+  spec until_start = day.list_start() - time
+  spec until_end = day.list_end() - time
+  claim too_early(day, product, lag, time)
+    == lag.within(until_start) - caught(day.sellouts, product, lag, time, until_start)
+  claim too_early(day, product, lag, time) + served(day, product, lag, time)
+    == lag.within(until_end) - caught(day.sellouts, product, lag, time, until_end)
   claim disappointed(day, product, lag, time)
     == caught(day.sellouts, product, lag, time, 5 * lag.usual)
 
-  first_delays(day.sellouts, product, lag, time, time_left, 5 * lag.usual)
+  between_cutoffs(day, product, lag, time, 5 * lag.usual)
+  first_delays(day.sellouts, product, lag, time, until_start, 5 * lag.usual)
+  caught_by_caller(day.sellouts, product, lag, time, until_end)
   first_delays(day.sellouts, product, lag, time, 5 * lag.usual, 5 * lag.usual)
 }
 
 proof fn limits_of_second(day: Day, product: Product, lag: Lag, time: Time) {
-  spec in_time = lag.within(day.list_end() - time)
+  spec in_time = lag.within(day.list_end() - time) - lag.within(day.list_start() - time)
   claim 0 <= served(day, product, lag, time) <= in_time
   claim if is_stocked(day, product, time, time + 5 * lag.usual) {
     served(day, product, lag, time) == in_time and disappointed(day, product, lag, time) == 0
@@ -97,6 +124,7 @@ proof fn limits_of_second(day: Day, product: Product, lag: Lag, time: Time) {
 
   if not is_covered(day.sellouts, product, time) {
     one_second(day, product, lag, time)
+    caught_by_caller(day.sellouts, product, lag, time, day.list_start() - time)
     caught_by_caller(day.sellouts, product, lag, time, day.list_end() - time)
   }
 }
@@ -106,12 +134,12 @@ proof fn whole_pitch(day: Day, pitch: Pitch, lag: Lag) {
   spec seconds = range_list(pitch.span.start, pitch.span.end)
   spec counted = seconds.sum(time => served(day, pitch.product, lag, time))
   claim counted <= seconds_until_last_order(day, pitch) * everyone
-  claim counted <= answered_in_time(day, pitch, lag)
+  claim counted <= answered_within_list(day, pitch, lag)
   claim counted >= clear_seconds(day, pitch, lag) * everyone
 
   prove every time in pitch.span.start..pitch.span.end {
     share = served(day, pitch.product, lag, time)
-    in_time = lag.within(day.list_end() - time)
+    in_time = lag.within(day.list_end() - time) - lag.within(day.list_start() - time)
     if is_stocked(day, pitch.product, time, time + 5 * lag.usual) {
       share == in_time
     } else {

@@ -103,7 +103,20 @@ pub fn Day.is_sold_out(self, product: Product, time: Int) -> Bool {
   @sellouts.any(sellout => sellout.product == product and sellout.span.has(time))
 }
 
-// A list can't say when it was cut, so it's taken to end with the second of its latest order.
+// A list can't say when it was cut, so it's taken to begin with the second of its earliest order.
+// Nothing is known before this time.
+pub fn Day.list_start(self) -> Int {
+  claim every order in @orders { result <= order.time }
+  claim if @orders.is_empty() {
+    result == @list_end()
+  } else {
+    any order in @orders { order.time == result }
+  }
+
+  if @orders.first() is some(first) { first.time } else { @list_end() }
+}
+
+// In the same way, it's taken to end with the second of its latest order.
 // Nothing is known from this time on, and without an order nothing is known at all.
 pub fn Day.list_end(self) -> Int {
   claim every order in @orders { order.time < result }

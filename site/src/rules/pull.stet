@@ -100,7 +100,7 @@ fn divide(edit orders: [F64], seconds: [F64]) {
 // The background is judged, as a pitch is, only by the time that the list of orders covers.
 fn seconds_in_stock(day: Day, product: Product) -> Int {
   if day.orders.is_empty() { return 0 }
-  listed = Span { start: day.span.start, end: day.list_end() }
+  listed = Span { start: day.list_start(), end: day.list_end() }
   sellouts = day.sellouts.filter(sellout => sellout.product == product)
   listed.seconds() - sellouts.sum(sellout => sellout.span.shared_with(listed)?.seconds() else 0)
 }

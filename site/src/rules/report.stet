@@ -32,18 +32,21 @@ pub fn Score.rate(self) -> F64? {
 pub table Shortfall | reason: Str {
   too_short         | "Too little airtime"
   no_stock          | "Too little airtime with stock"
+  list_began_late   | "The list of orders begins too late"
   list_ended        | "The list of orders ends too soon"
 }
 
-// Why a score has no rate. The stock is blamed only if no longer list could have made up for it.
+// Why a score has no rate. The stock is blamed only if no longer list could have made up for it,
+// and otherwise it's whichever end of the list took more.
 pub fn Score.shortfall(self) -> Shortfall? {
   claim (result is none) == (@rate() is not none)
 
   if @rate() is not none { return none }
-  with_stock = @airtime.counted + @airtime.after_list
+  with_stock = @airtime.counted + @airtime.before_list + @airtime.after_list
   aired = with_stock + @airtime.sold_out + @airtime.turned_away
   if aired < fewest_seconds * everyone { return :too_short }
-  if with_stock < fewest_seconds * everyone { :no_stock } else { :list_ended }
+  if with_stock < fewest_seconds * everyone { return :no_stock }
+  if @airtime.before_list > @airtime.after_list { :list_began_late } else { :list_ended }
 }
 
 // Roughly how far luck alone could have moved the rate. It's wider when orders are few, and when
@@ -107,14 +110,14 @@ pub type Report {
   // And no other airtime is let off unless the product sells out before its callers are through.
   claim every position, pitch in @day.pitches {
     if airtime.is_stocked_for_callers(@day, pitch, @lag) {
-      @scores[position].airtime.counted == airtime.answered_in_time(@day, pitch, @lag)
+      @scores[position].airtime.counted == airtime.answered_within_list(@day, pitch, @lag)
         and @scores[position].airtime.sold_out == 0
         and @scores[position].airtime.turned_away == 0
     }
   }
   claim every position, pitch in @day.pitches {
     if airtime.is_stocked_for_callers(@day, pitch, @lag)
-        and airtime.orders_outlast(@day, pitch, @lag) {
+        and airtime.is_listed_for_callers(@day, pitch, @lag) {
       @scores[position].airtime.counted == (pitch.span.end - pitch.span.start) * everyone
     }
   }
@@ -154,6 +157,15 @@ pub fn Report.credited(self) -> Int {
   claim result + @background == @day.orders.size
 
   @scores.sum(score => score.orders)
+}
+
+// Whether any pitch loses over half of its airtime because the list of orders hadn't begun.
+pub fn Report.begins_late(self) -> Bool {
+  for position, pitch in @day.pitches {
+    if @scores[position].airtime.before_list * 2 > pitch.span.seconds() * everyone { return true }
+  }
+
+  false
 }
 
 // Whether any pitch loses over a tenth of its airtime because the list of orders ends.
@@ -199,6 +211,7 @@ pub fn Report.pooled(self, positions: [Size]) -> Score {
     total.airtime.counted += score.airtime.counted
     total.airtime.sold_out += score.airtime.sold_out
     total.airtime.turned_away += score.airtime.turned_away
+    total.airtime.before_list += score.airtime.before_list
     total.airtime.after_list += score.airtime.after_list
   }
 
@@ -210,6 +223,7 @@ pub spec fn is_sum(total: Score, scores: [Score]) -> Bool {
     and total.airtime.counted == scores.sum(score => score.airtime.counted)
     and total.airtime.sold_out == scores.sum(score => score.airtime.sold_out)
     and total.airtime.turned_away == scores.sum(score => score.airtime.turned_away)
+    and total.airtime.before_list == scores.sum(score => score.airtime.before_list)
     and total.airtime.after_list == scores.sum(score => score.airtime.after_list)
 }
 
@@ -238,7 +252,7 @@ pub proof fn pitch_before_list_is_unrated(report: Report, position: Size) {
   claim report.scores[position].rate() is none
 }
 
-// Wherever the list ends, a pitch that had stock is never said to have lacked it.
+// Wherever the list begins or ends, a pitch that had stock is never said to have lacked it.
 pub proof fn stocked_pitch_is_never_called_sold_out(report: Report, position: Size) {
   require position < report.scores.size
 
@@ -249,13 +263,21 @@ pub proof fn stocked_pitch_is_never_called_sold_out(report: Report, position: Si
   claim report.scores[position].shortfall() != Shortfall.no_stock
 }
 
-// However much time a sellout or the list's end takes, the rate is that of the time which is left.
+// However much time a sellout or the list's ends take, the rate is that of the time which is left.
 pub proof fn rate_ignores_lost_time(
   score: Score,
   sold_out: Int,
   turned_away: Int,
+  before_list: Int,
   after_list: Int,
 ) {
-  spec longer = Airtime { counted: score.airtime.counted, sold_out, turned_away, after_list }
+  spec longer = Airtime {
+    counted: score.airtime.counted,
+    sold_out,
+    turned_away,
+    before_list,
+    after_list,
+  }
+
   claim identical(Score { ..score, airtime: longer }.rate(), score.rate())
 }

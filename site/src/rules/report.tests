@@ -132,11 +132,18 @@ test "whatever airs after the last order, no order moves and no rate changes" (
 }
 
 // The parts are in seconds.
-fn shortfall_of(counted: Int, sold_out: Int, turned_away: Int, after_list: Int) -> Text {
+fn shortfall_of(
+  counted: Int,
+  sold_out: Int,
+  turned_away: Int,
+  before_list: Int,
+  after_list: Int,
+) -> Text {
   aired = Airtime {
     counted: counted * everyone,
     sold_out: sold_out * everyone,
     turned_away: turned_away * everyone,
+    before_list: before_list * everyone,
     after_list: after_list * everyone,
   }
 
@@ -144,13 +151,30 @@ fn shortfall_of(counted: Int, sold_out: Int, turned_away: Int, after_list: Int) 
 }
 
 test shortfall_of {
-  10, 60, 60, 60 => "rated"
-  9, 0, 0, 0     => "too_short"
-  0, 0, 0, 9     => "too_short"
-  9, 0, 0, 1     => "list_ended"
-  0, 200, 90, 10 => "list_ended"
-  9, 0, 1, 0     => "no_stock"
-  4, 200, 0, 5   => "no_stock"
+  10, 60, 60, 60, 60 => "rated"
+  9, 0, 0, 0, 0      => "too_short"
+  0, 0, 0, 0, 9      => "too_short"
+  0, 0, 0, 9, 0      => "too_short"
+  9, 0, 0, 0, 1      => "list_ended"
+  0, 200, 90, 0, 10  => "list_ended"
+  0, 0, 0, 5, 5      => "list_ended"
+  0, 0, 0, 6, 5      => "list_began_late"
+  9, 0, 0, 1, 0      => "list_began_late"
+  0, 200, 90, 10, 0  => "list_began_late"
+  9, 0, 1, 0, 0      => "no_stock"
+  4, 200, 0, 0, 5    => "no_stock"
+  4, 200, 0, 3, 2    => "no_stock"
+}
+
+// The list begins at minute 30. The lag's mean is 69 seconds, so a pitch from minute 20 loses 531.
+test "a list begins late if it takes over half of any one pitch" {
+  begins_late = [37, 38].map(end => {
+    pitches = [pitch_of(kettle, :talk, 20, end), pitch_of(kettle, :countdown, end, 100)]
+    orders = orders_of(quilt, 1, 30, 31) + closing_order()
+    Report(day_of(pitches, orders: orders), Lag(60)).begins_late()
+  })
+
+  expect begins_late == [true, false]
 }
 
 // The list ends at minute 30:01. The lag's mean is 69 seconds, so a pitch up to minute 30 loses 68.

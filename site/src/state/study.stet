@@ -15,14 +15,23 @@ pub live estimate = reveals.estimate(@day)
 pub live report =
   Report(@day, Lag(@tried_lag else @estimate.lag.usual, sharpness: @estimate.lag.sharpness))
 
-pub live cautions = saved_day_cautions() + shelf.reading.cautions + list_end_cautions()
+pub live cautions =
+  saved_day_cautions() + shelf.reading.cautions + list_start_cautions() + list_end_cautions()
 
 fn saved_day_cautions() -> List<Text> {
   if shelf.has_own or not shelf.has_lists { return [] }
   ["Your saved day can't be charted as it is. Choose Edit your day to mend it."]
 }
 
-// This isn't among the reading's cautions, since it depends on the lag in use.
+// These two aren't among the reading's cautions, since they depend on the lag in use.
+fn list_start_cautions() -> List<Text> {
+  if not @report.begins_late() { return [] }
+  [
+    "The first order is at {time_text(@day.list_start())}, after some moments' callers would have ordered. "
+      + "Their airtime isn't all counted, so try an earlier export.",
+  ]
+}
+
 fn list_end_cautions() -> List<Text> {
   if not @report.is_cut_short() { return [] }
   [
