@@ -41,7 +41,8 @@ are a table with a CSV download, and the evidence for the lag, with a slider to 
   and they cover less than a day. Otherwise each is put as near to the show as it can be, which may be
   a day out. A caution asks for dates if that moves a long list's orders to another day, or if a
   stretch meets the show's hours at both of its ends.
-- Export the orders until well after the show, so that the closing pitch's callers are among them.
+- Export the orders from well before the show until well after it, so that the opening and closing
+  pitches' callers are among them.
 - With a header row, columns can be in any order. Of several that hold times, the one with the plainest
   heading is used, such as Time, Start or Created at. Times may have dates and am/pm, and a show may run
   past midnight. Time zones are ignored, so both lists have to use the same clock.
@@ -59,18 +60,20 @@ are a table with a CSV download, and the evidence for the lag, with a slider to 
   its timing. Nobody is taken to need over five times the usual lag.
 - **A sellout** takes off a pitch's sold-out airtime, and also the share of its earlier airtime whose
   callers would have found the stock gone. Orders taken during a sellout are background.
-- **The list of orders ends** with the second of its latest charted order, whatever the product, and
-  nothing is known after that. Each second of a pitch counts only by the share of its callers who, at
-  the lag in use, would have ordered by then and found stock. Orders are shared out on the same footing.
-  The time that's lost shows as "Not counted: after the last order", unless a sellout takes it anyway.
-  If a moment loses over a tenth of its airtime in this way, a caution suggests a longer export.
-- **A real silence at the very end looks like a cut,** since a list can't say when it was cut. So a
-  closing pitch that truly sold nothing may go unrated, or be rated too well.
-- **No such allowance is made at the start of the list, or in estimating the lag.** A pitch before the
-  first order is rated 0.0, with a caution only if it ended half an hour before. A list that stops within
+- **The list of orders runs** from the second of its earliest charted order to that of its latest,
+  whatever the product, and nothing is known outside it. Each second of a pitch counts only by the share
+  of its callers who, at the lag in use, would have ordered within the list and found stock. Orders are
+  shared out on the same footing. The time that's lost shows as "Not counted: before the first order"
+  or "after the last order", unless a sellout takes it anyway. A caution suggests an earlier export if
+  a moment loses over half of its airtime to the start, and a longer one if over a tenth to the end.
+- **A real silence at the very start or end looks like a cut,** since a list can't say when it was cut.
+  So an opening or closing pitch that truly sold nothing may go unrated, or be rated too well. And a list
+  that holds only a few minutes of a rush may look like a steady trickle, and go mostly to the background.
+- **No such allowance is made in estimating the lag.** A list that stops within
   15 minutes of an isolated reveal gives too short a lag, and so do callers who usually take over 7.
 - **A pitch with under 10 seconds counted isn't rated.** Its figures give the first reason that fits:
-  it was that short, a sellout alone left that little, or the list ends too soon.
+  it was that short, a sellout alone left that little, or the list begins too late or ends too soon.
+  Of those two, it names the end that took more, and "ends too soon" on a tie.
 - **A ± is a rough margin for luck,** which is wider where orders are few or could be a neighbor's. A
   winner is named only if its lead over every other way of selling is wider than that. These are
   estimates from timing alone, and have been checked against simulated callers but no real ones.
@@ -88,11 +91,13 @@ it was read, and reading each line's time and product is only tested.
    number of orders that were credited to it. An order taken during its product's sellout is background.
 3. **Minutes when the product was sold out never count against a pitch.** The airtime that's counted is
    at most the time with stock, and a pitch with none is unrated, and not rated zero.
-4. **Time after the last order never counts against a pitch.** The airtime that's counted is at most
-   the share whose callers would have ordered by then, and a pitch that begins later is unrated.
+4. **Time before the first order or after the last never counts against a pitch.** The airtime that's
+   counted is at most the share whose callers would have ordered between them. A pitch is unrated if its
+   callers were all through before the first order, or if it begins after the last.
 5. **No other airtime is taken off.** Each second with stock counts by exactly the share of its callers
-   who'd find stock and be on the list. So it counts whole if both last five times the usual lag longer.
-   A pitch whose stock outlasts it by that much is never said to have lacked stock, whatever sells out later.
+   who'd find stock and be on the list. So it counts whole if the list has begun, and both last five
+   times the usual lag longer. A pitch whose stock outlasts it by that much is never said to have lacked
+   stock, whatever sells out later.
 
 These are proved of what goes into a report, and what's made from one.
 
@@ -102,7 +107,7 @@ These are proved of what goes into a report, and what's made from one.
 7. **The orders that are charted and those reported as left out add up to the rows read** (the same file).
 8. **A day is in order** (`rules/day.stet`). Its orders and pitches are in order of time, its pitches
    don't overlap, nor do one product's sellouts, and every product is on its list. The list of orders
-   ends with its latest order.
+   begins with its earliest order, and ends with its latest.
 9. **No pitch that could have prompted an order is skipped** in the search for its causes
    (`rules/causes.stet`, `rules/pull.stet`).
 10. **A kind's orders and airtime are the sums of its own pitches'** (`rules/comparison.stet`), and each
@@ -128,15 +133,16 @@ The rest is only tested:
   In the second row, a single such moment's ± also covers the truth 18 times in 20, and two in three
   prompted orders go to the very pitch that prompted them. The ± does as well for moments with no
   orders, or one or two.
-- **That the list's end doesn't skew the credit.** On generated days, a steady pitch keeps its rate to
-  within 5% when the list is cut, and nothing that airs after the last order moves an order or a rate.
+- **That the list's ends don't skew the credit.** On generated days, a steady pitch keeps its rate to
+  within 5% when the list is cut at either end, with a minute or more of its orders left. Nothing that
+  airs after the last order, or whose callers were through before the first, moves an order or a rate.
 - **Reading the text.** Rules 6 and 7 take as given how it's split into rows, and what each cell's time,
   length, name or word means. Also only tested are which date a time falls on, each pitch's and order's
   time and product, and that a valid day is accepted. Generated lists try dates, spare columns, quotes
   and spacing.
 - **The lag's estimate and its curve.** The proofs know only that the curve rises from nobody to
   everyone by five times the usual lag.
-- **The arithmetic** of the rates, the ± (a kind's too), the ranking and the caution.
+- **The arithmetic** of the rates, the ± (a kind's too), the ranking and the cautions.
 - **What's drawn.** Page tests read the figures, bars and download back from a day worked out by hand.
 
 ## The code

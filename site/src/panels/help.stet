@@ -50,8 +50,8 @@ pub view Help() {
       <li>
         <b>"Divide by fair airtime. "</b>
         "Sold-out minutes don't count, and nor does the airtime whose callers got through to find "
-        "the stock gone, or would have come after the last order in your list. Any order taken "
-        "during a sellout is background."
+        "the stock gone, or would have come before the first order in your list or after the last. "
+        "Any order taken during a sellout is background."
       </li>
     </ol>
     <p class="muted">
