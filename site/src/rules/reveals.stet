@@ -31,7 +31,39 @@ pub data Estimate {
   background: F64,
 }
 
+// The list of orders runs from the start of a price reveal until 15 minutes after its end.
+spec fn is_listed_reveal(day: Day, pitch: Pitch) -> Bool {
+  (some(first), some(last)) = (day.orders.first(), day.orders.last()) else return false
+  pitch.kind == :price_reveal
+    and first.time <= pitch.span.start
+    and pitch.span.end + 15 * minute <= last.time + 1
+}
+
+// The delay is that of one of the product's orders, counted from the pitch's middle.
+spec fn is_timed_from(day: Day, pitch: Pitch, delay: Int) -> Bool {
+  delay == 0 or any order in day.orders {
+    order.product == pitch.product and order.time == pitch.span.middle() + delay
+  }
+}
+
 pub fn estimate(day: Day) -> Estimate {
+  // A reveal that the list doesn't cover is never called isolated, and no caller is timed from it.
+  claim every found in result.reveals {
+    found.verdict != :isolated
+      or (day.pitches.get(found.pitch) is some(pitch) and is_listed_reveal(day, pitch))
+  }
+
+  claim every delay in result.delays {
+    any pitch in day.pitches {
+      is_listed_reveal(day, pitch) and is_timed_from(day, pitch, delay)
+    }
+  }
+
+  // If it covers none, the lag is the guess.
+  claim if not day.pitches.any(pitch => is_listed_reveal(day, pitch)) {
+    not result.is_measured and result.lag.usual == 3 * minute
+  }
+
   var reveals = List<Reveal>(), delays = List<Int>(), background = 0.0
   for position, pitch in day.pitches {
     if pitch.kind != :price_reveal { continue }

@@ -87,3 +87,40 @@ test "callers who all take the same time are timed truly, however long the revea
   found = estimate(day_of([pitch_of(kettle, :price_reveal, 60, 60 + length)], orders: orders))
   expect found.is_measured and (found.lag.usual - true_lag).abs() <= 1
 }
+
+type Overhang = Int where -600 <= it <= 600
+
+// The reveal needs the list from minute 60 to minute 77, and it runs this many seconds past each.
+// The trickle is one order a second, so any quiet time at all shows its true rate.
+test "wherever the list is cut, a lag that's measured is true, and a trickle has none" (
+  before: Overhang,
+  after: Overhang,
+  true_lag: TrueLag,
+  has_rush: Bool,
+) {
+  rush = orders_of(kettle, if has_rush { 480 } else { 0 }, 60, 62)
+  orders = rush.map(order => Order { ..order, time: order.time + true_lag })
+    + orders_of(kettle, 60 * minute, 40, 100)
+  (start, end) = (60 * minute - before, 77 * minute + 1 + after)
+  found = estimate(day_of([price_reveal()], orders: orders.filter(it => start <= it.time < end)))
+  expect found.is_measured == (has_rush and start <= 60 * minute and end >= 77 * minute)
+  expect not found.is_measured or (found.lag.usual - true_lag).abs() <= 1
+}
+
+type Missed = Int where 1 <= it <= 15
+
+// The list runs from minute 20 to minute 120, and misses some minutes of the other reveal's time.
+test "a reveal that the list doesn't cover leaves the lag as it is" (
+  missed: Missed,
+  other_lag: TrueLag,
+) {
+  (start, product) = (each(20 - missed, 104 + missed), each(kettle, quilt))
+  rush = orders_of(product, 500, start, start + 1)
+    .map(order => Order { ..order, time: order.time + other_lag })
+    .filter(order => 20 * minute <= order.time < 120 * minute)
+  orders = orders_of(kettle, 120, 62, 64) + orders_of(quilt, 100 * minute, 20, 120)
+  other = pitch_of(product, :price_reveal, start, start + 1)
+  found = estimate(day_of([price_reveal(), other], orders: orders + rush))
+  expect found.is_measured and found.isolated() == 1
+  expect found.lag == estimate(day_of([price_reveal()], orders: orders)).lag
+}
