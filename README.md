@@ -54,8 +54,13 @@ are a table with a CSV download, and the evidence for the lag, with a slider to 
 ## How it decides
 
 - **The lag** is the median delay of the orders after isolated price reveals, less the background. A
-  reveal is isolated if it lasts 3 minutes at most, and its product has no other pitch or sellout
-  within 15. Without a clear rush of 20 orders, the page guesses 3 minutes and says so.
+  reveal is isolated if it lasts 3 minutes at most, its product has no other pitch or sellout within
+  15, and the list of orders covers it from its start until 15 minutes after its end. Without a clear
+  rush of 20 orders, the page guesses 3 minutes and says so. Callers who usually take over 7 minutes are
+  timed too short.
+- **The background of a reveal's rush** is judged from the time within the list when its product had
+  stock, and hadn't been pitched for 15 minutes. If the list has no such time, none is taken off, and
+  a steady trickle can pass for a rush.
 - **Each order goes whole** to one pitch or to the background, in proportion to how well each explains
   its timing. Nobody is taken to need over five times the usual lag.
 - **A sellout** takes off a pitch's sold-out airtime, and also the share of its earlier airtime whose
@@ -69,8 +74,6 @@ are a table with a CSV download, and the evidence for the lag, with a slider to 
 - **A real silence at the very start or end looks like a cut,** since a list can't say when it was cut.
   So an opening or closing pitch that truly sold nothing may go unrated, or be rated too well. And a list
   that holds only a few minutes of a rush may look like a steady trickle, and go mostly to the background.
-- **No such allowance is made in estimating the lag.** A list that stops within
-  15 minutes of an isolated reveal gives too short a lag, and so do callers who usually take over 7.
 - **A pitch with under 10 seconds counted isn't rated.** Its figures give the first reason that fits:
   it was that short, a sellout alone left that little, or the list begins too late or ends too soon.
   Of those two, it names the end that took more, and "ends too soon" on a tie.
@@ -114,6 +117,8 @@ These are proved of what goes into a report, and what's made from one.
     pitch that's in view is in the comparison once.
 11. **No zoom or drag can take the chart outside the day** (`chart/viewport.stet`).
 12. **Every rate has a ±,** even a rate of zero (`rules/report.stet`). Its size is only tested.
+13. **No caller is timed from a reveal that the list doesn't cover** (`rules/reveals.stet`). Such a reveal
+    is never called isolated, and if the list covers none, the lag is the guessed 3 minutes.
 
 The proofs cover calls that return. Indexes, overflow and the ranges of times are checked at run time.
 
@@ -141,7 +146,8 @@ The rest is only tested:
   time and product, and that a valid day is accepted. Generated lists try dates, spare columns, quotes
   and spacing.
 - **The lag's estimate and its curve.** The proofs know only that the curve rises from nobody to
-  everyone by five times the usual lag.
+  everyone by five times the usual lag. On generated days, a lag that's measured is true wherever the
+  list is cut, and a reveal that the list doesn't cover leaves the lag as it is.
 - **The arithmetic** of the rates, the ± (a kind's too), the ranking and the cautions.
 - **What's drawn.** Page tests read the figures, bars and download back from a day worked out by hand.
 

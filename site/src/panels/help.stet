@@ -40,7 +40,8 @@ pub view Help() {
       <li>
         <b>"Time the callers. "</b>
         "When a price is revealed and nothing else is selling that product, the rush that follows "
-        "shows how long people take to order."
+        "shows how long people take to order. Your list of orders has to cover the reveal, and the "
+        "15 minutes after it."
       </li>
       <li>
         <b>"Shift the orders back. "</b>

@@ -106,7 +106,8 @@ view RevealList() {
   <details>
     <summary>"Which reveals were used?"</summary>
     <p class="fine">
-      "A reveal is isolated if its product has no other pitch and no sellout within {window / minute} minutes."
+      "A reveal is isolated if its product has no other pitch and no sellout within {window / minute} minutes, "
+      "and the list of orders covers it until {window / minute} minutes after its end."
     </p>
     <ul>
       for found in study.estimate.reveals {

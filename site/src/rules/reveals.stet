@@ -15,6 +15,7 @@ pub table Verdict | reason: Str {
   crowded         | "Too near another pitch for this product"
   sold_out        | "The product was sold out around then"
   too_long        | "Too long to time callers from"
+  not_covered     | "The list of orders doesn't cover it"
 }
 
 pub data Reveal { key pitch: Size, verdict: Verdict }
@@ -39,10 +40,18 @@ spec fn is_listed_reveal(day: Day, pitch: Pitch) -> Bool {
     and pitch.span.end + 15 * minute <= last.time + 1
 }
 
-// The delay is that of one of the product's orders, counted from the pitch's middle.
+// The delay is that of one of the product's orders since the pitch began, counted from its middle.
 spec fn is_timed_from(day: Day, pitch: Pitch, delay: Int) -> Bool {
-  delay == 0 or any order in day.orders {
-    order.product == pitch.product and order.time == pitch.span.middle() + delay
+  any order in day.orders {
+    order.product == pitch.product
+      and order.time >= pitch.span.start
+      and delay == max(order.time - pitch.span.middle(), 0)
+  }
+}
+
+spec fn follows_listed_reveal(day: Day, delay: Int) -> Bool {
+  any pitch in day.pitches {
+    is_listed_reveal(day, pitch) and is_timed_from(day, pitch, delay)
   }
 }
 
@@ -53,11 +62,7 @@ pub fn estimate(day: Day) -> Estimate {
       or (day.pitches.get(found.pitch) is some(pitch) and is_listed_reveal(day, pitch))
   }
 
-  claim every delay in result.delays {
-    any pitch in day.pitches {
-      is_listed_reveal(day, pitch) and is_timed_from(day, pitch, delay)
-    }
-  }
+  claim every delay in result.delays { follows_listed_reveal(day, delay) }
 
   // If it covers none, the lag is the guess.
   claim if not day.pitches.any(pitch => is_listed_reveal(day, pitch)) {
@@ -66,6 +71,8 @@ pub fn estimate(day: Day) -> Estimate {
 
   var reveals = List<Reveal>(), delays = List<Int>(), background = 0.0
   for position, pitch in day.pitches {
+    invariant every delay in delays { follows_listed_reveal(day, delay) }
+
     if pitch.kind != :price_reveal { continue }
     verdict = judge(day, pitch)
     reveals.push(Reveal { pitch: position, verdict })
@@ -107,7 +114,8 @@ fn judge(day: Day, pitch: Pitch) -> Verdict {
     return :sold_out
   }
 
-  :isolated
+  is_covered = day.list_start() <= pitch.span.start and pitch.span.end + window <= day.list_end()
+  if is_covered { :isolated } else { :not_covered }
 }
 
 fn disturbs(product: Product, span: Span, pitch: Pitch) -> Bool {
@@ -117,6 +125,8 @@ fn disturbs(product: Product, span: Span, pitch: Pitch) -> Bool {
 // The quickest callers order before the reveal's middle. That's outside the window, whose
 // background is taken off later, so theirs is taken off here.
 fn delays_after(day: Day, pitch: Pitch, quiet: F64) -> List<Int> {
+  claim every delay in result { is_timed_from(day, pitch, delay) }
+
   delays = day.orders
     .filter(order => order.product == pitch.product and order.time >= pitch.span.start)
     .map(order => order.time - pitch.span.middle())
@@ -126,20 +136,24 @@ fn delays_after(day: Day, pitch: Pitch, quiet: F64) -> List<Int> {
 }
 
 // The orders a second that come in while a product is in stock and hasn't been pitched lately.
+// Only time within the list can show that, so its first and last minutes may count in part.
 fn quiet_rate(day: Day, product: Product) -> F64 {
+  (start, end) = (day.list_start(), day.list_end())
   pitches = day.pitches.filter(pitch => pitch.product == product)
-  var quiet_minutes = Set<Int>()
-  for number in day.span.start.floor_div(minute)..day.span.end.ceil_div(minute) {
+  var quiet_minutes = Set<Int>(), quiet_seconds = 0
+  for number in start.floor_div(minute)..end.ceil_div(minute) {
     time = number * minute
     is_pitched = pitches.any(pitch => pitch.span.overlaps(time - window, time + minute))
-    if not is_pitched and not day.is_sold_out(product, time) { quiet_minutes.add(number) }
+    if is_pitched or day.is_sold_out(product, time) { continue }
+    quiet_minutes.add(number)
+    quiet_seconds += min(time + minute, end) - max(time, start)
   }
 
   orders = day.orders.count(order => {
     order.product == product and quiet_minutes.has(order.time.floor_div(minute))
   })
 
-  F64(orders) / F64(max(quiet_minutes.size, 1) * minute)
+  F64(orders) / F64(max(quiet_seconds, 1))
 }
 
 // Returns none unless the rush is too large to be luck.

@@ -1,17 +1,26 @@
 import ./day { Order, Sellout }
-import ./fixtures { day_of, kettle, orders_of, pitch_of, quilt, sellout_of }
+import ./fixtures {
+  closing_order, day_of, kettle, opening_order, orders_of, pitch_of, quilt, sellout_of,
+}
 
 // Its middle is at minute 61.
 fn price_reveal() -> Pitch { pitch_of(kettle, :price_reveal, 60, 62) }
 
-fn estimate_for(orders: [Order]) -> Estimate { estimate(day_of([price_reveal()], orders: orders)) }
+// Another product's orders make the list cover the whole day.
+fn listed_day(pitches: [Pitch], orders: [Order] = [], sellouts: [Sellout] = []) -> Day {
+  day_of(pitches, orders: opening_order() + orders + closing_order(), sellouts: sellouts)
+}
+
+fn estimate_for(orders: [Order]) -> Estimate {
+  estimate(listed_day([price_reveal()], orders: orders))
+}
 
 fn verdict_beside(other: Pitch) -> Verdict {
-  judge(day_of([price_reveal(), other]), price_reveal())
+  judge(listed_day([price_reveal(), other]), price_reveal())
 }
 
 fn verdict_during(sellout: Sellout) -> Verdict {
-  judge(day_of([price_reveal()], sellouts: [sellout]), price_reveal())
+  judge(listed_day([price_reveal()], sellouts: [sellout]), price_reveal())
 }
 
 test "the usual lag is the median delay of that product's orders" {
@@ -53,9 +62,18 @@ test "a reveal isn't used if it's long, or if the stock ran out" {
   expect verdict_during(sellout_of(kettle, 70, 90)) == :sold_out
   expect verdict_during(sellout_of(quilt, 70, 90)) == :isolated
   found = estimate(
-    day_of([pitch_of(kettle, :price_reveal, 60, 64)], orders: orders_of(kettle, 99, 63, 66))
+    listed_day([pitch_of(kettle, :price_reveal, 60, 64)], orders: orders_of(kettle, 99, 63, 66))
   )
   expect found.reveals == [Reveal { pitch: 0, verdict: :too_long }] and not found.is_measured
+}
+
+test "the list is blamed for a reveal only if no other reason fits" {
+  (long, talk) = (pitch_of(kettle, :price_reveal, 60, 64), pitch_of(kettle, :talk, 62, 65))
+  expect judge(day_of([price_reveal()]), price_reveal()) == :not_covered
+  expect judge(day_of([long]), long) == :too_long
+  expect judge(day_of([price_reveal(), talk]), price_reveal()) == :crowded
+  sold_out = day_of([price_reveal()], sellouts: [sellout_of(kettle, 70, 90)])
+  expect judge(sold_out, price_reveal()) == :sold_out
 }
 
 test "the counts that are drawn, and those that the lag expects, cover the same orders" {
@@ -67,7 +85,7 @@ test "the counts that are drawn, and those that the lag expects, cover the same 
 
 test "quick callers who order in the first half of a long reveal are timed too" {
   orders = orders_of(kettle, 180, 60, 63).map(order => Order { ..order, time: order.time + 30 })
-  found = estimate(day_of([pitch_of(kettle, :price_reveal, 60, 63)], orders: orders))
+  found = estimate(listed_day([pitch_of(kettle, :price_reveal, 60, 63)], orders: orders))
   expect 29 <= found.lag.usual <= 30
 }
 
@@ -84,7 +102,7 @@ test "callers who all take the same time are timed truly, however long the revea
   prompted = orders_of(kettle, 240 * length, 60, 60 + length)
   orders = prompted.map(order => Order { ..order, time: order.time + true_lag })
     + orders_of(kettle, 300 * trickle, 0, 300)
-  found = estimate(day_of([pitch_of(kettle, :price_reveal, 60, 60 + length)], orders: orders))
+  found = estimate(listed_day([pitch_of(kettle, :price_reveal, 60, 60 + length)], orders: orders))
   expect found.is_measured and (found.lag.usual - true_lag).abs() <= 1
 }
 
@@ -101,9 +119,16 @@ test "wherever the list is cut, a lag that's measured is true, and a trickle has
   rush = orders_of(kettle, if has_rush { 480 } else { 0 }, 60, 62)
   orders = rush.map(order => Order { ..order, time: order.time + true_lag })
     + orders_of(kettle, 60 * minute, 40, 100)
-  (start, end) = (60 * minute - before, 77 * minute + 1 + after)
+  (start, end) = (60 * minute - before, 77 * minute + after)
   found = estimate(day_of([price_reveal()], orders: orders.filter(it => start <= it.time < end)))
-  expect found.is_measured == (has_rush and start <= 60 * minute and end >= 77 * minute)
+
+  // A list with no quiet time can't show a background, as README.md says.
+  if before == 0 and after == 0 {
+    expect found.is_measured and found.background == 0.0
+    return
+  }
+
+  expect found.is_measured == (has_rush and before >= 0 and after >= 0)
   expect not found.is_measured or (found.lag.usual - true_lag).abs() <= 1
 }
 
