@@ -317,3 +317,23 @@ test "spacing and punctuation make no difference to a day" (space: Space, emphas
   expect fancy.day?.pitches == plain.day?.pitches and fancy.day?.orders == plain.day?.orders
   expect fancy.day?.sellouts == plain.day?.sellouts and fancy.day?.sellouts.size == 1
 }
+
+fn with_kind(kind: Str) -> Reading {
+  parse(
+    "9:00, Mop, demo\n9:05, Mop, {kind}\n9:06, Mop, countdown\n9:10, end",
+    "8:50, Mop\n9:30, Mop",
+  )
+}
+
+test "a kind that speaks of stock in other words is refused, and not taken for talk" {
+  kind = each("sold out - waitlist", "Nearly SOLD OUT", "Sold out?")
+  message = "“{kind}” is unclear about the stock. Write just “sold out” or “back in stock”, or another kind."
+  expect with_kind(kind).running_order_problems == [Problem { line: 2, message }]
+  expect with_kind(kind).day is none
+}
+
+test "a plain sellout is still one, other unknown kinds are still talk, and notes aren't read" {
+  expect with_kind("Sold out.").day?.sellouts.size == 1
+  expect with_kind("banter").cautions == ["These kinds of moment count as talk: “banter”."]
+  expect with_kind("talk, sold out - waitlist").day?.sellouts.size == 0
+}
