@@ -28,7 +28,10 @@ are a table with a CSV download, and the evidence for the lag, with a slider to 
     14:15, end
 
 - A moment lasts until the next moment, `break` or `end`, unless an End or Duration column says
-  otherwise. `sold out` and `back in stock` don't interrupt it. An unknown kind counts as talk.
+  otherwise. `sold out` and `back in stock` don't interrupt it.
+- An unknown kind counts as talk, with a caution. But it's refused if it has the words "sold out",
+  "sellout", "out of stock", "back in stock" or "restock", in any case or punctuation, or a form such as
+  "restocking". Only whole words count, so "upsell outro" is talk. Notes aren't read for stock.
 - A sellout lasts until `back in stock`, or its own End or Duration. Two that overlap are joined, and
   if two stock lines have the same time, the lower one has the last word. A length of zero counts as none.
 - A stock line with no date is put on the day that's nearest to the show. If that isn't the day when
@@ -143,8 +146,8 @@ The rest is only tested:
   airs after the last order, or whose callers were through before the first, moves an order or a rate.
 - **Reading the text.** Rules 6 and 7 take as given how it's split into rows, and what each cell's time,
   length, name or word means. Also only tested are which date a time falls on, each pitch's and order's
-  time and product, and that a valid day is accepted. Generated lists try dates, spare columns, quotes
-  and spacing.
+  time and product, and that a valid day is accepted. Generated lists try dates, spare columns, quotes,
+  spacing and the wording of kinds.
 - **The lag's estimate and its curve.** The proofs know only that the curve rises from nobody to
   everyone by five times the usual lag. On generated days, a lag that's measured is true wherever the
   list is cut, and a reveal that the list doesn't cover leaves the lag as it is.

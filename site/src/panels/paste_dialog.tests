@@ -22,6 +22,12 @@ test "a mistake in the running order can't be skipped" {
   expect not tab.is_visible("Leave out 1 line")
 }
 
+test "a line that may be a sellout is named, and nothing is charted" {
+  tab = open_day("9:00, Mop, demo\n9:05, Mop, sold out - waitlist\n9:10, end", "8:50, Mop")
+  expect tab.has_text(css(".problems p"), "Line 2: “sold out - waitlist” is unclear about the stock.")
+  expect totals(tab)[0] == "4,650"
+}
+
 test "a bad order is left out only if she says so, and the page goes on saying it" {
   tab = open_day(small_moments, "{small_orders()}noon, Kettle")
   expect tab.texts(css(".problems p")) == ["Line 185: “noon” isn't a time, such as 14:05:30."]

@@ -26,6 +26,41 @@ table cue_named(name: Str) -> Cue? {
   _                                         => none
 }
 
+// Each is written without its spaces, since "sell-out" is as likely as "sellout".
+const stock_phrases: List<Text> = [
+  "soldout", "sellout", "sellouts", "outofstock", "backinstock", "restock", "restocks", "restocked",
+  "restocking",
+]
+
+// Only whole words count, so "upsell outro" isn't about stock.
+pub fn speaks_of_stock(cell: Str) -> Bool {
+  words = words_of(cell)
+  for first in 0..words.size {
+    var joined = ""
+    for word in words[first..] {
+      joined.add(word)
+      if stock_phrases.has(joined) { return true }
+      if not stock_phrases.any(phrase => phrase.starts_with(joined)) { break }
+    }
+  }
+
+  false
+}
+
+// A word ends at anything but a letter, or where a capital follows a small letter.
+fn words_of(cell: Str) -> List<Text> {
+  var spaced = "", previous: Char = ' '
+  for letter in cell.chars {
+    if unicode.is_lower(previous) and unicode.is_upper(letter) { spaced.push(' ') }
+    spaced.push_char(if unicode.is_letter(letter) { letter } else { ' ' })
+    previous = letter
+  }
+
+  spaced.lower_ascii().words().list().map(word => Text(word))
+}
+
 expect parse("Price-Reveal") == :pitch(:price_reveal)
 expect parse("SOLD OUT!") == :sold_out
 expect parse("Kettle") is none and parse("Sold out?") is none
+expect speaks_of_stock("NearlySoldOut") and speaks_of_stock("Restock2")
+expect not speaks_of_stock("Upsell outro") and not speaks_of_stock("Sold outfits")

@@ -130,6 +130,14 @@ fn parse_line(rows: Sheet, row: Row, style: DateStyle) -> Line {
     fail Problem { line: row.line, message: "This needs a product and a kind of moment." }
   }
 
+  // As talk, a sellout would be lost, and "nearly sold out" isn't one, so neither can be guessed.
+  if known is none and cue.speaks_of_stock(kind) {
+    fail Problem {
+      line: row.line,
+      message: "{quoted(kind)} is unclear about the stock. Write just “sold out” or “back in stock”, or another kind.",
+    }
+  }
+
   unknown_kind: Text? = if known is none { kind } else { none }
   length = parse_length(rows, row, start, style)
   Line {
