@@ -382,3 +382,15 @@ test "an unknown kind is talk just when it doesn't speak of stock, however it's 
     expect reading.running_order_problems.map(it => it.line) == [2]
   }
 }
+
+const brief_sellout = "Start,End,Product,Kind\n9:00,9:10,Mop,demo\n9:02,9:05,Mop,sold out"
+
+test "a restock at the very End of a sellout changes nothing, but one after it is refused" {
+  orders = "8:50,Mop\n9:30,Mop"
+  day = parse("{brief_sellout}\n9:05,,Mop,back in stock", orders).day
+  expect day == parse(brief_sellout, orders).day
+  expect day.map(it => Report(it, reveals.estimate(it).lag).scores[0].minutes().to_fixed(2))
+    == "5.74"
+  expect parse("{brief_sellout}\n9:05:01,,Mop,back in stock", orders).running_order_problems
+    == [Problem { line: 4, message: "“Mop” hadn't sold out by then." }]
+}
