@@ -96,13 +96,16 @@ type StockLine { at: Minute, is_mop: Bool, is_restock: Bool, length: Minute }
 type StockLines = List<StockLine> where it.size <= 8
 
 // Plays the lines through a minute at a time, and knows nothing of spans. Returns whether the
-// product was sold out in each minute, or none if it's restocked while it has stock.
+// product was sold out in each minute, or none if it's restocked while it has stock, other than at
+// the very End of one of its sellouts.
 fn play_stock(lines: [StockLine], is_mop: Bool) -> List<Bool>? {
   var minutes = List<Bool>(), minutes_left = 0
+  var ends = Set<Int>()
   for now in 0..15 {
     for line in lines.filter(it => it.at == now and it.is_mop == is_mop) {
-      if line.is_restock and minutes_left == 0 { return none }
+      if line.is_restock and minutes_left == 0 and not ends.has(now) { return none }
       length = if line.length == 0 { 99 } else { line.length }
+      if not line.is_restock { ends.add(now + length) }
       minutes_left = if line.is_restock { 0 } else { max(minutes_left, length) }
     }
 
