@@ -34,6 +34,7 @@ are a table with a CSV download, and the evidence for the lag, with a slider to 
   "restocking". Only whole words count, so "upsell outro" is talk. Notes aren't read for stock.
 - A sellout lasts until `back in stock`, or its own End or Duration. Two that overlap are joined, and
   if two stock lines have the same time, the lower one has the last word. A length of zero counts as none.
+  A restock of a product that has stock is refused, but one at a sellout's very End just changes nothing.
 - A stock line with no date is put on the day that's nearest to the show. If that isn't the day when
   the show starts, and is over two hours from it, the line also has to be written on that side of the
   first moment. So above a morning show, `22:00, sold out` is the night before, and below it, it's that

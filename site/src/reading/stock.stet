@@ -31,7 +31,8 @@ spec fn restocks(later: Notice, notice: Notice) -> Bool {
     and (later.time > notice.time or (later.time == notice.time and later.line >= notice.line))
 }
 
-// `unmatched` has the restocks of a product that hadn't sold out.
+// `unmatched` has the restocks of a product that hadn't sold out. One at the very end that a
+// sellout's own line gives only repeats it, and isn't among them.
 pub data Stock { sellouts: List<Sellout>, unmatched: List<Notice> }
 
 pub fn follow(notices: [Notice]) -> Stock {
@@ -60,7 +61,8 @@ pub fn follow(notices: [Notice]) -> Stock {
     if notice.end is some(end) {
       sell_out(edit sellouts, notice.product, Span { start: notice.time, end })
     } else if not restock(edit sellouts, notice.product, notice.time) {
-      unmatched.push(notice)
+      is_at_end = notices.any(it => it.product == notice.product and it.end == notice.time)
+      if not is_at_end { unmatched.push(notice) }
     }
   }
 
