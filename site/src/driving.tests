@@ -65,6 +65,12 @@ pub fn open_day(moments: Str, orders: Str) -> BrowserTab {
 
 pub fn open_small_day() -> BrowserTab { open_day(small_moments, small_orders()) }
 
+// The list covers only the middle of this hour's show, from 09:23:00 until 09:42:51.
+pub fn open_partly_listed_day() -> BrowserTab {
+  moments = "9:00, Mop, demo\n9:20, Mop, countdown\n9:40, Quilt, demo\n10:00, end"
+  open_day(moments, rush("Mop", 120, 23 * minute, 10))
+}
+
 pub fn totals(tab: BrowserTab) -> List<Text> { tab.texts(css(".totals dd")) }
 
 pub fn shown_times(tab: BrowserTab) -> Text { tab.texts(css("#shown"))[0] }

@@ -1,5 +1,5 @@
 import test_tabs { BrowserTab, css }
-import ../driving { chart_x, open_day, open_small_day, rush, shown_times }
+import ../driving { chart_x, open_day, open_partly_listed_day, open_small_day, rush, shown_times }
 
 with test_tabs
 
@@ -94,4 +94,18 @@ test "the overview's frame follows a drag, and stays when it's let go" {
 test "airtime with nothing to sell is hatched" {
   tab = open_small_day()
   expect tab.count(css(".sellout")) == 1 and boxes(tab, ".sellout rect")[0].starts_with("50-60:")
+}
+
+test "the time before and after the list is marked on the orders received, and not as a sellout" {
+  tab = open_partly_listed_day()
+  expect tab.texts(css(".unlisted text")) == ["List not yet begun", "List has ended"]
+  expect tab.count(css(".sellout")) == 0
+
+  // In seconds after nine, these are 09:23:00 and 09:42:51.
+  chart = tab.bounding_box(css("#chart"))
+  marks = tab.bounding_boxes(css(".unlisted rect"))
+  edges = marks.flat_map(box => [box.x, box.x + box.width])
+  expect edges.map(x => ((x - chart.x) / chart.width * 3600.0).abs().to_fixed(0))
+    == ["0", "1380", "2571", "3600"]
+  expect marks.all(box => (box.y - chart.y).round() == geometry.received_base)
 }

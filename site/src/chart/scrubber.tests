@@ -1,5 +1,5 @@
 import test_tabs { css }
-import ../driving { chart_x, open_small_day }
+import ../driving { chart_x, open_partly_listed_day, open_small_day }
 
 with test_tabs
 
@@ -30,4 +30,19 @@ test "the playhead stays on the chart as it zooms" {
   expect tab.texts(css(".readout strong")) == ["09:01"]
   tab.click("Zoom in")
   expect tab.texts(css(".readout strong")) == ["09:15"]
+}
+
+test "outside the list it doesn't say that no orders came in" {
+  tab = open_partly_listed_day()
+  readouts = [10, 23, 42, 50].flat_map(minutes => {
+    tab.type("Playhead", "{9 * 3600 + minutes * 60}")
+    tab.texts(css(".readout p"))
+  })
+
+  expect readouts == [
+    "09:10 The list of orders hasn't begun, with Mop on air",
+    "09:23 6 orders came in, with Mop on air",
+    "09:42 6 orders came in, with Quilt on air",
+    "09:50 The list of orders has ended, with Quilt on air",
+  ]
 }
