@@ -1,5 +1,5 @@
 import test_tabs { css }
-import ../driving { chart_x, open_partly_listed_day, open_small_day }
+import ../driving { chart_x, open_day, open_partly_listed_day, open_small_day, rush }
 
 with test_tabs
 
@@ -45,4 +45,31 @@ test "outside the list it doesn't say that no orders came in" {
     "09:42 6 orders came in, with Quilt on air",
     "09:50 The list of orders has ended, with Quilt on air",
   ]
+}
+
+type Minute = Int where 0 <= it < 5
+type Second = Int where 0 <= it < 60
+
+// The list has just two orders, so the minutes between them are a real silence.
+test "a minute has a count just when the list covers some of it, and the rest is marked" (
+  orders: ((Minute, Second), (Minute, Second)),
+) {
+  set_time_limit(120s)
+  times = [orders.0, orders.1].map(((minutes, seconds)) => minutes * 60 + seconds).sorted()
+  tab = open_day("9:00, Mop, demo\n9:05, end", times.map(time => rush("Mop", 1, time, 1)).join(""))
+  for now in 0..5 {
+    tab.type("Playhead", "{9 * 3600 + now * 60}")
+    count = times.count(time => time / 60 == now).with_noun("order", "orders")
+    said: Text = if now < times[0] / 60 {
+      "The list of orders hasn't begun"
+    } else if now > times[1] / 60 {
+      "The list of orders has ended"
+    } else {
+      "{count} came in"
+    }
+
+    expect tab.texts(css(".readout p")) == ["09:0{now} {said}, with Mop on air"]
+  }
+
+  expect tab.count(css(".unlisted")) == [times[0] > 0, times[1] < 299].count(is_cut => is_cut)
 }
