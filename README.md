@@ -18,6 +18,9 @@ minute's orders back to their pitches. Drag to move, pinch or Ctrl-scroll to zoo
 to pin it. The comparison beside the chart covers every moment that's at least partly in view. Below
 are a table with a CSV download, and the evidence for the lag, with a slider to try another.
 
+The time before and after the list of orders is marked among the orders received, and there the scrubber
+says that the list hasn't begun or has ended. A column that's partly within the list gives its count.
+
 **Paste your day** takes two lists, which can be typed, pasted from a spreadsheet or dropped as files.
 
     14:00, Air fryer, demo, Chips          14:03:12, Air fryer
@@ -153,7 +156,8 @@ The rest is only tested:
   everyone by five times the usual lag. On generated days, a lag that's measured is true wherever the
   list is cut, and a reveal that the list doesn't cover leaves the lag as it is.
 - **The arithmetic** of the rates, the ± (a kind's too), the ranking and the cautions.
-- **What's drawn.** Page tests read the figures, bars and download back from a day worked out by hand.
+- **What's drawn.** Page tests read the figures, bars and download back from a day worked out by hand,
+  and the scrubber and the marks from lists that are cut at either end.
 
 ## The code
 

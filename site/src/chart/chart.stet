@@ -110,6 +110,7 @@ pub view Chart() {
       <lanes.RunningOrder plot={@plot}/>
       <lanes.Credited plot={@plot} stocked={@stocked}/>
       <lanes.Received plot={@plot} columns={@columns} seconds={@column_seconds}/>
+      <lanes.Unlisted plot={@plot}/>
       <lanes.Sellouts plot={@plot}/>
       <lanes.Playhead plot={@plot} column={@scrubbed_column}/>
     </svg>

@@ -109,3 +109,13 @@ test "the time before and after the list is marked on the orders received, and n
     == ["0", "1380", "2571", "3600"]
   expect marks.all(box => (box.y - chart.y).round() == geometry.received_base)
 }
+
+test "those marks follow the zoom, and not the product that's shown" {
+  tab = open_partly_listed_day()
+  tab.type("Product to show", "Quilt")
+  tab.click("Zoom in")
+  expect shown_times(tab) == "09:15 to 09:45" and tab.count(css(".unlisted text")) == 2
+  tab.click("Zoom in")
+  tab.click("Zoom in")
+  expect tab.count(css(".unlisted")) == 0
+}

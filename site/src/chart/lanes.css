@@ -13,5 +13,7 @@ text { font-size: 11.5px; fill: var(--muted-foreground); font-variant-numeric: t
 
 .faded { opacity: 0.25 }
 .sellout text { text-anchor: middle; font-weight: 600; fill: var(--foreground) }
+.unlisted rect { fill: #ffffff14; stroke: #ffffff59; stroke-dasharray: 3 3 }
+.unlisted text { text-anchor: middle; dominant-baseline: central; font-style: italic; fill: var(--foreground) }
 .thread { fill: none; stroke: #fff; stroke-linecap: round; opacity: 0.9 }
 .playhead { stroke: #fff; stroke-width: 1.25 }

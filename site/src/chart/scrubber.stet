@@ -2,7 +2,7 @@
 import ../rules/clock { Span, minute, time_text }
 import ../state/focus
 import ../state/study
-import ./arrivals { Part }
+import ./arrivals { Column, Part }
 import ./chart
 
 const step = 30
@@ -24,7 +24,7 @@ pub view Scrubber() {
   <div class="readout">
     <p>
       <strong>{period_text(column.start, chart.column_seconds)}</strong>
-      " {column.orders.with_noun("order", "orders")} came in{on_air_text()}"
+      " {count_text(column, chart.column_seconds)}{on_air_text()}"
     </p>
     <ul>
       for rank, part in column.parts.sorted_by(it => -it.orders) key rank { <Origin part={part}/> }
@@ -48,6 +48,12 @@ view Origin(part: Part) {
 
 fn period_text(start: Int, seconds: Int) -> Text {
   if seconds == minute { time_text(start) } else { Span { start, end: start + seconds }.text() }
+}
+
+fn count_text(column: Column, seconds: Int) -> Text {
+  if column.start + seconds <= study.day.list_start() { return "The list of orders hasn't begun" }
+  if column.start >= study.day.list_end() { return "The list of orders has ended" }
+  "{column.orders.with_noun("order", "orders")} came in"
 }
 
 fn on_air_text() -> Text {

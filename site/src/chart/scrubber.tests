@@ -47,15 +47,10 @@ test "outside the list it doesn't say that no orders came in" {
   ]
 }
 
-type Minute = Int where 0 <= it < 5
-type Second = Int where 0 <= it < 60
-
-// The list has just two orders, so the minutes between them are a real silence.
-test "a minute has a count just when the list covers some of it, and the rest is marked" (
-  orders: ((Minute, Second), (Minute, Second)),
-) {
+// The list has just two orders, at the edges of the show or of a minute. Between is a real silence.
+test "a minute has a count just when the list covers some of it, and the rest is marked" {
   set_time_limit(120s)
-  times = [orders.0, orders.1].map(((minutes, seconds)) => minutes * 60 + seconds).sorted()
+  times = [each(0, 119, 120), each(179, 240, 299)]
   tab = open_day("9:00, Mop, demo\n9:05, end", times.map(time => rush("Mop", 1, time, 1)).join(""))
   for now in 0..5 {
     tab.type("Playhead", "{9 * 3600 + now * 60}")

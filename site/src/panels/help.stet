@@ -60,6 +60,10 @@ pub view Help() {
       "Moments that are shorter than the lag blur together, so a weak one gains from its neighbors. "
       "Products differ in appeal, so choose one above the chart for the fairest comparison."
     </p>
+    <p class="muted">
+      "Nothing is known before your list's first order or after its last, and the chart marks that "
+      "time. A real silence there looks the same, so export from well before the show to well after."
+    </p>
     <h3>"Getting around"</h3>
     <p>"Hover to scrub, drag to move and click to pin. To zoom, pinch or hold Ctrl and scroll."</p>
     <shortcuts.Sheet commands={@commands}/>
