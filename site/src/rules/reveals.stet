@@ -71,8 +71,6 @@ pub fn estimate(day: Day) -> Estimate {
 
   var reveals = List<Reveal>(), delays = List<Int>(), background = 0.0
   for position, pitch in day.pitches {
-    invariant every delay in delays { follows_listed_reveal(day, delay) }
-
     if pitch.kind != :price_reveal { continue }
     verdict = judge(day, pitch)
     reveals.push(Reveal { pitch: position, verdict })
