@@ -66,8 +66,8 @@ says that the list hasn't begun or has ended. A column that's partly within the 
   rush of 20 orders, the page guesses 3 minutes and says so. Callers who usually take over 7 minutes are
   timed too short.
 - **The background of a reveal's rush** is judged from the time within the list when its product had
-  stock, and hadn't been pitched for 15 minutes. If the list has no such time, none is taken off, and
-  a steady trickle can pass for a rush.
+  stock, and hadn't been pitched for 15 minutes. With little such time it's rough, and with none it's
+  taken as zero, so a steady trickle can then pass for a rush.
 - **Each order goes whole** to one pitch or to the background, in proportion to how well each explains
   its timing. Nobody is taken to need over five times the usual lag.
 - **A sellout** takes off a pitch's sold-out airtime, and also the share of its earlier airtime whose
@@ -125,7 +125,8 @@ These are proved of what goes into a report, and what's made from one.
 11. **No zoom or drag can take the chart outside the day** (`chart/viewport.stet`).
 12. **Every rate has a ±,** even a rate of zero (`rules/report.stet`). Its size is only tested.
 13. **No caller is timed from a reveal that the list doesn't cover** (`rules/reveals.stet`). Such a reveal
-    is never called isolated, and if the list covers none, the lag is the guessed 3 minutes.
+    is never called isolated, and if the list covers none, the lag is the guessed 3 minutes. The background
+    that's taken off is only tested. There such a reveal's rush is left out, as any pitch's is.
 
 The proofs cover calls that return. Indexes, overflow and the ranges of times are checked at run time.
 
@@ -153,8 +154,8 @@ The rest is only tested:
   time and product, and that a valid day is accepted. Generated lists try dates, spare columns, quotes,
   spacing and the wording of kinds.
 - **The lag's estimate and its curve.** The proofs know only that the curve rises from nobody to
-  everyone by five times the usual lag. On generated days, a lag that's measured is true wherever the
-  list is cut, and a reveal that the list doesn't cover leaves the lag as it is.
+  everyone by five times the usual lag. On generated days with an even trickle, a lag that's measured is
+  true however the list is cut, if it has some quiet time. A reveal that it doesn't cover changes nothing.
 - **The arithmetic** of the rates, the ± (a kind's too), the ranking and the cautions.
 - **What's drawn.** Page tests read the figures, bars and download back from a day worked out by hand,
   and the scrubber and the marks from lists that are cut at either end.

@@ -7,7 +7,8 @@ import ../state/focus
 import ../state/study
 import ./arrivals { Column }
 import ./geometry {
-  Plot, credited_base, fitted, height, lane_height, pitches_height, pitches_top, products_top, received_base,
+  Plot, credited_base, fitted, height, lane_height, pitches_height, pitches_top, products_top,
+  received_base,
 }
 
 pub view Grid(plot: Plot) {
@@ -94,6 +95,7 @@ pub view Received(plot: Plot, columns: [Column], seconds: Int) {
 // Marks the time when the orders received aren't known, which would otherwise look like a silence.
 pub view Unlisted(plot: Plot) {
   whole = study.day.span
+
   <Unknown plot={plot} start={whole.start} end={study.day.list_start()} label="List not yet begun"/>
   <Unknown plot={plot} start={study.day.list_end()} end={whole.end} label="List has ended"/>
 }
@@ -101,16 +103,16 @@ pub view Unlisted(plot: Plot) {
 // A narrow mark has its label on end, and a sliver has it only as a tooltip.
 view Unknown(plot: Plot, start: Int, end: Int, label: Str) {
   if start == end or not plot.shows(Span { start, end }) { return }
+
   (x, width) = plot.extent(Span { start, end })
+  middle = "{x + width / 2.0} {received_base + lane_height / 2.0}"
   turn = if fitted(label, width) == label { 0 } else { -90 }
 
   <g class="unlisted">
     <title>{label}</title>
     <rect x={x} y={received_base} width={width} height={lane_height}/>
     if width >= 12.0 {
-      <text transform="translate({x + width / 2.0} {received_base + lane_height / 2.0}) rotate({turn})">
-        {label}
-      </text>
+      <text transform="translate({middle}) rotate({turn})">{label}</text>
     }
   </g>
 }

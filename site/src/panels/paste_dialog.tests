@@ -24,7 +24,10 @@ test "a mistake in the running order can't be skipped" {
 
 test "a line that may be a sellout is named, and nothing is charted" {
   tab = open_day("9:00, Mop, demo\n9:05, Mop, sold out - waitlist\n9:10, end", "8:50, Mop")
-  expect tab.has_text(css(".problems p"), "Line 2: “sold out - waitlist” is unclear about the stock.")
+  expect tab.has_text(
+    css(".problems p"),
+    "Line 2: “sold out - waitlist” is unclear about the stock.",
+  )
   expect totals(tab)[0] == "4,650"
 }
 
