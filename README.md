@@ -62,9 +62,18 @@ says that the list hasn't begun or has ended. A column that's partly within the 
 
 - **The lag** is the median delay of the orders after isolated price reveals, less the background. A
   reveal is isolated if it lasts 3 minutes at most, its product has no other pitch or sellout within
-  15, and the list of orders covers it from its start until 15 minutes after its end. Without a clear
-  rush of 20 orders, the page guesses 3 minutes and says so. Callers who usually take over 7 minutes are
-  timed too short.
+  15, and the list of orders covers it from its start until 15 minutes after its end. It takes a clear
+  rush of 20 orders to measure the lag. Callers who usually take over 7 minutes are timed too short.
+- **A lag that the reveals can't measure is fitted.** It's the one from 15 seconds to 15 minutes that best
+  explains when each product's orders came, given its pitches and background. There's one for the day,
+  whatever is in view, and its range runs from the shortest to the longest lag that does about as well.
+  Sold-out time and time outside the list are no evidence. Nor is an order that's taken during its
+  product's sellout, or for a product that's never on air, though it can set the list's ends.
+- **The page guesses 3 minutes,** with a range of 1 to 7, if fewer than 100 orders are evidence, or else
+  if the fit's range takes in all of 1 to 7 minutes. It says which was the reason.
+- **While the lag is fitted or guessed, a winner also has to rank first at both ends of the range,** for
+  the same moments. A tie, or being unrated, isn't first. If it doesn't, "The winner depends on the lag",
+  and a line says what leads at each end. A lag that you set with the slider is taken as known.
 - **The background of a reveal's rush** is judged from the time within the list when its product had
   stock, and hadn't been pitched for 15 minutes. With little such time it's rough, and with none it's
   taken as zero, so a steady trickle can then pass for a rush.
