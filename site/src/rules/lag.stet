@@ -12,7 +12,7 @@ pub const everyone = 1_000_000
 pub type Share = Int where 0 <= it <= everyone
 
 // Nobody is taken to need more than this many times the usual lag.
-const patience = 5
+pub const patience = 5
 
 pub const typical_sharpness = 3.0
 

@@ -1,0 +1,115 @@
+// What a day can tell about the lag. The fit sees only this, so no slip in its statistics can take
+// a sellout, or an end of the list, for quick callers.
+import ./causes { Cause }
+import ./clock { Span, Time }
+import ./day { Day, Order, Product, is_covered }
+import ./lag { longest_usual, patience }
+
+// Orders this close together are weighed as one batch, which keeps a busy day quick.
+const batch_seconds = 10
+
+pub data Batch { span: Span, orders: Int }
+
+// All that's known of one product.
+pub data Evidence {
+  // The time when an order could have been taken, and would be on the list.
+  watched: List<Span>,
+  // The parts of that time which had orders, in order.
+  batches: List<Batch>,
+  // For each pitch that could have prompted one of them, its airtime with stock.
+  pitches: List<List<Span>>,
+}
+
+pub spec fn is_evidence(day: Day, order: Order) -> Bool {
+  not is_covered(day.sellouts, order.product, order.time)
+    and day.pitches.any(pitch => pitch.product == order.product)
+}
+
+pub fn orders(day: Day) -> List<Order> {
+  claim result == day.orders.filter(order => is_evidence(day, order))
+
+  aired = Set.of(day.pitches.map(pitch => pitch.product))
+  day.orders.filter(order => {
+    aired.has(order.product) and not day.is_sold_out(order.product, order.time)
+  })
+}
+
+pub fn of_day(day: Day) -> List<Evidence> {
+  var times = List.filled(day.products.size, List<Time>())
+  for order in orders(day) { times[order.product].push(order.time) }
+
+  all_causes = causes.of_day(day)
+  var found = List<Evidence>()
+  for product, own_times in times {
+    pitches = followed_pitches(all_causes, product, own_times)
+    if pitches.is_empty() { continue }
+    watched = watched_spans(day, product)
+    found.push(Evidence { batches: batch_orders(own_times, watched), watched, pitches })
+  }
+
+  found
+}
+
+fn followed_pitches(all_causes: [Cause], product: Product, times: [Time]) -> List<List<Span>> {
+  var parts = Map<Size, List<Span>>()
+  for cause in all_causes {
+    if cause.product != product { continue }
+    next = times.get(times.partition_point(time => time <= cause.span.start)) else continue
+    if next < cause.span.end + patience * longest_usual {
+      parts.get_or_insert(cause.pitch, []).push(cause.span)
+    }
+  }
+
+  parts.values()
+}
+
+spec fn takes_in(spans: [Span], time: Int) -> Bool {
+  any span in spans { span.start <= time and time < span.end }
+}
+
+fn watched_spans(day: Day, product: Product) -> List<Span> {
+  // Sold-out time and time outside the list are no evidence, and all other time is.
+  claim every time: Int {
+    takes_in(result, time)
+      == (day.list_start() <= time < day.list_end() and not is_covered(day.sellouts, product, time))
+  }
+
+  if day.orders.is_empty() { return [] }
+  var spans: List<Span> = [Span { start: day.list_start(), end: day.list_end() }]
+  for sellout in day.sellouts {
+    if sellout.product == product { spans = without(spans, sellout.span) }
+  }
+
+  spans
+}
+
+fn without(spans: [Span], gap: Span) -> List<Span> {
+  claim every time: Int {
+    takes_in(result, time) == (takes_in(spans, time) and not gap.has(time))
+  }
+
+  var left = List<Span>()
+  for span in spans {
+    if span.start < gap.start { left.push(Span { ..span, end: min(span.end, gap.start) }) }
+    if gap.end < span.end { left.push(Span { ..span, start: max(span.start, gap.end) }) }
+  }
+
+  left
+}
+
+fn batch_orders(times: [Time], watched: [Span]) -> List<Batch> {
+  var batches = List<Batch>()
+  for time in times {
+    if batches.last() is some(last) and last.span.has(time) {
+      batches[batches.size - 1].orders += 1
+      continue
+    }
+
+    around = watched.first_where(span => span.has(time)) else panic("an order's time is watched")
+    start = time - time.floor_mod(batch_seconds)
+    span = Span { start: max(start, around.start), end: min(start + batch_seconds, around.end) }
+    batches.push(Batch { span, orders: 1 })
+  }
+
+  batches
+}
