@@ -43,7 +43,7 @@ pub fn Sample.orders(self) -> Text {
   }
 
   var text = "Time,Product\n"
-  for call in simulate_calls(self, show, Int(self) + 1) {
+  for call in simulate_calls(self, show, @true_lag, Int(self) + 1) {
     text.add("{time_text(call.order.time)},{show.catalog.names[call.order.product]}\n")
   }
 
@@ -55,7 +55,7 @@ pub fn Sample.reading(self) -> Reading { paste.parse(@moments(), @orders()) }
 
 type Call { order: Order, source: Source }
 
-fn simulate_calls(sample: Sample, show: RunningOrder, seed: Int) -> List<Call> {
+fn simulate_calls(sample: Sample, show: RunningOrder, true_lag: F64, seed: Int) -> List<Call> {
   aired = show.span() else panic("a sample has pitches")
   var rng = random.new(seed), calls = List<Call>()
   for product in 0..show.catalog.names.size {
@@ -68,7 +68,7 @@ fn simulate_calls(sample: Sample, show: RunningOrder, seed: Int) -> List<Call> {
       calls.push(Call { order: Order { time, product }, source: :background })
     }
 
-    calls.append(prompted_calls(edit rng, sample, show, product))
+    calls.append(prompted_calls(edit rng, sample, show, true_lag, product))
   }
 
   // Whoever gets through during a sellout leaves no order.
@@ -83,6 +83,7 @@ fn prompted_calls(
   edit rng: Rng,
   sample: Sample,
   show: RunningOrder,
+  true_lag: F64,
   product: Product,
 ) -> List<Call> {
   popularity = 0.7 + 0.6 * rng.float()
@@ -92,7 +93,7 @@ fn prompted_calls(
     rate = true_rate(sample, pitch.kind) * popularity * (0.55 + 0.9 * rng.float())
     for prompted in random_times(edit rng, pitch.span.start, pitch.span.end, rate) {
       // These delays are log-normal, so the page isn't handed the very curve that it assumes.
-      delay = (sample.true_lag * (0.45 * rng.normal()).exp()).to_int_clamped(1, 30 * minute)
+      delay = (true_lag * (0.45 * rng.normal()).exp()).to_int_clamped(1, 30 * minute)
       calls.push(Call {
         order: Order { time: prompted + delay, product },
         source: :pitch(position),

@@ -2,6 +2,8 @@ import ../rules/comparison
 import ../rules/day { Day }
 import ../rules/report { Report, Score }
 import ../rules/reveals
+import ../rules/timing { Timing }
+import ../the_hour
 
 fn day_of(sample: Sample) -> Day { sample.reading().day else panic("a sample is valid") }
 
@@ -24,13 +26,18 @@ type Finding { kind: Kind, score: Score, truth: Int }
 // `rightly_credited` counts the orders that went to the very pitch that prompted them.
 type Trial { kinds: List<Finding> = [], moments: List<Finding> = [], rightly_credited: Int = 0 }
 
-// Plays a running order to a new set of callers, who behave like the sample's.
-fn Trial.play(edit self, sample: Sample, moments: Str, seed: Int) {
+// Plays a running order to a new set of callers, who behave like the sample's but for their lag.
+fn simulate_day(sample: Sample, moments: Str, true_lag: F64, seed: Int) -> (Day, List<Call>) {
   show = running_order.parse(sheet.parse(moments), :day_first)
   (some(aired), true) = (show.span(), show.problems.is_empty()) else panic("the show is valid")
-  calls = simulate_calls(sample, show, seed)
+  calls = simulate_calls(sample, show, true_lag, seed)
   day = Day(aired, show.catalog.names, show.pitches, calls.map(call => call.order), show.sellouts)
-  report = Report(day, reveals.estimate(day).lag)
+  (day, calls)
+}
+
+fn Trial.play(edit self, sample: Sample, moments: Str, seed: Int) {
+  (day, calls) = simulate_day(sample, moments, sample.true_lag, seed)
+  report = Report(day, Timing(day).lag)
 
   var truths = List.filled(day.pitches.size, 0)
   for i, call in calls {
@@ -181,4 +188,23 @@ test "moments that are shorter than the lag blur together, but only so far" {
     expect 100 - error <= percent_credited(findings) <= 100 + error
     expect percent_covered(findings) >= covered
   }
+}
+
+// Each product gets 20 minutes, with its reveal inside its own show.
+fn shows_for(products: Size) -> Text {
+  the_hour.moments_for(List.filled_by(products, i => "Product {i}"))
+}
+
+test "where no reveal is isolated, the fitted lag is near the truth and its range holds it" {
+  set_time_limit(120s)
+  true_lag = each(60, 90, 300)
+  var near = 0, held = 0
+  for seed in 0..20 {
+    :fitted(found) =
+      Timing(simulate_day(:saturday, shows_for(6), F64(true_lag), seed).0).basis else continue
+    if 4 * (found.best.usual - true_lag).abs() <= true_lag { near += 1 }
+    if found.range.has(true_lag) { held += 1 }
+  }
+
+  expect near >= 16 and held >= 17
 }

@@ -1,0 +1,66 @@
+// Decides which lag a day gets: the one that its reveals measure, or else the fit, or else a guess.
+import ./clock { minute }
+import ./day { Day }
+import ./evidence
+import ./fit { Fit, Range }
+import ./lag { Lag }
+import ./reveals { Estimate, assumed_usual }
+
+pub const fewest_orders = 100
+pub const guessed_range = Range { shortest: minute, longest: 7 * minute }
+
+pub type Doubt = too_few_orders | lags_fit_alike
+
+pub type Basis = measured | fitted(Fit) | guessed(Doubt)
+
+pub type Timing { pub readonly reveals: Estimate, pub readonly basis: Basis, pub readonly lag: Lag }
+  // A lag that isolated reveals measure is never replaced by the fit.
+  claim (@basis is :measured) == @reveals.is_measured
+  claim if @reveals.is_measured { identical(@lag, @reveals.lag) }
+  // A fitted lag lies within its range, and that doesn't take in all of 1 to 7 minutes.
+  claim if @basis is :fitted(found) {
+    @lag.usual == found.best.usual
+      and found.range.shortest <= @lag.usual <= found.range.longest
+      and (found.range.shortest > 60 or found.range.longest < 420)
+  }
+  claim if @basis is :guessed(_) { @lag.usual == 180 }
+
+pub fn Timing.new(day: Day) -> Timing {
+  claim identical(result.reveals, reveals.estimate(day))
+  claim (result.basis is :guessed(:too_few_orders))
+    == (not result.reveals.is_measured
+      and day.orders.count(order => evidence.is_evidence(day, order)) < 100)
+
+  estimate = reveals.estimate(day)
+  basis = if estimate.is_measured { Basis.measured } else { fit_or_guess(day) }
+  usual_lag = match basis {
+    :measured => estimate.lag
+    :fitted(found) => Lag(found.best.usual)
+    :guessed(_) => Lag(assumed_usual)
+  }
+
+  Timing { reveals: estimate, basis, lag: usual_lag }
+}
+
+fn fit_or_guess(day: Day) -> Basis {
+  if evidence.orders(day).size < fewest_orders { return :guessed(:too_few_orders) }
+  found = fit.of_day(day)
+  if found.range.has(guessed_range.shortest) and found.range.has(guessed_range.longest) {
+    return :guessed(:lags_fit_alike)
+  }
+
+  :fitted(found)
+}
+
+// The lags that the day leaves open. A measured lag is taken as known.
+pub fn Timing.range(self) -> Range? {
+  claim (result is none) == @reveals.is_measured
+  claim if @basis is :fitted(found) { result == found.range }
+  claim if @basis is :guessed(_) { result == Range { shortest: 60, longest: 420 } }
+
+  match @basis {
+    :measured => none
+    :fitted(found) => found.range
+    :guessed(_) => guessed_range
+  }
+}

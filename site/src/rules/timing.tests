@@ -1,0 +1,58 @@
+import ../the_hour { day_with, quick_callers, trickle }
+import ./fixtures {
+  closing_order, day_of, kettle, opening_order, orders_of, pitch_of, quilt, sellout_of,
+}
+
+test "a day with no isolated reveal gets the fitted lag" {
+  day = day_with(quick_callers())
+  (found, fitted) = (Timing(day), fit.of_day(day))
+  expect found.basis == :fitted(fitted) and found.range() == fitted.range
+  expect found.lag == Lag(fitted.best.usual)
+}
+
+test "a day whose orders fit quick and slow callers alike gets the guess" {
+  found = Timing(day_with(trickle()))
+  expect found.basis == :guessed(:lags_fit_alike) and found.lag == Lag(180)
+  expect found.range() == Range { shortest: 60, longest: 420 }
+}
+
+// The quilt is never on air, and the kettle's last 50 orders come while it's sold out.
+test "a fit needs 100 orders that are evidence" {
+  count = each(99, 100)
+  orders = orders_of(kettle, count, 11, 15) + orders_of(kettle, 50, 60, 70)
+  day = day_of(
+    [pitch_of(kettle, :demonstration, 10, 14)],
+    orders: orders + orders_of(quilt, 300, 0, 300),
+    sellouts: [sellout_of(kettle, 60, 70)],
+  )
+  found = Timing(day)
+  expect (found.basis is :fitted(_)) == (count == 100)
+  expect (found.basis == :guessed(:too_few_orders)) == (count == 99)
+}
+
+test "too few orders is the reason if every lag fits alike too" {
+  day = day_of([pitch_of(kettle, :talk, 10, 14)], orders: orders_of(kettle, 99, 0, 300))
+  expect fit.of_day(day).range == Range { shortest: 15, longest: 900 }
+  expect Timing(day).basis == :guessed(:too_few_orders)
+}
+
+// The reveal's 30 callers take a minute, and the quilt's 2,000 take six.
+test "a measured lag stands, even if the rest of the day would fit another" {
+  pitches = [pitch_of(kettle, :price_reveal, 10, 11), pitch_of(quilt, :demonstration, 60, 70)]
+  orders = orders_of(kettle, 30, 11, 12) + orders_of(quilt, 2000, 66, 76)
+  day = day_of(pitches, orders: opening_order() + orders + closing_order())
+  found = Timing(day)
+  expect fit.of_day(day).range.shortest > 300
+  expect found.basis == :measured and found.lag.usual == 58 and found.range() is none
+}
+
+// The list begins a minute after the reveal does, and the callers take three.
+test "a reveal that the list doesn't cover is fitted as any pitch is" {
+  found = [day.Kind.price_reveal, day.Kind.talk].map(kind => {
+    orders = orders_of(quilt, 1, 11, 12) + orders_of(kettle, 200, 13, 15) + closing_order()
+    Timing(day_of([pitch_of(kettle, kind, 10, 12)], orders: orders))
+  })
+
+  expect found[0].reveals.reveals[0].verdict == :not_covered
+  expect found[0].basis is :fitted(_) and found[0].basis == found[1].basis
+}
