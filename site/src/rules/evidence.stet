@@ -1,6 +1,6 @@
 // What a day can tell about the lag. The fit sees only this, so no slip in its statistics can take
 // a sellout, or an end of the list, for quick callers.
-import ./causes { Cause }
+import ./airtime
 import ./clock { Span, Time }
 import ./day { Day, Order, Product, is_covered }
 import ./lag { longest_usual, patience }
@@ -16,7 +16,7 @@ pub data Evidence {
   watched: List<Span>,
   // The parts of that time which had orders, in order.
   batches: List<Batch>,
-  // For each pitch that could have prompted one of them, its airtime with stock.
+  // The airtime of each pitch that could have prompted one of them.
   pitches: List<List<Span>>,
 }
 
@@ -38,10 +38,9 @@ pub fn of_day(day: Day) -> List<Evidence> {
   var times = List.filled(day.products.size, List<Time>())
   for order in orders(day) { times[order.product].push(order.time) }
 
-  all_causes = causes.of_day(day)
   var found = List<Evidence>()
   for product, own_times in times {
-    pitches = followed_pitches(all_causes, product, own_times)
+    pitches = airings(day, product).filter(aired => is_followed(aired, own_times))
     if pitches.is_empty() { continue }
     watched = watched_spans(day, product)
     found.push(Evidence { batches: batch_orders(own_times, watched), watched, pitches })
@@ -50,17 +49,27 @@ pub fn of_day(day: Day) -> List<Evidence> {
   found
 }
 
-fn followed_pitches(all_causes: [Cause], product: Product, times: [Time]) -> List<List<Span>> {
-  var parts = Map<Size, List<Span>>()
-  for cause in all_causes {
-    if cause.product != product { continue }
-    next = times.get(times.partition_point(time => time <= cause.span.start)) else continue
-    if next < cause.span.end + patience * longest_usual {
-      parts.get_or_insert(cause.pitch, []).push(cause.span)
+// A pitch's sold-out airtime stands apart. It may or may not bring callers once the stock is back,
+// and the lag shouldn't be bent to explain either.
+fn airings(day: Day, product: Product) -> List<List<Span>> {
+  sellouts = day.sellouts.filter(sellout => sellout.product == product)
+  var found = List<List<Span>>()
+  for pitch in day.pitches {
+    if pitch.product != product { continue }
+    found.push(airtime.stocked_spans(day, pitch))
+    for sellout in sellouts {
+      if sellout.span.shared_with(pitch.span) is some(span) { found.push([span]) }
     }
   }
 
-  parts.values()
+  found
+}
+
+fn is_followed(aired: [Span], times: [Time]) -> Bool {
+  aired.any(span => {
+    next = times.get(times.partition_point(time => time <= span.start)) else return false
+    next < span.end + patience * longest_usual
+  })
 }
 
 spec fn takes_in(spans: [Span], time: Int) -> Bool {

@@ -11,7 +11,7 @@ test "a product is watched while it has stock and the list runs" {
   )
   [found] = of_day(day) else panic("only the kettle is on air")
   expect found.watched == [minutes(5, 20), minutes(25, 45)]
-  expect found.pitches == [[minutes(10, 20), minutes(25, 30)]]
+  expect found.pitches == [[minutes(10, 20), minutes(25, 30)], [minutes(20, 25)]]
   expect orders(day).size == 25 * 60 and found.batches.map(it => it.orders) == List.filled(150, 10)
 }
 

@@ -18,14 +18,16 @@ test "the arrivals during a span are the sum of its seconds' echoes" (
 }
 
 // Follows every second of the day, and finds the pulls by many rounds of expectation-maximization.
+// The sources are the pitches, the background, and the airtime during the day's one sellout.
 fn slow_likelihood(day: Day, lag: Lag) -> F64 {
   (batches, all_causes) = (evidence.of_day(day)[0].batches, causes.of_day(day))
-  var due = List.filled(day.pitches.size + 1, List.filled(batches.size, 0.0))
+  var due = List.filled(day.pitches.size + 2, List.filled(batches.size, 0.0))
   var totals = List.filled(due.size, 0.0)
   for time in day.list_start()..day.list_end() {
     if day.is_sold_out(kettle, time) { continue }
     var rates = List.filled(due.size, 0.0)
     rates[day.pitches.size] = 1.0
+    rates[day.pitches.size + 1] = lag.echo(day.sellouts[0].span, time)
     for cause in all_causes { rates[cause.pitch] += lag.echo(cause.span, time) }
     batch = batches.find_where(it => it.span.has(time))
     for source, rate in rates {

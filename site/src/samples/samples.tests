@@ -1,5 +1,6 @@
 import ../rules/comparison
 import ../rules/day { Day }
+import ../rules/fit { Fit }
 import ../rules/report { Report, Score }
 import ../rules/reveals
 import ../rules/timing { Timing }
@@ -195,16 +196,70 @@ fn shows_for(products: Size) -> Text {
   the_hour.moments_for(List.filled_by(products, i => "Product {i}"))
 }
 
+// How many fits were within a quarter of the true lag, and how many of their ranges held it.
+type Tally { true_lag: Int, near: Int = 0, held: Int = 0 }
+
+fn Tally.add(edit self, found: Fit) {
+  if 4 * (found.best.usual - @true_lag).abs() <= @true_lag { @near += 1 }
+  if found.range.has(@true_lag) { @held += 1 }
+}
+
 test "where no reveal is isolated, the fitted lag is near the truth and its range holds it" {
   set_time_limit(120s)
-  true_lag = each(60, 90, 300)
-  var near = 0, held = 0
+  var tally = Tally { true_lag: each(60, 90, 300) }
   for seed in 0..20 {
-    :fitted(found) =
-      Timing(simulate_day(:saturday, shows_for(6), F64(true_lag), seed).0).basis else continue
-    if 4 * (found.best.usual - true_lag).abs() <= true_lag { near += 1 }
-    if found.range.has(true_lag) { held += 1 }
+    (day, _) = simulate_day(:saturday, shows_for(6), F64(tally.true_lag), seed)
+    if Timing(day).basis is :fitted(found) { tally.add(found) }
   }
 
-  expect near >= 16 and held >= 17
+  expect tally.near == 20 and tally.held == 20
+}
+
+// These callers are prompted by sold-out airtime too, and some get through once the stock is back.
+test "so it is on random running orders, with sellouts and restocks" {
+  set_time_limit(120s)
+  var tally = Tally { true_lag: each(60, 300) }
+  for seed in 0..200 {
+    moments = random_moments(1000 + seed, minute, 9 * minute)
+    tally.add(fit.of_day(simulate_day(:late_night, moments, F64(tally.true_lag), seed).0))
+  }
+
+  expect tally.near == 200 and tally.held == 200
+}
+
+// One order in six is kept, which leaves about 170.
+test "a quiet hour is fitted more roughly, and its range still holds the truth" {
+  set_time_limit(120s)
+  var tally = Tally { true_lag: each(60, 90, 300) }
+  for seed in 0..100 {
+    var rng = random.new(seed), orders = List<Order>()
+    (day, _) = simulate_day(:saturday, shows_for(3), F64(tally.true_lag), seed)
+    for order in day.orders {
+      if rng.below(6) == 0 { orders.push(order) }
+    }
+
+    tally.add(fit.of_day(Day(day.span, day.products, day.pitches, orders, day.sellouts)))
+  }
+
+  expect tally.near >= 70 and tally.held >= 95
+}
+
+// With a pull for each pitch, a short lag can always follow some of the luck.
+test "orders that come at random seldom get a fitted lag, however many pitches there are" {
+  set_time_limit(120s)
+  (day, _) = simulate_day(:saturday, shows_for(each(1, 3, 12)), 60.0, 0)
+  var fitted = 0
+  for seed in 0..100 {
+    var rng = random.new(seed), orders = List<Order>()
+    for product in 0..day.products.size {
+      for time in random_times(edit rng, day.span.start, day.span.end, 8.0) {
+        orders.push(Order { time, product })
+      }
+    }
+
+    basis = Timing(Day(day.span, day.products, day.pitches, orders, [])).basis
+    if basis != :guessed(:lags_fit_alike) { fitted += 1 }
+  }
+
+  expect fitted <= 5
 }
