@@ -63,6 +63,14 @@ pub fn open_day(moments: Str, orders: Str) -> BrowserTab {
   tab
 }
 
+// This is for a day whose figures were worked out for a lag of 3 minutes, but that has enough orders
+// to be fitted another.
+pub fn open_at_3m(moments: Str, orders: Str) -> BrowserTab {
+  tab = open_day(moments, orders)
+  tab.type("Usual lag", "180")
+  tab
+}
+
 pub fn open_small_day() -> BrowserTab { open_day(small_moments, small_orders()) }
 
 // The list covers only the middle of this hour's show, from 09:23:00 until 09:42:51.

@@ -1,6 +1,6 @@
-// Days whose orders begin after their callers have. The lag is the guessed 3 minutes.
+// Days whose orders begin after their callers have. The lag is 3 minutes, guessed or set.
 import test_tabs { css }
-import ./driving { Row, airtime_lines, downloaded, open_day, row_of, rush, totals }
+import ./driving { Row, airtime_lines, downloaded, open_at_3m, open_day, row_of, rush, totals }
 import ./rules/clock { minute }
 
 with test_tabs
@@ -16,7 +16,7 @@ fn caution_at(time: Str) -> Text {
 }
 
 test "an opening pitch is rated by the airtime whose callers would be on the list" {
-  tab = open_day(mop_show, mop_orders())
+  tab = open_at_3m(mop_show, mop_orders())
   expect downloaded(tab)[1..3].map(line => Text(line.split(',').list()[6])) == ["0.97", "19.50"]
   expect airtime_lines(tab, "Demonstration")
     == ["Airtime counted 58s", "Not counted: before the first order 19m 02s"]
@@ -38,7 +38,7 @@ test "a pitch whose callers all came before the first order isn't rated, and not
 }
 
 test "one early order, wherever it's listed, shows that any product's silence was real" {
-  tab = open_day("8:50, Quilt, talk\n{mop_show}", "{mop_orders()}\n8:50, Quilt")
+  tab = open_at_3m("8:50, Quilt, talk\n{mop_show}", "{mop_orders()}\n8:50, Quilt")
   expect row_of(tab, "demonstration").minutes == "20.0" and tab.count(css(".cautions")) == 0
 }
 

@@ -1,6 +1,6 @@
-// Days whose orders stop before their callers have. The lag is the guessed 3 minutes.
+// Days whose orders stop before their callers have. The lag is 3 minutes, guessed or set.
 import test_tabs { css }
-import ./driving { Row, airtime_lines, downloaded, open_day, row_of, rush, totals }
+import ./driving { Row, airtime_lines, downloaded, open_at_3m, open_day, row_of, rush, totals }
 import ./rules/clock { hour, minute }
 
 with test_tabs
@@ -29,7 +29,7 @@ fn caution_at(time: Str) -> Text {
 }
 
 test "a closing countdown is rated by the airtime whose callers had time to order" {
-  tab = open_day(fryer_show, fryer_orders(20))
+  tab = open_at_3m(fryer_show, fryer_orders(20))
   (demo, countdown) = (row_of(tab, "demonstration"), row_of(tab, "countdown"))
   expect totals(tab)[0] == "181"
   expect countdown.minutes == "1.1 of 4.0" and countdown.is_rated(17.0, 25.0)
@@ -41,7 +41,7 @@ test "a closing countdown is rated by the airtime whose callers had time to orde
 }
 
 test "with the later orders too, all of the countdown counts" {
-  tab = open_day(fryer_show, "{fryer_orders(80)}14:40:00, Fryer")
+  tab = open_at_3m(fryer_show, "{fryer_orders(80)}14:40:00, Fryer")
   expect totals(tab) == ["242", "239", "3", "3m"]
   expect row_of(tab, "demonstration") == Row { minutes: "16.0", orders: 163, rate: "10.2" }
   expect row_of(tab, "countdown") == Row { minutes: "4.0", orders: 76, rate: "19.0" }

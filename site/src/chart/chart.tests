@@ -1,5 +1,5 @@
 import test_tabs { BrowserTab, css }
-import ../driving { chart_x, open_day, open_partly_listed_day, open_small_day, rush, shown_times }
+import ../driving { chart_x, open_at_3m, open_partly_listed_day, open_small_day, rush, shown_times }
 
 with test_tabs
 
@@ -35,7 +35,7 @@ test "orders hang where they came in, in the color of their cause, one lag along
 }
 
 test "a column that's several minutes wide still shows orders per minute" {
-  tab = open_day("9:00, Mop, demo\n19:00, end", "9:00, Mop\n{rush("Mop", 150, 600, 2)}")
+  tab = open_at_3m("9:00, Mop, demo\n19:00, end", "9:00, Mop\n{rush("Mop", 150, 600, 2)}")
   tab.click("Whole day")
   expect tab.texts(css(".readout p")) == ["09:10–09:15 150 orders came in, with Mop on air"]
   expect tab.texts(css(".scale")) == ["15", "15", "30", "30"]

@@ -1,5 +1,5 @@
 import test_tabs { BrowserTab, css }
-import ../driving { chart_x, open_day, open_small_day, rush }
+import ../driving { chart_x, open_at_3m, open_small_day, rush }
 
 with test_tabs
 
@@ -29,10 +29,10 @@ test "the panel follows the playhead" {
   expect tab.is_visible("No pitch is on air here.")
 }
 
-// The lag is assumed to be 3 minutes, which makes its mean 3m 28s.
+// The lag is set to 3 minutes, which makes its mean 3m 28s.
 test "a sellout partway through is taken off, with the time whose callers it turned away" {
   orders = "9:00, Pan\n{rush("Mop", 270, 180, 6)}9:59, Mop"
-  tab = open_day("9:00, Mop, demo\n9:30, Mop, sold out\n10:00, end", orders)
+  tab = open_at_3m("9:00, Mop, demo\n9:30, Mop, sold out\n10:00, end", orders)
   expect tab.texts(css(".details dd")) == ["270", "0", "26m 32s", "30m", "3m 28s"]
   expect tab.texts(css(".details b")) == ["10.2"]
 }

@@ -3,6 +3,7 @@ import ../rules/clock { length_text, minute, time_text }
 import ../rules/comparison
 import ../rules/lag { Usual, longest_usual, shortest_usual }
 import ../rules/reveals { window }
+import ../rules/timing { guessed_range }
 import ../state/focus
 import ../state/study
 
@@ -18,7 +19,7 @@ pub view LagPanel() {
   <section class="panel lag" aria-label="Lag">
     <hgroup>
       <h2>"How long callers take"</h2>
-      <p>{evidence()}</p>
+      for line in evidence() { <p>{line}</p> }
     </hgroup>
     if study.estimate.is_measured { <Delays/> }
     <LagSlider/>
@@ -26,15 +27,25 @@ pub view LagPanel() {
   </section>
 }
 
-fn evidence() -> Text {
-  usual = length_text(study.estimate.lag.usual)
+fn evidence() -> List<Text> {
+  usual = length_text(study.timing.lag.usual)
   isolated = study.estimate.isolated().with_noun("isolated price reveal", "isolated price reveals")
-  if study.estimate.is_measured {
-    "Half of the orders prompted by {isolated} came within {usual}."
-  } else if study.estimate.isolated() == 0 {
-    "No price reveal is isolated, so the estimate is only a guess of {usual}."
+  lack = if study.estimate.isolated() == 0 {
+    "No price reveal is isolated"
   } else {
-    "Too few orders followed {isolated}, so the estimate is only a guess of {usual}."
+    "Too few orders followed {isolated}"
+  }
+
+  match study.timing.basis {
+    :measured => ["Half of the orders prompted by {isolated} came within {usual}."]
+    :fitted(found) => [
+      "{lack}, so the reveals couldn't measure it.",
+      "A lag of {usual} best explains the day's orders, and its range is {found.range.text()}.",
+    ]
+    :guessed(doubt) => [
+      "{lack}, so the estimate is only a guess of {usual}.",
+      "The reveals couldn't measure it, and {doubt.reason}. Its range is {guessed_range.text()}.",
+    ]
   }
 }
 

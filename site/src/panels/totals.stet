@@ -4,7 +4,11 @@ import ../state/study
 
 fn lag_origin() -> Text {
   if study.tried_lag is not none { return "set by you" }
-  if study.estimate.is_measured { "measured" } else { "guessed" }
+  match study.timing.basis {
+    :measured => "measured"
+    :fitted(_) => "fitted"
+    :guessed(_) => "guessed"
+  }
 }
 
 pub view Totals() {

@@ -1,4 +1,5 @@
 // Finds the usual lag that best explains a whole day's orders, and the lags that do about as well.
+import ./clock { length_text }
 import ./day { Day }
 import ./evidence { Evidence }
 import ./lag { Lag, Usual, longest_usual, shortest_usual }
@@ -29,6 +30,8 @@ const sharpnesses: List<F64> = [2.0, 3.0, 4.5, 7.0]
 pub data Range { shortest: Usual, longest: Usual } where shortest <= longest
 
 pub fn Range.has(self, usual: Int) -> Bool { @shortest <= usual <= @longest }
+
+pub fn Range.text(self) -> Text { "{length_text(@shortest)} to {length_text(@longest)}" }
 
 pub data Trial { usual: Usual, likelihood: F64 }
 

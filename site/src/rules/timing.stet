@@ -9,7 +9,10 @@ import ./reveals { Estimate, assumed_usual }
 pub const fewest_orders = 100
 pub const guessed_range = Range { shortest: minute, longest: 7 * minute }
 
-pub type Doubt = too_few_orders | lags_fit_alike
+pub table Doubt  | reason: Str {
+  too_few_orders | "there are too few orders to fit it to the day"
+  lags_fit_alike | "the orders fit quick and slow callers alike"
+}
 
 pub type Basis = measured | fitted(Fit) | guessed(Doubt)
 

@@ -2,7 +2,7 @@
 import ../rules/clock { time_text }
 import ../rules/lag { Lag, Usual }
 import ../rules/report { Report }
-import ../rules/reveals
+import ../rules/timing { Timing }
 import ./shelf
 
 pub live day = shelf.reading.day else panic("the shelf opens only a day that could be read")
@@ -10,10 +10,11 @@ pub live day = shelf.reading.day else panic("the shelf opens only a day that cou
 // This is a lag that the producer is trying in place of the estimate.
 pub var tried_lag: Usual? = none
 
-pub live estimate = reveals.estimate(@day)
+pub live timing = Timing(@day)
+pub live estimate = @timing.reveals
 
 pub live report =
-  Report(@day, Lag(@tried_lag else @estimate.lag.usual, sharpness: @estimate.lag.sharpness))
+  Report(@day, Lag(@tried_lag else @timing.lag.usual, sharpness: @timing.lag.sharpness))
 
 pub live cautions =
   saved_day_cautions() + shelf.reading.cautions + list_start_cautions() + list_end_cautions()
