@@ -14,3 +14,5 @@ small { font-size: 0.72rem; color: var(--muted-foreground) }
   position: absolute; top: 50%; width: 5px; height: 5px; translate: -50% -50%;
   border-radius: 50%; background: var(--foreground); box-shadow: 0 0 0 1px var(--background);
 }
+
+.panel hgroup .ends { margin-bottom: 0.3rem; font-size: 0.85rem; color: var(--foreground) }

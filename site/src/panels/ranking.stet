@@ -1,14 +1,17 @@
 // Compares the kinds of moment that the chart is showing.
 import ../rules/comparison { Standing }
+import ../rules/headline
 import ../state/focus
 import ../state/study
 
 live standings = comparison.standings(study.report, focus.pitches)
+live heading = headline.of_pitches(@standings, focus.pitches, study.ends)
 
 pub view Ranking() {
   <section class="panel" aria-label="Comparison">
     <hgroup>
-      <h2 id="verdict">{comparison.verdict(@standings)}</h2>
+      <h2 id="verdict">{@heading.text()}</h2>
+      if @heading.detail() is some(detail) { <p class="ends">{detail}</p> }
       <p>
         "Orders per minute of airtime, for the {focus.pitches.size.with_noun("moment", "moments")} in view. Each dot is one."
       </p>

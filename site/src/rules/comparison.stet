@@ -60,15 +60,30 @@ pub fn standings(report: Report, positions: [Size]) -> List<Standing> {
 // the ways of selling, and nor does talk.
 pub fn Standing.competes(self) -> Bool { @kind is not :price_reveal | :talk }
 
-// Says which way of selling did best.
-pub fn verdict(ranked: [Standing]) -> Text {
-  rivals = ranked.filter(it => it.competes() and it.score.rate() is not none)
-  [first, _, ..] = rivals else return "Too few kinds of moment to compare."
-  if first.score.orders == 0 { return "No way of selling moved viewers here." }
+pub fn Standing.is_rival(self) -> Bool { @competes() and @score.rate() is not none }
+
+pub type Verdict = too_few | unmoved | close(Kind, Kind) | winner(Kind)
+
+// Finds which way of selling did best, if the lag is right.
+pub fn judge(ranked: [Standing]) -> Verdict {
+  rivals = ranked.filter(it => it.is_rival())
+  [first, _, ..] = rivals else return :too_few
+  if first.score.orders == 0 { return :unmoved }
   close = rivals[1..].first_where(other => not is_clearly_ahead(first.score, other.score))
-    else return "{first.kind.plural} moved viewers most."
-  "{first.kind.plural} and {close.kind.plural.lower_ascii()} are too close to call."
+    else return :winner(first.kind)
+  :close(first.kind, close.kind)
 }
+
+pub fn Verdict.text(self) -> Text {
+  match self {
+    :too_few => "Too few kinds of moment to compare."
+    :unmoved => "No way of selling moved viewers here."
+    :close(first, other) => "{first.plural} and {other.plural.lower_ascii()} are too close to call."
+    :winner(kind) => "{kind.plural} moved viewers most."
+  }
+}
+
+pub fn verdict(ranked: [Standing]) -> Text { judge(ranked).text() }
 
 fn is_clearly_ahead(leader: Score, other: Score) -> Bool {
   (some(high), some(high_margin), some(low), some(low_margin)) =

@@ -1,0 +1,74 @@
+import ./airtime { Airtime }
+import ./fixtures { closing_order, day_of, kettle, opening_order, orders_of, pitch_of, quilt }
+
+fn standing_of(kind: Kind, orders: Int, seconds: Int) -> Standing {
+  score = Score { orders, airtime: Airtime { counted: seconds * everyone } }
+  Standing { kind, pitches: [], score }
+}
+
+test "the way of selling with the highest rate leads, however narrowly" {
+  ranked = [standing_of(:demonstration, 100, 600), standing_of(:countdown, 21, 120)]
+  expect leader(ranked) == Kind.countdown
+  expect leader(ranked + [standing_of(:price_reveal, 99, 60), standing_of(:talk, 99, 60)])
+    == Kind.countdown
+}
+
+test "a tie has no leader, even if its rates round differently" {
+  (demo, countdown) = (standing_of(:demonstration, 7, 14), standing_of(:countdown, 21, 42))
+  expect leader([demo, countdown, standing_of(:testimonial, 1, 60)]) is none
+  for seconds in 10..600 {
+    tied = [standing_of(:demonstration, 7, seconds), standing_of(:countdown, 21, 3 * seconds)]
+    expect leader(tied) is none
+  }
+}
+
+test "a kind that's unrated neither leads nor stops another from leading" {
+  unrated = standing_of(:countdown, 50, 9)
+  expect leader([unrated]) is none and leader([]) is none
+  expect leader([unrated, standing_of(:demonstration, 5, 60)]) == Kind.demonstration
+}
+
+fn lines_for(day: Day) -> (Text, Text?) {
+  timing = Timing(day)
+  positions: List<Size> = List.filled_by(day.pitches.size, i => Size(i))
+  ranked = comparison.standings(Report(day, timing.lag), positions)
+  found = of_pitches(ranked, positions, ends_of(day, timing))
+  (found.text(), found.detail())
+}
+
+// At 7 minutes, almost none of the countdown's callers would have ordered when the list ends.
+test "a winner that's unrated at one end isn't named" {
+  pitches = [pitch_of(kettle, :demonstration, 10, 20), pitch_of(quilt, :countdown, 60, 63)]
+  orders = opening_order() + orders_of(kettle, 5, 13, 23) + orders_of(quilt, 80, 61, 63)
+  expect lines_for(day_of(pitches, orders: orders))
+    == ("The winner depends on the lag.", "Countdowns lead at 1m, and demonstrations at 7m.")
+}
+
+// The rush comes over five minutes after the demonstration, too late for callers who take one.
+test "an end at which every way of selling got no orders has no leader" {
+  pitches = [pitch_of(kettle, :demonstration, 10, 12), pitch_of(quilt, :countdown, 60, 62)]
+  orders = opening_order() + orders_of(kettle, 60, 17, 19) + closing_order()
+  expect lines_for(day_of(pitches, orders: orders))
+    == (
+      "The winner depends on the lag.",
+      "No way of selling leads at 1m, and demonstrations lead at 7m.",
+    )
+}
+
+test "a headline that names no winner stays as it is" {
+  pitches = [pitch_of(kettle, :demonstration, 10, 14), pitch_of(kettle, :countdown, 14, 18)]
+  orders = opening_order() + orders_of(kettle, 40, 13, 21) + closing_order()
+  (text, detail) = lines_for(day_of(pitches, orders: orders))
+  expect text.ends_with("are too close to call.") and detail is none
+}
+
+test "the line beneath says so if nothing leads at the longest lag, or at either" {
+  details = [some(Kind.testimonial), none].map(kind => {
+    Headline.depends(Lead { usual: 45, kind }, Lead { usual: 75, kind: none }).detail() else ""
+  })
+
+  expect details == [
+    "Testimonials lead at 45s, and no way of selling leads at 1m 15s.",
+    "No way of selling leads at 45s or at 1m 15s.",
+  ]
+}
