@@ -63,8 +63,8 @@ pub fn open_day(moments: Str, orders: Str) -> BrowserTab {
   tab
 }
 
-// This is for a day whose figures were worked out for a lag of 3 minutes, but that has enough orders
-// to be fitted another.
+// This is for a day whose figures were worked out for a lag of 3 minutes, but that has enough
+// orders to be fitted another.
 pub fn open_at_3m(moments: Str, orders: Str) -> BrowserTab {
   tab = open_day(moments, orders)
   tab.type("Usual lag", "180")

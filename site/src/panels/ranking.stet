@@ -5,7 +5,13 @@ import ../state/focus
 import ../state/study
 
 live standings = comparison.standings(study.report, focus.pitches)
-live heading = headline.of_pitches(@standings, focus.pitches, study.ends)
+
+// A lag that she sets is taken as known.
+live heading = if study.tried_lag is none {
+  headline.of_pitches(@standings, focus.pitches, study.ends)
+} else {
+  headline.of_pitches(@standings, focus.pitches, none)
+}
 
 pub view Ranking() {
   <section class="panel" aria-label="Comparison">

@@ -5,8 +5,13 @@ import ./clock { Span, Time }
 import ./day { Day, Order, Product, is_covered }
 import ./lag { longest_usual, patience }
 
-// Orders this close together are weighed as one batch, which keeps a busy day quick.
-const batch_seconds = 10
+// Orders this close together are weighed as one batch. The work grows with the pitches, and so does
+// the evidence, so a long day can do with coarser batches.
+table batch_seconds(pitches: Size) -> Int {
+  0..=80   => 10
+  81..=240 => 30
+  else     => 60
+}
 
 pub data Batch { span: Span, orders: Int }
 
@@ -38,12 +43,20 @@ pub fn of_day(day: Day) -> List<Evidence> {
   var times = List.filled(day.products.size, List<Time>())
   for order in orders(day) { times[order.product].push(order.time) }
 
+  followed = List.filled_by(times.size, product => {
+    airings(day, product).filter(aired => is_followed(aired, times[product]))
+  })
+
+  seconds = batch_seconds(followed.sum(pitches => pitches.size))
   var found = List<Evidence>()
-  for product, own_times in times {
-    pitches = airings(day, product).filter(aired => is_followed(aired, own_times))
+  for product, pitches in followed {
     if pitches.is_empty() { continue }
     watched = watched_spans(day, product)
-    found.push(Evidence { batches: batch_orders(own_times, watched), watched, pitches })
+    found.push(Evidence {
+      batches: batch_orders(times[product], watched, seconds),
+      watched,
+      pitches,
+    })
   }
 
   found
@@ -106,7 +119,7 @@ fn without(spans: [Span], gap: Span) -> List<Span> {
   left
 }
 
-fn batch_orders(times: [Time], watched: [Span]) -> List<Batch> {
+fn batch_orders(times: [Time], watched: [Span], seconds: Int) -> List<Batch> {
   var batches = List<Batch>()
   for time in times {
     if batches.last() is some(last) and last.span.has(time) {
@@ -115,8 +128,8 @@ fn batch_orders(times: [Time], watched: [Span]) -> List<Batch> {
     }
 
     around = watched.first_where(span => span.has(time)) else panic("an order's time is watched")
-    start = time - time.floor_mod(batch_seconds)
-    span = Span { start: max(start, around.start), end: min(start + batch_seconds, around.end) }
+    start = time - time.floor_mod(seconds)
+    span = Span { start: max(start, around.start), end: min(start + seconds, around.end) }
     batches.push(Batch { span, orders: 1 })
   }
 

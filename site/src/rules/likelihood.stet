@@ -10,7 +10,7 @@ import ./lag { Lag, everyone }
 const most_rounds = 100
 
 // A round that gains less than this for each source is the last.
-const least_gain = 0.001
+const least_gain = 0.005
 
 // A source keeps this many orders, so that every batch has something to explain it.
 const fewest_orders = 1e-6

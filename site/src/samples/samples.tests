@@ -215,8 +215,19 @@ test "where no reveal is isolated, the fitted lag is near the truth and its rang
   expect tally.near == 20 and tally.held == 20
 }
 
+// These days have 150 and 300 moments, so their orders are weighed in coarser batches.
+test "so it is on a long day" {
+  set_time_limit(120s)
+  var tally = Tally { true_lag: each(20, 60, 300) }
+  for products in [30, 60] {
+    tally.add(fit.of_day(simulate_day(:saturday, shows_for(products), F64(tally.true_lag), 0).0))
+  }
+
+  expect tally.near == 2 and tally.held == 2
+}
+
 // These callers are prompted by sold-out airtime too, and some get through once the stock is back.
-test "so it is on random running orders, with sellouts and restocks" {
+test "and on random running orders, with sellouts and restocks" {
   set_time_limit(120s)
   var tally = Tally { true_lag: each(60, 300) }
   for seed in 0..200 {

@@ -1,6 +1,6 @@
 // The day that's open, and all that's worked out from it.
 import ../rules/clock { time_text }
-import ../rules/headline { Ends }
+import ../rules/headline
 import ../rules/lag { Lag, Usual }
 import ../rules/report { Report }
 import ../rules/timing { Timing }
@@ -17,9 +17,8 @@ pub live estimate = @timing.reveals
 pub live report =
   Report(@day, Lag(@tried_lag else @timing.lag.usual, sharpness: @timing.lag.sharpness))
 
-// A lag that she sets is taken as known. The ends are kept meanwhile, for when she goes back.
-live range_ends = headline.ends_of(@day, @timing)
-pub live ends: Ends? = if @tried_lag is none { @range_ends } else { none }
+// These are the estimate's, so the slider leaves them alone.
+pub live ends = headline.ends_of(@day, @timing)
 
 pub live cautions =
   saved_day_cautions() + shelf.reading.cautions + list_start_cautions() + list_end_cautions()
