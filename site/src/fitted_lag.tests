@@ -44,6 +44,36 @@ test "slow callers get a fitted lag, and their countdowns don't win" {
   expect headline(tab) == ["Countdowns moved viewers most."]
 }
 
+// The picture is 300 wide, from 15 seconds to 60 times that.
+fn lag_at(x: Str) -> Text { (15.0 * F64(60).pow(number(x) / 300.0)).to_fixed(0) }
+
+fn number(text: Str) -> F64 { text.to_float() else panic("it's a number") }
+
+fn drawn(tab: BrowserTab, shape: Str, name: Str) -> Text {
+  tab.attribute(css(".lag {shape}"), name) else panic("it's drawn")
+}
+
+test "the picture peaks at the fitted lag, and marks its range and the lag in use" {
+  set_time_limit(120s)
+  tab = open_hour(quick_callers())
+  left = drawn(tab, ".range", "x")
+  expect lag_at(left) == "41"
+  expect lag_at("{number(left) + number(drawn(tab, ".range", "width"))}") == "73"
+  expect lag_at(drawn(tab, "line", "x1")) == "56"
+
+  // The picture is 110 high, and the lags of the range reach its upper half.
+  points = drawn(tab, "polyline", "points")
+    .split(' ')
+    .list()
+    .map(point => { (lag_at(point.cut(',').0), number(point.cut(',').1 else "")) })
+
+  high = points.filter(it => it.1 <= 55.0)
+  expect points[0].0 == "15" and points[points.size - 1].0 == "900"
+  expect high[0].0 == "41" and high[high.size - 1].0 == "73" and high.has(("56", 0.0))
+  tab.type("Usual lag", "300")
+  expect lag_at(drawn(tab, "line", "x1")) == "300" and drawn(tab, ".range", "x") == left
+}
+
 fn figures(tab: BrowserTab) -> List<Text> {
   totals(tab) + tab.texts(css(".standing, .cautions p, .credited text, .moments td"))
 }
@@ -68,6 +98,7 @@ test "the figures and the download are those of the fitted lag, wherever she loo
 test "an even trickle gets the guess, as any lag would do" {
   set_time_limit(120s)
   tab = open_hour(trickle())
+  expect tab.count(css(".lag svg")) == 0
   expect totals(tab)[3] == "3m" and tab.is_visible("usual lag, guessed")
   expect evidence(tab) == [
     "No price reveal is isolated, so the estimate is only a guess of 3m.",

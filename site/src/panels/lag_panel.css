@@ -2,6 +2,7 @@
 
 svg { width: 100%; max-width: 26rem; overflow: visible }
 rect { fill: var(--kind) }
+.range { fill: var(--primary-text); opacity: 0.15 }
 polyline { fill: none; stroke: var(--primary-text); stroke-width: 2; stroke-linejoin: round }
 line { stroke: var(--primary-text); stroke-dasharray: 3 3 }
 text { font-size: 11px; text-anchor: middle; fill: var(--muted-foreground) }

@@ -1,6 +1,7 @@
 // The evidence for the lag, and a slider to try another.
 import ../rules/clock { length_text, minute, time_text }
 import ../rules/comparison
+import ../rules/fit { Fit }
 import ../rules/lag { Usual, longest_usual, shortest_usual }
 import ../rules/reveals { window }
 import ../rules/timing { guessed_range }
@@ -22,6 +23,7 @@ pub view LagPanel() {
       for line in evidence() { <p>{line}</p> }
     </hgroup>
     if study.estimate.is_measured { <Delays/> }
+    if study.timing.basis is :fitted(found) { <Merits found={found}/> }
     <LagSlider/>
     if not study.estimate.reveals.is_empty() { <RevealList/> }
   </section>
@@ -87,6 +89,36 @@ fn curve() -> Text {
   }
 
   points
+}
+
+// Each doubling of the lag takes the same width, so that a short lag's range can be seen.
+fn x_of_lag(usual: Int) -> F64 {
+  width * (F64(usual) / F64(shortest_usual)).ln() / (F64(longest_usual) / F64(shortest_usual)).ln()
+}
+
+view Merits(found: Fit) {
+  (left, right) = (x_of_lag(found.range.shortest), x_of_lag(found.range.longest))
+  usual = x_of_lag(study.report.lag.usual)
+  points = found.trials.map(trial => {
+    "{x_of_lag(trial.usual).to_fixed(1)},{(height - found.merit(trial) * height).to_fixed(1)}"
+  })
+
+  <svg
+    viewBox="-10 -4 {width + 22.0} {height + 22.0}"
+    role="img"
+    aria-label="How well each lag explains the day"
+  >
+    <rect class="range" x={left} y="0" width={max(right - left, 1.0)} height={height}/>
+    <polyline points={points.join(" ")}/>
+    <line x1={usual} x2={usual} y1="0" y2={height}/>
+    for seconds in [shortest_usual, 30, 60, 120, 240, 480, longest_usual] {
+      <text x={x_of_lag(seconds)} y={height + 14.0}>{length_text(seconds)}</text>
+    }
+  </svg>
+  <p class="fine">
+    "The higher the curve, the better that lag explains the day. The band is the range of lags that "
+    "do about as well as the best, and the dashed line is the lag in use."
+  </p>
 }
 
 view LagSlider() {

@@ -44,6 +44,11 @@ pub data Fit {
   leeway: F64,
 }
 
+// How well a lag explains the day: 1 for the best, and a half for one that only just does as well.
+pub fn Fit.merit(self, trial: Trial) -> F64 {
+  @leeway / (@leeway + @best.likelihood - trial.likelihood)
+}
+
 pub fn of_day(day: Day) -> Fit {
   claim result.range.has(result.best.usual)
 
