@@ -22,7 +22,8 @@ pub data Reveal { key pitch: Size, verdict: Verdict }
 
 pub data Estimate {
   lag: Lag,
-  // If the reveals are too few or too quiet to go by, the lag is only assumed.
+  // If the reveals are too few or too quiet to go by, the lag is only assumed, and timing.stet
+  // tries to fit one instead.
   is_measured: Bool,
   reveals: List<Reveal>,
   // For each order since an isolated reveal began, the seconds since its middle or else 0, in
@@ -64,7 +65,7 @@ pub fn estimate(day: Day) -> Estimate {
 
   claim every delay in result.delays { follows_listed_reveal(day, delay) }
 
-  // If it covers none, the lag is the guess.
+  // If it covers none, nothing is measured.
   claim if not day.pitches.any(pitch => is_listed_reveal(day, pitch)) {
     not result.is_measured and result.lag.usual == 3 * minute
   }

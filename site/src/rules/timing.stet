@@ -34,6 +34,12 @@ pub fn Timing.new(day: Day) -> Timing {
     == (not result.reveals.is_measured
       and day.orders.count(order => evidence.is_evidence(day, order)) < 100)
 
+  // With enough orders, the fit is given up only if its range takes in all of 1 to 7 minutes.
+  claim if result.basis is :fitted(found) { identical(found, fit.of_day(day)) }
+  claim if result.basis is :guessed(:lags_fit_alike) {
+    fit.of_day(day).range.shortest <= 60 and fit.of_day(day).range.longest >= 420
+  }
+
   estimate = reveals.estimate(day)
   basis = if estimate.is_measured { Basis.measured } else { fit_or_guess(day) }
   usual_lag = match basis {
