@@ -16,7 +16,8 @@ been tried only in Chromium.
 It opens on a made-up sample day. Hover over the chart, or use the slider under it, to trace any
 minute's orders back to their pitches. Drag to move, pinch or Ctrl-scroll to zoom, and click a moment
 to pin it. The comparison beside the chart covers every moment that's at least partly in view. Below
-are a table with a CSV download, and the evidence for the lag, with a slider to try another.
+are a table with a CSV download, and the evidence for the lag, with a slider to try another. For a
+fitted lag, that's a picture of how well each lag explains the day.
 
 The time before and after the list of orders is marked among the orders received, and there the scrubber
 says that the list hasn't begun or has ended. A column that's partly within the list gives its count.
@@ -69,6 +70,10 @@ says that the list hasn't begun or has ended. A column that's partly within the 
   whatever is in view, and its range runs from the shortest to the longest lag that does about as well.
   Sold-out time and time outside the list are no evidence. Nor is an order that's taken during its
   product's sellout, or for a product that's never on air, though it can set the list's ends.
+- **For the fit,** each pitch and background gets the pull that suits each lag best, and callers may keep
+  close to the lag or spread widely. The lag and its range are found to about 2%. "About as well" allows
+  for luck, and for more on a day with many pitches or many orders. Orders are then credited on the
+  same shape of curve as for a guess.
 - **The page guesses 3 minutes,** with a range of 1 to 7, if fewer than 100 orders are evidence, or else
   if the fit's range takes in all of 1 to 7 minutes. It says which was the reason.
 - **While the lag is fitted or guessed, a winner also has to rank first at both ends of the range,** for
@@ -101,8 +106,8 @@ says that the list hasn't begun or has ended. A column that's partly within the 
 
 ## The rules, and what's proved
 
-These are proved for every day and every lag, in `site/src/rules/report.stet`. They're about the day as
-it was read, and reading each line's time and product is only tested.
+These are proved for every day and every lag, a fitted one too, in `site/src/rules/report.stet`. They're
+about the day as it was read, and reading each line's time and product is only tested.
 
 1. **An order is never credited to a later moment or to another product's pitch.** Its pitch is for
    the same product, and was on air with stock before the order came, by at most five times the usual lag.
@@ -134,8 +139,19 @@ These are proved of what goes into a report, and what's made from one.
 11. **No zoom or drag can take the chart outside the day** (`chart/viewport.stet`).
 12. **Every rate has a ±,** even a rate of zero (`rules/report.stet`). Its size is only tested.
 13. **No caller is timed from a reveal that the list doesn't cover** (`rules/reveals.stet`). Such a reveal
-    is never called isolated, and if the list covers none, the lag is the guessed 3 minutes. The background
-    that's taken off is only tested. There such a reveal's rush is left out, as any pitch's is.
+    is never called isolated, and if the list covers none, no lag is measured. The background that's taken
+    off is only tested. There such a reveal's rush is left out, as any pitch's is. In the fit, it's a
+    pitch like any other.
+14. **A lag that isolated reveals measure is never replaced by the fit** (`rules/timing.stet`). Any other
+    day gets the fitted lag, which is within its range, unless under 100 orders are evidence or that range
+    takes in all of 1 to 7 minutes. Just then it gets 3 minutes, with a range of 1 to 7, and the reason is
+    too few orders whenever that's so.
+15. **An order is evidence just when its product is on air that day and isn't sold out,** and a product's
+    time is evidence just when it's within the list and has stock (`rules/evidence.stet`). What the fit
+    makes of them is only tested.
+16. **While the lag is fitted or guessed, no winner is named that isn't first at both ends of the range**
+    (`rules/headline.stet`). No other winner is held back, and no other headline changes. That the page
+    hands this rule the moments in view, and skips it only for the slider, is only tested. So is the wording.
 
 The proofs cover calls that return. Indexes, overflow and the ranges of times are checked at run time.
 
@@ -156,8 +172,9 @@ The rest is only tested:
   prompted orders go to the very pitch that prompted them. The ± does as well for moments with no
   orders, or one or two.
 - **That the list's ends don't skew the credit.** On generated days, a steady pitch keeps its rate to
-  within 5% when the list is cut at either end, with a minute or more of its orders left. Nothing that
-  airs after the last order, or whose callers were through before the first, moves an order or a rate.
+  within 5% when the list is cut at either end, with a minute or more of its orders left. At a given lag,
+  nothing that airs after the last order, or whose callers were through before the first, moves an order
+  or a rate.
 - **Reading the text.** Rules 6 and 7 take as given how it's split into rows, and what each cell's time,
   length, name or word means. Also only tested are which date a time falls on, each pitch's and order's
   time and product, and that a valid day is accepted. Generated lists try dates, spare columns, quotes,
@@ -165,9 +182,27 @@ The rest is only tested:
 - **The lag's estimate and its curve.** The proofs know only that the curve rises from nobody to
   everyone by five times the usual lag. On generated days with an even trickle, a lag that's measured is
   true however the list is cut, if it has some quiet time. A reveal that it doesn't cover changes nothing.
+- **How near the fit comes.** Its sums are compared with a slow model, and its search with trying every
+  second. Simulated callers are played these running orders, at each of the true lags.
+
+  | Running orders | True lags | Within 25% of the truth | The range holds the truth |
+  |-|-|-|-|
+  | Six shows of 20 minutes, with about 2,100 orders, 20 times | 1m, 1m 30s, 5m | every time | every time |
+  | 200 random ones, with sellouts and restocks | 1m, 5m | every time | every time |
+  | Three such shows, with about 170 orders, 100 times | 1m, 1m 30s, 5m | at least 14 times in 20 | at least 19 in 20 |
+
+  Orders that come at random get the guess at least 19 times in 20. These were measured by hand:
+  - On 200 days like the first row's, over 9 in 10 fits were within 10%, and the range was about 20% to
+    each side. At a true lag of 10 minutes, two in three were within 10%.
+  - **The fit is weak** where orders are few, as above, or where the background outnumbers the prompted
+    orders. Its range is then wide. Callers who spread very widely are fitted 5 to 15% too slow. Times
+    with no seconds make it about half a minute short, which the range doesn't allow for.
+  - It takes a pitch's pull and a product's background to be steady, and every product's callers to be
+    alike. A rush that the running order doesn't explain, such as an email's, can mislead it.
+  - A day of 470 moments and 47,000 orders took 1 to 2 seconds longer to open in Chromium.
 - **The arithmetic** of the rates, the ± (a kind's too), the ranking and the cautions.
 - **What's drawn.** Page tests read the figures, bars and download back from a day worked out by hand,
-  and the scrubber and the marks from lists that are cut at either end.
+  the scrubber and the marks from lists that are cut at either end, and the fit's picture and headline.
 
 ## The code
 

@@ -41,7 +41,10 @@ pub view Help() {
         <b>"Time the callers. "</b>
         "When a price is revealed and nothing else is selling that product, the rush that follows "
         "shows how long people take to order. Your list of orders has to cover the reveal, and the "
-        "15 minutes after it."
+        "15 minutes after it. Failing that, the lag is fitted: it's the one that best explains when "
+        "each product's orders came, and its range is the lags that do about as well. With under 100 "
+        "orders to go by, or if 1 minute and 7 are both in the range, it's a guess of 3 minutes, with "
+        "a range of 1 to 7."
       </li>
       <li>
         <b>"Shift the orders back. "</b>
@@ -59,6 +62,12 @@ pub view Help() {
       "These are estimates. A ± is roughly how far luck could have moved one, if the lag is right. "
       "Moments that are shorter than the lag blur together, so a weak one gains from its neighbors. "
       "Products differ in appeal, so choose one above the chart for the fairest comparison."
+    </p>
+    <p class="muted">
+      "While the lag is fitted or guessed, a winner also has to be first at both ends of its range. "
+      "A lag that you set is taken as known. On simulated days of 2,000 orders, the fit is usually "
+      "within a tenth of the truth. It's rougher with a few hundred orders, or in a heavy background, "
+      "and about half a minute short if your orders' times have no seconds."
     </p>
     <p class="muted">
       "Nothing is known before your list's first order or after its last, and the chart marks that "
