@@ -199,7 +199,8 @@ The rest is only tested:
     with no seconds make it about half a minute short, which the range doesn't allow for.
   - It takes a pitch's pull and a product's background to be steady, and every product's callers to be
     alike. A rush that the running order doesn't explain, such as an email's, can mislead it.
-  - A day of 470 moments and 47,000 orders took 1 to 2 seconds longer to open in Chromium.
+  - A day of 470 moments and 47,000 orders took about a second longer to open in Chromium, and the
+    hardest that was tried took a little over 2.
 - **The arithmetic** of the rates, the ± (a kind's too), the ranking and the cautions.
 - **What's drawn.** Page tests read the figures, bars and download back from a day worked out by hand,
   the scrubber and the marks from lists that are cut at either end, and the fit's picture and headline.
