@@ -45,6 +45,17 @@ says that the list hasn't begun or has ended. A column that's partly within the 
   evening. A stock line can have a date only if the first moment has one, and an End only if its start has.
 - Each line of orders is one order. It needs a product, unless the two lists have only one between
   them. If no column is headed Product, Item or SKU, one that names a product on air is used, with a caution.
+- **An order for a variant counts as an order for its product,** everywhere, under the running order's name
+  for it. A variant is the name of a product that's on air that day, a space, either a hyphen and a space or
+  an opening round bracket, and more text, as in `Mop - Blue` or `Quilt (King)`. Capitals and extra spaces
+  don't matter. `Quilt cover` and `Quilt-King` are other products. A caution counts the charted orders for
+  variants, and names them. The running order has no variants, and the saved lists stay as they were pasted.
+- A name that's on air itself is never a variant, and a variant that fits two products goes to the longer name.
+  So if `Mop` and `Mop - Pro` are both on air, `Mop - Pro` and `Mop - Pro (Blue)` are orders for the second.
+- A variant also names its product in the search for the column of products, and when the two lists' products
+  are counted. Of several columns that name a product, the most varied is used, and a product's variants count
+  as that one product. A note such as `Mop - call back` reads as a variant too, so head the column Product if
+  the caution names the wrong one.
 - Orders with no dates are read as one stretch of time, if each is within 8 hours of the line above
   and they cover less than a day. Otherwise each is put as near to the show as it can be, which may be
   a day out. A caution asks for dates if that moves a long list's orders to another day, or if a
