@@ -24,6 +24,41 @@ pub fn Catalog.find_or_add(edit self, name: Str) -> Product {
   @names.size - 1
 }
 
+// Finds the product that a name such as "Mop - Blue" or "Quilt (King)" is a variant of.
+pub fn Catalog.find_by_variant(self, name: Str) -> Product? {
+  // A product never loses its own orders to another, whose name begins the same way.
+  claim every own in @names {
+    if key_of(own) == key_of(name) { result is none }
+  }
+
+  // Any other name is a variant just when it's written as one, and goes to the longest that fits.
+  claim if result is some(product) { product < @names.size and is_variant(name, @names[product]) }
+  claim every own in @names {
+    if @find(name) is none and is_variant(name, own) {
+      result is some(product) and key_of(own).size <= key_of(@names[product]).size
+    }
+  }
+
+  key = key_of(name)
+  if @products.has(key) { return none }
+  for end in reverse 0..key.size {
+    if begins_detail(key, end) and @products.get(key[..end]) is some(product) { return product }
+  }
+
+  none
+}
+
+fn begins_detail(key: Str, at: Size) -> Bool {
+  rest = key.bytes[at..]
+  (rest.starts_with(" - ") and rest.size > 3) or (rest.starts_with(" (") and rest.size > 2)
+}
+
+// The product's name, a space, either a hyphen and a space or a bracket, and then more text.
+spec fn is_variant(name: Str, product_name: Str) -> Bool {
+  rest = key_of(name).strip_prefix(key_of(product_name)) else return false
+  (rest.starts_with(" - ") and rest != " - ") or (rest.starts_with(" (") and rest != " (")
+}
+
 pub spec fn is_called(names: [Text], product: Product, name: Str) -> Bool {
   product < names.size and key_of(names[product]) == key_of(name)
 }
@@ -35,4 +70,27 @@ test "one product keeps the name that it was first given" {
   expect catalog.find_or_add("Air fryer") == 0 and catalog.find_or_add("AIR  FRYER") == 0
   expect catalog.find_or_add("Air fryer 2") == 1
   expect catalog.names == ["Air fryer", "Air fryer 2"]
+}
+
+test "a variant has its product's whole name, a hyphen or a bracket, and more text" {
+  var catalog = Catalog()
+  _ = catalog.find_or_add("Crêpe pan")
+  for name in [
+    "Crêpe pan - Red",
+    "CRÊPE  PAN\t-  é",
+    "Cre\u{302}pe pan (L",
+    "Crêpe pan ( 2 ) - Red",
+  ] {
+    expect catalog.find_by_variant(name) == 0
+  }
+
+  for ending in [
+    "", " lid", "-Red", " -Red", "- Red", "(L)", " -", " - ", " (", " – Red", " [L]", "s - Red",
+  ] {
+    expect catalog.find_by_variant("Crêpe pan{ending}") is none
+  }
+
+  for name in ["", "- Red", "(L)", "Crêpe - pan", "Red - Crêpe pan", "Big crêpe pan (L)"] {
+    expect catalog.find_by_variant(name) is none
+  }
 }

@@ -55,6 +55,7 @@ pub fn parse(moments: Str, orders: Str) -> Reading {
 
 fn Reading.flaws(self) -> (Int, Int) { (@running_order_problems.size, @order_problems.size) }
 
+// If the line names a variant, `product` is the running order's name for its product.
 type OrderLine { number: Int, stamp: Stamp, product: Text }
 
 fn parse_as(moment_rows: Sheet, order_rows: Sheet, style: DateStyle) -> Reading {
@@ -66,7 +67,7 @@ fn parse_as(moment_rows: Sheet, order_rows: Sheet, style: DateStyle) -> Reading 
   var show = running_order.parse(moment_rows, style)
   var problems = List<Problem>()
   products = product_column(order_rows, show.catalog)
-  lines = parse_orders(order_rows, products, style, edit problems)
+  lines = parse_orders(order_rows, products, show.catalog, style, edit problems)
   (some(aired), true) = (show.span(), show.problems.is_empty())
     else return Reading { running_order_problems: show.problems, order_problems: problems }
 
@@ -115,6 +116,7 @@ fn column_cautions(rows: Sheet, products: Size?, on_air: Catalog) -> List<Text> 
 fn parse_orders(
   rows: Sheet,
   products: Size?,
+  on_air: Catalog,
   style: DateStyle,
   edit problems: List<Problem>,
 ) -> List<OrderLine> {
@@ -128,7 +130,12 @@ fn parse_orders(
       continue
     }
 
-    lines.push(OrderLine { number: row.line, stamp: when, product: row.cell(products) })
+    var line = OrderLine { number: row.line, stamp: when, product: row.cell(products) }
+    if on_air.find_by_variant(line.product) is some(product) {
+      line.product = on_air.names[product]
+    }
+
+    lines.push(line)
   }
 
   lines

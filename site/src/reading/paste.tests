@@ -394,3 +394,23 @@ test "a restock at the very End of a sellout changes nothing, but one after it i
   expect parse("{brief_sellout}\n9:05:01,,Mop,back in stock", orders).running_order_problems
     == [Problem { line: 4, message: "“Mop” hadn't sold out by then." }]
 }
+
+test "a name that's on air is never a variant, and a variant goes to the longest name that fits" {
+  (first, second) = each(("Mop", "Mop - Pro"), (Text("Mop - Pro"), Text("Mop")))
+  reading = parse(
+    "9:00,{first},demo\n9:10,{second},demo\n9:20,end",
+    "9:00,MOP - PRO\n9:01,Mop - Pro (Blue)\n9:02,Mop - Pro - Blue\n9:03,Mop - Pro kit\n9:04,Mop (Pro)",
+  )
+  expect reading.day?.products == [first, second]
+  expect orders_in(reading)
+    == ["32400 Mop - Pro", "32460 Mop - Pro", "32520 Mop - Pro", "32580 Mop", "32640 Mop"]
+}
+
+test "only a product that's on air has variants, and only among the orders" {
+  expect orders_in(parse(morning, "9:00,Lamp\n9:01,Lamp - Red"))
+    == ["32400 Lamp", "32460 Lamp - Red"]
+  expect orders_in(parse("9:00,Mop - Blue,demo\n9:10,end", "9:00,Mop\n9:01,Mop - Red"))
+    == ["32400 Mop", "32460 Mop - Red"]
+  expect parse("{morning}\n9:15,Quilt (King),sold out", "9:05,Quilt").running_order_problems
+    == [Problem { line: 4, message: "“Quilt (King)” is never on air." }]
+}

@@ -1,0 +1,84 @@
+// Days whose orders name a color or a size.
+import test_tabs { BrowserTab, css }
+import ./driving { Row, downloaded, open_day, row_of, rush, totals }
+import ./rules/clock { minute }
+
+with test_tabs
+
+const show = "9:00, Mop, demo\n9:04, Quilt, countdown\n9:08, end"
+
+// Ten orders come from 9:03, and eighty from 9:07. Each group takes its names in turn.
+fn rushes(ten: [Str], eighty: [Str]) -> Text {
+  var text = ""
+  for i in 0..10 { text.add(rush(ten[i % ten.size], 1, 3 * minute + i * 24, 0)) }
+  for i in 0..80 {
+    text.add(rush(eighty[i % eighty.size], 1, 7 * minute + i * 3, 0))
+  }
+
+  text
+}
+
+fn orders(ten: [Str], eighty: [Str]) -> Text { "8:30:00, Mop\n{rushes(ten, eighty)}11:00:00, Mop" }
+
+fn cautions(tab: BrowserTab) -> List<Text> { tab.texts(css(".cautions p")) }
+
+fn expect_countdowns_to_win(tab: BrowserTab) {
+  expect totals(tab) == ["92", "90", "2", "3m"]
+  expect tab.texts(css(".standing b")) == ["20.0", "2.5"]
+  expect tab.texts(css("#verdict")) == ["Countdowns moved viewers most."]
+  expect tab.texts(css(".toolbar option")) == ["All products", "Mop", "Quilt"]
+}
+
+test "orders for variants count as their products', and her lists stay as she pasted them" {
+  pasted = orders(["Mop - Blue"], ["Quilt (King)"])
+  tab = open_day(show, pasted)
+  expect_countdowns_to_win(tab)
+  tab.reload()
+  expect_countdowns_to_win(tab)
+  tab.click("Edit your day")
+  expect tab.value(css("textarea[aria-label=Orders]")) == pasted
+}
+
+test "the download is the same as with plain names" {
+  tab = open_day(show, each(orders(["Mop"], ["Quilt"]), orders(["Mop - Blue"], ["Quilt (King)"])))
+  expect downloaded(tab)[1..] == [
+    "09:00,Mop,Demonstration,Demonstration,10,4.00,4.00,2.50,1.99",
+    "09:04,Quilt,Countdown,Countdown,80,4.00,4.00,20.00,5.59",
+    ",,Background,,2,,,,",
+  ]
+}
+
+test "a variant can have any capitals and spacing, and several details" {
+  quilts: List<Str> = [
+    "QUILT  -  king",
+    "Quilt - King - Blue",
+    "quilt (King) - Blue",
+    "Quilt - Twin (Red)",
+  ]
+  tab = open_day(show, orders(["Mop"], quilts))
+  expect_countdowns_to_win(tab)
+}
+
+test "nothing else is a variant" {
+  tab = open_day(show, orders(["Mop"], ["Quilt cover", "Quilt-King", "Quilt -", "Lamp - Red"]))
+  expect totals(tab)[..3] == ["92", "10", "82"]
+  expect cautions(tab) == [
+    "80 orders can only be background, as the product is never on air: “Quilt cover”, “Quilt-King”, “Quilt -” and 1 more.",
+  ]
+}
+
+test "a variant sells out with its product" {
+  tab = open_day("{show}\n9:09, Quilt, sold out", orders(["Mop - Blue"], ["Quilt (King)"]))
+  expect totals(tab)[..3] == ["92", "50", "42"]
+  expect row_of(tab, "countdown") == Row { minutes: "1.9 of 4.0", orders: 40, rate: "21.2" }
+  expect downloaded(tab)[2] == "09:04,Quilt,Countdown,Countdown,40,4.00,1.88,21.24,8.39"
+}
+
+test "a variant's orders measure the lag, and leave a bare time to the only product" {
+  (further, figures) = each(("", "33 31 2 1m"), ("\n9:01:30", "34 32 2 1m"))
+  tab = open_day(
+    "9:00, Mop, price reveal\n9:01, end",
+    "8:30:00, Mop\n{rush("Mop - Blue", 31, 75, 1)}11:00:00, Mop{further}",
+  )
+  expect totals(tab).join(" ") == figures and tab.is_visible("usual lag, measured")
+}
