@@ -33,6 +33,8 @@ test "orders for variants count as their products', and her lists stay as she pa
   pasted = orders(["Mop - Blue"], ["Quilt (King)"])
   tab = open_day(show, pasted)
   expect_countdowns_to_win(tab)
+  expect cautions(tab)
+    == ["90 orders are for variants, and count as their products: “Mop - Blue”, “Quilt (King)”."]
   tab.reload()
   expect_countdowns_to_win(tab)
   tab.click("Edit your day")
@@ -57,6 +59,15 @@ test "a variant can have any capitals and spacing, and several details" {
   ]
   tab = open_day(show, orders(["Mop"], quilts))
   expect_countdowns_to_win(tab)
+  expect cautions(tab) == [
+    "80 orders are for variants, and count as their products: “QUILT - king”, “Quilt - King - Blue”, “quilt (King) - Blue” and 1 more.",
+  ]
+}
+
+test "one order for a variant has a caution in the singular" {
+  tab = open_day(show, orders(["Mop"], ["Quilt"]).replace("09:03, Mop", "09:03, Mop (Blue)"))
+  expect_countdowns_to_win(tab)
+  expect cautions(tab) == ["1 order is for a variant, and counts as its product: “Mop (Blue)”."]
 }
 
 test "nothing else is a variant" {

@@ -55,8 +55,9 @@ pub fn parse(moments: Str, orders: Str) -> Reading {
 
 fn Reading.flaws(self) -> (Int, Int) { (@running_order_problems.size, @order_problems.size) }
 
-// If the line names a variant, `product` is the running order's name for its product.
-type OrderLine { number: Int, stamp: Stamp, product: Text }
+// If the line names a variant, that's kept as it was written, and `product` has the running order's
+// name for its product.
+type OrderLine { number: Int, stamp: Stamp, product: Text, variant: Text? = none }
 
 fn parse_as(moment_rows: Sheet, order_rows: Sheet, style: DateStyle) -> Reading {
   claim if result.day is some(day) { has_stock_of(day, moment_rows, style) }
@@ -79,8 +80,9 @@ fn parse_as(moment_rows: Sheet, order_rows: Sheet, style: DateStyle) -> Reading 
   if orders.is_empty() { return Reading { order_problems: problems } }
 
   day = Day(aired, catalog.names, show.pitches, orders, show.sellouts)
-  var doubts =
-    cautions(day, show, lines, problems) + column_cautions(order_rows, products, show.catalog)
+  var doubts = cautions(day, show, lines, problems)
+    + column_cautions(order_rows, products, show.catalog)
+    + variant_cautions(show, lines, placed.times)
   if placed.is_guess {
     doubts.push("Some orders could be from the day before or after, so add their dates.")
   }
@@ -132,7 +134,7 @@ fn parse_orders(
 
     var line = OrderLine { number: row.line, stamp: when, product: row.cell(products) }
     if on_air.find_by_variant(line.product) is some(product) {
-      line.product = on_air.names[product]
+      line.variant = replace(edit line.product, on_air.names[product])
     }
 
     lines.push(line)
@@ -218,6 +220,26 @@ fn cautions(day: Day, show: RunningOrder, lines: [OrderLine], left_out: [Problem
   }
 
   found
+}
+
+// As for products that are never on air, each name is given once, in its first spelling, and the
+// one with the earliest order comes first.
+fn variant_cautions(show: RunningOrder, lines: [OrderLine], times: [Int]) -> List<Text> {
+  var variants = Catalog(), orders = List<Order>()
+  for i, line in lines {
+    if line.variant is some(name) and show.is_on_day(times[i]) {
+      orders.push(Order { time: times[i], product: variants.find_or_add(name) })
+    }
+  }
+
+  if orders.is_empty() { return [] }
+  orders.sort_by(order => order.time)
+  names = listed(Set.of(orders.map(order => variants.names[order.product])))
+  if orders.size == 1 {
+    return ["1 order is for a variant, and counts as its product: {names}."]
+  }
+
+  ["{orders.size.with_commas()} orders are for variants, and count as their products: {names}."]
 }
 
 fn listed(names: Set<Text>) -> Text {

@@ -414,3 +414,22 @@ test "only a product that's on air has variants, and only among the orders" {
   expect parse("{morning}\n9:15,Quilt (King),sold out", "9:05,Quilt").running_order_problems
     == [Problem { line: 4, message: "“Quilt (King)” is never on air." }]
 }
+
+test "the caution for variants has only charted orders, and each name once, the earliest first" {
+  orders = """
+    2027-01-08 9:15,Quilt (King)
+    2027-01-07 9:05,Kettle - Red
+    soon,Kettle - Green
+    2027-01-08 9:05,Kettle - Blue
+    2027-01-08 9:01,KETTLE  -  BLUE
+    2027-01-08 9:06,Lamp - Red
+    2027-01-08 9:07,Kettle
+    """
+  expect parse(morning, orders).cautions == [
+    "The chart leaves out 2 lines of your orders, starting at line 2.",
+    "1 order can only be background, as the product is never on air: “Lamp - Red”.",
+    "3 orders are for variants, and count as their products: “Kettle - Blue”, “Quilt (King)”.",
+  ]
+  expect parse(late_show, "23:55\n{"23:56,Ring (7)\n".repeat(1200)}").cautions
+    == ["1,200 orders are for variants, and count as their products: “Ring (7)”."]
+}
