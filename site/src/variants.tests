@@ -85,6 +85,16 @@ test "a variant sells out with its product" {
   expect downloaded(tab)[2] == "09:04,Quilt,Countdown,Countdown,40,4.00,1.88,21.24,8.39"
 }
 
+test "a column that has only variants is found to be the column of products" {
+  lines = orders(["Mop"], ["Quilt (King)"]).replace(", Mop", ", Mop - Blue").replace(", ", ", A1, ")
+  tab = open_day(show, "Time, Ref, Description\n{lines}")
+  expect_countdowns_to_win(tab)
+  expect cautions(tab) == [
+    "Each order's product is taken from column 3, so check that it's there.",
+    "92 orders are for variants, and count as their products: “Mop - Blue”, “Quilt (King)”.",
+  ]
+}
+
 test "a variant's orders measure the lag, and leave a bare time to the only product" {
   (further, figures) = each(("", "33 31 2 1m"), ("\n9:01:30", "34 32 2 1m"))
   tab = open_day(

@@ -99,8 +99,20 @@ fn product_column(rows: Sheet, on_air: Catalog) -> Size? {
   width = rows.rows.map(row => row.cells.size).max() else 0
   List
     .filled_by(width, column => Size(column))
-    .filter(column => rows.values_in(column).any(name => on_air.find(name) is not none))
-    .max_by(column => rows.values_in(column).size)
+    .filter(column => rows.values_in(column).any(name => names_product(name, on_air)))
+    .max_by(column => variety_of(rows.values_in(column), on_air))
+}
+
+fn names_product(name: Str, on_air: Catalog) -> Bool {
+  on_air.find(name) is not none or on_air.find_by_variant(name) is not none
+}
+
+// Variants make a column no more varied than their product's own name would.
+fn variety_of(names: Set<Text>, on_air: Catalog) -> Int {
+  plain = names.filter(name => on_air.find_by_variant(name) is none)
+  by_name = Set.of(plain.filter_map(name => on_air.find(name)))
+  by_variant = Set.of(names.filter_map(name => on_air.find_by_variant(name)))
+  plain.size + by_variant.difference(by_name).size
 }
 
 fn column_cautions(rows: Sheet, products: Size?, on_air: Catalog) -> List<Text> {

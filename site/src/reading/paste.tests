@@ -433,3 +433,80 @@ test "the caution for variants has only charted orders, and each name once, the 
   expect parse(late_show, "23:55\n{"23:56,Ring (7)\n".repeat(1200)}").cautions
     == ["1,200 orders are for variants, and count as their products: “Ring (7)”."]
 }
+
+test "variants don't make a column that names only the show look like the most varied" {
+  orders = """
+    Time,Show,Name
+    9:05,Kettle - Part 1,Kettle
+    9:06,kettle (Part 2),Quilt
+    9:07,KETTLE,Kettle
+    """
+  expect orders_in(parse(morning, orders)) == ["32700 Kettle", "32760 Quilt", "32820 Kettle"]
+}
+
+table Ware | text: Str {
+  mop      | "Mop"
+  mop_pro  | "Mop - Pro"
+  quilt    | "Air quilt (Down)"
+  lamp     | "Lamp"
+  red_lamp | "Lamp - Red"
+  mop_head | "Mop head"
+  blank    | ""
+}
+
+table Detail | text: Str {
+  color      | " - Blue"
+  size       | " (King)"
+  spaced     | "\u{a0} -  é"
+  both       | " - Twin (Red)"
+  unclosed   | " (2 - Pro"
+}
+
+// The columns of an export. Where there's a Show, it names a product too.
+table Layout | header: Str             | row: Str {
+  bare       | ""                      | "@time,@name"
+  headed     | "Product,Time"          | "@name,@time"
+  unheaded   | "Time,Ref,Description"  | "@time,A1,@name"
+  show_first | "Time,Show,Description" | "@time,@show,@name"
+  show_last  | "Time,Description,Show" | "@time,@name,@show"
+}
+
+type Sale { second: Second, ware: Ware, detail: Detail?, is_shouted: Bool, is_day_before: Bool }
+
+fn export_of(layout: Layout, sales: [Sale], names: [Text], aired: [Ware]) -> Text {
+  var text = "{layout.header}\n"
+  for i, sale in sales {
+    time = with_date(9 * hour + sale.second - if sale.is_day_before { full_day } else { 0 })
+    row = layout.row.replace("@time", time).replace("@show", aired[i % aired.size].text)
+    text.add("{row.replace("@name", names[i])}\n")
+  }
+
+  text
+}
+
+test "apart from the caution, a day is the same whether its orders name products or variants" (
+  sales: List<Sale>,
+  layout: Layout,
+  has_one_product: Bool,
+) {
+  aired: List<Ware> = if has_one_product { [:mop] } else { [:mop, :mop_pro, :quilt] }
+  var moments = ""
+  for i, ware in aired { moments.add("2027-01-08 9:{i}0,{ware.text},demo\n") }
+  moments.add("2027-01-08 9:30,end\n9:05,Mop,sold out")
+
+  // Where the Pro isn't on air, it's a variant of the mop.
+  own_names = sales.map(sale => {
+    Text(if has_one_product and sale.ware == :mop_pro { "Mop" } else { sale.ware.text })
+  })
+
+  names = sales.map(sale => {
+    (some(detail), true) = (sale.detail, aired.has(sale.ware)) else return Text(sale.ware.text)
+    name = "{sale.ware.text}{detail.text}"
+    if sale.is_shouted { name.upper_ascii() } else { name }
+  })
+
+  plain = parse(moments, export_of(layout, sales, own_names, aired))
+  varied = parse(moments, export_of(layout, sales, names, aired))
+  others = varied.cautions.filter(caution => not caution.contains("variant"))
+  expect plain == Reading { ..varied, cautions: others }
+}
