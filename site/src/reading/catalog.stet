@@ -24,28 +24,37 @@ pub fn Catalog.find_or_add(edit self, name: Str) -> Product {
   @names.size - 1
 }
 
-// Finds the product that a name such as "Mop - Blue" or "Quilt (King)" is a variant of.
-pub fn Catalog.find_by_variant(self, name: Str) -> Product? {
+pub type Naming = itself(Product) | variant_of(Product) | unknown
+
+// Says what an order's name stands for. One such as "Mop - Blue" or "Quilt (King)" is a variant.
+pub fn Catalog.look_up(self, name: Str) -> Naming {
   // A product never loses its own orders to another, whose name begins the same way.
-  claim every own in @names {
-    if key_of(own) == key_of(name) { result is none }
+  claim every product, own in @names {
+    if key_of(own) == key_of(name) { result == :itself(product) }
   }
 
+  claim if result is :itself(product) { is_called(@names, product, name) }
+
   // Any other name is a variant just when it's written as one, and goes to the longest that fits.
-  claim if result is some(product) { product < @names.size and is_variant(name, @names[product]) }
+  claim if result is :variant_of(product) {
+    product < @names.size and is_variant(name, @names[product])
+  }
+
   claim every own in @names {
     if @find(name) is none and is_variant(name, own) {
-      result is some(product) and key_of(own).size <= key_of(@names[product]).size
+      result is :variant_of(product) and key_of(own).size <= key_of(@names[product]).size
     }
   }
 
   key = key_of(name)
-  if @products.has(key) { return none }
+  if @products.get(key) is some(product) { return :itself(product) }
   for end in reverse 0..key.size {
-    if begins_detail(key, end) and @products.get(key[..end]) is some(product) { return product }
+    if begins_detail(key, end) and @products.get(key[..end]) is some(product) {
+      return :variant_of(product)
+    }
   }
 
-  none
+  :unknown
 }
 
 fn begins_detail(key: Str, at: Size) -> Bool {
@@ -81,16 +90,17 @@ test "a variant has its product's whole name, a hyphen or a bracket, and more te
     "Cre\u{302}pe pan (L",
     "Crêpe pan ( 2 ) - Red",
   ] {
-    expect catalog.find_by_variant(name) == 0
+    expect catalog.look_up(name) == :variant_of(0)
   }
 
+  expect catalog.look_up("crêpe  pan") == :itself(0)
   for ending in [
-    "", " lid", "-Red", " -Red", "- Red", "(L)", " -", " - ", " (", " – Red", " [L]", "s - Red",
+    " lid", "-Red", " -Red", "- Red", "(L)", " -", " - ", " (", " – Red", " [L]", "s - Red",
   ] {
-    expect catalog.find_by_variant("Crêpe pan{ending}") is none
+    expect catalog.look_up("Crêpe pan{ending}") == :unknown
   }
 
   for name in ["", "- Red", "(L)", "Crêpe - pan", "Red - Crêpe pan", "Big crêpe pan (L)"] {
-    expect catalog.find_by_variant(name) is none
+    expect catalog.look_up(name) == :unknown
   }
 }

@@ -2,7 +2,7 @@
 import time { Date }
 import ../rules/clock { Span, full_day, hour }
 import ../rules/day { Day, Order }
-import ./catalog { Catalog }
+import ./catalog { Catalog, Naming }
 import ./order_times
 import ./running_order { RunningOrder }
 import ./sheet { Problem, Row, Sheet, quoted }
@@ -55,9 +55,7 @@ pub fn parse(moments: Str, orders: Str) -> Reading {
 
 fn Reading.flaws(self) -> (Int, Int) { (@running_order_problems.size, @order_problems.size) }
 
-// If the line names a variant, that's kept as it was written, and `product` has the running order's
-// name for its product.
-type OrderLine { number: Int, stamp: Stamp, product: Text, variant: Text? = none }
+type OrderLine { number: Int, stamp: Stamp, name: Text, naming: Naming }
 
 fn parse_as(moment_rows: Sheet, order_rows: Sheet, style: DateStyle) -> Reading {
   claim if result.day is some(day) { has_stock_of(day, moment_rows, style) }
@@ -99,20 +97,20 @@ fn product_column(rows: Sheet, on_air: Catalog) -> Size? {
   width = rows.rows.map(row => row.cells.size).max() else 0
   List
     .filled_by(width, column => Size(column))
-    .filter(column => rows.values_in(column).any(name => names_product(name, on_air)))
+    .filter(column => rows.values_in(column).any(name => on_air.look_up(name) != :unknown))
     .max_by(column => variety_of(rows.values_in(column), on_air))
-}
-
-fn names_product(name: Str, on_air: Catalog) -> Bool {
-  on_air.find(name) is not none or on_air.find_by_variant(name) is not none
 }
 
 // Variants make a column no more varied than their product's own name would.
 fn variety_of(names: Set<Text>, on_air: Catalog) -> Int {
-  plain = names.filter(name => on_air.find_by_variant(name) is none)
-  by_name = Set.of(plain.filter_map(name => on_air.find(name)))
-  by_variant = Set.of(names.filter_map(name => on_air.find_by_variant(name)))
-  plain.size + by_variant.difference(by_name).size
+  namings = names.map(name => on_air.look_up(name))
+  var count = namings.count(naming => naming is not :variant_of(_))
+  seen = Set.of(namings)
+  for naming in seen {
+    if naming is :variant_of(product) and not seen.has(:itself(product)) { count += 1 }
+  }
+
+  count
 }
 
 fn column_cautions(rows: Sheet, products: Size?, on_air: Catalog) -> List<Text> {
@@ -144,12 +142,8 @@ fn parse_orders(
       continue
     }
 
-    var line = OrderLine { number: row.line, stamp: when, product: row.cell(products) }
-    if on_air.find_by_variant(line.product) is some(product) {
-      line.variant = replace(edit line.product, on_air.names[product])
-    }
-
-    lines.push(line)
+    name = row.cell(products)
+    lines.push(OrderLine { number: row.line, stamp: when, name, naming: on_air.look_up(name) })
   }
 
   lines
@@ -182,8 +176,7 @@ fn place_orders(
 
   // A bare time can be given a product only if the two lists have just one between them, or it
   // might go to another's pitch.
-  are_all_on_air =
-    lines.all(it => it.product.is_empty() or show.catalog.find(it.product) is not none)
+  are_all_on_air = lines.all(it => it.name.is_empty() or it.naming != :unknown)
   unnamed: Text = if show.catalog.names is [only] and are_all_on_air {
     only
   } else {
@@ -194,7 +187,11 @@ fn place_orders(
   for i, line in lines {
     placed = times[i]
     if show.is_on_day(placed) {
-      name = if line.product.is_empty() { unnamed } else { line.product }
+      name = match line.naming {
+        :variant_of(product) => show.catalog.names[product]
+        else => if line.name.is_empty() { unnamed } else { line.name }
+      }
+
       orders.push(Order { time: placed, product: catalog.find_or_add(name) })
     } else {
       date = show.date.map(it => " ({it})") else ""
@@ -239,8 +236,8 @@ fn cautions(day: Day, show: RunningOrder, lines: [OrderLine], left_out: [Problem
 fn variant_cautions(show: RunningOrder, lines: [OrderLine], times: [Int]) -> List<Text> {
   var variants = Catalog(), orders = List<Order>()
   for i, line in lines {
-    if line.variant is some(name) and show.is_on_day(times[i]) {
-      orders.push(Order { time: times[i], product: variants.find_or_add(name) })
+    if line.naming is :variant_of(_) and show.is_on_day(times[i]) {
+      orders.push(Order { time: times[i], product: variants.find_or_add(line.name) })
     }
   }
 
