@@ -163,6 +163,9 @@ These are proved of what goes into a report, and what's made from one.
 16. **While the lag is fitted or guessed, no winner is named that isn't first at both ends of the range**
     (`rules/headline.stet`). No other winner is held back, and no other headline changes. That the page
     hands this rule the moments in view, and skips it only for the slider, is only tested. So is the wording.
+17. **A name that's on air always stands for its own product** (`reading/catalog.stet`). Any other is a
+    variant just when it's written as one, and then of the longest name that fits. Which capitals and spaces
+    are ignored is only tested. So is that an order is charted under the product that was found.
 
 The proofs cover calls that return. Indexes, overflow and the ranges of times are checked at run time.
 
@@ -190,6 +193,8 @@ The rest is only tested:
   length, name or word means. Also only tested are which date a time falls on, each pitch's and order's
   time and product, and that a valid day is accepted. Generated lists try dates, spare columns, quotes,
   spacing and the wording of kinds.
+- **That variants change nothing but the caution.** Generated exports, in five layouts, are read with variants
+  and with plain names, and give the same day. The caution's count and names are tested on examples.
 - **The lag's estimate and its curve.** The proofs know only that the curve rises from nobody to
   everyone by five times the usual lag. On generated days with an even trickle, a lag that's measured is
   true however the list is cut, if it has some quiet time. A reveal that it doesn't cover changes nothing.

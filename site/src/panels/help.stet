@@ -73,6 +73,12 @@ pub view Help() {
       "Nothing is known before your list's first order or after its last, and the chart marks that "
       "time. A real silence there looks the same, so export from well before the show to well after."
     </p>
+    <p class="muted">
+      "An order for a color or size, such as “Mop - Blue” or “Quilt (King)”, counts as an order for "
+      "its product, unless that whole name is on air itself. It takes the product's name, a space, "
+      "and then a hyphen and a space or an opening round bracket, so “Quilt cover” and “Quilt-King” "
+      "are other products."
+    </p>
     <h3>"Getting around"</h3>
     <p>"Hover to scrub, drag to move and click to pin. To zoom, pinch or hold Ctrl and scroll."</p>
     <shortcuts.Sheet commands={@commands}/>
