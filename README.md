@@ -56,6 +56,8 @@ says that the list hasn't begun or has ended. A column that's partly within the 
   are counted. Of several columns that name a product, the most varied is used, and a product's variants count
   as that one product. A note such as `Mop - call back` reads as a variant too, so head the column Product if
   the caution names the wrong one.
+- A list's separator is guessed before its names are read. So one with no header may be refused if its names are
+  full of another separator, as in `9:01;Mop (Blue, Large)`. A header row mends that.
 - Orders with no dates are read as one stretch of time, if each is within 8 hours of the line above
   and they cover less than a day. Otherwise each is put as near to the show as it can be, which may be
   a day out. A caution asks for dates if that moves a long list's orders to another day, or if a
@@ -165,7 +167,8 @@ These are proved of what goes into a report, and what's made from one.
     hands this rule the moments in view, and skips it only for the slider, is only tested. So is the wording.
 17. **A name that's on air always stands for its own product** (`reading/catalog.stet`). Any other is a
     variant just when it's written as one, and then of the longest name that fits. Which capitals and spaces
-    are ignored is only tested. So is that an order is charted under the product that was found.
+    are ignored is only tested. So is that the page hands this rule the products on air, and charts the order
+    under the one that it finds.
 
 The proofs cover calls that return. Indexes, overflow and the ranges of times are checked at run time.
 
