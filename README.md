@@ -57,7 +57,7 @@ says that the list hasn't begun or has ended. A column that's partly within the 
   as that one product. A note such as `Mop - call back` reads as a variant too, so head the column Product if
   the caution names the wrong one.
 - A list's separator is guessed before its names are read. So one with no header may be refused if its names are
-  full of another separator, as in `9:01;Mop (Blue, Large)`. A header row mends that.
+  full of another separator, as in `9:01,Mop - Blue; Large; Soft`. A header row mends that.
 - Orders with no dates are read as one stretch of time, if each is within 8 hours of the line above
   and they cover less than a day. Otherwise each is put as near to the show as it can be, which may be
   a day out. A caution asks for dates if that moves a long list's orders to another day, or if a
