@@ -119,8 +119,11 @@ says that the list hasn't begun or has ended. A column that's partly within the 
 
 ## The rules, and what's proved
 
-These are proved for every day and every lag, a fitted one too, in `site/src/rules/report.stet`. They're
-about the day as it was read, and reading each line's time and product is only tested.
+The proofs share two gaps. They're about the day as it was read, so if the wrong column is taken for the
+time or the product, the chart can be wrong while every rule holds. And they don't cover the page itself:
+that it hands each rule the right things, such as the moments in view, and shows the answer, is only tested.
+
+These are proved for every day and every lag, in `site/src/rules/report.stet`.
 
 1. **An order is never credited to a later moment or to another product's pitch.** Its pitch is for
    the same product, and was on air with stock before the order came, by at most five times the usual lag.
@@ -132,11 +135,11 @@ about the day as it was read, and reading each line's time and product is only t
    counted is at most the share whose callers would have ordered between them. A pitch is unrated if its
    callers were all through before the first order, or if it begins after the last.
 5. **No other airtime is taken off.** Each second with stock counts by exactly the share of its callers
-   who'd find stock and be on the list. So it counts whole if the list has begun, and both last five
-   times the usual lag longer. A pitch whose stock outlasts it by that much is never said to have lacked
-   stock, whatever sells out later.
+   who'd find stock and be on the list. So a second counts in full if the list has begun by then, and
+   neither the list nor the stock runs out within five times the usual lag. A pitch that has stock from
+   its start until that long after its end is never said to have lacked stock.
 
-These are proved of what goes into a report, and what's made from one.
+These are proved of the steps before and after the orders are credited.
 
 6. **Every row that's read as `sold out` reaches the day, and nothing else sells a product out**
    (`reading/paste.stet`). If a day is charted, the product is sold out from that row's time of day
@@ -150,27 +153,28 @@ These are proved of what goes into a report, and what's made from one.
 10. **A kind's orders and airtime are the sums of its own pitches'** (`rules/comparison.stet`), and each
     pitch that's in view is in the comparison once.
 11. **No zoom or drag can take the chart outside the day** (`chart/viewport.stet`).
-12. **Every rate has a ±,** even a rate of zero (`rules/report.stet`). Its size is only tested.
+12. **Every rate has a ±,** even a rate of zero (`rules/report.stet`). Its size is only tested, and for a
+    pitch with very few orders it can be far too wide (see REVIEWS.md).
 13. **No caller is timed from a reveal that the list doesn't cover** (`rules/reveals.stet`). Such a reveal
-    is never called isolated, and if the list covers none, no lag is measured. The background that's taken
-    off is only tested. There such a reveal's rush is left out, as any pitch's is. In the fit, it's a
-    pitch like any other.
+    is never called isolated, and if the list covers none, no lag is measured. The fit still uses it, like
+    any other pitch. The other conditions for being isolated are only tested, and so are telling a rush
+    from the background and working out the lag from it.
 14. **A lag that isolated reveals measure is never replaced by the fit** (`rules/timing.stet`). Any other
-    day gets the fitted lag, which is within its range, unless under 100 orders are evidence or that range
-    takes in all of 1 to 7 minutes. Just then it gets 3 minutes, with a range of 1 to 7, and the reason is
-    too few orders whenever that's so.
-15. **An order is evidence just when its product is on air that day and isn't sold out,** and a product's
-    time is evidence just when it's within the list and has stock (`rules/evidence.stet`). What the fit
-    makes of them is only tested.
+    day gets the fitted lag, which is within its range. The exceptions are a day when under 100 orders are
+    evidence, and one whose range takes in all of 1 to 7 minutes. Those get the guess of 3 minutes, with a
+    range of 1 to 7. If both apply, the reason given is too few orders.
+15. **An order is evidence for the fit just when its product is on air that day and isn't sold out,** and a
+    product's time is evidence just when it's within the list and has stock (`rules/evidence.stet`). That the
+    fit is given only this evidence, and what it makes of it, are only tested.
 16. **While the lag is fitted or guessed, no winner is named that isn't first at both ends of the range**
-    (`rules/headline.stet`). No other winner is held back, and no other headline changes. That the page
-    hands this rule the moments in view, and skips it only for the slider, is only tested. So is the wording.
+    (`rules/headline.stet`). This check changes no other headline. Picking the winner to begin with is only
+    tested: that it has the highest rate at the lag in use, and that its lead isn't "too close to call".
 17. **A name that's on air always stands for its own product** (`reading/catalog.stet`). Any other is a
     variant just when it's written as one, and then of the longest name that fits. Which capitals and spaces
-    are ignored is only tested. So is that the page hands this rule the products on air, and charts the order
-    under the one that it finds.
+    are ignored is only tested. So is that the order is then charted under that product.
 
-The proofs cover calls that return. Indexes, overflow and the ranges of times are checked at run time.
+The proofs don't rule out the page stopping with an error. Indexes, overflow and the ranges of times are
+checked as it runs.
 
 The rest is only tested:
 
@@ -193,9 +197,9 @@ The rest is only tested:
   nothing that airs after the last order, or whose callers were through before the first, moves an order
   or a rate.
 - **Reading the text.** Rules 6 and 7 take as given how it's split into rows, and what each cell's time,
-  length, name or word means. Also only tested are which date a time falls on, each pitch's and order's
-  time and product, and that a valid day is accepted. Generated lists try dates, spare columns, quotes,
-  spacing and the wording of kinds.
+  length, name or word means. Also only tested are which column is which, which date a time falls on, each
+  pitch's and order's time and product, and that a valid day is accepted. Generated lists try dates, spare
+  columns, quotes, spacing and the wording of kinds.
 - **That variants change nothing but the caution.** Generated exports, in five layouts, are read with variants
   and with plain names, and give the same day. The caution's count and names are tested on examples.
 - **The lag's estimate and its curve.** The proofs know only that the curve rises from nobody to
