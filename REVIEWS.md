@@ -102,3 +102,106 @@ README.md or a caution names each of these, or its rules allow it, but each coul
 - **A real silence at the end flatters the last pitch that sold.** If the show's only orders are Mop at 8:30:00 and
   60 more, one every 3 seconds from 9:01:00, the demonstration is rated 54.9, though they come to 15 for each
   minute that it aired. A caution asks for a longer export.
+
+## 2027-01-08, at ba13e64
+
+This review looked where the one above didn't. Seven more bugs were found, and none of them breaks a claim.
+All were seen on the built page, in Chromium. The code hasn't changed, so the six above still stand.
+
+**What was tried**
+- About 70 hand-made days: headings that go unnoticed, lengths, title lines, quotes and commas in notes, lines
+  typed into a pasted sheet, 12-hour clocks, restocks, and orders in a pitch's first seconds.
+- 336 simulated days on which every way of selling pulled equally, to see when a winner is named by mistake.
+- Dropping files, undo, the keyboard, the table's search, sorting and pages, and touch on a phone's screen.
+  The table, keys and gestures worked. Forget my day left nothing of the lists in storage.
+- 200,000 orders, an export of 27 columns, 30,000 different products, and 180 sellouts. Each day opened in
+  under 7 seconds, and the lag's slider answered within a second.
+
+"The show" and "the orders" are as above, and rightly give 92 = 90 + 2 and "Demonstrations moved viewers most."
+
+### Bugs, worst first
+
+**1. Dates under a heading such as OrderDate are ignored, so yesterday's orders go to today's pitches.**
+- Input: the show, headed `Date, Time, Product, Kind`, with 2027-01-08 on each line. The orders are headed
+  `OrderDate, Time, Product`, and dated 2027-01-08. Above them are 200 for Quilt dated 2027-01-07, one a second
+  from 9:07:00.
+- Right: an offer to leave out those 200, and then 92 = 90 + 2, as with the heading `Date`. SPEC.md says that an
+  order is never credited to a later moment, and README.md that the page reports an order from another day.
+- Seen: 292 = 290 + 2, countdowns at 52.5, and "**Countdowns** moved viewers most", with no offer or caution.
+  `Day`, `Order day` and `Ordered on` do the same.
+
+**2. If two files are dropped together, one is lost without a word.**
+- Input: the show, and two files dropped at once on Orders. One has the 80 for Mop, and the other the 10 for
+  Quilt. Each also has Mop at 8:30:00 and 11:00:00.
+- Right: 94 = 90 + 4, as when both are pasted, or else a message that only one was taken. The dialog says
+  "drop CSV files here".
+- Seen: only the last file is in the box, and there's no message. It's 12 = 10 + 2, and "**Countdowns** moved
+  viewers most." With the files the other way round, it's 82 = 80 + 2.
+
+**3. A column headed EndTime or Duration(m:ss) is ignored, so a pitch is charged with the gap after it.**
+- Input: `Time, Product, Kind, EndTime` / `9:00, Mop, demo, 9:04` / `10:00, Quilt, countdown, 10:01` /
+  `10:01, end`. The orders are as usual, but the 10 for Quilt come every 6 seconds from 10:03:00.
+- Right: demonstrations at 20.0 win over countdowns at 10.0, as with the heading `End`, or else a caution.
+  README.md says that an End or Duration column sets how long a moment lasts.
+- Seen: the demonstration gets 60 minutes and is rated 1.3. "**Countdowns** moved viewers most", with no caution.
+  `Ends` and `Finish` do the same. So does `Duration(m:ss)`, with 4:00 and 1:00, though `Duration (m:ss)` works.
+
+**4. A Duration that's headed as hours and minutes is read as minutes and seconds.**
+- Input: the orders, and `Time, Product, Kind, Duration (h:mm)` / `8:52, Mop, demo, 0:12` /
+  `9:04, Quilt, countdown, 0:10`.
+- Right: 92 = 90 + 2, with demonstrations at 6.7 and countdowns at 1.0, as with `0:12:00` and `0:10:00`, or else
+  a refusal. The heading gives the unit, and neither README.md nor the dialog says that it has to be another.
+- Seen: the moments last 12 and 10 seconds. It's 92 = 10 + 82, with countdowns at 60.0 and demonstrations at 0.0,
+  and no caution.
+- Under that heading, `9:04, Quilt, sold out, 1:00` ends after a minute. With no orders for Quilt, the show's
+  countdown is then rated 0.0 over 3 sold-out minutes, which SPEC.md rules out.
+
+**5. In a running order that's pasted from a spreadsheet, the lines that the page asks for are refused.**
+- Input: the orders, and the show's first two lines with tabs between their cells. The page says "Add a last line
+  such as “21:00, end”", so type `9:08, end`.
+- Right: a chart, or advice that works.
+- Seen: "“9:08, end” isn't a time, such as 14:05:30." The Tab key types spaces in that box, so it's no way out.
+  Likewise, after "End times need a header: Start, End, Product, Kind", typing that header gives
+  "“Start, End, Product, Kind” isn't a time", and the header is asked for again.
+
+**6. One note that begins with a quotation gets a whole list refused.**
+- Input: the show, and the orders with tabs, headed Time, Product and Notes. One note is `"Urgent" she said`.
+- Right: 92 = 90 + 2, or an offer to leave out that line. The quote is closed, and the dialog says that other
+  columns are ignored.
+- Seen: "The quotes or line breaks here can't be read", with the line's number and no offer. A running order with
+  the note `"Best ever" says Ann` is refused too, with tabs or commas.
+
+**7. With no header, the column that names the products isn't looked for.**
+- Input: the show, and the orders with an order number in the middle, as in `9:04:00, A1, Mop`.
+- Right: 92 = 90 + 2, with a caution. README.md says that if no column is headed Product, Item or SKU, one that
+  names a product on air is used.
+- Seen: 92 = 0 + 92 and "No way of selling moved viewers here", though a caution lists the numbers as never on air.
+  It's the same with the header `Time, Order no, Product` under a title, `Saturday orders`, once both are left out.
+
+### For the owner to decide
+
+README.md names or allows each of these, but each could hurt a producer. The simulated days in the first two have
+five products, each with a demonstration and a testimonial of 2 to 8 minutes and a countdown of 2. Every moment
+prompts 100 orders a minute, and the true lag is 3 minutes, so no winner should be named.
+
+- **One small reveal overrules a whole day's orders, and names false winners.** With an isolated reveal of about
+  30 orders, the lag was measured at 2m 09s to 4m 03s, and taken as known. A winner was named on **19 of 40 days**,
+  and countdowns were rated from 8.9 ±29.0 to 158.0 ±12.7. With no reveal, or one of 1,000 orders, it was none of 40.
+- **If callers keep close to the lag, short moments are rated too low.** The fit allows for such callers, but the
+  credit doesn't. At a sharpness of 7, the lag was fitted to within 3 seconds, yet countdowns were rated 61 to 87,
+  with a ± of about 15. Testimonials were named the winner on 8 of 40 days.
+- **A pitch after a restock gets the callers of the sold-out pitch before it.** Take a Mop demonstration that's sold
+  out from 9:00 to 9:06, and then a restock and a 2-minute testimonial. Of 60 orders, one every 3 seconds from 9:06:00,
+  the testimonial gets 48 and is rated 24.0. At the lag in use, few of its own callers would have come so soon.
+- **Two days of orders with no dates are laid on one.** Bug 1's orders without their dates give its wrong winner too,
+  and nothing asks for dates, though the list runs through the clock twice.
+- **Of Planned start and Actual start, the one on the left is used,** with no caution. If the show ran 6 minutes
+  late, orders from 9:04 are credited to a demonstration that began at 9:06.
+- **A comma without quotes cuts a note or a name short,** with no caution, even if the row then has more cells than
+  the header. The note `1,000 left` names its moment "1", and `9:07:00, Quilt, cover` is credited as a Quilt.
+- **A file replaces what's typed without asking, and undo doesn't bring it back.** A running order that hasn't been
+  charted is lost if the orders' file is dropped on the wrong box.
+- **A 12-hour clock with no am or pm in the cell is read as a 24-hour one.** After 12:59:57, orders at 1:00:00 are put
+  twelve hours early, and a separate AM/PM column is ignored. The only caution asks for a longer export.
+- **A column of SKU codes is preferred to a column of names.** With `Time, SKU, Description`, every order is
+  background, though the descriptions match the running order. A caution lists the codes as never on air.
