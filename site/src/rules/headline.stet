@@ -11,7 +11,7 @@ import ./timing { Timing }
 pub data Ends { shortest: Report, longest: Report }
 
 pub fn ends_of(day: Day, timing: Timing) -> Ends? {
-  claim (result is none) == timing.reveals.is_measured
+  claim result is not none
   claim if result is some(ends) {
     timing.range() is some(range)
       and ends.shortest.lag.usual == range.shortest

@@ -63,7 +63,7 @@ fn fit_or_guess(day: Day) -> Basis {
 
 // The lags that the day leaves open. A measured lag is taken as known.
 pub fn Timing.range(self) -> Range? {
-  claim (result is none) == @reveals.is_measured
+  claim result is some(range) and range.shortest <= @lag.usual <= range.longest
   claim if @basis is :fitted(found) { result == found.range }
   claim if @basis is :guessed(_) { result == Range { shortest: 60, longest: 420 } }
 
