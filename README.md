@@ -78,6 +78,11 @@ says that the list hasn't begun or has ended. A column that's partly within the 
   reveal is isolated if it lasts 3 minutes at most, its product has no other pitch or sellout within
   15, and the list of orders covers it from its start until 15 minutes after its end. It takes a clear
   rush of 20 orders to measure the lag. Callers who usually take over 7 minutes are timed too short.
+- **A measured lag has a range,** of the lags that luck could as well have given. It's wider where the reveals
+  prompted few orders, or the background is heavy: about 25% to each side for 30 orders, and 7% for
+  300. It allows only for luck, so not for slow callers who are timed too short, times with no seconds, a
+  background that's misjudged, or a reveal whose callers are unlike the rest. The curve's shape is measured too,
+  and is kept at both ends of the range and on the slider.
 - **A lag that the reveals can't measure is fitted.** It's the one from 15 seconds to 15 minutes that best
   explains when each product's orders came, given its pitches and background. There's one for the day,
   whatever is in view, and its range runs from the shortest to the longest lag that does about as well.
@@ -89,9 +94,9 @@ says that the list hasn't begun or has ended. A column that's partly within the 
   same shape of curve as for a guess.
 - **The page guesses 3 minutes,** with a range of 1 to 7, if fewer than 100 orders are evidence, or else
   if the fit's range takes in all of 1 to 7 minutes. It says which was the reason.
-- **While the lag is fitted or guessed, a winner also has to rank first at both ends of the range,** for
-  the same moments. A tie, or being unrated, isn't first. If it doesn't, "The winner depends on the lag",
-  and a line says what leads at each end. A lag that you set with the slider is taken as known.
+- **A winner also has to rank first at both ends of the lag's range,** for the same moments. A tie, or
+  being unrated, isn't first. If it doesn't, "The winner depends on the lag", and a line says what leads
+  at each end. A lag that you set with the slider is taken as known.
 - **The background of a reveal's rush** is judged from the time within the list when its product had
   stock, and hadn't been pitched for 15 minutes. With little such time it's rough, and with none it's
   taken as zero, so a steady trickle can then pass for a rush.
@@ -166,9 +171,10 @@ These are proved of the steps before and after the orders are credited.
 15. **An order is evidence for the fit just when its product is on air that day and isn't sold out,** and a
     product's time is evidence just when it's within the list and has stock (`rules/evidence.stet`). That the
     fit is given only this evidence, and what it makes of it, are only tested.
-16. **While the lag is fitted or guessed, no winner is named that isn't first at both ends of the range**
-    (`rules/headline.stet`). This check changes no other headline. Picking the winner to begin with is only
-    tested: that it has the highest rate at the lag in use, and that its lead isn't "too close to call".
+16. **Every day's lag has a range that holds it** (`rules/timing.stet`), **and no winner is named that isn't
+    first at both ends** (`rules/headline.stet`). This check changes no other headline. That the page skips it
+    only for a lag that you set is only tested, as is the width of a measured range. So is picking the winner to
+    begin with: that it has the highest rate at the lag in use, and that its lead isn't "too close to call".
 17. **A name that's on air always stands for its own product** (`reading/catalog.stet`). Any other is a
     variant just when it's written as one, and then of the longest name that fits. Which capitals and spaces
     are ignored is only tested. So is that the order is then charted under that product.
@@ -205,6 +211,10 @@ The rest is only tested:
 - **The lag's estimate and its curve.** The proofs know only that the curve rises from nobody to
   everyone by five times the usual lag. On generated days with an even trickle, a lag that's measured is
   true however the list is cut, if it has some quiet time. A reveal that it doesn't cover changes nothing.
+- **A measured lag's range.** Each figure is of 80 simulated days, with a true lag of 3 minutes and one reveal.
+  The range holds the truth on at least 70. If the reveal prompts about 30 orders and every way of selling
+  pulls equally, a winner is named on at most 10. That care has a price: countdowns that pull twice as hard are
+  named on as few as 32, against at least 76 after a reveal of about 300.
 - **How near the fit comes.** Its sums are compared with a slow model, and its search with trying every
   second. Simulated callers are played these running orders, at each of the true lags.
 

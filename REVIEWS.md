@@ -96,9 +96,9 @@ README.md or a caution names each of these, or its rules allow it, but each coul
 - **An undated running order can get the wrong day of a longer export.** If the day before had more orders in
   the show's hours, even for a product that's never on air, the page offers to leave out the show's own orders.
   Its message does give the date.
-- **A measured lag is taken as known, even where it's too short.** True lags of 10 and 13 minutes were measured
-  as 8m 56s and 9m 57s. With no seconds in the orders' times, 1 minute was measured as 30s, and the reveal got
-  309 orders in place of 395. README.md gives that second limit only for the fit.
+- **A measured lag can be too short, and its range doesn't allow for that.** True lags of 10 and 13 minutes were
+  measured as 8m 56s and 9m 57s. With no seconds in the orders' times, 1 minute was measured as 30s, and the reveal
+  got 309 orders in place of 395.
 - **A real silence at the end flatters the last pitch that sold.** If the show's only orders are Mop at 8:30:00 and
   60 more, one every 3 seconds from 9:01:00, the demonstration is rated 54.9, though they come to 15 for each
   minute that it aired. A caution asks for a longer export.
@@ -180,13 +180,10 @@ All were seen on the built page, in Chromium. The code hasn't changed, so the si
 
 ### For the owner to decide
 
-README.md names or allows each of these, but each could hurt a producer. The simulated days in the first two have
+README.md names or allows each of these, but each could hurt a producer. The simulated days in the first have
 five products, each with a demonstration and a testimonial of 2 to 8 minutes and a countdown of 2. Every moment
 prompts 100 orders a minute, and the true lag is 3 minutes, so no winner should be named.
 
-- **One small reveal overrules a whole day's orders, and names false winners.** With an isolated reveal of about
-  30 orders, the lag was measured at 2m 09s to 4m 03s, and taken as known. A winner was named on **19 of 40 days**,
-  and countdowns were rated from 8.9 ±29.0 to 158.0 ±12.7. With no reveal, or one of 1,000 orders, it was none of 40.
 - **If callers keep close to the lag, short moments are rated too low.** The fit allows for such callers, but the
   credit doesn't. At a sharpness of 7, the lag was fitted to within 3 seconds, yet countdowns were rated 61 to 87,
   with a ± of about 15. Testimonials were named the winner on 8 of 40 days.

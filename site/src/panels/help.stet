@@ -41,7 +41,8 @@ pub view Help() {
         <b>"Time the callers. "</b>
         "When a price is revealed and nothing else is selling that product, the rush that follows "
         "shows how long people take to order. Your list of orders has to cover the reveal, and the "
-        "15 minutes after it. Failing that, the lag is fitted: it's the one that best explains when "
+        "15 minutes after it. The lag's range allows for luck, so it's wider after a small rush. "
+        "Without a rush to time, the lag is fitted: it's the one that best explains when "
         "each product's orders came, and its range is the lags that do about as well. With under 100 "
         "orders to go by, or if 1 minute and 7 are both in the range, it's a guess of 3 minutes, with "
         "a range of 1 to 7."
@@ -64,10 +65,11 @@ pub view Help() {
       "Products differ in appeal, so choose one above the chart for the fairest comparison."
     </p>
     <p class="muted">
-      "While the lag is fitted or guessed, a winner also has to be first at both ends of its range. "
-      "A lag that you set is taken as known. On simulated days of 2,000 orders, the fit is usually "
-      "within a tenth of the truth. It's rougher with a few hundred orders, or in a heavy background, "
-      "and about half a minute short if your orders' times have no seconds."
+      "A winner also has to be first at both ends of the lag's range, unless you set the lag, which "
+      "is then taken as known. On simulated days of 2,000 orders, the fit is usually within a tenth "
+      "of the truth. It's rougher with a few hundred orders, or in a heavy background. If your "
+      "orders' times have no seconds, a measured or fitted lag is about half a minute short, and "
+      "its range doesn't allow for that."
     </p>
     <p class="muted">
       "Nothing is known before your list's first order or after its last, and the chart marks that "

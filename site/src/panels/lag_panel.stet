@@ -4,7 +4,6 @@ import ../rules/comparison
 import ../rules/fit { Fit }
 import ../rules/lag { Usual, longest_usual, shortest_usual }
 import ../rules/reveals { window }
-import ../rules/timing { guessed_range }
 import ../state/focus
 import ../state/study
 
@@ -31,6 +30,7 @@ pub view LagPanel() {
 
 fn evidence() -> List<Text> {
   usual = length_text(study.timing.lag.usual)
+  range = study.timing.range().text()
   isolated = study.estimate.isolated().with_noun("isolated price reveal", "isolated price reveals")
   lack = if study.estimate.isolated() == 0 {
     "No price reveal is isolated"
@@ -39,14 +39,17 @@ fn evidence() -> List<Text> {
   }
 
   match study.timing.basis {
-    :measured => ["Half of the orders prompted by {isolated} came within {usual}."]
-    :fitted(found) => [
+    :measured => [
+      "Half of the orders prompted by {isolated} came within {usual}.",
+      "Allowing for luck, its range is {range}.",
+    ]
+    :fitted(_) => [
       "{lack}, so the reveals couldn't measure it.",
-      "A lag of {usual} best explains the day's orders, and its range is {found.range.text()}.",
+      "A lag of {usual} best explains the day's orders, and its range is {range}.",
     ]
     :guessed(doubt) => [
       "{lack}, so the estimate is only a guess of {usual}.",
-      "The reveals couldn't measure it, and {doubt.reason}. Its range is {guessed_range.text()}.",
+      "The reveals couldn't measure it, and {doubt.reason}. Its range is {range}.",
     ]
   }
 }

@@ -3,25 +3,22 @@
 import ./clock { length_text }
 import ./comparison { Standing, Verdict }
 import ./day { Day, Kind }
-import ./lag { Lag, Usual, everyone }
+import ./lag { Usual, everyone }
 import ./report { Report, Score }
 import ./timing { Timing }
 
 // The day as it would be credited at each end of the range.
 pub data Ends { shortest: Report, longest: Report }
 
-pub fn ends_of(day: Day, timing: Timing) -> Ends? {
-  claim result is not none
-  claim if result is some(ends) {
-    timing.range() is some(range)
-      and ends.shortest.lag.usual == range.shortest
-      and ends.longest.lag.usual == range.longest
-      and ends.shortest.day == day
-      and ends.longest.day == day
-  }
+pub fn ends_of(day: Day, timing: Timing) -> Ends {
+  claim result.shortest.lag.usual == timing.range().shortest and result.shortest.day == day
+  claim result.longest.lag.usual == timing.range().longest and result.longest.day == day
 
-  range = try timing.range()
-  Ends { shortest: Report(day, Lag(range.shortest)), longest: Report(day, Lag(range.longest)) }
+  range = timing.range()
+  Ends {
+    shortest: Report(day, timing.lag_at(range.shortest)),
+    longest: Report(day, timing.lag_at(range.longest)),
+  }
 }
 
 // The way of selling that's first at one end, if any is.
@@ -51,7 +48,7 @@ spec fn is_first_at_both(ends: Ends, positions: [Size], kind: Kind) -> Bool {
     and is_first(comparison.standings(ends.longest, positions), kind)
 }
 
-// `ranked` has the standings of these pitches at the lag in use. A lag that's known has no ends.
+// `ranked` has the standings of these pitches at the lag in use. One that she sets has no ends.
 pub fn of_pitches(ranked: [Standing], positions: [Size], ends: Ends?) -> Headline {
   // No winner is named that isn't first at both ends of the range.
   claim if result is :plain(:winner(kind)) and ends is some(both) {

@@ -2,7 +2,8 @@
 // selling that product, the rush of orders that follows shows how long callers take.
 import ./clock { Span, minute }
 import ./day { Day, Pitch, Product }
-import ./lag { Lag, everyone, longest_usual, shortest_usual }
+import ./fit { Range }
+import ./lag { Lag, Usual, everyone, longest_usual, shortest_usual }
 
 // A reveal is followed for this long, and needs as much quiet on each side.
 pub const window = 15 * minute
@@ -90,6 +91,19 @@ pub fn estimate(day: Day) -> Estimate {
 
 pub fn Estimate.isolated(self) -> Size { @reveals.count(found => found.verdict == :isolated) }
 
+// The lags that luck could as well have measured. The number of orders that come before the true
+// lag is like that of heads in as many tosses, and 19 times in 20 it's within `luck` of half.
+pub fn Estimate.range(self) -> Range {
+  claim result.shortest <= @lag.usual <= result.longest
+
+  half = (F64(@delays.size) - @background) / 2.0
+  luck = 0.95 * F64(@delays.size).sqrt()
+  Range {
+    shortest: min(@lag.usual, as_usual(delay_until(@delays, @background, half - luck))),
+    longest: max(@lag.usual, as_usual(delay_until(@delays, @background, half + luck))),
+  }
+}
+
 // How many of the orders came in each step of the window.
 pub fn Estimate.counts(self, step: Int) -> List<Int> {
   List.filled_by(window / step, i => Int(@delays.count(delay => delay / step == i)))
@@ -166,8 +180,10 @@ fn measure(delays: [Int], background: F64) -> Lag? {
 
   // On a log-logistic curve, the ratio of the quartiles is 9 to the power of 1 / sharpness.
   sharpness = F64(9).ln() / (F64(late + 1) / F64(early + 1)).ln()
-  Lag(usual.clamp(shortest_usual, longest_usual), sharpness: sharpness.clamp(2.0, 8.0))
+  Lag(as_usual(usual), sharpness: sharpness.clamp(2.0, 8.0))
 }
+
+fn as_usual(delay: Int) -> Usual { delay.clamp(shortest_usual, longest_usual) }
 
 // How long it took for this many orders to come in, over and above the background.
 fn delay_until(delays: [Int], background: F64, orders: F64) -> Int {

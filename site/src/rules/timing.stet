@@ -3,7 +3,7 @@ import ./clock { minute }
 import ./day { Day }
 import ./evidence
 import ./fit { Fit, Range }
-import ./lag { Lag }
+import ./lag { Lag, Usual }
 import ./reveals { Estimate, assumed_usual }
 
 pub const fewest_orders = 100
@@ -61,15 +61,22 @@ fn fit_or_guess(day: Day) -> Basis {
   :fitted(found)
 }
 
-// The lags that the day leaves open. A measured lag is taken as known.
-pub fn Timing.range(self) -> Range? {
-  claim result is some(range) and range.shortest <= @lag.usual <= range.longest
+// The lags that the day leaves open.
+pub fn Timing.range(self) -> Range {
+  claim result.shortest <= @lag.usual <= result.longest
   claim if @basis is :fitted(found) { result == found.range }
   claim if @basis is :guessed(_) { result == Range { shortest: 60, longest: 420 } }
 
   match @basis {
-    :measured => none
+    :measured => @reveals.range()
     :fitted(found) => found.range
     :guessed(_) => guessed_range
   }
+}
+
+// Another usual lag on the day's own curve, for the slider and for the ends of the range.
+pub fn Timing.lag_at(self, usual: Usual) -> Lag {
+  claim result.usual == usual
+
+  Lag(usual, sharpness: @lag.sharpness)
 }

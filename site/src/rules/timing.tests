@@ -36,14 +36,16 @@ test "too few orders is the reason if every lag fits alike too" {
   expect Timing(day).basis == :guessed(:too_few_orders)
 }
 
-// The reveal's 30 callers take a minute, and the quilt's 2,000 take six.
+// The reveal's 30 callers take a minute, and the quilt's 2,000 take six. Luck is 5.2 callers, so
+// the range runs from the 10th to the 21st.
 test "a measured lag stands, even if the rest of the day would fit another" {
   pitches = [pitch_of(kettle, :price_reveal, 10, 11), pitch_of(quilt, :demonstration, 60, 70)]
   orders = orders_of(kettle, 30, 11, 12) + orders_of(quilt, 2000, 66, 76)
   day = day_of(pitches, orders: opening_order() + orders + closing_order())
   found = Timing(day)
   expect fit.of_day(day).range.shortest > 300
-  expect found.basis == :measured and found.lag.usual == 58 and found.range() is none
+  expect found.basis == :measured and found.lag.usual == 58
+  expect found.range() == Range { shortest: 48, longest: 70 }
 }
 
 // The list begins a minute after the reveal does, and the callers take three.

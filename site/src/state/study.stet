@@ -1,7 +1,7 @@
 // The day that's open, and all that's worked out from it.
 import ../rules/clock { time_text }
 import ../rules/headline
-import ../rules/lag { Lag, Usual }
+import ../rules/lag { Usual }
 import ../rules/report { Report }
 import ../rules/timing { Timing }
 import ./shelf
@@ -14,8 +14,7 @@ pub var tried_lag: Usual? = none
 pub live timing = Timing(@day)
 pub live estimate = @timing.reveals
 
-pub live report =
-  Report(@day, Lag(@tried_lag else @timing.lag.usual, sharpness: @timing.lag.sharpness))
+pub live report = Report(@day, @timing.lag_at(@tried_lag else @timing.lag.usual))
 
 // These are the estimate's, so the slider leaves them alone.
 pub live ends = headline.ends_of(@day, @timing)
