@@ -66,3 +66,71 @@ test "if no column names a product on air, one with the word product is still us
   text = orders("Time, Product ordered", _ => "@time, Lamp")
   expect figures(paste.parse("9:00, Mop, demo\n9:04, end", text))[0] == "92 = 0 + 92"
 }
+
+table Heading  | text: Str         | is_plain: Bool {
+  product      | "Product"         | true
+  product_name | "product_name"    | true
+  item         | "Item"            | true
+  sku_name     | "SKU name"        | true
+  ordered      | "Product ordered" | false
+  bought       | "Item bought"     | false
+  description  | "Description"     | false
+}
+
+// A rival names products on air on most lines, and not always those that were ordered.
+table Spare | heading: Str     | is_rival: Bool {
+  on_air    | "Product on air" | true
+  programme | "Show"           | true
+  code      | "Product code"   | false
+  price     | "Item price"     | false
+  sku       | "SKU"            | false
+  color     | "Variant"        | false
+  notes     | "Notes"          | false
+  reminders | "Reminders"      | false
+}
+
+// The lamp is never on air.
+type Ware = mop | quilt | lamp
+type Wares = List<Ware> where it.size <= 20
+
+fn Spare.cell(self, line: Int, ware: Ware) -> Text {
+  match self {
+    :on_air => "Quilt"
+    :programme => if line == 0 { "Web" } else if line < 5 { "Mop - live" } else { "Quilt - live" }
+    :code | :sku => "P{Int(ware)}"
+    :price => "19.99"
+    :color => "{ware.name} - Blue"
+    :notes => if line == 0 { "Quilt - call back" } else if line < 4 { "note {line}" } else { "" }
+    :reminders => if line < 3 { "Mop - call back" } else if line == 3 { "gift" } else { "" }
+  }
+}
+
+fn export_of(heading: Str, spares: [(Spare, Bool)], wares: [Ware]) -> Text {
+  var rows: List<Text> = ["Time,{heading}"]
+  for ware in wares { rows.push("9:05,{ware.name}") }
+  for (spare, is_first) in spares {
+    for i in 0..rows.size {
+      cell = if i == 0 { Text(spare.heading) } else { spare.cell(i - 1, wares[i - 1]) }
+      rows[i] = if is_first { "{cell},{rows[i]}" } else { "{rows[i]},{cell}" }
+    }
+  }
+
+  rows.join("\n")
+}
+
+test "whatever columns are beside it, each order keeps its product, or she's asked which is right" (
+  heading: Heading,
+  spares: List<(Spare, Bool)>,
+  others: Wares,
+) {
+  wares = List.filled(11, Ware.mop) + others
+  var reading = paste.parse(show, export_of(heading.text, spares, wares))
+  is_in_doubt = not heading.is_plain and spares.any(it => it.0.is_rival)
+  expect (reading.day is none) == is_in_doubt
+  if is_in_doubt {
+    reading = paste.parse(show, export_of("Product", spares, wares))
+  }
+
+  day = reading.day else panic("a list with a Product column is charted")
+  expect day.orders.map(order => Int(order.product)) == wares.map(ware => Int(ware))
+}
