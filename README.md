@@ -44,7 +44,20 @@ says that the list hasn't begun or has ended. A column that's partly within the 
   first moment. So above a morning show, `22:00, sold out` is the night before, and below it, it's that
   evening. A stock line can have a date only if the first moment has one, and an End only if its start has.
 - Each line of orders is one order. It needs a product, unless the two lists have only one between
-  them. If no column is headed Product, Item or SKU, one that names a product on air is used, with a caution.
+  them.
+- **With a header, the orders' products** are in the first of these that there is:
+  1. A column headed just Product or Product name, whatever it says. But one that's blank throughout gives way to
+     another with such a heading, and for a show of one product to the steps below, since blanks would all go to it.
+  2. One headed just Item or SKU, with or without "name", if it names a product on air. Item comes first.
+  3. The one that names products on air on the most lines, the leftmost on a tie, with a caution. But the list is
+     refused if another does so on at least a tenth as many lines, and the two give different products on some
+     line. A name that's never on air is a different product too, except in a column that's mostly blank, where
+     it's taken for a note. Heading the right column Product mends the list.
+  4. One whose heading has the word Product, Item or SKU, in that order, unless it's blank.
+- **Those steps can be misled.** A column such as "Product on air" is used, with only the caution, if the true
+  one has codes, or names products on air on under a tenth as many lines. Heading that one Product settles it.
+- With no header, the products are in the second column. If that's blank throughout, they're in the most varied
+  of those that name a product on air, with a caution, and a product's variants count as that one product.
 - **An order for a variant counts as an order for its product,** everywhere, under the running order's name
   for it. A variant is the name of a product that's on air that day, a space, either a hyphen and a space or
   an opening round bracket, and more text, as in `Mop - Blue` or `Quilt (King)`. Capitals and extra spaces
@@ -53,9 +66,7 @@ says that the list hasn't begun or has ended. A column that's partly within the 
 - A name that's on air itself is never a variant, and a variant that fits two products goes to the longer name.
   So if `Mop` and `Mop - Pro` are both on air, `Mop - Pro` and `Mop - Pro (Blue)` are orders for the second.
 - A variant also names its product in the search for the column of products, and when the two lists' products
-  are counted. Of several columns that name a product, the most varied is used, and a product's variants count
-  as that one product. A note such as `Mop - call back` reads as a variant too, so head the column Product if
-  the caution names the wrong one.
+  are counted. A note such as `Mop - call back` reads as a variant too.
 - A list's separator is guessed before its names are read. So one with no header may be refused if its names are
   full of another separator, as in `9:01,Mop - Blue; Large; Soft`. A header row mends that.
 - Orders with no dates are read as one stretch of time, if each is within 8 hours of the line above
@@ -205,8 +216,8 @@ The rest is only tested:
 - **Reading the text.** Rules 6 and 7 take as given how it's split into rows, and what each cell's time,
   length, name or word means. Also only tested are which column is which, which date a time falls on, each
   pitch's and order's time and product, and that a valid day is accepted. Generated lists try dates, spare
-  columns, quotes, spacing and the wording of kinds.
-- **That variants change nothing but the caution.** Generated exports, in five layouts, are read with variants
+  columns, rival columns of products, quotes, spacing and the wording of kinds.
+- **That variants change nothing but the caution.** Generated exports, in six layouts, are read with variants
   and with plain names, and give the same day. The caution's count and names are tested on examples.
 - **The lag's estimate and its curve.** The proofs know only that the curve rises from nobody to
   everyone by five times the usual lag. On generated days with an even trickle, a lag that's measured is

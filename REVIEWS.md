@@ -34,16 +34,6 @@ demonstrations at 20.0, countdowns at 2.5, and "Demonstrations moved viewers mos
   of the day's orders. On 4, testimonials with a single order were "too close to call" with the winner,
   once at 0.1 ±339.7 against 155.0 ±7.2.
 
-**2. A column such as "Product on air" is taken for what was ordered, so orders go to another product's pitch.**
-- Input: the show and the orders, headed `Time, Item, Product on air`. The third column says Mop before
-  9:04, and Quilt from then on.
-- Right: the figures above. A column is headed just Item, and SPEC.md says that an order is never credited
-  to another product's pitch.
-- Seen: 92 = 77 + 15, countdowns 19.3, demonstrations 0.0, and "**Countdowns** moved viewers most", with no
-  caution. Quilt had only 10 orders. `Time, Product on air, Product ordered` does the same.
-- `Time, Item, Product code` and `Time, Description, Item price` also use the last column. Every order is
-  then background, though a caution does list the codes or prices as never on air.
-
 **3. The orders' times are taken from a column about something else, and nothing says so.**
 - Input: the show and the orders, headed `Ordered at, Product, Dispatch time`, each dispatched 20 minutes
   after it was ordered.
@@ -82,9 +72,6 @@ demonstrations at 20.0, countdowns at 2.5, and "Demonstrations moved viewers mos
 
 README.md or a caution names each of these, or its rules allow it, but each could hurt a producer.
 
-- **One note can take over the column of products.** Head the orders `Time, Description, Notes`, with just
-  three notes: `Mop - call back`, `gift` and `new caller`. The notes are used, and it's 92 = 1 + 91, with
-  cautions. The ticket for variants says that a day with no orders for them is charted as before.
 - **One semicolon in each variant's name gets a list with no header refused,** as in `9:04:00,Mop - Blue; Large`.
   Plain names are accepted, though that ticket wants the same answers. The message blames the time.
 - **A sellout in the notes is ignored, with no caution.** With `9:04, Quilt, countdown, sold out` and no orders
@@ -173,8 +160,8 @@ All were seen on the built page, in Chromium. The code hasn't changed, so the si
 
 **7. With no header, the column that names the products isn't looked for.**
 - Input: the show, and the orders with an order number in the middle, as in `9:04:00, A1, Mop`.
-- Right: 92 = 90 + 2, with a caution. README.md says that if no column is headed Product, Item or SKU, one that
-  names a product on air is used.
+- Right: 92 = 90 + 2, with a caution. With a header, a column that names products on air is looked for.
+  Without one, README.md now says that it is only if the second column is blank.
 - Seen: 92 = 0 + 92 and "No way of selling moved viewers here", though a caution lists the numbers as never on air.
   It's the same with the header `Time, Order no, Product` under a title, `Saturday orders`, once both are left out.
 
@@ -200,5 +187,3 @@ prompts 100 orders a minute, and the true lag is 3 minutes, so no winner should 
   charted is lost if the orders' file is dropped on the wrong box.
 - **A 12-hour clock with no am or pm in the cell is read as a 24-hour one.** After 12:59:57, orders at 1:00:00 are put
   twelve hours early, and a separate AM/PM column is ignored. The only caution asks for a longer export.
-- **A column of SKU codes is preferred to a column of names.** With `Time, SKU, Description`, every order is
-  background, though the descriptions match the running order. A caution lists the codes as never on air.

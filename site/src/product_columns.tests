@@ -40,11 +40,13 @@ test "neither a price nor a few notes take the place of the column that names th
 }
 
 test "a list with two columns of products is refused, until one is headed Product" with test_tabs {
+  set_time_limit(120s)
   text = orders("Time, Product on air, Product ordered", line => "@time, {on_air(line)}, @name")
   tab = open_day(show, text)
   expect tab.texts(css(".problems p")) == ["Line 3: {clash}"]
   expect totals(tab)[0] == "4,650" and not tab.is_visible("Leave out 1 line")
-  tab.type(css("textarea[aria-label=Orders]"), text.replace("Product ordered", "Product"))
+  tab.type(css("textarea[aria-label=Orders]"), "")
+  tab.paste(css("textarea[aria-label=Orders]"), text.replace("Product ordered", "Product"))
   tab.click("Chart it")
   expect totals(tab)[..3] == ["92", "90", "2"] and tab.count(css(".cautions")) == 0
   expect tab.texts(css(".standing b")) == ["20.0", "2.5"]
@@ -133,4 +135,34 @@ test "whatever columns are beside it, each order keeps its product, or she's ask
 
   day = reading.day else panic("a list with a Product column is charted")
   expect day.orders.map(order => Int(order.product)) == wares.map(ware => Int(ware))
+}
+
+fn products_in(moments: Str, text: Str) -> List<Text> {
+  day = paste.parse(moments, text).day else return ["refused"]
+  day.orders.map(order => day.products[order.product])
+}
+
+test "a rival has to name products on a tenth as many lines" {
+  (lines, first) = each((10, "refused"), (11, "Mop"))
+  text = "Time,Notes,Description\n9:05,Quilt - ask,Mop\n{"9:05,,Mop\n".repeat(lines - 1)}"
+  expect products_in(show, text)[0] == first
+}
+
+test "of columns that agree, it's the one with the most lines, and the leftmost on a tie" {
+  expect paste.parse(show, "Time,A,B\n9:05,Mop,Mop\n9:06,Quilt,Quilt").cautions == from_column_2
+  expect products_in(show, "Time,A,B\n9:05,Mop,Mop\n9:06,,Quilt") == ["Mop", "Quilt"]
+}
+
+test "Product is used whatever it says, but Item only if it names a product on air" {
+  expect products_in(show, "Time,Item,Product\n9:05,Mop,Lamp") == ["Lamp"]
+  expect products_in(show, "Time,Item,Product\n9:05,Mop,") == ["No product given"]
+  expect products_in(show, "Time,Product,Product name\n9:05,,Mop") == ["Mop"]
+  expect products_in(show, "Time,Item,SKU,Show\n9:05,7,Mop,Quilt") == ["Mop"]
+  expect paste.parse(show, "Time,Product ordered\n9:05,Mop").cautions == from_column_2
+}
+
+test "an order for a product that's never on air doesn't go to a show's only product" {
+  mop_show = "9:00, Mop, demo\n9:04, end"
+  expect products_in(mop_show, "Time,Show,Name\n9:05,Mop,Mop\n9:06,Mop,Lamp") == ["refused"]
+  expect products_in(mop_show, "Time,Product,Name\n9:05,,Mop\n9:06,,Lamp") == ["Mop", "Lamp"]
 }

@@ -76,6 +76,12 @@ pub view Help() {
       "time. A real silence there looks the same, so export from well before the show to well after."
     </p>
     <p class="muted">
+      "Head your orders' column of products Product, and it's used. Next best is Item or SKU, if it "
+      "names a product on air. Otherwise it's the column that does so on the most lines, with a "
+      "caution, and if two such columns disagree you're asked to head the right one. Check that "
+      "caution, since a column of what was on air can pass for what was ordered."
+    </p>
+    <p class="muted">
       "An order for a color or size, such as “Mop - Blue” or “Quilt (King)”, counts as an order for "
       "its product, unless that whole name is on air itself. It takes the product's name, a space, "
       "and then a hyphen and a space or an opening round bracket, so “Quilt cover” and “Quilt-King” "

@@ -4,6 +4,7 @@ import ../rules/clock { Span, full_day, hour }
 import ../rules/day { Day, Order }
 import ./catalog { Catalog, Naming }
 import ./order_times
+import ./product_column { Choice }
 import ./running_order { RunningOrder }
 import ./sheet { Problem, Row, Sheet, quoted }
 import ./stamp { DateStyle, Stamp }
@@ -15,7 +16,7 @@ pub data Reading {
   // This is none unless the whole running order, and at least one order, could be read.
   day: Day? = none,
   running_order_problems: List<Problem> = [],
-  // Each of these lines is left out of the day.
+  // If there's a day, each of these lines is left out of it.
   order_problems: List<Problem> = [],
   // These are guesses and oddities that the producer should check.
   cautions: List<Text> = [],
@@ -65,8 +66,11 @@ fn parse_as(moment_rows: Sheet, order_rows: Sheet, style: DateStyle) -> Reading 
 
   var show = running_order.parse(moment_rows, style)
   var problems = List<Problem>()
-  products = product_column(order_rows, show.catalog)
-  lines = parse_orders(order_rows, products, show.catalog, style, edit problems)
+  products = product_column.choose(order_rows, show.catalog) catch problem {
+    return Reading { running_order_problems: show.problems, order_problems: [problem] }
+  }
+
+  lines = parse_orders(order_rows, products.column, show.catalog, style, edit problems)
   (some(aired), true) = (show.span(), show.problems.is_empty())
     else return Reading { running_order_problems: show.problems, order_problems: problems }
 
@@ -88,37 +92,14 @@ fn parse_as(moment_rows: Sheet, order_rows: Sheet, style: DateStyle) -> Reading 
   Reading { cautions: doubts, day, order_problems: problems }
 }
 
-// Without a heading to go by, it's a column that names a product on air. If several do, it's the
-// most varied, since another may only name the show.
-fn product_column(rows: Sheet, on_air: Catalog) -> Size? {
-  headed = rows.product_column()
-  if not rows.values_in(headed).is_empty() { return headed }
-
-  width = rows.rows.map(row => row.cells.size).max() else 0
-  List
-    .filled_by(width, column => Size(column))
-    .filter(column => rows.values_in(column).any(name => on_air.look_up(name) != :unknown))
-    .max_by(column => variety_of(rows.values_in(column), on_air))
-}
-
-// Variants make a column no more varied than their product's own name would.
-fn variety_of(names: Set<Text>, on_air: Catalog) -> Int {
-  namings = names.map(name => on_air.look_up(name))
-  var count = namings.count(naming => naming is not :variant_of(_))
-  seen = Set.of(namings)
-  for naming in seen {
-    if naming is :variant_of(product) and not seen.has(:itself(product)) { count += 1 }
-  }
-
-  count
-}
-
-fn column_cautions(rows: Sheet, products: Size?, on_air: Catalog) -> List<Text> {
-  if products is some(column) and products != rows.product_column() {
+fn column_cautions(rows: Sheet, products: Choice, on_air: Catalog) -> List<Text> {
+  if products.column is some(column) and products.is_guess {
     return ["Each order's product is taken from column {column + 1}, so check that it's there."]
   }
 
-  if products is none and on_air.names is [only] and rows.rows.any(row => row.cells.size > 1) {
+  if products.column is none
+      and on_air.names is [only]
+      and rows.rows.any(row => row.cells.size > 1) {
     return ["The orders have no Product column, so they're all taken to be for {quoted(only)}."]
   }
 

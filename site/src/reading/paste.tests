@@ -209,7 +209,7 @@ test "however an export is laid out, the only product has just its own orders" (
 }
 
 test "a guess at the orders' products is pointed out" {
-  expect parse(late_show, "Time,Show,Name\n23:55,Ring,Ring\n23:56,Ring,Mop").cautions.last()
+  expect parse(late_show, "Time,Show,Name\n23:55,Ring,Ring\n23:56,,Ring").cautions.last()
     == "Each order's product is taken from column 3, so check that it's there."
   expect parse(late_show, "Time,Code\n23:55,R7").cautions
     == ["The orders have no Product column, so they're all taken to be for “Ring”."]
@@ -434,14 +434,14 @@ test "the caution for variants has only charted orders, and each name once, the 
     == ["1,200 orders are for variants, and count as their products: “Ring (7)”."]
 }
 
-test "variants don't make a column that names only the show look like the most varied" {
+test "with no header, variants don't make a column that names only the show the most varied" {
   orders = """
-    Time,Show,Name
-    9:05,Kettle - Part 1,Kettle
-    9:06,kettle (Part 2),Quilt
-    9:07,KETTLE,Kettle
+    9:05,,Kettle - Part 1,Kettle
+    9:06,,kettle (Part 2),Quilt
+    9:07,,KETTLE,Kettle
     """
   expect orders_in(parse(morning, orders)) == ["32700 Kettle", "32760 Quilt", "32820 Kettle"]
+  expect parse(morning, "Time,Ref,Show,Name\n{orders}").order_problems.map(it => it.line) == [3]
 }
 
 table Ware | text: Str {
@@ -469,6 +469,7 @@ table Layout | header: Str             | row: Str {
   unheaded   | "Time,Ref,Description"  | "@time,A1,@name"
   show_first | "Time,Show,Description" | "@time,@show,@name"
   show_last  | "Time,Description,Show" | "@time,@name,@show"
+  bare_show  | ""                      | "@time,,@show,@name"
 }
 
 type Sale { second: Second, ware: Ware, detail: Detail?, is_shouted: Bool, is_day_before: Bool }

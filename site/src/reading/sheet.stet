@@ -101,9 +101,23 @@ pub fn Sheet.column(self, words: [Text], usual: Size? = none) -> Size? {
 
 // "Product" and "Product name" are preferred to a heading such as "Product ID".
 fn Sheet.headed(self, word: Text) -> Size? {
-  plain = @headings.find_where(heading => heading == [word] or heading == [word, "name"])
+  plain = @headed_just(word).first()
   if plain is none { @headings.find_where(heading => heading.has(word)) } else { plain }
 }
+
+// The columns whose heading is this word alone, or with "name" after it.
+pub fn Sheet.headed_just(self, word: Text) -> List<Size> {
+  List
+    .filled_by(@headings.size, column => Size(column))
+    .filter(column => @headings[column] == [word] or @headings[column] == [word, "name"])
+}
+
+// Every column that some row has, whether or not it has a heading.
+pub fn Sheet.columns(self) -> List<Size> {
+  List.filled_by(@rows.map(row => row.cells.size).max() else 0, column => Size(column))
+}
+
+pub fn Sheet.is_blank(self, column: Size?) -> Bool { @rows.all(row => row.cell(column).is_empty()) }
 
 pub fn Sheet.product_column(self) -> Size? { @column(["product", "item", "sku"], usual: 1) }
 
