@@ -45,3 +45,62 @@ test "dates that aren't used get a caution, unless they're known to be about som
   expect figures(reading) == usual_figures
   expect reading.cautions == if is_pointed_out { [not_used(1)] } else { [] }
 }
+
+type Joining = spaces | underscores | capitals | camel | lower | upper
+
+fn Joining.apply(self, heading: Str) -> Text {
+  words = heading.lower_ascii().words().list().map(word => Text(word))
+  capitalized = words.map(word => "{word[..1].upper_ascii()}{word[1..]}")
+  match self {
+    :spaces => heading
+    :underscores => words.join("_")
+    :capitals => capitalized.join("")
+    :camel => "{words[0]}{capitalized[1..].join("")}"
+    :lower => words.join("")
+    :upper => words.join("").upper_ascii()
+  }
+}
+
+// The page knows nothing of some of these words.
+type DateWord = order | ordered | on | day | date | sale | booked | when
+type DateWords = List<DateWord> where 1 <= it.size <= 3
+
+test "whatever their dates are headed, yesterday's orders are never credited in silence" (
+  words: DateWords,
+  joining: Joining,
+  is_last: Bool,
+) {
+  heading = joining.apply(words.map(word => word.name).join(" "))
+  (yesterday, today) = each(("2027-01-07", "2027-01-08"), ("7/1/27", "8/1/27"))
+  rows = [(heading, "Time,Product"), (yesterday, "9:07,Quilt"), (today, "9:05,Mop")]
+  text = rows.map(((date, rest)) => if is_last { "{rest},{date}" } else { "{date},{rest}" })
+  reading = paste.parse(dated_show, text.join("\n"))
+  is_left_out = reading.order_problems.map(it => it.line) == [2]
+  expect is_left_out != reading.cautions.has(not_used(if is_last { 3 } else { 1 }))
+}
+
+table ShowLayout | header: Str                                         | row: Str {
+  ends           | "Air date,Start time,End time,Product name,Segment type" | "8/1/27,9:00,9:04,Mop,demo"
+  lengths        | "Order day,Air time,Item name,Kind,Duration (m:ss)" | "8/1/27,9:00,Mop,demo,4:00"
+}
+
+table OrderLayout | header: Str                                        | row: Str {
+  apart           | "Delivery date,Order date,Order time,Product name" | "12/1/27,8/1/27,9:05,Mop"
+  together        | "Wait time,Created at,Product code,Item name"      | "2:30,8/1/27 9:05,P1,Mop"
+  ordered_on      | "Ordered on,Product on air,SKU name"               | "8/1/27 9:05,Quilt,Mop"
+  undated         | "Date of birth,Call time,Product name"             | "2/3/61,9:05,Mop"
+}
+
+fn Joining.list(self, header: Str, row: Str) -> Text {
+  "{header.split(',').list().map(heading => @apply(heading)).join(",")}\n{row}"
+}
+
+test "in either list, a heading's words count the same however they're joined" (
+  show: ShowLayout,
+  export: OrderLayout,
+  joining: Joining,
+) {
+  reading =
+    paste.parse(joining.list(show.header, show.row), joining.list(export.header, export.row))
+  expect reading == paste.parse("9:00,Mop,demo\n9:04,end", "9:05,Mop")
+}
