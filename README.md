@@ -78,6 +78,13 @@ says that the list hasn't begun or has ended. A column that's partly within the 
 - With a header row, columns can be in any order. Of several that hold times, the one with the plainest
   heading is used, such as Time, Start or Created at. Times may have dates and am/pm, and a show may run
   past midnight. Time zones are ignored, so both lists have to use the same clock.
+- **A heading's words count the same when they're run together,** in either list, so `OrderDate` is `Order date`
+  and `EndTime` is `End time`. With no capital between them, as in `orderdate`, they all have to be among the
+  usual ones that `reading/heading.stet` lists.
+- A column headed Day, Order day or Ordered on counts as Date if it holds any dates, unless there's a plain Date too.
+- **If no order has a date but a column holds some, a caution names it.** There's none for a heading about shipping,
+  delivery, dispatch, a due date, a birth, an end or a wait. Only dates in figures are known, such as 2027-01-08
+  or 8/1/27, so "8 Jan" or "Friday" under Day is ignored in silence.
 - A mistake in the running order has to be mended. An order that can't be read, or is from another
   day, is left out only if you say so, and the page goes on saying that it was.
 - The latest day that you charted is kept in this browser, until you choose Forget my day. The browser
@@ -216,7 +223,7 @@ The rest is only tested:
 - **Reading the text.** Rules 6 and 7 take as given how it's split into rows, and what each cell's time,
   length, name or word means. Also only tested are which column is which, which date a time falls on, each
   pitch's and order's time and product, and that a valid day is accepted. Generated lists try dates, spare
-  columns, rival columns of products, quotes, spacing and the wording of kinds.
+  columns, rival columns of products, run-together headings, quotes, spacing and the wording of kinds.
 - **That variants change nothing but the caution.** Generated exports, in six layouts, are read with variants
   and with plain names, and give the same day. The caution's count and names are tested on examples.
 - **The lag's estimate and its curve.** The proofs know only that the curve rises from nobody to

@@ -108,15 +108,6 @@ All were seen on the built page, in Chromium. The code hasn't changed, so the si
 
 ### Bugs, worst first
 
-**1. Dates under a heading such as OrderDate are ignored, so yesterday's orders go to today's pitches.**
-- Input: the show, headed `Date, Time, Product, Kind`, with 2027-01-08 on each line. The orders are headed
-  `OrderDate, Time, Product`, and dated 2027-01-08. Above them are 200 for Quilt dated 2027-01-07, one a second
-  from 9:07:00.
-- Right: an offer to leave out those 200, and then 92 = 90 + 2, as with the heading `Date`. SPEC.md says that an
-  order is never credited to a later moment, and README.md that the page reports an order from another day.
-- Seen: 292 = 290 + 2, countdowns at 52.5, and "**Countdowns** moved viewers most", with no offer or caution.
-  `Day`, `Order day` and `Ordered on` do the same.
-
 **2. If two files are dropped together, one is lost without a word.**
 - Input: the show, and two files dropped at once on Orders. One has the 80 for Mop, and the other the 10 for
   Quilt. Each also has Mop at 8:30:00 and 11:00:00.
@@ -125,13 +116,13 @@ All were seen on the built page, in Chromium. The code hasn't changed, so the si
 - Seen: only the last file is in the box, and there's no message. It's 12 = 10 + 2, and "**Countdowns** moved
   viewers most." With the files the other way round, it's 82 = 80 + 2.
 
-**3. A column headed EndTime or Duration(m:ss) is ignored, so a pitch is charged with the gap after it.**
-- Input: `Time, Product, Kind, EndTime` / `9:00, Mop, demo, 9:04` / `10:00, Quilt, countdown, 10:01` /
+**3. A column headed Ends or Finish is ignored, so a pitch is charged with the gap after it.**
+- Input: `Time, Product, Kind, Finish` / `9:00, Mop, demo, 9:04` / `10:00, Quilt, countdown, 10:01` /
   `10:01, end`. The orders are as usual, but the 10 for Quilt come every 6 seconds from 10:03:00.
 - Right: demonstrations at 20.0 win over countdowns at 10.0, as with the heading `End`, or else a caution.
   README.md says that an End or Duration column sets how long a moment lasts.
 - Seen: the demonstration gets 60 minutes and is rated 1.3. "**Countdowns** moved viewers most", with no caution.
-  `Ends` and `Finish` do the same. So does `Duration(m:ss)`, with 4:00 and 1:00, though `Duration (m:ss)` works.
+  `Ends` does the same.
 
 **4. A Duration that's headed as hours and minutes is read as minutes and seconds.**
 - Input: the orders, and `Time, Product, Kind, Duration (h:mm)` / `8:52, Mop, demo, 0:12` /
@@ -177,8 +168,8 @@ prompts 100 orders a minute, and the true lag is 3 minutes, so no winner should 
 - **A pitch after a restock gets the callers of the sold-out pitch before it.** Take a Mop demonstration that's sold
   out from 9:00 to 9:06, and then a restock and a 2-minute testimonial. Of 60 orders, one every 3 seconds from 9:06:00,
   the testimonial gets 48 and is rated 24.0. At the lag in use, few of its own callers would have come so soon.
-- **Two days of orders with no dates are laid on one.** Bug 1's orders without their dates give its wrong winner too,
-  and nothing asks for dates, though the list runs through the clock twice.
+- **Two days of orders with no dates are laid on one.** Put 200 orders for Quilt from the day before, one a second
+  from 9:07:00, above the orders. Countdowns win, and nothing asks for dates, though the list runs through the clock twice.
 - **Of Planned start and Actual start, the one on the left is used,** with no caution. If the show ran 6 minutes
   late, orders from 9:04 are credited to a demonstration that began at 9:06.
 - **A comma without quotes cuts a note or a name short,** with no caution, even if the row then has more cells than

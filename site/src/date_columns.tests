@@ -104,3 +104,17 @@ test "in either list, a heading's words count the same however they're joined" (
     paste.parse(joining.list(show.header, show.row), joining.list(export.header, export.row))
   expect reading == paste.parse("9:00,Mop,demo\n9:04,end", "9:05,Mop")
 }
+
+fn cautions_for(text: Str) -> List<Text> { paste.parse(dated_show, text).cautions }
+
+test "one date far down a column gets the caution, even with no header, unless there are others" {
+  expect cautions_for("{"9:05,Mop\n".repeat(50)}9:06,Mop,1/27/27 9:06") == [not_used(3)]
+  expect cautions_for("Time,Product,Since\n8/1/27 9:05,Mop,4/3/20").is_empty()
+  expect cautions_for("Time,Product,Phone,Shipped on\n9:05,Mop,555-123-4567,9/1/27").is_empty()
+}
+
+test "a Day doesn't take the place of a real Date" {
+  late_show = "8/1/27 23:50,Mop,demo\n9/1/27 0:10,end"
+  reading = paste.parse(late_show, "Day,Date,Time\n8/1/27,9/1/27,0:05")
+  expect reading.day?.orders == paste.parse(late_show, "9/1/27 0:05").day?.orders
+}

@@ -82,6 +82,11 @@ pub view Help() {
       "caution, since a column of what was on air can pass for what was ordered."
     </p>
     <p class="muted">
+      "Dates keep other days' orders out. Write them in figures, under a heading such as Date, "
+      "OrderDate, Day or Ordered on. If your orders have none but another column does, a caution "
+      "names it, unless it's about something else, as Delivery date is."
+    </p>
+    <p class="muted">
       "An order for a color or size, such as “Mop - Blue” or “Quilt (King)”, counts as an order for "
       "its product, unless that whole name is on air itself. It takes the product's name, a space, "
       "and then a hyphen and a space or an opening round bracket, so “Quilt cover” and “Quilt-King” "

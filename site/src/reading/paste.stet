@@ -84,6 +84,7 @@ fn parse_as(moment_rows: Sheet, order_rows: Sheet, style: DateStyle) -> Reading 
   day = Day(aired, catalog.names, show.pitches, orders, show.sellouts)
   var doubts = cautions(day, show, lines, problems)
     + column_cautions(order_rows, products, show.catalog)
+    + date_cautions(order_rows, lines)
     + variant_cautions(show, lines, placed.times)
   if placed.is_guess {
     doubts.push("Some orders could be from the day before or after, so add their dates.")
@@ -104,6 +105,13 @@ fn column_cautions(rows: Sheet, products: Choice, on_air: Catalog) -> List<Text>
   }
 
   []
+}
+
+fn date_cautions(rows: Sheet, lines: [OrderLine]) -> List<Text> {
+  if lines.any(line => line.stamp.date is not none) { return [] }
+  rows.columns_with_dates().map(column => {
+    "The dates in column {column + 1} aren't used. If they're the orders' own, head it Date."
+  })
 }
 
 fn parse_orders(

@@ -1,6 +1,7 @@
 // Splits pasted text into rows, and finds columns by their headings.
 import csv
 import unicode
+import ./heading { words_of }
 import ./stamp { DateStyle, Stamp }
 
 pub data Problem { line: Int, message: Text }
@@ -36,12 +37,31 @@ pub fn parse(text: Str) -> Sheet {
   rows.retain(row => row.cells.any(cell => not cell.is_empty()))
 
   first = rows.first() else return Sheet { headings: [], rows }
-  headings = first.cells.map(words_of)
+  headings = with_days_as_dates(first.cells.map(words_of), rows[1..])
   names_time = headings.any(heading => heading.any(word => time_words.has(word)))
   if not names_time or first.cells.any(is_time) { return Sheet { headings: [], rows } }
 
   rows.remove(0)
   Sheet { headings, rows }
+}
+
+const day_headings: List<List<Text>> = [["day"], ["order", "day"], ["ordered", "on"]]
+
+// A column with such a heading counts as Date if it holds dates, and not the days of the week.
+// Beside a real Date it doesn't, since a broadcast day runs on past midnight.
+fn with_days_as_dates(take headings: List<List<Text>>, rows: [Row]) -> List<List<Text>> {
+  if headings.any(it => it.has("date") and odd_words_in(it) == 0) { return headings }
+  for column in 0..headings.size {
+    if day_headings.has(headings[column]) and has_dates(rows, column) {
+      headings[column] = ["date"]
+    }
+  }
+
+  headings
+}
+
+fn has_dates(rows: [Row], column: Size) -> Bool {
+  rows.any(row => stamp.has_date(row.cell(column)))
 }
 
 pub fn is_time(cell: Str) -> Bool { any_stamp(cell) is not none }
@@ -83,13 +103,6 @@ fn with_plain_spaces(cell: Str) -> Text {
   }
 
   plain
-}
-
-fn words_of(text: Str) -> List<Text> {
-  var words = List<Text>()
-  spaced = text.lower_ascii().replace("_", " ").replace("-", " ").replace("/", " ")
-  for word in spaced.words() { words.push(word) }
-  words
 }
 
 // Finds the column whose heading has the earliest of these words. In a sheet with no header, it's
@@ -144,7 +157,7 @@ pub fn Sheet.time_columns(self) -> TimeColumns {
   candidates = List
     .filled_by(@headings.size, column => Size(column))
     .filter(column => @headings[column].any(word => time_words.has(word)))
-    .filter(column => not @headings[column].any(word => other_events.has(word)))
+    .filter(column => not @is_about_other_event(column))
     .sorted_by(column => rank_of(@headings[column]))
   timed = candidates.first_where(column => @first_stamp(column) is not none)
   time = if timed is none { @column(time_words) } else { timed }
@@ -152,10 +165,22 @@ pub fn Sheet.time_columns(self) -> TimeColumns {
   TimeColumns { time, date: candidates.first_where(it => it != time and @headings[it].has("date")) }
 }
 
+// The columns that hold dates, and that for all their headings say could be the rows' own.
+pub fn Sheet.columns_with_dates(self) -> List<Size> {
+  @columns().filter(column => not @is_about_other_event(column) and has_dates(@rows, column))
+}
+
+fn Sheet.is_about_other_event(self, column: Size) -> Bool {
+  @headings.get(column) is some(heading) and heading.any(word => other_events.has(word))
+}
+
 // "Start" comes before "Time", which beside it would be a length.
 fn rank_of(heading: [Text]) -> (Int, Bool, Bool) {
-  odd_words = heading.count(word => not time_words.has(word) and not filler_words.has(word))
-  (odd_words, not heading.has("start"), not heading.has("time"))
+  (odd_words_in(heading), not heading.has("start"), not heading.has("time"))
+}
+
+fn odd_words_in(heading: [Text]) -> Int {
+  heading.count(word => not time_words.has(word) and not filler_words.has(word))
 }
 
 // The first few rows show what a column holds, even if one of them has a mistake. A column of

@@ -25,6 +25,15 @@ pub fn parse(cell: Str, style: DateStyle) -> Stamp? {
   Stamp { date, seconds, has_zone: not zone.is_empty() }
 }
 
+// Whether a cell is a date, alone or with a time.
+pub fn has_date(cell: Str) -> Bool {
+  // A whole export may be searched, and this rules out most of its cells quickly.
+  if cell.bytes.count(byte => byte is '-' | '/' | '.') < 2 { return false }
+  DateStyle.all.any(style => {
+    parse_date(cell, style) is not none or parse(cell, style)?.date is not none
+  })
+}
+
 // Reads a length such as 2:30, in minutes and seconds, or 00:02:30.
 pub fn parse_length(text: Str) -> Int? {
   [minutes, seconds] = try numbers(text.cut('.').0, ':') else return parse_clock(text)
