@@ -82,6 +82,7 @@ says that the list hasn't begun or has ended. A column that's partly within the 
   and `EndTime` is `End time`. With no capital between them, as in `orderdate`, they all have to be among the
   usual ones that `reading/heading.stet` lists.
 - A column headed Day, Order day or Ordered on counts as Date if it holds any dates, unless there's a plain Date too.
+  Beside a column of times, a date may have midnight after it, or that same time.
 - **If no order has a date but a column holds some, a caution names it.** There's none for a heading about shipping,
   delivery, dispatch, a due date, a birth, an end or a wait. Only dates in figures are known, such as 2027-01-08
   or 8/1/27, so "8 Jan" or "Friday" under Day is ignored in silence.

@@ -61,12 +61,11 @@ demonstrations at 20.0, countdowns at 2.5, and "Demonstrations moved viewers mos
   column says otherwise, and this is the length of something else.
 - Seen: the countdown gets 15 seconds and is rated 40.0, above the demonstration, with no caution.
 
-**6. Two ordinary ways of giving dates are refused.**
-- Input: orders headed `Date, Time, Product`, with lines such as `2027-01-08 00:00:00, 8:30:00, Mop`. Or a
-  running order headed `Start date, Start time, End date, End time, Product, Kind`, with lines such as
+**6. An ordinary way of giving dates is refused.**
+- Input: a running order headed `Start date, Start time, End date, End time, Product, Kind`, with lines such as
   `8/1/27, 9:00, 8/1/27, 9:04, Mop, demo`.
 - Right: a chart. README.md allows dates, and columns in any order.
-- Seen: every line is refused, with "“2027-01-08 00:00:00 8:30:00” isn't a time" or "“8/1/27” isn't a time".
+- Seen: every line is refused, with "“8/1/27” isn't a time".
 
 ### For the owner to decide
 

@@ -118,3 +118,10 @@ test "a Day doesn't take the place of a real Date" {
   reading = paste.parse(late_show, "Day,Date,Time\n8/1/27,9/1/27,0:05")
   expect reading.day?.orders == paste.parse(late_show, "9/1/27 0:05").day?.orders
 }
+
+test "a date may have midnight or the order's own time after it, but no other" {
+  (heading, padding) = (each("Date", "OrderDate", "Ordered on"), each(" 00:00:00", "T09:05:00"))
+  text = "{heading},Time,Product\n2027-01-07{padding},9:05,Quilt\n2027-01-08{padding},9:05,Mop"
+  expect paste.parse(dated_show, text) == paste.parse(dated_show, text.replace(padding, ""))
+  expect paste.parse(dated_show, "{heading},Time,Product\n2027-01-08 9:05,2:30,Mop").day is none
+}

@@ -192,7 +192,15 @@ fn Sheet.first_stamp(self, column: Size?) -> Stamp? {
 }
 
 pub fn Row.when(self, columns: TimeColumns) -> Text {
-  "{@cell(columns.date)} {@cell(columns.time)}".trim()
+  time = @cell(columns.time)
+  "{without_spare_time(@cell(columns.date), time)} {time}".trim()
+}
+
+// An export may write midnight after each date, or the row's time once more.
+fn without_spare_time(date: Str, time: Str) -> Str {
+  start = stamp.clock_start(date) else return date
+  own = any_stamp(date) else return date
+  if own.seconds == 0 or own.seconds == any_stamp(time)?.seconds { date[..start] } else { date }
 }
 
 // Reads a time from this row, or fails with a Problem that names its line.

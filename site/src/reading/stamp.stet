@@ -11,8 +11,7 @@ const clock_characters = ascii_set("0123456789:.")
 
 pub fn parse(cell: Str, style: DateStyle) -> Stamp? {
   text = cell.trim().lower_ascii()
-  var start = try text.find(':')
-  while start > 0 and text[start - 1].is_digit() { start -= 1 }
+  start = try clock_start(text)
   end = text.bytes.skip(start, clock_characters)
 
   before = text[..start].trim()
@@ -23,6 +22,13 @@ pub fn parse(cell: Str, style: DateStyle) -> Stamp? {
   // Without a date, what looks like an offset is more likely a range, as in 14:00-14:05.
   if not zone.is_empty() and (date is none or not is_zone(zone)) { return none }
   Stamp { date, seconds, has_zone: not zone.is_empty() }
+}
+
+// Where the hours begin, after any date.
+pub fn clock_start(text: Str) -> Size? {
+  var start = try text.find(':')
+  while start > 0 and text[start - 1].is_digit() { start -= 1 }
+  start
 }
 
 // Whether a cell is a date, alone or with a time.
