@@ -135,8 +135,10 @@ says that the list hasn't begun or has ended. A column that's partly within the 
 - **A pitch with under 10 seconds counted isn't rated.** Its figures give the first reason that fits:
   it was that short, a sellout alone left that little, or the list begins too late or ends too soon.
   Of those two, it names the end that took more, and "ends too soon" on a tie.
-- **A ± is a rough margin for luck,** which is wider where orders are few or could be a neighbor's. A
-  winner is named only if its lead over every other way of selling is wider than that. These are
+- **A ± is a rough margin for luck,** which is wider where orders are few or could be a neighbor's.
+  However doubtful they are, it stops at the luck of those orders and of all that their product got while
+  the pitch's callers were due. It errs on the wide side, most of all for a long pitch that sold next to nothing.
+  A winner is named only if its lead over every other way of selling is wider than that. These are
   estimates from timing alone, and have been checked against simulated callers but no real ones.
 - **Moments that are shorter than the lag blur together,** and a weak one then gains from its neighbors.
   In the simulations, talk gets 5 to 12% too many orders, and 31 to 58% if moments last under 5 minutes.
@@ -177,8 +179,7 @@ These are proved of the steps before and after the orders are credited.
 10. **A kind's orders and airtime are the sums of its own pitches'** (`rules/comparison.stet`), and each
     pitch that's in view is in the comparison once.
 11. **No zoom or drag can take the chart outside the day** (`chart/viewport.stet`).
-12. **Every rate has a ±,** even a rate of zero (`rules/report.stet`). Its size is only tested, and for a
-    pitch with very few orders it can be far too wide (see REVIEWS.md).
+12. **Every rate has a ±,** even a rate of zero (`rules/report.stet`). Its size is only tested.
 13. **No caller is timed from a reveal that the list doesn't cover** (`rules/reveals.stet`). Such a reveal
     is never called isolated, and if the list covers none, no lag is measured. The fit still uses it, like
     any other pitch. The other conditions for being isolated are only tested, and so are telling a rush
@@ -216,7 +217,8 @@ The rest is only tested:
 
   In the second row, a single such moment's ± also covers the truth 18 times in 20, and two in three
   prompted orders go to the very pitch that prompted them. The ± does as well for moments with no
-  orders, or one or two.
+  orders, or one or two. On generated shows with weak testimonials among strong pitches, replayed 60 times,
+  a testimonial's ± and its kind's cover the truth as often, and are never over five times the worst error.
 - **That the list's ends don't skew the credit.** On generated days, a steady pitch keeps its rate to
   within 5% when the list is cut at either end, with a minute or more of its orders left. At a given lag,
   nothing that airs after the last order, or whose callers were through before the first, moves an order

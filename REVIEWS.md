@@ -21,19 +21,6 @@ demonstrations at 20.0, countdowns at 2.5, and "Demonstrations moved viewers mos
 
 ### Bugs, worst first
 
-**1. One order can give a pitch a ± of thousands, and hide a clear winner.**
-- Input: `9:00, Mop, demo` / `9:06, Mop, testimonial` / `9:10, Mop, countdown` / `9:15, end`. All orders are
-  for Mop: one at 8:30:00, 24 every 15 seconds from 9:02:00, 4 every minute from 9:08:00, 150 every 2 seconds
-  from 9:12:00, and one at 11:00:00.
-- Right: "Countdowns moved viewers most", as it says without the order at 9:11:00, when testimonials are
-  0.0 ±5.7. A ± is how far luck could have moved a rate, and all 180 orders would give the testimonial
-  only 45 a minute.
-- Seen: countdowns 30.0 ±6.1, testimonials **0.3 ±5136.1**, and "Countdowns and testimonials are too close
-  to call."
-- It isn't rare. Of 150 simulated days with weak testimonials, 14 had a moment whose ± came to over half
-  of the day's orders. On 4, testimonials with a single order were "too close to call" with the winner,
-  once at 0.1 ±339.7 against 155.0 ±7.2.
-
 **3. The orders' times are taken from a column about something else, and nothing says so.**
 - Input: the show and the orders, headed `Ordered at, Product, Dispatch time`, each dispatched 20 minutes
   after it was ordered.

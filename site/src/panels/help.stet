@@ -61,6 +61,7 @@ pub view Help() {
     </ol>
     <p class="muted">
       "These are estimates. A ± is roughly how far luck could have moved one, if the lag is right. "
+      "It's wider where orders are few or could be a neighbor's, and errs on the wide side. "
       "Moments that are shorter than the lag blur together, so a weak one gains from its neighbors. "
       "Products differ in appeal, so choose one above the chart for the fairest comparison."
     </p>

@@ -50,17 +50,21 @@ pub fn Score.shortfall(self) -> Shortfall? {
 }
 
 // Roughly how far luck alone could have moved the rate. It's wider when orders are few, and when
-// they could as well have come from a neighboring pitch. samples.tests checks the factors.
+// they could as well have come from a neighboring pitch. samples.tests and margins.tests check
+// the factors.
 pub fn Score.margin(self) -> F64? {
   // No rate is given as if it were certain.
   claim (result is none) == (@rate() is none)
 
-  rate = try @rate()
+  if @rate() is none { return none }
+  own_luck = 2.5 * F64(@orders).sqrt()
 
-  // A pitch that's worth 3 orders gets none one time in 20, and more can be lost in a crowd.
-  if @chances <= 0.0 { return (3.0 + 2.5 * F64(@crowd).sqrt()) / @minutes() }
+  // However doubtful its orders are, its neighbors can lend or take only about the luck of the
+  // crowd that they share. And a pitch that's worth 3 orders gets none one time in 20.
+  widest = own_luck + 2.5 * F64(@crowd).sqrt() + 3.0
+  if @chances <= 0.0 { return widest / @minutes() }
   certainty = @chances / F64(@orders)
-  2.5 * rate / (F64(@orders).sqrt() * certainty)
+  min(own_luck / certainty, widest) / @minutes()
 }
 
 pub type Report {

@@ -14,11 +14,14 @@ test "a rate is the credited orders over the minutes on air" {
   expect report.pooled([]).rate() is none
 }
 
-test "orders that are half as certain have twice the margin" {
+// Their own luck is 25 orders, and the crowd's is 50. With 3 more, that's 15.6 a minute.
+test "orders that are half as certain have twice the margin, up to the luck of their crowd" {
   aired = Airtime { counted: 5 * minute * everyone }
-  margins =
-    [100.0, 50.0, 0.0].map(chances => Score { orders: 100, airtime: aired, chances }.margin())
-  expect margins == [some(5.0), some(10.0), some(0.6)]
+  margins = [100.0, 50.0, 0.01, 0.0].map(chances => {
+    Score { orders: 100, airtime: aired, chances, crowd: 400 }.margin()
+  })
+
+  expect margins == [some(5.0), some(10.0), some(15.6), some(15.6)]
 }
 
 // The talk's callers are due from 11:30 to 21:00. A trickle of two a minute puts 19 orders there.
