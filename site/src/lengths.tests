@@ -1,6 +1,7 @@
 // Running orders whose heading says how their lengths are written.
 import ./reading/paste
-import ./the_show { figures, orders }
+import ./rules/clock { minute, time_text }
+import ./the_show { at, figures, orders }
 
 test "a length is read as its heading says" {
   (unit, demo, countdown) =
@@ -25,4 +26,43 @@ test "an hour's sellout doesn't end after a minute" {
   mops = orders("Time, Product", line => if line.product == "Mop" { "@time, Mop" } else { "" })
   expect figures(paste.parse(moments, mops))[..3]
     == ["82 = 80 + 2", "Demonstrations 20.0", "Countdowns unrated"]
+}
+
+table Heading | text: Str            | is_in_hours: Bool {
+  plain       | "Duration"           | false
+  minutes     | "Length (mm:ss)"     | false
+  full        | "Duration (h:mm:ss)" | false
+  hours       | "Duration (h:mm)"    | true
+  capitals    | "LENGTH HH:MM"       | true
+  joined      | "Duration(hh:mm)"    | true
+  square      | "Duration[h:mm]"     | true
+  elapsed     | "Duration ([h]:mm)"  | true
+}
+
+type Minutes = Int where 1 <= it <= 720
+type Length { minutes: Minutes, has_three_parts: Bool }
+
+fn Length.under(self, heading: Heading) -> Text {
+  in_hours = "{@minutes / 60}:{(@minutes % 60).zero_pad(2)}"
+  if @has_three_parts { return "{in_hours}:00" }
+  if heading.is_in_hours { in_hours } else { "{@minutes}:00" }
+}
+
+fn Length.end(self) -> Text { time_text(at(0) + @minutes * minute) }
+
+// The unit in the heading of the start says nothing about the lengths.
+test "however their lengths are written, a moment and a sellout end when an End would say" (
+  heading: Heading,
+  demo: Length,
+  sellout: Length,
+) {
+  by_length = """
+    Time (h:mm), Product, Kind, {heading.text}
+    9:00, Mop, demo, {demo.under(heading)}
+    9:00, Mop, sold out, {sellout.under(heading)}
+    """
+  by_end =
+    "Time, Product, Kind, End\n9:00, Mop, demo, {demo.end()}\n9:00, Mop, sold out, {sellout.end()}"
+  reading = paste.parse(by_length, "9:05")
+  expect reading.day is not none and reading == paste.parse(by_end, "9:05")
 }
