@@ -33,6 +33,9 @@ says that the list hasn't begun or has ended. A column that's partly within the 
 
 - A moment lasts until the next moment, `break` or `end`, unless an End or Duration column says
   otherwise. `sold out` and `back in stock` don't interrupt it.
+- A Duration in two parts is minutes and seconds, for moments and sellouts alike. But under a heading that says
+  h:mm or hh:mm, it's hours and minutes, up to 47:59. No other wording counts, such as "hours" or h:mm:ss.
+  One in three parts is always hours, minutes and seconds.
 - An unknown kind counts as talk, with a caution. But it's refused if it has the words "sold out",
   "sellout", "out of stock", "back in stock" or "restock", in any case or punctuation, or a form such as
   "restocking". Only whole words count, so "upsell outro" is talk. Notes aren't read for stock.
@@ -226,7 +229,7 @@ The rest is only tested:
 - **Reading the text.** Rules 6 and 7 take as given how it's split into rows, and what each cell's time,
   length, name or word means. Also only tested are which column is which, which date a time falls on, each
   pitch's and order's time and product, and that a valid day is accepted. Generated lists try dates, spare
-  columns, rival columns of products, run-together headings, quotes, spacing and the wording of kinds.
+  columns, rival columns of products, run-together headings, units of length, quotes, spacing and the wording of kinds.
 - **That variants change nothing but the caution.** Generated exports, in six layouts, are read with variants
   and with plain names, and give the same day. The caution's count and names are tested on examples.
 - **The lag's estimate and its curve.** The proofs know only that the curve rises from nobody to

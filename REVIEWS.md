@@ -110,16 +110,6 @@ All were seen on the built page, in Chromium. The code hasn't changed, so the si
 - Seen: the demonstration gets 60 minutes and is rated 1.3. "**Countdowns** moved viewers most", with no caution.
   `Ends` does the same.
 
-**4. A Duration that's headed as hours and minutes is read as minutes and seconds.**
-- Input: the orders, and `Time, Product, Kind, Duration (h:mm)` / `8:52, Mop, demo, 0:12` /
-  `9:04, Quilt, countdown, 0:10`.
-- Right: 92 = 90 + 2, with demonstrations at 6.7 and countdowns at 1.0, as with `0:12:00` and `0:10:00`, or else
-  a refusal. The heading gives the unit, and neither README.md nor the dialog says that it has to be another.
-- Seen: the moments last 12 and 10 seconds. It's 92 = 10 + 82, with countdowns at 60.0 and demonstrations at 0.0,
-  and no caution.
-- Under that heading, `9:04, Quilt, sold out, 1:00` ends after a minute. With no orders for Quilt, the show's
-  countdown is then rated 0.0 over 3 sold-out minutes, which SPEC.md rules out.
-
 **5. In a running order that's pasted from a spreadsheet, the lines that the page asks for are refused.**
 - Input: the orders, and the show's first two lines with tabs between their cells. The page says "Add a last line
   such as “21:00, end”", so type `9:08, end`.

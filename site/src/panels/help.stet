@@ -88,6 +88,10 @@ pub view Help() {
       "names it, unless it's about something else, as Delivery date is."
     </p>
     <p class="muted">
+      "In the running order, a Duration such as 1:30 is minutes and seconds, unless its heading says "
+      "h:mm or hh:mm. Then it's hours and minutes, for moments and sellouts alike."
+    </p>
+    <p class="muted">
       "An order for a color or size, such as “Mop - Blue” or “Quilt (King)”, counts as an order for "
       "its product, unless that whole name is on air itself. It takes the product's name, a space, "
       "and then a hyphen and a space or an opening round bracket, so “Quilt cover” and “Quilt-King” "

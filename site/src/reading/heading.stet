@@ -1,4 +1,4 @@
-// Splits a column's heading into words, even where they're run together.
+// Reads a column's heading as words, even where they're run together.
 
 // Only these can be told apart without a capital between them, or "update" would be a date.
 const known_words: List<Text> = [
@@ -11,10 +11,18 @@ const known_words: List<Text> = [
 
 // The words are in lower case.
 pub fn words_of(heading: Str) -> List<Text> {
-  spaced = heading.replace("_", " ").replace("-", " ").replace("/", " ").replace("(", " (")
-  spaced.words().list().flat_map(run => {
+  spaced = heading.replace("_", " ").replace("-", " ").replace("/", " ")
+  spaced.replace("(", " (").replace("[", " [").words().list().flat_map(run => {
     as_known_words(run)
       else cut_at_capitals(run).flat_map(part => as_known_words(part) else [part.lower_ascii()])
+  })
+}
+
+// Whether one of these words is h:mm or hh:mm, in any brackets. A longer h:mm:ss isn't.
+pub fn says_hours_and_minutes(words: [Text]) -> Bool {
+  words.any(word => {
+    unit = word.bytes.filter(byte => byte is 'a'..='z' | ':')
+    unit == "h:mm".bytes or unit == "hh:mm".bytes
   })
 }
 

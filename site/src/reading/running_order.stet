@@ -5,6 +5,7 @@ import ../rules/clock { Span, Time, full_day, hour }
 import ../rules/day { Kind, Pitch, Sellout, are_apart, run_in_turn }
 import ./catalog { Catalog }
 import ./cue { Cue }
+import ./heading
 import ./sheet { Problem, Row, Sheet, quoted }
 import ./stamp { DateStyle, Stamp }
 import ./stock { Notice }
@@ -155,9 +156,12 @@ fn parse_length(rows: Sheet, row: Row, start: Stamp, style: DateStyle) -> Int? {
   end = row.cell(rows.column(["end", "until"]))
   if not end.is_empty() { return length_until(row, start, row.stamp(end, style)) }
 
-  length = row.cell(rows.column(["duration", "length"]))
+  column = try rows.column(["duration", "length"])
+  length = row.cell(column)
   if length.is_empty() { return none }
-  stamp.parse_length(length)
+  is_in_hours = heading.says_hours_and_minutes(rows.headings[column])
+  seconds = if is_in_hours { stamp.parse_clock(length) } else { stamp.parse_length(length) }
+  seconds
     else fail Problem { line: row.line, message: "{quoted(length)} isn't a length, such as 2:30." }
 }
 

@@ -47,8 +47,9 @@ pub fn parse_length(text: Str) -> Int? {
   minutes * minute + seconds
 }
 
-// A fraction of a second is dropped, and so are a timecode's frames.
-fn parse_clock(text: Str) -> Int? {
+// Reads hours, minutes and any seconds. A fraction of a second is dropped, and so are a timecode's
+// frames.
+pub fn parse_clock(text: Str) -> Int? {
   parts = try numbers(text.cut('.').0, ':')
   if not (2 <= parts.size <= 4) { return none }
   (hours, minutes, seconds) = (parts[0], parts[1], parts.get(2) else 0)
