@@ -29,8 +29,9 @@ fn headed(rows: Sheet, on_air: Catalog) -> Size? {
 
   // Blanks would all go to a show's only product, even where another column names something else.
   if not products.is_empty() and on_air.names.size > 1 { return products[0] }
-  (rows.headed_just("item") + rows.headed_just("sku"))
-    .first_where(column => names_any(rows, column, on_air))
+  (rows.headed_just("item") + rows.headed_just("sku")).first_where(
+    column => names_any(rows, column, on_air)
+  )
 }
 
 fn names_any(rows: Sheet, column: Size, on_air: Catalog) -> Bool {
@@ -84,8 +85,7 @@ fn candidate_in(rows: Sheet, column: Size, on_air: Catalog) -> Candidate? {
 // With no header, it's the most varied of those that name a product on air, since another may only
 // name the show.
 fn most_varied(rows: Sheet, on_air: Catalog) -> Size? {
-  rows
-    .columns()
+  rows.columns()
     .filter(column => names_any(rows, column, on_air))
     .max_by(column => variety_of(rows.values_in(column), on_air))
 }

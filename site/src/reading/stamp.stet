@@ -34,7 +34,10 @@ pub fn clock_start(text: Str) -> Size? {
 // Whether a cell is a date, alone or with a time.
 pub fn has_date(cell: Str) -> Bool {
   // A whole export may be searched, and this rules out most of its cells quickly.
-  if cell.bytes.count(byte => byte is '-' | '/' | '.') < 2 { return false }
+  if cell.bytes.count(byte => byte is '-' | '/' | '.') < 2 or not cell[0].is_digit() {
+    return false
+  }
+
   DateStyle.all.any(style => {
     parse_date(cell, style) is not none or parse(cell, style)?.date is not none
   })
