@@ -1,5 +1,7 @@
 # Reviews
 
+What has been fixed since is taken out, and the other bugs keep their numbers.
+
 ## 2027-01-08, at 50f55a5
 
 Six bugs were found, and none of them breaks a claim. All were seen on the built page, in Chromium.
@@ -30,6 +32,7 @@ demonstrations at 20.0, countdowns at 2.5, and "Demonstrations moved viewers mos
 - With `Created at, Product, Air time` or `Air time, Order time, Product`, where Air time is when that product
   was pitched, it's also 92 = 0 + 92. The only caution says that the last order is at 09:04, and asks for
   a longer export.
+- Run-together headings count as these do, so `OrderedAt, Product, DispatchTime` is misread too.
 
 **4. If nights are quieter than days, a whole day's export measures a lag from no rush, and credits the trickle.**
 - Input: `14:00, Mop, price reveal` / `14:01, break` / `15:00, Mop, demo` / `15:05, end`. There's an order for
@@ -37,8 +40,8 @@ demonstrations at 20.0, countdowns at 2.5, and "Demonstrations moved viewers mos
 - Right: no measured lag, and next to no credit, since neither pitch changed the pace of orders at all.
   README.md says that it takes a clear rush, and warns only of days with little quiet time. Without the two
   night orders, the lag is guessed and 1 order is credited.
-- Seen: "Half of the orders prompted by 1 isolated price reveal came within 7m", which is then taken as
-  known. 129 orders are credited, the reveal is rated 62.0 ±43.7 and the demonstration 13.4 ±9.0, and there's
+- Seen: "Half of the orders prompted by 1 isolated price reveal came within 7m", and 129
+  orders are credited. The reveal is rated 62.0 and the demonstration 13.4, and there's
   no caution. An order every 10 minutes through the night gives much the same.
 
 **5. Any heading with the word "length" sets how long a moment lasts.**
@@ -46,7 +49,8 @@ demonstrations at 20.0, countdowns at 2.5, and "Demonstrations moved viewers mos
   `9:04, Quilt, countdown, 0:15` / `9:08, end,,`.
 - Right: the figures above. README.md says that a moment lasts until the next unless an End or Duration
   column says otherwise, and this is the length of something else.
-- Seen: the countdown gets 15 seconds and is rated 40.0, above the demonstration, with no caution.
+- Seen: the countdown gets 15 seconds and is rated 40.0, above the demonstration, with no caution. `BreakLength`
+  does the same.
 
 **6. An ordinary way of giving dates is refused.**
 - Input: a running order headed `Start date, Start time, End date, End time, Product, Kind`, with lines such as
@@ -79,7 +83,7 @@ README.md or a caution names each of these, or its rules allow it, but each coul
 ## 2027-01-08, at ba13e64
 
 This review looked where the one above didn't. Seven more bugs were found, and none of them breaks a claim.
-All were seen on the built page, in Chromium. The code hasn't changed, so the six above still stand.
+All were seen on the built page, in Chromium.
 
 **What was tried**
 - About 70 hand-made days: headings that go unnoticed, lengths, title lines, quotes and commas in notes, lines
