@@ -67,7 +67,7 @@ says that the list hasn't begun or has ended. A column that's partly within the 
      it's taken for a note. Heading the right column Product mends the list.
   4. One whose heading has the word Product, Item or SKU, in that order, unless it's blank.
 - **Those steps can be misled.** A column such as "Product on air" is used, with only the caution, if the true
-  one has codes, or names products on air on under a tenth as many lines. Heading that one Product settles it.
+  one has codes, or names products on air on under a tenth as many lines. Heading the true one Product settles it.
 - With no header, the products are in the second column. If that's blank throughout, they're in the most varied
   of those that name a product on air, with a caution, and a product's variants count as that one product.
 - **An order for a variant counts as an order for its product,** everywhere, under the running order's name
@@ -203,10 +203,11 @@ These are proved of the steps before and after the orders are credited.
 15. **An order is evidence for the fit just when its product is on air that day and isn't sold out,** and a
     product's time is evidence just when it's within the list and has stock (`rules/evidence.stet`). That the
     fit is given only this evidence, and what it makes of it, are only tested.
-16. **Every day's lag has a range that holds it** (`rules/timing.stet`), **and no winner is named that isn't
-    first at both ends** (`rules/headline.stet`). This check changes no other headline. That the page skips it
-    only for a lag that you set is only tested, as is the width of a measured range. So is picking the winner to
-    begin with: that it has the highest rate at the lag in use, and that its lead isn't "too close to call".
+16. **Every day's estimated lag lies within its range** (`rules/timing.stet`), **and no winner is named that isn't
+    first at both ends** (`rules/headline.stet`). This check changes no other headline. These are only tested:
+    that the page skips it just for a lag that you set, that a measured range is wide enough to hold the true lag,
+    and that the ends keep the measured curve. So is picking the winner to begin with: that it has the highest
+    rate at the lag in use, and that its lead isn't "too close to call".
 17. **A name that's on air always stands for its own product** (`reading/catalog.stet`). Any other is a
     variant just when it's written as one, and then of the longest name that fits. Which capitals and spaces
     are ignored is only tested. So is that the order is then charted under that product.

@@ -10,7 +10,8 @@ const from_column_2: List<Text> = [
   "Each order's product is taken from column 2, so check that it's there.",
 ]
 
-const clash = "Columns 2 and 3 give different products. Head the right one Product."
+const clash = "Columns 2 and 3 give different products. "
+  + "Head the right one Product: the one that says what was ordered."
 
 fn on_air(line: Line) -> Text {
   if line.time < at(4) { "Mop" } else { "Quilt" }

@@ -54,7 +54,8 @@ fn on_most_lines(rows: Sheet, on_air: Catalog) -> Size? {
       (left, right) = (min(best.column, rival.column) + 1, max(best.column, rival.column) + 1)
       fail Problem {
         line: row.line,
-        message: "Columns {left} and {right} give different products. Head the right one Product.",
+        message: "Columns {left} and {right} give different products. "
+          + "Head the right one Product: the one that says what was ordered.",
       }
     }
   }
