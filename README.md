@@ -11,15 +11,6 @@ been tried only in Chromium.
     stet prove          # proves the claims
     stet test           # runs the tests, which need Node 22.15 or later, and Chromium
 
-## Questions for the owner
-
-Each is about the orders' column of products, and is settled for now as "Using it" says.
-
-- Do two columns "give different products" if one says Mop and the other says Lamp, which is never on air? They're
-  taken to, or Lamp's order could go to Mop's pitch. So a stray "Web" in a full column also gets a list refused.
-- Is a Product column "always used" if it's blank throughout? Not for a show of one product, for the same reason.
-- Should a list with no header get the same search? It still takes the second column, or else the most varied.
-
 ## Using it
 
 It opens on a made-up sample day. Hover over the chart, or use the slider under it, to trace any
