@@ -1,5 +1,5 @@
 import test_tabs { css, open_tab }
-import ./driving { open_day, open_small_day, totals }
+import ./testing/page_steps { open_day, open_small_day, totals }
 import ./rules/clock { time_text }
 
 with test_tabs

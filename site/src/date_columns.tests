@@ -1,9 +1,9 @@
 // Lists whose dates are under some other heading than Date.
 import test_tabs { css }
-import ./driving { open_day, totals }
+import ./testing/page_steps { open_day, totals }
 import ./reading/paste
 import ./rules/clock { time_text }
-import ./the_show { at, figures, orders, usual_figures }
+import ./testing/mop_and_quilt { at, figures, orders, usual_figures }
 
 const dated_show = """
   Date, Time, Product, Kind

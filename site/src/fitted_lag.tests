@@ -1,12 +1,14 @@
 // Days whose reveals can't measure the lag.
 import test_tabs { BrowserTab, css }
-import ./driving { downloaded, open_day, rush, totals }
+import ./testing/page_steps { downloaded, open_day, rush, totals }
 import ./rules/clock { minute }
-import ./the_hour { Line, quick_callers, slow_callers, trickle }
+import ./testing/crowded_hour { Line, quick_callers, slow_callers, trickle }
 
 with test_tabs
 
-fn open_hour(lines: [Line]) -> BrowserTab { open_day(the_hour.moments(), the_hour.orders(lines)) }
+fn open_hour(lines: [Line]) -> BrowserTab {
+  open_day(crowded_hour.moments(), crowded_hour.orders(lines))
+}
 
 fn headline(tab: BrowserTab) -> List<Text> { tab.texts(css("#verdict, .ends")) }
 
@@ -158,7 +160,7 @@ test "the ends are judged by the moments in view, and by the product that's chos
 
 test "a fitted lag's winner is judged at the ends of its own range" {
   set_time_limit(120s)
-  tab = open_hour(the_hour.callers(5, 3, 5 * minute))
+  tab = open_hour(crowded_hour.callers(5, 3, 5 * minute))
   expect evidence(tab)[1].ends_with("its range is 3m 48s to 6m 16s.")
   expect headline(tab) == [
     "The winner depends on the lag.",

@@ -1,7 +1,7 @@
 // Running orders whose heading says how their lengths are written.
 import ./reading/paste
 import ./rules/clock { minute, time_text }
-import ./the_show { at, figures, orders }
+import ./testing/mop_and_quilt { at, figures, orders }
 
 test "a length is read as its heading says" {
   (unit, demo, countdown) =

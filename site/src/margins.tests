@@ -1,8 +1,8 @@
 // A weak pitch among strong ones, whose few orders could as well be its neighbors'.
 import random
 import test_tabs { css }
-import ./callers { Slot }
-import ./driving { open_day, rush, totals }
+import ./testing/simulated_callers { Slot }
+import ./testing/page_steps { open_day, rush, totals }
 import ./rules/clock { minute }
 import ./rules/lag { Lag }
 import ./rules/report { Report }
@@ -46,7 +46,7 @@ type Finding { error: F64, margin: F64 }
 fn replay(slots: [Slot], positions: [Size]) -> List<Finding> {
   var rng = random.new(1), findings = List<Finding>()
   for _ in 0..60 {
-    played = callers.play(edit rng, slots, trickle: 20)
+    played = simulated_callers.play(edit rng, slots, trickle: 20)
     score = Report(played.day, Lag(180)).pooled(positions)
     error = F64(score.orders - positions.sum(position => played.truths[position])).abs()
     margin = score.margin() else panic("the list covers the show")

@@ -1,8 +1,8 @@
 // Days whose lag is measured from one isolated reveal.
 import random
 import test_tabs { BrowserTab, css, open_tab }
-import ./callers { Slot }
-import ./driving { open_day, rush }
+import ./testing/simulated_callers { Slot }
+import ./testing/page_steps { open_day, rush }
 import ./rules/clock { minute }
 import ./rules/comparison
 import ./rules/day { Day, Kind }
@@ -25,7 +25,7 @@ fn measured_days(countdown_rate: F64, reveal_orders: F64, trickle: Int = 0) -> L
     }
 
     slots.push(Slot { product: 5, kind: :price_reveal, minutes: 1, rate: reveal_orders })
-    day = callers.play(edit rng, slots, trickle: trickle).day
+    day = simulated_callers.play(edit rng, slots, trickle: trickle).day
     if reveals.estimate(day).is_measured { days.push(day) }
   }
 

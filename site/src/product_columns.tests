@@ -1,10 +1,10 @@
 // Exports in which more than one column could be taken for the product.
 import test_tabs { css }
-import ./driving { open_day, totals }
+import ./testing/page_steps { open_day, totals }
 import ./reading/paste
 import ./reading/sheet { Problem }
-import ./the_hour { Line }
-import ./the_show { at, figures, orders, show, usual_figures }
+import ./testing/crowded_hour { Line }
+import ./testing/mop_and_quilt { at, figures, orders, show, usual_figures }
 
 const from_column_2: List<Text> = [
   "Each order's product is taken from column 2, so check that it's there.",

@@ -1,6 +1,6 @@
 // Days whose orders name a color or a size.
 import test_tabs { BrowserTab, css }
-import ./driving { Row, downloaded, open_day, row_of, rush, totals }
+import ./testing/page_steps { Row, downloaded, open_day, row_of, rush, totals }
 import ./rules/clock { minute }
 
 with test_tabs

@@ -1,4 +1,4 @@
-import ../rules/fixtures { day_of, kettle, orders_of, pitch_of, quilt }
+import ../testing/fixtures { day_of, kettle, orders_of, pitch_of, quilt }
 import ../rules/lag { Lag }
 
 fn small_report() -> Report {

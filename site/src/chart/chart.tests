@@ -1,5 +1,7 @@
 import test_tabs { BrowserTab, css }
-import ../driving { chart_x, open_at_3m, open_partly_listed_day, open_small_day, rush, shown_times }
+import ../testing/page_steps {
+  chart_x, open_at_3m, open_partly_listed_day, open_small_day, rush, shown_times,
+}
 
 with test_tabs
 

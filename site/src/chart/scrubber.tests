@@ -1,5 +1,5 @@
 import test_tabs { css }
-import ../driving { chart_x, open_day, open_partly_listed_day, open_small_day, rush }
+import ../testing/page_steps { chart_x, open_day, open_partly_listed_day, open_small_day, rush }
 
 with test_tabs
 

@@ -1,5 +1,5 @@
 import test_tabs { BrowserTab, css }
-import ../driving { chart_x, open_at_3m, open_small_day, rush }
+import ../testing/page_steps { chart_x, open_at_3m, open_small_day, rush }
 
 with test_tabs
 

@@ -1,5 +1,5 @@
 import test_tabs { css }
-import ../driving { open_small_day, shown_times }
+import ../testing/page_steps { open_small_day, shown_times }
 
 with test_tabs
 

@@ -1,5 +1,5 @@
 import test_tabs { BrowserTab, css }
-import ../driving { open_day, open_small_day, rush, totals }
+import ../testing/page_steps { open_day, open_small_day, rush, totals }
 
 with test_tabs
 

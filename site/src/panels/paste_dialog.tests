@@ -1,6 +1,8 @@
 import json
 import test_tabs { BrowserTab, css, open_blank_tab, open_tab, role }
-import ../driving { fill_in, open_day, open_small_day, small_moments, small_orders, totals }
+import ../testing/page_steps {
+  fill_in, open_day, open_small_day, small_moments, small_orders, totals,
+}
 
 with test_tabs
 

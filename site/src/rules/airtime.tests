@@ -1,5 +1,5 @@
 import ./day { Order, Sellout }
-import ./fixtures {
+import ../testing/fixtures {
   closing_order, day_of, kettle, minutes, opening_order, pitch_of, quilt, sellout_of,
 }
 

@@ -1,5 +1,5 @@
 import ./airtime
-import ./fixtures {
+import ../testing/fixtures {
   closing_order, day_of, kettle, opening_order, orders_of, pitch_of, quilt, sellout_of,
 }
 

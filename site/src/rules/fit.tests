@@ -1,4 +1,4 @@
-import ../the_hour { Line, day_with, quick_callers, slow_callers, trickle }
+import ../testing/crowded_hour { Line, day_with, quick_callers, slow_callers, trickle }
 import ./clock { hour, minute }
 
 fn Fit.is_near(self, true_lag: Int) -> Bool {
@@ -64,5 +64,5 @@ test "the search finds the lag and the range that trying every second would" {
 
 test "the shortest and the longest lags can be fitted" {
   true_lag = each(15, 900)
-  expect of_day(day_with(the_hour.callers(5, 3, true_lag))).is_near(true_lag)
+  expect of_day(day_with(crowded_hour.callers(5, 3, true_lag))).is_near(true_lag)
 }

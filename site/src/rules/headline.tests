@@ -1,5 +1,7 @@
 import ./airtime { Airtime }
-import ./fixtures { closing_order, day_of, kettle, opening_order, orders_of, pitch_of, quilt }
+import ../testing/fixtures {
+  closing_order, day_of, kettle, opening_order, orders_of, pitch_of, quilt,
+}
 
 fn standing_of(kind: Kind, orders: Int, seconds: Int) -> Standing {
   score = Score { orders, airtime: Airtime { counted: seconds * everyone } }

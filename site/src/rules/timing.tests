@@ -1,5 +1,5 @@
-import ../the_hour { day_with, quick_callers, trickle }
-import ./fixtures {
+import ../testing/crowded_hour { day_with, quick_callers, trickle }
+import ../testing/fixtures {
   closing_order, day_of, kettle, opening_order, orders_of, pitch_of, quilt, sellout_of,
 }
 

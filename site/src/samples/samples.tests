@@ -4,7 +4,7 @@ import ../rules/fit { Fit }
 import ../rules/report { Report, Score }
 import ../rules/reveals
 import ../rules/timing { Timing }
-import ../the_hour
+import ../testing/crowded_hour
 
 fn day_of(sample: Sample) -> Day { sample.reading().day else panic("a sample is valid") }
 
@@ -193,7 +193,7 @@ test "moments that are shorter than the lag blur together, but only so far" {
 
 // Each product gets 20 minutes, with its reveal inside its own show.
 fn shows_for(products: Size) -> Text {
-  the_hour.moments_for(List.filled_by(products, i => "Product {i}"))
+  crowded_hour.moments_for(List.filled_by(products, i => "Product {i}"))
 }
 
 // How many fits were within a quarter of the true lag, and how many of their ranges held it.

@@ -1,12 +1,12 @@
 // Two pitches and 92 orders, for tests of how a list's columns are read. The mop's orders all come
 // while the quilt is on air, so a wrong column changes the winner.
-import ./reading/paste { Reading }
-import ./rules/clock { hour, minute, time_text }
-import ./rules/comparison
-import ./rules/headline
-import ./rules/report { Report }
-import ./rules/timing { Timing }
-import ./the_hour { Line }
+import ../reading/paste { Reading }
+import ../rules/clock { hour, minute, time_text }
+import ../rules/comparison
+import ../rules/headline
+import ../rules/report { Report }
+import ../rules/timing { Timing }
+import ./crowded_hour { Line }
 
 pub const show = "9:00, Mop, demo\n9:04, Quilt, countdown\n9:08, end"
 

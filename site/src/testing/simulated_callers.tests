@@ -1,7 +1,7 @@
 // Simulated days whose callers follow the page's usual curve, with a lag of 3 minutes.
 import random { Rng }
-import ./rules/clock { Span, hour, minute }
-import ./rules/day { Day, Kind, Order, Pitch, Product }
+import ../rules/clock { Span, hour, minute }
+import ../rules/day { Day, Kind, Order, Pitch, Product }
 
 // One moment, and the orders that each of its minutes prompts on average.
 pub data Slot { product: Product, kind: Kind, minutes: Int, rate: F64 }

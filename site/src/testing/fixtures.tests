@@ -1,6 +1,6 @@
 // Small days for tests, with their times in minutes.
-import ./clock { Span, minute }
-import ./day { Day, Kind, Order, Pitch, Product, Sellout }
+import ../rules/clock { Span, minute }
+import ../rules/day { Day, Kind, Order, Pitch, Product, Sellout }
 
 pub const kettle = 0
 pub const quilt = 1

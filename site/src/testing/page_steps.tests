@@ -13,7 +13,7 @@
 // Quilt orders at 09:00 and 09:21 come before its first pitch, and so are background. So is one at
 // 09:59. The first and the last make the list cover all of those pitches' callers.
 import test_tabs { BrowserTab, css, open_tab }
-import ./rules/clock { hour, minute, time_text }
+import ../rules/clock { hour, minute, time_text }
 
 pub const small_moments = """
   9:00, Kettle, price reveal, Teaser

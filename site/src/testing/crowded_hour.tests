@@ -1,8 +1,8 @@
 // Shows in which every price is revealed among its product's other pitches, so none is isolated.
 // Each product has 20 minutes, and the first is on at nine. "The hour" is Mop, Quilt and Ring.
-import ./reading/paste
-import ./rules/clock { hour, minute, time_text }
-import ./rules/day { Day, Kind }
+import ../reading/paste
+import ../rules/clock { hour, minute, time_text }
+import ../rules/day { Day, Kind }
 
 const products: List<Text> = ["Mop", "Quilt", "Ring"]
 
