@@ -1,6 +1,7 @@
 import test_tabs { css, open_tab }
-import ./testing/page_steps { open_day, open_small_day, totals }
 import ./rules/clock { time_text }
+import ./testing/page_steps { open_day, totals }
+import ./testing/small_day { open_small_day }
 
 with test_tabs
 

@@ -1,16 +1,11 @@
 // Lists whose dates are under some other heading than Date.
 import test_tabs { css }
-import ./testing/page_steps { open_day, totals }
 import ./reading/paste
 import ./rules/clock { time_text }
-import ./testing/mop_and_quilt { at, figures, orders, usual_figures }
-
-const dated_show = """
-  Date, Time, Product, Kind
-  2027-01-08, 9:00, Mop, demo
-  2027-01-08, 9:04, Quilt, countdown
-  2027-01-08, 9:08, end
-  """
+import ./testing/lists { at }
+import ./testing/mop_and_quilt { dated_show, orders, usual_figures }
+import ./testing/outcome { figures }
+import ./testing/page_steps { open_day, totals }
 
 // Above the day's orders are 200 for the quilt, from the day before.
 fn two_days(heading: Str) -> Text {

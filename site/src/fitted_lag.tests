@@ -1,18 +1,16 @@
 // Days whose reveals can't measure the lag.
 import test_tabs { BrowserTab, css }
-import ./testing/page_steps { downloaded, open_day, rush, totals }
 import ./rules/clock { minute }
-import ./testing/crowded_hour { Line, quick_callers, slow_callers, trickle }
+import ./testing/crowded_hour { quick_callers, slow_callers, trickle }
+import ./testing/lists { Line, rush }
+import ./testing/mop_and_quilt { countdown_orders }
+import ./testing/page_steps { downloaded, headline_of, lag_evidence, open_day, totals }
 
 with test_tabs
 
 fn open_hour(lines: [Line]) -> BrowserTab {
   open_day(crowded_hour.moments(), crowded_hour.orders(lines))
 }
-
-fn headline(tab: BrowserTab) -> List<Text> { tab.texts(css("#verdict, .ends")) }
-
-fn evidence(tab: BrowserTab) -> List<Text> { tab.texts(css(".lag hgroup p")) }
 
 // Ninety orders come from 9:05, a minute into the countdown.
 fn open_one_rush() -> BrowserTab {
@@ -26,24 +24,24 @@ test "quick callers get a fitted lag, and their countdowns win" {
   set_time_limit(120s)
   tab = open_hour(quick_callers())
   expect totals(tab)[0] == "776" and totals(tab)[3] == "56s" and tab.is_visible("usual lag, fitted")
-  expect headline(tab) == ["Countdowns moved viewers most."]
-  expect evidence(tab) == [
+  expect headline_of(tab) == ["Countdowns moved viewers most."]
+  expect lag_evidence(tab) == [
     "No price reveal is isolated, so the reveals couldn't measure it.",
     "A lag of 56s best explains the day's orders, and its range is 41s to 1m 13s.",
   ]
   tab.click("Which reveals were used?")
   expect tab.count(css(".lag li")) == 3
   tab.type("Usual lag", "180")
-  expect headline(tab) == ["Demonstrations moved viewers most."]
+  expect headline_of(tab) == ["Demonstrations moved viewers most."]
 }
 
 test "slow callers get a fitted lag, and their countdowns don't win" {
   set_time_limit(120s)
   tab = open_hour(slow_callers())
   expect totals(tab)[3] == "4m 25s" and tab.is_visible("usual lag, fitted")
-  expect headline(tab) != ["Countdowns moved viewers most."]
+  expect headline_of(tab) != ["Countdowns moved viewers most."]
   tab.type("Usual lag", "180")
-  expect headline(tab) == ["Countdowns moved viewers most."]
+  expect headline_of(tab) == ["Countdowns moved viewers most."]
 }
 
 // The picture is 300 wide, from 15 seconds to 60 times that.
@@ -102,7 +100,7 @@ test "an even trickle gets the guess, as any lag would do" {
   tab = open_hour(trickle())
   expect tab.count(css(".lag svg")) == 0
   expect totals(tab)[3] == "3m" and tab.is_visible("usual lag, guessed")
-  expect evidence(tab) == [
+  expect lag_evidence(tab) == [
     "No price reveal is isolated, so the estimate is only a guess of 3m.",
     "The reveals couldn't measure it, and the orders fit quick and slow callers alike. "
       + "Its range is 1m to 7m.",
@@ -112,7 +110,7 @@ test "an even trickle gets the guess, as any lag would do" {
 test "a day with under 100 orders gets the guess, and is rated as it was" {
   tab = open_one_rush()
   expect totals(tab)[3] == "3m" and tab.is_visible("usual lag, guessed")
-  expect evidence(tab)[1]
+  expect lag_evidence(tab)[1]
     == "The reveals couldn't measure it, and there are too few orders to fit it to the day. "
       + "Its range is 1m to 7m."
   expect tab.texts(css(".standing .figures span")) == ["Demonstrations", "Countdowns"]
@@ -126,23 +124,20 @@ const depends: List<Text> = [
 
 test "no winner is named that depends on the guess, until she sets the lag" {
   tab = open_one_rush()
-  expect headline(tab) == depends
+  expect headline_of(tab) == depends
   tab.type("Usual lag", "60")
-  expect headline(tab) == ["Countdowns moved viewers most."]
+  expect headline_of(tab) == ["Countdowns moved viewers most."]
   tab.type("Usual lag", "180")
-  expect headline(tab) == ["Demonstrations moved viewers most."]
+  expect headline_of(tab) == ["Demonstrations moved viewers most."]
   tab.click("Go back to the estimate")
-  expect headline(tab) == depends
+  expect headline_of(tab) == depends
 }
 
 test "a winner that's first at both ends of the guess's range is named" {
-  tab = open_day(
-    "9:00, Mop, demo\n9:04, Quilt, countdown\n9:08, end",
-    "8:30:00, Mop\n{rush("Mop", 10, 3 * minute, 24)}{rush("Quilt", 80, 7 * minute, 3)}11:00:00, Mop",
-  )
+  tab = open_day(mop_and_quilt.show, countdown_orders(["Mop"], ["Quilt"]))
   expect totals(tab)[3] == "3m" and tab.is_visible("usual lag, guessed")
   expect tab.texts(css(".standing b")) == ["20.0", "2.5"]
-  expect headline(tab) == ["Countdowns moved viewers most."]
+  expect headline_of(tab) == ["Countdowns moved viewers most."]
 }
 
 // The quilt's testimonial wins at any lag, and only the mop's winner is in doubt.
@@ -151,18 +146,18 @@ test "the ends are judged by the moments in view, and by the product that's chos
     "9:00, Mop, demo\n9:04, Mop, countdown\n9:08, break\n10:40, Quilt, testimonial\n10:40:20, end",
     "8:30:00, Mop\n{rush("Mop", 60, 5 * minute, 1)}{rush("Quilt", 35, 103 * minute, 3)}12:00:00, Mop",
   )
-  expect headline(tab) == depends
+  expect headline_of(tab) == depends
   tab.click("Whole day")
-  expect headline(tab) == ["Testimonials moved viewers most."]
+  expect headline_of(tab) == ["Testimonials moved viewers most."]
   tab.type("Product to show", "Mop")
-  expect headline(tab) == depends
+  expect headline_of(tab) == depends
 }
 
 test "a fitted lag's winner is judged at the ends of its own range" {
   set_time_limit(120s)
   tab = open_hour(crowded_hour.callers(5, 3, 5 * minute))
-  expect evidence(tab)[1].ends_with("its range is 3m 48s to 6m 16s.")
-  expect headline(tab) == [
+  expect lag_evidence(tab)[1].ends_with("its range is 3m 48s to 6m 16s.")
+  expect headline_of(tab) == [
     "The winner depends on the lag.",
     "Countdowns lead at 3m 48s, and demonstrations at 6m 16s.",
   ]

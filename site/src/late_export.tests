@@ -1,9 +1,8 @@
 // Days whose orders begin after their callers have. The lag is 3 minutes, guessed or set.
 import test_tabs { css }
-import ./testing/page_steps {
-  Row, airtime_lines, downloaded, open_at_3m, open_day, row_of, rush, totals,
-}
 import ./rules/clock { minute }
+import ./testing/lists { rush }
+import ./testing/page_steps { Row, airtime_lines, downloaded, open_at_3m, open_day, row_of, totals }
 
 with test_tabs
 

@@ -1,7 +1,9 @@
 // Running orders whose heading says how their lengths are written.
 import ./reading/paste
 import ./rules/clock { minute, time_text }
-import ./testing/mop_and_quilt { at, figures, orders }
+import ./testing/lists { at }
+import ./testing/mop_and_quilt { orders, usual_orders }
+import ./testing/outcome { figures }
 
 test "a length is read as its heading says" {
   (unit, demo, countdown) =
@@ -11,7 +13,7 @@ test "a length is read as its heading says" {
     8:52, Mop, demo, {demo}
     9:04, Quilt, countdown, {countdown}
     """
-  expect figures(paste.parse(moments, orders("Time, Product", _ => "@time, @name")))[..3]
+  expect figures(paste.parse(moments, usual_orders()))[..3]
     == ["92 = 90 + 2", "Demonstrations 6.7", "Countdowns 1.0"]
 }
 

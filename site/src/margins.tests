@@ -1,11 +1,12 @@
 // A weak pitch among strong ones, whose few orders could as well be its neighbors'.
 import random
 import test_tabs { css }
-import ./testing/simulated_callers { Slot }
-import ./testing/page_steps { open_day, rush, totals }
 import ./rules/clock { minute }
 import ./rules/lag { Lag }
 import ./rules/report { Report }
+import ./testing/lists { rush }
+import ./testing/page_steps { open_day, totals }
+import ./testing/simulated_callers { Slot }
 
 test "one doubtful order doesn't hide a clear winner" with test_tabs {
   set_time_limit(120s)

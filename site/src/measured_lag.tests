@@ -1,15 +1,15 @@
 // Days whose lag is measured from one isolated reveal.
 import random
-import test_tabs { BrowserTab, css, open_tab }
-import ./testing/simulated_callers { Slot }
-import ./testing/page_steps { open_day, rush }
+import test_tabs { open_tab }
 import ./rules/clock { minute }
-import ./rules/comparison
 import ./rules/day { Day, Kind }
 import ./rules/headline
-import ./rules/report { Report }
 import ./rules/reveals
 import ./rules/timing { Timing }
+import ./testing/lists { rush }
+import ./testing/outcome { outcome_of }
+import ./testing/page_steps { headline_of, lag_evidence, open_day }
+import ./testing/simulated_callers { Slot }
 
 // Five products have three moments each, and then a sixth has a one-minute reveal.
 fn measured_days(countdown_rate: F64, reveal_orders: F64, trickle: Int = 0) -> List<Day> {
@@ -33,13 +33,7 @@ fn measured_days(countdown_rate: F64, reveal_orders: F64, trickle: Int = 0) -> L
 }
 
 fn winner_of(day: Day) -> Kind? {
-  timing = Timing(day)
-  report = Report(day, timing.lag)
-  positions = comparison.pitches_in(report, day.span, none)
-  ranked = comparison.standings(report, positions)
-  :plain(:winner(kind)) =
-    headline.of_pitches(ranked, positions, headline.ends_of(day, timing)) else return none
-  kind
+  if outcome_of(day).headline is :plain(:winner(kind)) { kind } else { none }
 }
 
 test "a small reveal seldom gets a winner named when every way of selling pulls equally" {
@@ -80,14 +74,12 @@ test "the ends are credited on the measured curve, as the slider would have them
   expect [ends.shortest, ends.longest].all(end => end.lag.sharpness == timing.lag.sharpness)
 }
 
-fn headline_of(tab: BrowserTab) -> List<Text> { tab.texts(css("#verdict, .ends")) }
-
 test "each sample shows its range, and opens on a winner" with test_tabs {
   tab = open_tab("/")
-  expect tab.texts(css(".lag hgroup p"))[1] == "Allowing for luck, its range is 2m 31s to 3m 02s."
+  expect lag_evidence(tab)[1] == "Allowing for luck, its range is 2m 31s to 3m 02s."
   expect headline_of(tab) == ["Countdowns moved viewers most."]
   tab.click("Late-night jewelry")
-  expect tab.texts(css(".lag hgroup p"))[1] == "Allowing for luck, its range is 4m 16s to 5m 01s."
+  expect lag_evidence(tab)[1] == "Allowing for luck, its range is 4m 16s to 5m 01s."
   expect headline_of(tab) == ["Testimonials moved viewers most."]
 }
 
@@ -99,7 +91,7 @@ test "no winner is named that depends on a measured lag, until she sets it" with
     "9:00, Mop, demo\n9:04, Mop, countdown\n9:08, Kettle, price reveal\n9:09, end",
     "8:30, Mop\n{rush("Mop", 90, 5 * minute + 15, 1)}{rush("Kettle", 25, 510, 15)}11:00, Mop",
   )
-  expect tab.texts(css(".lag hgroup p")) == [
+  expect lag_evidence(tab) == [
     "Half of the orders prompted by 1 isolated price reveal came within 3m.",
     "Allowing for luck, its range is 1m 45s to 4m 15s.",
   ]

@@ -1,10 +1,11 @@
 // Exports in which more than one column could be taken for the product.
 import test_tabs { css }
-import ./testing/page_steps { open_day, totals }
 import ./reading/paste
 import ./reading/sheet { Problem }
-import ./testing/crowded_hour { Line }
-import ./testing/mop_and_quilt { at, figures, orders, show, usual_figures }
+import ./testing/lists { Line, at }
+import ./testing/mop_and_quilt { orders, show, usual_figures }
+import ./testing/outcome { figures }
+import ./testing/page_steps { open_day, totals }
 
 const from_column_2: List<Text> = [
   "Each order's product is taken from column 2, so check that it's there.",

@@ -1,24 +1,10 @@
 // Days whose orders name a color or a size.
 import test_tabs { BrowserTab, css }
-import ./testing/page_steps { Row, downloaded, open_day, row_of, rush, totals }
-import ./rules/clock { minute }
+import ./testing/lists { rush }
+import ./testing/mop_and_quilt { countdown_orders, show }
+import ./testing/page_steps { Row, downloaded, open_day, row_of, totals }
 
 with test_tabs
-
-const show = "9:00, Mop, demo\n9:04, Quilt, countdown\n9:08, end"
-
-// Ten orders come from 9:03, and eighty from 9:07. Each group takes its names in turn.
-fn rushes(ten: [Str], eighty: [Str]) -> Text {
-  var text = ""
-  for i in 0..10 { text.add(rush(ten[i % ten.size], 1, 3 * minute + i * 24, 0)) }
-  for i in 0..80 {
-    text.add(rush(eighty[i % eighty.size], 1, 7 * minute + i * 3, 0))
-  }
-
-  text
-}
-
-fn orders(ten: [Str], eighty: [Str]) -> Text { "8:30:00, Mop\n{rushes(ten, eighty)}11:00:00, Mop" }
 
 fn cautions(tab: BrowserTab) -> List<Text> { tab.texts(css(".cautions p")) }
 
@@ -30,7 +16,7 @@ fn expect_countdowns_to_win(tab: BrowserTab) {
 }
 
 test "orders for variants count as their products', and her lists stay as she pasted them" {
-  pasted = orders(["Mop - Blue"], ["Quilt (King)"])
+  pasted = countdown_orders(["Mop - Blue"], ["Quilt (King)"])
   tab = open_day(show, pasted)
   expect_countdowns_to_win(tab)
   expect cautions(tab)
@@ -42,7 +28,10 @@ test "orders for variants count as their products', and her lists stay as she pa
 }
 
 test "the download is the same as with plain names" {
-  tab = open_day(show, each(orders(["Mop"], ["Quilt"]), orders(["Mop - Blue"], ["Quilt (King)"])))
+  tab = open_day(
+    show,
+    each(countdown_orders(["Mop"], ["Quilt"]), countdown_orders(["Mop - Blue"], ["Quilt (King)"])),
+  )
   expect downloaded(tab)[1..] == [
     "09:00,Mop,Demonstration,Demonstration,10,4.00,4.00,2.50,1.99",
     "09:04,Quilt,Countdown,Countdown,80,4.00,4.00,20.00,5.59",
@@ -57,7 +46,7 @@ test "a variant can have any capitals and spacing, and several details" {
     "quilt (King) - Blue",
     "Quilt - Twin (Red)",
   ]
-  tab = open_day(show, orders(["Mop"], quilts))
+  tab = open_day(show, countdown_orders(["Mop"], quilts))
   expect_countdowns_to_win(tab)
   expect cautions(tab) == [
     "80 orders are for variants, and count as their products: “QUILT - king”, “Quilt - King - Blue”, “quilt (King) - Blue” and 1 more.",
@@ -65,13 +54,19 @@ test "a variant can have any capitals and spacing, and several details" {
 }
 
 test "one order for a variant has a caution in the singular" {
-  tab = open_day(show, orders(["Mop"], ["Quilt"]).replace("09:03, Mop", "09:03, Mop (Blue)"))
+  tab = open_day(
+    show,
+    countdown_orders(["Mop"], ["Quilt"]).replace("09:03, Mop", "09:03, Mop (Blue)"),
+  )
   expect_countdowns_to_win(tab)
   expect cautions(tab) == ["1 order is for a variant, and counts as its product: “Mop (Blue)”."]
 }
 
 test "nothing else is a variant" {
-  tab = open_day(show, orders(["Mop"], ["Quilt cover", "Quilt-King", "Quilt -", "Lamp - Red"]))
+  tab = open_day(
+    show,
+    countdown_orders(["Mop"], ["Quilt cover", "Quilt-King", "Quilt -", "Lamp - Red"]),
+  )
   expect totals(tab)[..3] == ["92", "10", "82"]
   expect cautions(tab) == [
     "80 orders can only be background, as the product is never on air: “Quilt cover”, “Quilt-King”, “Quilt -” and 1 more.",
@@ -79,14 +74,19 @@ test "nothing else is a variant" {
 }
 
 test "a variant sells out with its product" {
-  tab = open_day("{show}\n9:09, Quilt, sold out", orders(["Mop - Blue"], ["Quilt (King)"]))
+  tab = open_day(
+    "{show}\n9:09, Quilt, sold out",
+    countdown_orders(["Mop - Blue"], ["Quilt (King)"]),
+  )
   expect totals(tab)[..3] == ["92", "50", "42"]
   expect row_of(tab, "countdown") == Row { minutes: "1.9 of 4.0", orders: 40, rate: "21.2" }
   expect downloaded(tab)[2] == "09:04,Quilt,Countdown,Countdown,40,4.00,1.88,21.24,8.39"
 }
 
 test "a column that has only variants is found to be the column of products" {
-  lines = orders(["Mop"], ["Quilt (King)"]).replace(", Mop", ", Mop - Blue").replace(", ", ", A1, ")
+  lines = countdown_orders(["Mop"], ["Quilt (King)"])
+    .replace(", Mop", ", Mop - Blue")
+    .replace(", ", ", A1, ")
   tab = open_day(show, "Time, Ref, Description\n{lines}")
   expect_countdowns_to_win(tab)
   expect cautions(tab) == [

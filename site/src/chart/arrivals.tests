@@ -1,5 +1,5 @@
-import ../testing/fixtures { day_of, kettle, orders_of, pitch_of, quilt }
 import ../rules/lag { Lag }
+import ../testing/fixtures { day_of, kettle, orders_of, pitch_of, quilt }
 
 fn small_report() -> Report {
   orders = orders_of(kettle, 6, 13, 15) + orders_of(quilt, 2, 14, 15) + orders_of(quilt, 1, 90, 91)

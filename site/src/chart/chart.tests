@@ -1,7 +1,7 @@
 import test_tabs { BrowserTab, css }
-import ../testing/page_steps {
-  chart_x, open_at_3m, open_partly_listed_day, open_small_day, rush, shown_times,
-}
+import ../testing/lists { rush }
+import ../testing/page_steps { chart_x, open_at_3m, open_partly_listed_day, shown_times }
+import ../testing/small_day { open_small_day }
 
 with test_tabs
 

@@ -1,5 +1,7 @@
 import test_tabs { css }
-import ../testing/page_steps { chart_x, open_day, open_partly_listed_day, open_small_day, rush }
+import ../testing/lists { rush }
+import ../testing/page_steps { chart_x, open_day, open_partly_listed_day }
+import ../testing/small_day { open_small_day }
 
 with test_tabs
 

@@ -1,5 +1,7 @@
 import test_tabs { BrowserTab, css }
-import ../testing/page_steps { chart_x, open_at_3m, open_small_day, rush }
+import ../testing/lists { rush }
+import ../testing/page_steps { chart_x, open_at_3m }
+import ../testing/small_day { open_small_day }
 
 with test_tabs
 

@@ -1,5 +1,6 @@
 import test_tabs { css }
-import ../testing/page_steps { open_small_day, shown_times }
+import ../testing/page_steps { shown_times }
+import ../testing/small_day { open_small_day }
 
 with test_tabs
 

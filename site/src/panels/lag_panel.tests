@@ -1,5 +1,7 @@
 import test_tabs { BrowserTab, css }
-import ../testing/page_steps { open_day, open_small_day, rush, totals }
+import ../testing/lists { rush }
+import ../testing/page_steps { open_day, totals }
+import ../testing/small_day { open_small_day }
 
 with test_tabs
 

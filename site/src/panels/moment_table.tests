@@ -1,5 +1,5 @@
 import test_tabs { css }
-import ../testing/page_steps { open_small_day }
+import ../testing/small_day { open_small_day }
 
 with test_tabs
 

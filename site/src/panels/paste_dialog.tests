@@ -1,8 +1,7 @@
 import json
 import test_tabs { BrowserTab, css, open_blank_tab, open_tab, role }
-import ../testing/page_steps {
-  fill_in, open_day, open_small_day, small_moments, small_orders, totals,
-}
+import ../testing/page_steps { fill_in, open_day, totals }
+import ../testing/small_day { open_small_day, small_moments, small_orders }
 
 with test_tabs
 

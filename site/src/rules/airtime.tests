@@ -1,7 +1,7 @@
-import ./day { Order, Sellout }
 import ../testing/fixtures {
   closing_order, day_of, kettle, minutes, opening_order, pitch_of, quilt, sellout_of,
 }
+import ./day { Order, Sellout }
 
 // The counted, sold-out and turned-away seconds of a pitch from minute 10 to minute 20.
 fn parts(sellouts: [Sellout]) -> List<Int> {

@@ -1,6 +1,6 @@
-import ./airtime { Airtime }
 import ../testing/fixtures {
   closing_order, day_of, kettle, minutes, opening_order, orders_of, pitch_of, quilt, sellout_of,
+  standing_of,
 }
 import ./lag { Lag, everyone }
 
@@ -66,11 +66,6 @@ test "a short moment with no orders isn't taken to be certainly worse" {
   day = day_of(pitches, orders: opening_order() + orders_of(kettle, 30, 3, 33) + closing_order())
   expect verdict(standings(Report(day, Lag(180)), [0, 1]))
     == "Demonstrations and countdowns are too close to call."
-}
-
-fn standing_of(kind: Kind, orders: Int, seconds: Int) -> Standing {
-  score = Score { orders, airtime: Airtime { counted: seconds * everyone }, chances: F64(orders) }
-  Standing { kind, pitches: [], score }
 }
 
 // These are 10.0 ± 1.4, 6.7 ± 1.2 and 6.0 ± 8.7.

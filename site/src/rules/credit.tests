@@ -1,7 +1,7 @@
-import ./airtime
 import ../testing/fixtures {
   closing_order, day_of, kettle, opening_order, orders_of, pitch_of, quilt, sellout_of,
 }
+import ./airtime
 
 // The orders that each pitch gets, and then the background's.
 fn totals(day: Day) -> List<Int> {

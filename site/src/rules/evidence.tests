@@ -1,7 +1,7 @@
-import ./day { Sellout }
 import ../testing/fixtures {
   closing_order, day_of, kettle, minutes, opening_order, orders_of, pitch_of, quilt, sellout_of,
 }
+import ./day { Sellout }
 
 test "a product is watched while it has stock and the list runs" {
   day = day_of(

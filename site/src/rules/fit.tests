@@ -1,4 +1,5 @@
-import ../testing/crowded_hour { Line, day_with, quick_callers, slow_callers, trickle }
+import ../testing/crowded_hour { day_with, quick_callers, slow_callers, trickle }
+import ../testing/lists { Line }
 import ./clock { hour, minute }
 
 fn Fit.is_near(self, true_lag: Int) -> Bool {

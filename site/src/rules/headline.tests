@@ -1,12 +1,7 @@
-import ./airtime { Airtime }
 import ../testing/fixtures {
-  closing_order, day_of, kettle, opening_order, orders_of, pitch_of, quilt,
+  closing_order, day_of, kettle, opening_order, orders_of, pitch_of, quilt, standing_of,
 }
-
-fn standing_of(kind: Kind, orders: Int, seconds: Int) -> Standing {
-  score = Score { orders, airtime: Airtime { counted: seconds * everyone } }
-  Standing { kind, pitches: [], score }
-}
+import ../testing/outcome { outcome_of }
 
 test "the way of selling with the highest rate leads, however narrowly" {
   ranked = [standing_of(:demonstration, 100, 600), standing_of(:countdown, 21, 120)]
@@ -31,10 +26,7 @@ test "a kind that's unrated neither leads nor stops another from leading" {
 }
 
 fn lines_for(day: Day) -> (Text, Text?) {
-  timing = Timing(day)
-  positions: List<Size> = List.filled_by(day.pitches.size, i => Size(i))
-  ranked = comparison.standings(Report(day, timing.lag), positions)
-  found = of_pitches(ranked, positions, ends_of(day, timing))
+  found = outcome_of(day).headline
   (found.text(), found.detail())
 }
 

@@ -1,6 +1,6 @@
+import ../testing/fixtures { day_of, kettle, minutes, pitch_of, sellout_of }
 import ./causes
 import ./day { Day, Order }
-import ../testing/fixtures { day_of, kettle, minutes, pitch_of, sellout_of }
 
 type Second = Int where 0 <= it < 1800
 type ShortUsual = Int where 15 <= it <= 420

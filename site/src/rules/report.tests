@@ -1,7 +1,7 @@
-import ./day { Order }
 import ../testing/fixtures {
   closing_order, day_of, kettle, opening_order, orders_of, pitch_of, quilt, sellout_of,
 }
+import ./day { Order }
 
 test "a rate is the credited orders over the minutes on air" {
   pitches = [pitch_of(kettle, :countdown, 10, 12), pitch_of(quilt, :countdown, 12, 20)]

@@ -1,7 +1,7 @@
-import ./day { Order, Sellout }
 import ../testing/fixtures {
   closing_order, day_of, kettle, opening_order, orders_of, pitch_of, quilt, sellout_of,
 }
+import ./day { Order, Sellout }
 
 // Its middle is at minute 61.
 fn price_reveal() -> Pitch { pitch_of(kettle, :price_reveal, 60, 62) }

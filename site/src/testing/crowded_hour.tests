@@ -1,8 +1,9 @@
-// Shows in which every price is revealed among its product's other pitches, so none is isolated.
-// Each product has 20 minutes, and the first is on at nine. "The hour" is Mop, Quilt and Ring.
+// Shows in which every price is revealed among its product's other pitches, so the lag has to be
+// fitted. Each product has 20 minutes from nine o'clock, and Mop, Quilt and Ring make the hour.
 import ../reading/paste
 import ../rules/clock { hour, minute, time_text }
 import ../rules/day { Day, Kind }
+import ./lists { Line }
 
 const products: List<Text> = ["Mop", "Quilt", "Ring"]
 
@@ -24,8 +25,6 @@ pub fn moments_for(names: [Text]) -> Text {
 }
 
 pub fn moments() -> Text { moments_for(products) }
-
-pub data Line { time: Int, product: Text }
 
 // A pitch prompts a caller at its start, and then at even gaps of so many seconds.
 pub fn callers(demo_gap: Int, countdown_gap: Int, true_lag: Int) -> List<Line> {

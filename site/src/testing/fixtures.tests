@@ -1,6 +1,10 @@
-// Small days for tests, with their times in minutes.
+// Values for tests of the rules, built without any text. A day's times are in minutes.
+import ../rules/airtime { Airtime }
 import ../rules/clock { Span, minute }
+import ../rules/comparison { Standing }
 import ../rules/day { Day, Kind, Order, Pitch, Product, Sellout }
+import ../rules/lag { everyone }
+import ../rules/report { Score }
 
 pub const kettle = 0
 pub const quilt = 1
@@ -36,4 +40,10 @@ pub fn day_of(
 ) -> Day {
   in_turn = pitches.sorted_by(pitch => pitch.span.start)
   Day(minutes(start, end), ["Kettle", "Quilt"], in_turn, orders, sellouts)
+}
+
+// Every one of its orders is certain.
+pub fn standing_of(kind: Kind, orders: Int, seconds: Int) -> Standing {
+  score = Score { orders, airtime: Airtime { counted: seconds * everyone }, chances: F64(orders) }
+  Standing { kind, pitches: [], score }
 }

@@ -1,14 +1,16 @@
 // Two pitches and 92 orders, for tests of how a list's columns are read. The mop's orders all come
 // while the quilt is on air, so a wrong column changes the winner.
-import ../reading/paste { Reading }
-import ../rules/clock { hour, minute, time_text }
-import ../rules/comparison
-import ../rules/headline
-import ../rules/report { Report }
-import ../rules/timing { Timing }
-import ./crowded_hour { Line }
+import ../rules/clock { minute, time_text }
+import ./lists { Line, at, rush }
 
 pub const show = "9:00, Mop, demo\n9:04, Quilt, countdown\n9:08, end"
+
+pub const dated_show = """
+  Date, Time, Product, Kind
+  2027-01-08, 9:00, Mop, demo
+  2027-01-08, 9:04, Quilt, countdown
+  2027-01-08, 9:08, end
+  """
 
 pub const usual_figures: List<Text> = [
   "92 = 90 + 2",
@@ -17,10 +19,7 @@ pub const usual_figures: List<Text> = [
   "Demonstrations moved viewers most.",
 ]
 
-// This is so many minutes after nine o'clock.
-pub fn at(minutes: Int) -> Int { 9 * hour + minutes * minute }
-
-pub fn lines() -> List<Line> {
+fn lines() -> List<Line> {
   List.filled(1, Line { time: at(-30), product: "Mop" })
     + List.filled_by(80, i => Line { time: at(4) + 3 * i, product: "Mop" })
     + List.filled_by(10, i => Line { time: at(8) + 24 * i, product: "Quilt" })
@@ -37,17 +36,17 @@ pub fn orders(header: Str, row: fn(Line) -> Text) -> Text {
   text
 }
 
-// The totals, each kind's rate and the headline, for the whole day.
-pub fn figures(reading: Reading) -> List<Text> {
-  day = reading.day else return []
-  timing = Timing(day)
-  report = Report(day, timing.lag)
-  positions = comparison.pitches_in(report, day.span, none)
-  ranked = comparison.standings(report, positions)
-  var found: List<Text> = ["{day.orders.size} = {report.credited()} + {report.background}"]
-  for standing in ranked {
-    found.push("{standing.kind.plural} {standing.score.rate()?.to_fixed(1) else "unrated"}")
+// The orders under the plainest header.
+pub fn usual_orders() -> Text { orders("Time, Product", _ => "@time, @name") }
+
+// With these orders, the countdown wins instead. Ten come from 9:03, and eighty from 9:07. Each
+// group takes its names in turn.
+pub fn countdown_orders(ten: [Str], eighty: [Str]) -> Text {
+  var text = "8:30:00, Mop\n"
+  for i in 0..10 { text.add(rush(ten[i % ten.size], 1, 3 * minute + i * 24, 0)) }
+  for i in 0..80 {
+    text.add(rush(eighty[i % eighty.size], 1, 7 * minute + i * 3, 0))
   }
 
-  found + [headline.of_pitches(ranked, positions, headline.ends_of(day, timing)).text()]
+  "{text}11:00:00, Mop"
 }

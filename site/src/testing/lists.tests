@@ -1,0 +1,18 @@
+// Pieces of the lists that tests paste.
+import ../rules/clock { hour, minute, time_text }
+
+// One line of orders.
+pub data Line { time: Int, product: Text }
+
+// This is so many minutes after nine o'clock.
+pub fn at(minutes: Int) -> Int { 9 * hour + minutes * minute }
+
+// Orders that begin this many seconds after nine o'clock, and come `gap` seconds apart.
+pub fn rush(product: Str, count: Int, start: Int, gap: Int) -> Text {
+  var text = ""
+  for i in 0..count {
+    text.add("{time_text(9 * hour + start + i * gap)}, {product}\n")
+  }
+
+  text
+}
