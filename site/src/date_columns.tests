@@ -1,29 +1,36 @@
 // Lists whose dates are under some other heading than Date.
-import test_tabs { css }
+import test_tabs
 import ./reading/paste
 import ./rules/clock { time_text }
 import ./testing/lists { at }
-import ./testing/mop_and_quilt { dated_show, orders, usual_figures }
+import ./testing/mop_and_quilt { dated_show, expect_usual_figures, orders, usual_figures }
 import ./testing/outcome { figures }
-import ./testing/page_steps { open_day, totals }
+import ./testing/page_steps { open_day }
 
 // Above the day's orders are 200 for the quilt, from the day before.
-fn two_days(heading: Str) -> Text {
+fn two_days(header: Str) -> Text {
   yesterday = List.filled_by(200, i => "\n2027-01-07, {time_text(at(7) + i)}, Quilt")
-  orders("{heading}, Time, Product{yesterday.join("")}", _ => "2027-01-08, @time, @name")
+  orders("{header}{yesterday.join("")}", _ => "2027-01-08, @time, @name")
 }
 
 test "yesterday's orders are left out, under any of these headings" {
-  reading = paste.parse(dated_show, two_days(each("OrderDate", "Day", "Order day", "Ordered on")))
+  heading = each("OrderDate", "Day", "Order day", "Ordered on")
+  reading = paste.parse(dated_show, two_days("{heading}, Time, Product"))
   expect figures(reading) == usual_figures and reading.order_problems.size == 200
 }
 
 test "the page offers to leave them out" with test_tabs {
   set_time_limit(120s)
-  tab = open_day(dated_show, two_days("OrderDate"))
+  (moments, header) = each(
+    (Text(dated_show), "OrderDate, Time, Product"),
+    (
+      "2027-01-08 {mop_and_quilt.show.replace("\n", "\n2027-01-08 ")}",
+      "transactiondate, purchasetime, itemname",
+    ),
+  )
+  tab = open_day(moments, two_days(header))
   tab.click("Leave out 200 lines")
-  expect totals(tab)[..3] == ["92", "90", "2"]
-  expect tab.texts(css("#verdict")) == ["Demonstrations moved viewers most."]
+  expect_usual_figures(tab)
 }
 
 fn not_used(column: Int) -> Text {

@@ -1,8 +1,9 @@
 // Running orders whose heading says how their lengths are written.
-import ./reading/paste
+import ./reading/paste { Reading }
+import ./reading/sheet { Problem }
 import ./rules/clock { minute, time_text }
 import ./testing/lists { at }
-import ./testing/mop_and_quilt { orders, usual_orders }
+import ./testing/mop_and_quilt { orders, show, usual_figures, usual_orders }
 import ./testing/outcome { figures }
 
 test "a length is read as its heading says" {
@@ -67,4 +68,36 @@ test "however their lengths are written, a moment and a sellout end when an End 
     "Time, Product, Kind, End\n9:00, Mop, demo, {demo.end()}\n9:00, Mop, sold out, {sellout.end()}"
   reading = paste.parse(by_length, "9:05")
   expect reading.day is not none and reading == paste.parse(by_end, "9:05")
+}
+
+test "the other words for a start, an end, a product, a kind and a note are known" {
+  moments = """
+    Start, Until, SKU, Event, Title
+    9:00, 9:04, Mop, demo, Spills
+    9:04, 9:08, Quilt, last chance, Hurry
+    """
+  reading = paste.parse(moments, orders("Placed, Item", _ => "@time, @name"))
+  expect figures(reading) == usual_figures and reading.cautions.is_empty()
+  expect reading.day.map(day => day.pitches.map(it => it.title()).join(", ")) == "Spills, Hurry"
+}
+
+test "an End is used before a Duration" {
+  moments = """
+    Time, Product, Kind, End, Duration
+    9:00, Mop, demo, 9:04, 1:00
+    9:04, Quilt, countdown, , 4:00
+    """
+  expect figures(paste.parse(moments, usual_orders())) == usual_figures
+}
+
+fn with_sellout_of(length: Str) -> Reading {
+  moments = "Time, Product, Kind, Duration (h:mm)\n{show}\n9:00, Quilt, sold out, {length}"
+  paste.parse(moments, usual_orders())
+}
+
+test "a length in hours and minutes goes up to 47:59" {
+  expect figures(with_sellout_of("47:59"))[..3]
+    == ["92 = 80 + 12", "Demonstrations 20.0", "Countdowns unrated"]
+  expect with_sellout_of("48:00").running_order_problems
+    == [Problem { line: 5, message: "“48:00” isn't a length, such as 2:30." }]
 }

@@ -3,7 +3,7 @@ import test_tabs { css }
 import ./reading/paste
 import ./reading/sheet { Problem }
 import ./testing/lists { Line, at }
-import ./testing/mop_and_quilt { orders, show, usual_figures }
+import ./testing/mop_and_quilt { expect_usual_figures, orders, show, usual_figures }
 import ./testing/outcome { figures }
 import ./testing/page_steps { open_day, totals }
 
@@ -50,9 +50,8 @@ test "a list with two columns of products is refused, until one is headed Produc
   tab.type(css("textarea[aria-label=Orders]"), "")
   tab.paste(css("textarea[aria-label=Orders]"), text.replace("Product ordered", "Product"))
   tab.click("Chart it")
-  expect totals(tab)[..3] == ["92", "90", "2"] and tab.count(css(".cautions")) == 0
-  expect tab.texts(css(".standing b")) == ["20.0", "2.5"]
-  expect tab.texts(css("#verdict")) == ["Demonstrations moved viewers most."]
+  expect_usual_figures(tab)
+  expect tab.count(css(".cautions")) == 0
 }
 
 fn show_of(line: Line) -> Text {

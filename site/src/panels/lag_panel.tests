@@ -1,6 +1,6 @@
 import test_tabs { BrowserTab, css }
 import ../testing/lists { rush }
-import ../testing/page_steps { open_day, totals }
+import ../testing/page_steps { lag_evidence, open_day, totals }
 import ../testing/small_day { open_small_day }
 
 with test_tabs
@@ -20,6 +20,18 @@ test "the panel shows the orders that the estimate rests on" {
   tab.click("Which reveals were used?")
   tab.click("09:00 Kettle")
   expect tab.texts(css(".details h2")) == ["Teaser"]
+}
+
+test "the callers of two reveals are timed together" {
+  tab = open_day(
+    "9:00, Mop, price drop\n9:01, ad break\n10:00, Quilt, reveal\n10:01, off air",
+    "8:30:00, Lamp\n{rush("Mop", 15, 90, 4)}{rush("Quilt", 16, 62 * minute + 30, 4)}11:00:00, Lamp",
+  )
+  expect totals(tab)[..3] == ["33", "31", "2"]
+  expect lag_evidence(tab) == [
+    "Half of the orders prompted by 2 isolated price reveals came within 2m.",
+    "Allowing for luck, its range is 1m 40s to 2m 20s.",
+  ]
 }
 
 test "the slider has the verdict beside it" {

@@ -1,5 +1,6 @@
 import json
 import test_tabs { BrowserTab, css, open_blank_tab, open_tab, role }
+import ../testing/mop_and_quilt { expect_usual_figures, show, usual_orders }
 import ../testing/page_steps { fill_in, open_day, totals }
 import ../testing/small_day { open_small_day, small_moments, small_orders }
 
@@ -38,6 +39,15 @@ test "a bad order is left out only if she says so, and the page goes on saying i
   tab.click("Leave out 1 line")
   expect totals(tab)[0] == "184"
   expect tab.has_text(css(".cautions"), "1 line of your orders, starting at line 185")
+}
+
+test "four bad orders are named, and the rest are counted" {
+  set_time_limit(120s)
+  tab = open_day(show, "{usual_orders()}{"soon, Mop\n".repeat(6)}")
+  named = [94, 95, 96, 97].map(line => "Line {line}: “soon” isn't a time, such as 14:05:30.")
+  expect tab.texts(css(".problems p")) == named + ["And 2 more."]
+  tab.click("Leave out 6 lines")
+  expect_usual_figures(tab)
 }
 
 test "the offer to leave lines out goes once the lists change" {

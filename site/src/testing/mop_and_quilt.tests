@@ -1,7 +1,9 @@
 // Two pitches and 92 orders, for tests of how a list's columns are read. The mop's orders all come
 // while the quilt is on air, so a wrong column changes the winner.
+import test_tabs { BrowserTab, css }
 import ../rules/clock { minute, time_text }
 import ./lists { Line, at, rush }
+import ./page_steps { headline_of, totals }
 
 pub const show = "9:00, Mop, demo\n9:04, Quilt, countdown\n9:08, end"
 
@@ -18,6 +20,12 @@ pub const usual_figures: List<Text> = [
   "Countdowns 2.5",
   "Demonstrations moved viewers most.",
 ]
+
+pub fn expect_usual_figures(tab: BrowserTab) {
+  expect totals(tab)[..3] == ["92", "90", "2"]
+  expect tab.texts(css(".standing b")) == ["20.0", "2.5"]
+  expect headline_of(tab) == ["Demonstrations moved viewers most."]
+}
 
 fn lines() -> List<Line> {
   List.filled(1, Line { time: at(-30), product: "Mop" })
