@@ -83,7 +83,7 @@ says that the list hasn't begun or has ended. A column that's partly within the 
   past midnight. Time zones are ignored, so both lists have to use the same clock.
 - **A heading's words count the same when they're run together,** in either list, so `OrderDate` is `Order date`
   and `EndTime` is `End time`. With no capital between them, as in `orderdate`, they all have to be among the
-  usual ones that `reading/heading.stet` lists.
+  usual ones that `reading/columns/heading.stet` lists.
 - A column headed Day, Order day or Ordered on counts as Date if it holds any dates, unless there's a plain Date too.
   Beside a column of times, a date may have midnight after it, or that same time.
 - **If no order has a date but a column holds some, a caution names it.** There's none for a heading about shipping,

@@ -4,7 +4,7 @@ import ../rules/clock { Span, full_day, hour }
 import ../rules/day { Day, Order }
 import ./catalog { Catalog, Naming }
 import ./order_times
-import ./product_column { Choice }
+import ./columns/product_column { Choice }
 import ./running_order { RunningOrder }
 import ./sheet { Problem, Row, Sheet, quoted }
 import ./stamp { DateStyle, Stamp }

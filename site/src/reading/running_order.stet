@@ -5,7 +5,6 @@ import ../rules/clock { Span, Time, full_day, hour }
 import ../rules/day { Kind, Pitch, Sellout, are_apart, run_in_turn }
 import ./catalog { Catalog }
 import ./cue { Cue }
-import ./heading
 import ./sheet { Problem, Row, Sheet, quoted }
 import ./stamp { DateStyle, Stamp }
 import ./stock { Notice }
@@ -118,8 +117,8 @@ pub fn parse(rows: Sheet, style: DateStyle) -> RunningOrder {
 fn parse_line(rows: Sheet, row: Row, style: DateStyle) -> Line {
   start = row.stamp(row.when(rows.time_columns()), style)
   product = row.cell(rows.product_column())
-  kind = row.cell(rows.column(["kind", "type", "moment", "segment", "event"], usual: 2))
-  note = row.cell(rows.column(["note", "notes", "description", "title"], usual: 3))
+  kind = row.cell(rows.column([:kind], usual: 2))
+  note = row.cell(rows.column([:note], usual: 3))
 
   if sheet.is_time(product) {
     fail Problem { line: row.line, message: "End times need a header: Start, End, Product, Kind." }
@@ -153,13 +152,13 @@ fn parse_line(rows: Sheet, row: Row, style: DateStyle) -> Line {
 }
 
 fn parse_length(rows: Sheet, row: Row, start: Stamp, style: DateStyle) -> Int? {
-  end = row.cell(rows.column(["end", "until"]))
+  end = row.cell(rows.column([:end]))
   if not end.is_empty() { return length_until(row, start, row.stamp(end, style)) }
 
-  column = try rows.column(["duration", "length"])
+  column = try rows.column([:length])
   length = row.cell(column)
   if length.is_empty() { return none }
-  is_in_hours = heading.says_hours_and_minutes(rows.headings[column])
+  is_in_hours = rows.headings[column].says_hours_and_minutes()
   seconds = if is_in_hours { stamp.parse_clock(length) } else { stamp.parse_length(length) }
   seconds
     else fail Problem { line: row.line, message: "{quoted(length)} isn't a length, such as 2:30." }

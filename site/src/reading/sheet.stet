@@ -1,7 +1,7 @@
 // Splits pasted text into rows, and finds columns by their headings.
 import csv
 import unicode
-import ./heading { words_of }
+import ./columns/heading { Heading, Topic }
 import ./stamp { DateStyle, Stamp }
 
 pub data Problem { line: Int, message: Text }
@@ -14,10 +14,8 @@ pub fn Row.cell(self, column: Size?) -> Str {
   @cells.get(position) else ""
 }
 
-// Each heading is kept as its words, in lower case. There are none if the text has no header.
-pub data Sheet { headings: List<List<Text>>, rows: List<Row> }
-
-const time_words: List<Text> = ["time", "timestamp", "start", "placed", "created", "date"]
+// There are no headings if the text has no header.
+pub data Sheet { headings: List<Heading>, rows: List<Row> }
 
 // Fails with a Problem if the quotes are so broken that the rows can't be told apart.
 pub fn parse(text: Str) -> Sheet {
@@ -37,23 +35,21 @@ pub fn parse(text: Str) -> Sheet {
   rows.retain(row => row.cells.any(cell => not cell.is_empty()))
 
   first = rows.first() else return Sheet { headings: [], rows }
-  headings = with_days_as_dates(first.cells.map(words_of), rows[1..])
-  names_time = headings.any(heading => heading.any(word => time_words.has(word)))
+  headings = with_days_as_dates(first.cells.map(cell => Heading(cell)), rows[1..])
+  names_time = headings.any(it => it.is_about(:time))
   if not names_time or first.cells.any(is_time) { return Sheet { headings: [], rows } }
 
   rows.remove(0)
   Sheet { headings, rows }
 }
 
-const day_headings: List<List<Text>> = [["day"], ["order", "day"], ["ordered", "on"]]
-
 // A column with such a heading counts as Date if it holds dates, and not the days of the week.
 // Beside a real Date it doesn't, since a broadcast day runs on past midnight.
-fn with_days_as_dates(take headings: List<List<Text>>, rows: [Row]) -> List<List<Text>> {
-  if headings.any(it => it.has("date") and odd_words_in(it) == 0) { return headings }
+fn with_days_as_dates(take headings: List<Heading>, rows: [Row]) -> List<Heading> {
+  if headings.any(it => it.is_plain_date()) { return headings }
   for column in 0..headings.size {
-    if day_headings.has(headings[column]) and has_dates(rows, column) {
-      headings[column] = ["date"]
+    if headings[column].is_day() and has_dates(rows, column) {
+      headings[column] = heading.plain_date
     }
   }
 
@@ -105,24 +101,10 @@ fn with_plain_spaces(cell: Str) -> Text {
   plain
 }
 
-// Finds the column whose heading has the earliest of these words. In a sheet with no header, it's
-// in its usual place.
-pub fn Sheet.column(self, words: [Text], usual: Size? = none) -> Size? {
+// In a sheet with no header, a column is in its usual place.
+pub fn Sheet.column(self, topics: [Topic], usual: Size? = none) -> Size? {
   if @headings.is_empty() { return usual }
-  words.filter_map(word => @headed(word)).first()
-}
-
-// "Product" and "Product name" are preferred to a heading such as "Product ID".
-fn Sheet.headed(self, word: Text) -> Size? {
-  plain = @headed_just(word).first()
-  if plain is none { @headings.find_where(heading => heading.has(word)) } else { plain }
-}
-
-// The columns whose heading is this word alone, or with "name" after it.
-pub fn Sheet.headed_just(self, word: Text) -> List<Size> {
-  List
-    .filled_by(@headings.size, column => Size(column))
-    .filter(column => @headings[column] == [word] or @headings[column] == [word, "name"])
+  heading.find(@headings, topics)
 }
 
 // Every column that some row has, whether or not it has a heading.
@@ -132,7 +114,7 @@ pub fn Sheet.columns(self) -> List<Size> {
 
 pub fn Sheet.is_blank(self, column: Size?) -> Bool { @rows.all(row => row.cell(column).is_empty()) }
 
-pub fn Sheet.product_column(self) -> Size? { @column(["product", "item", "sku"], usual: 1) }
+pub fn Sheet.product_column(self) -> Size? { @column([:product, :item], usual: 1) }
 
 // The different things that a column says, apart from blanks.
 pub fn Sheet.values_in(self, column: Size?) -> Set<Text> {
@@ -142,27 +124,19 @@ pub fn Sheet.values_in(self, column: Size?) -> Set<Text> {
 // A row's time is in one column, and its date may be in another.
 pub data TimeColumns { time: Size?, date: Size? }
 
-// A heading with one of these words is about something other than the row's own time or date.
-const other_events: List<Text> = [
-  "ship", "shipped", "shipping", "delivery", "delivered", "dispatch", "due", "birth", "end", "wait",
-]
-
-// These add nothing to a heading such as "Time".
-const filler_words: List<Text> = ["order", "air", "on", "at", "of"]
-
 // Of several columns that hold times, it's the one with the plainest heading.
 pub fn Sheet.time_columns(self) -> TimeColumns {
   if @headings.is_empty() { return TimeColumns { time: 0, date: none } }
 
   candidates = List
     .filled_by(@headings.size, column => Size(column))
-    .filter(column => @headings[column].any(word => time_words.has(word)))
+    .filter(column => @headings[column].is_about(:time))
     .filter(column => not @is_about_other_event(column))
-    .sorted_by(column => rank_of(@headings[column]))
+    .sorted_by(column => @headings[column].time_rank())
   timed = candidates.first_where(column => @first_stamp(column) is not none)
-  time = if timed is none { @column(time_words) } else { timed }
+  time = if timed is none { @column([:time]) } else { timed }
   if @first_stamp(time)?.date is not none { return TimeColumns { time, date: none } }
-  TimeColumns { time, date: candidates.first_where(it => it != time and @headings[it].has("date")) }
+  TimeColumns { time, date: candidates.first_where(it => it != time and @headings[it].is_date()) }
 }
 
 // The columns that hold dates, and that for all their headings say could be the rows' own.
@@ -171,16 +145,7 @@ pub fn Sheet.columns_with_dates(self) -> List<Size> {
 }
 
 fn Sheet.is_about_other_event(self, column: Size) -> Bool {
-  @headings.get(column) is some(heading) and heading.any(word => other_events.has(word))
-}
-
-// "Start" comes before "Time", which beside it would be a length.
-fn rank_of(heading: [Text]) -> (Int, Bool, Bool) {
-  (odd_words_in(heading), not heading.has("start"), not heading.has("time"))
-}
-
-fn odd_words_in(heading: [Text]) -> Int {
-  heading.count(word => not time_words.has(word) and not filler_words.has(word))
+  @headings.get(column) is some(own) and own.is_about(:other_event)
 }
 
 // The first few rows show what a column holds, even if one of them has a mistake. A column of

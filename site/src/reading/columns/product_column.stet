@@ -1,7 +1,8 @@
 // Decides which column of the orders says what was ordered.
-import ../rules/day { Product }
-import ./catalog { Catalog }
-import ./sheet { Problem, Row, Sheet }
+import ../../rules/day { Product }
+import ../catalog { Catalog }
+import ../sheet { Problem, Row, Sheet }
+import ./heading
 
 // A guess is a column that was found by what it says, and not by its heading or its place.
 pub data Choice { column: Size?, is_guess: Bool = false }
@@ -24,14 +25,12 @@ pub fn choose(rows: Sheet, on_air: Catalog) -> Choice {
 }
 
 fn headed(rows: Sheet, on_air: Catalog) -> Size? {
-  products = rows.headed_just("product")
+  products = heading.find_plain(rows.headings, :product)
   if products.first_where(column => not rows.is_blank(column)) is some(column) { return column }
 
   // Blanks would all go to a show's only product, even where another column names something else.
   if not products.is_empty() and on_air.names.size > 1 { return products[0] }
-  (rows.headed_just("item") + rows.headed_just("sku")).first_where(
-    column => names_any(rows, column, on_air)
-  )
+  heading.find_plain(rows.headings, :item).first_where(column => names_any(rows, column, on_air))
 }
 
 fn names_any(rows: Sheet, column: Size, on_air: Catalog) -> Bool {
