@@ -1,6 +1,6 @@
 // Running orders whose heading says how their lengths are written.
 import ./reading/paste { Reading }
-import ./reading/sheet { Problem }
+import ./reading/row { Problem }
 import ./rules/clock { minute, time_text }
 import ./testing/lists { at }
 import ./testing/mop_and_quilt { orders, show, usual_figures, usual_orders }

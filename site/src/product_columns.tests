@@ -1,7 +1,7 @@
 // Exports in which more than one column could be taken for the product.
 import test_tabs { css }
 import ./reading/paste
-import ./reading/sheet { Problem }
+import ./reading/row { Problem }
 import ./testing/lists { Line, at }
 import ./testing/mop_and_quilt { expect_usual_figures, orders, show, usual_figures }
 import ./testing/outcome { figures }

@@ -4,7 +4,7 @@ import uploads
 import extra/code_view { CodeField }
 import widgets/dialog
 import ../reading/paste { Reading }
-import ../reading/sheet { Problem }
+import ../reading/row { Problem }
 import ../samples/samples { Sample }
 import ../state/focus
 import ../state/shelf { Lists }

@@ -3,10 +3,12 @@ import time { Date }
 import ../rules/clock { Span, full_day, hour }
 import ../rules/day { Day, Order }
 import ./catalog { Catalog, Naming }
-import ./order_times
 import ./columns/product_column { Choice }
+import ./columns/sheet { Sheet }
+import ./columns/time_columns
+import ./order_times
+import ./row { Problem, quoted }
 import ./running_order { RunningOrder }
-import ./sheet { Problem, Row, Sheet, quoted }
 import ./stamp { DateStyle, Stamp }
 import ./stock { Notice }
 
@@ -109,7 +111,7 @@ fn column_cautions(rows: Sheet, products: Choice, on_air: Catalog) -> List<Text>
 
 fn date_cautions(rows: Sheet, lines: [OrderLine]) -> List<Text> {
   if lines.any(line => line.stamp.date is not none) { return [] }
-  rows.columns_with_dates().map(column => {
+  time_columns.possible_dates(rows).map(column => {
     "The dates in column {column + 1} aren't used. If they're the orders' own, head it Date."
   })
 }
@@ -123,10 +125,10 @@ fn parse_orders(
 ) -> List<OrderLine> {
   claim result.size + problems.size == rows.rows.size + old problems.size
 
-  times = rows.time_columns()
+  times = time_columns.choose(rows)
   var lines = List<OrderLine>()
   for row in rows.rows {
-    when = row.stamp(row.when(times), style) catch problem {
+    when = row.stamp(times.text_in(row), style) catch problem {
       problems.push(problem)
       continue
     }

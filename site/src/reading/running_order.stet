@@ -4,8 +4,10 @@ import time { Date }
 import ../rules/clock { Span, Time, full_day, hour }
 import ../rules/day { Kind, Pitch, Sellout, are_apart, run_in_turn }
 import ./catalog { Catalog }
+import ./columns/moment_columns { MomentColumns }
+import ./columns/sheet { Sheet }
 import ./cue { Cue }
-import ./sheet { Problem, Row, Sheet, quoted }
+import ./row { Problem, Row, quoted }
 import ./stamp { DateStyle, Stamp }
 import ./stock { Notice }
 
@@ -50,15 +52,16 @@ pub spec fn are_stock_lines(
   rows: Sheet,
   style: DateStyle,
 ) -> Bool {
+  columns = moment_columns.choose(rows)
   is_none_lost = every row in rows.rows {
-    parse_line(rows, row, style) returns line
+    parse_line(row, columns, style) returns line
       and (line.cue is not :sold_out | :restocked
         or any notice in notices { says(line, notice, names) })
   }
 
   is_none_lost and every notice in notices {
     any row in rows.rows {
-      parse_line(rows, row, style) returns line and says(line, notice, names)
+      parse_line(row, columns, style) returns line and says(line, notice, names)
     }
   }
 }
@@ -83,15 +86,16 @@ pub fn parse(rows: Sheet, style: DateStyle) -> RunningOrder {
     are_stock_lines(result.notices, result.catalog.names, rows, style)
   }
 
+  columns = moment_columns.choose(rows)
   var order = RunningOrder {}, lines = List<Line>()
   for done, row in rows.rows {
     invariant if order.problems.is_empty() {
       lines.size == done and every i in 0..done {
-        parse_line(rows, rows.rows[i], style) returns line and line == lines[i]
+        parse_line(rows.rows[i], columns, style) returns line and line == lines[i]
       }
     }
 
-    lines.push(parse_line(rows, row, style)) catch problem { order.problems.push(problem) }
+    lines.push(parse_line(row, columns, style)) catch problem { order.problems.push(problem) }
   }
 
   order.unknown_kinds = Set.of(lines.filter_map(line => line.unknown_kind))
@@ -114,13 +118,10 @@ pub fn parse(rows: Sheet, style: DateStyle) -> RunningOrder {
   order
 }
 
-fn parse_line(rows: Sheet, row: Row, style: DateStyle) -> Line {
-  start = row.stamp(row.when(rows.time_columns()), style)
-  product = row.cell(rows.product_column())
-  kind = row.cell(rows.column([:kind], usual: 2))
-  note = row.cell(rows.column([:note], usual: 3))
-
-  if sheet.is_time(product) {
+fn parse_line(row: Row, columns: MomentColumns, style: DateStyle) -> Line {
+  start = row.stamp(columns.start.text_in(row), style)
+  (product, kind) = (row.cell(columns.product), row.cell(columns.kind))
+  if stamp.is_time(product) {
     fail Problem { line: row.line, message: "End times need a header: Start, End, Product, Kind." }
   }
 
@@ -139,27 +140,30 @@ fn parse_line(rows: Sheet, row: Row, style: DateStyle) -> Line {
   }
 
   unknown_kind: Text? = if known is none { kind } else { none }
-  length = parse_length(rows, row, start, style)
+  length = parse_length(row, columns, start, style)
   Line {
     number: row.line,
     stamp: start,
     length,
     product,
     cue: known else :pitch(:talk),
-    note,
+    note: row.cell(columns.note),
     unknown_kind,
   }
 }
 
-fn parse_length(rows: Sheet, row: Row, start: Stamp, style: DateStyle) -> Int? {
-  end = row.cell(rows.column([:end]))
+fn parse_length(row: Row, columns: MomentColumns, start: Stamp, style: DateStyle) -> Int? {
+  end = row.cell(columns.end)
   if not end.is_empty() { return length_until(row, start, row.stamp(end, style)) }
 
-  column = try rows.column([:length])
-  length = row.cell(column)
+  length = row.cell(columns.length)
   if length.is_empty() { return none }
-  is_in_hours = rows.headings[column].says_hours_and_minutes()
-  seconds = if is_in_hours { stamp.parse_clock(length) } else { stamp.parse_length(length) }
+  seconds = if columns.is_length_in_hours {
+    stamp.parse_clock(length)
+  } else {
+    stamp.parse_length(length)
+  }
+
   seconds
     else fail Problem { line: row.line, message: "{quoted(length)} isn't a length, such as 2:30." }
 }

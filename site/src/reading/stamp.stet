@@ -24,6 +24,13 @@ pub fn parse(cell: Str, style: DateStyle) -> Stamp? {
   Stamp { date, seconds, has_zone: not zone.is_empty() }
 }
 
+// This is for when it doesn't matter which way round a date is.
+pub fn parse_either_way(cell: Str) -> Stamp? {
+  DateStyle.all.filter_map(style => parse(cell, style)).first()
+}
+
+pub fn is_time(cell: Str) -> Bool { parse_either_way(cell) is not none }
+
 // Where the hours begin, after any date.
 pub fn clock_start(text: Str) -> Size? {
   var start = try text.find(':')

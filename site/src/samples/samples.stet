@@ -1,9 +1,9 @@
 // Made-up days to explore. Their running orders are written out, and their callers are simulated,
 // so tests can compare what the page finds with what really prompted each order.
 import random { Rng }
+import ../reading/columns/sheet
 import ../reading/paste { Reading }
 import ../reading/running_order { RunningOrder }
-import ../reading/sheet
 import ../rules/clock { minute, time_text }
 import ../rules/credit { Source }
 import ../rules/day { Kind, Order, Product }

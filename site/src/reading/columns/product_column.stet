@@ -1,30 +1,25 @@
 // Decides which column of the orders says what was ordered.
 import ../../rules/day { Product }
 import ../catalog { Catalog }
-import ../sheet { Problem, Row, Sheet }
+import ../row { Problem }
 import ./heading
+import ./sheet { Sheet }
 
 // A guess is a column that was found by what it says, and not by its heading or its place.
 pub data Choice { column: Size?, is_guess: Bool = false }
 
 // Fails with a Problem if two columns could be the one, and they disagree.
 pub fn choose(rows: Sheet, on_air: Catalog) -> Choice {
-  if headed(rows, on_air) is some(column) { return Choice { column } }
+  if not rows.has_header() { return without_header(rows, on_air) }
+  if plainly_headed(rows, on_air) is some(column) { return Choice { column } }
+  if on_most_lines(rows, on_air) is some(column) { return Choice { column, is_guess: true } }
 
-  usual = rows.product_column()
-  found = if not rows.headings.is_empty() {
-    on_most_lines(rows, on_air)
-  } else if rows.is_blank(usual) {
-    most_varied(rows, on_air)
-  } else {
-    none
-  }
-
-  if found is some(column) { return Choice { column, is_guess: true } }
-  Choice { column: if rows.is_blank(usual) { none } else { usual } }
+  // No column names a product on air, so any heading that speaks of one will do.
+  loosely_headed = heading.find(rows.headings, [:product, :item])
+  Choice { column: if rows.is_blank(loosely_headed) { none } else { loosely_headed } }
 }
 
-fn headed(rows: Sheet, on_air: Catalog) -> Size? {
+fn plainly_headed(rows: Sheet, on_air: Catalog) -> Size? {
   products = heading.find_plain(rows.headings, :product)
   if products.first_where(column => not rows.is_blank(column)) is some(column) { return column }
 
@@ -82,12 +77,14 @@ fn candidate_in(rows: Sheet, column: Size, on_air: Catalog) -> Candidate? {
   Candidate { column, lines: said.count(it => it is :on_air(_)), said }
 }
 
-// With no header, it's the most varied of those that name a product on air, since another may only
-// name the show.
-fn most_varied(rows: Sheet, on_air: Catalog) -> Size? {
-  rows.columns()
+// It's the second column. If that's blank, it's the most varied of those that name a product on
+// air, since another may only name the show.
+fn without_header(rows: Sheet, on_air: Catalog) -> Choice {
+  if not rows.is_blank(1) { return Choice { column: 1 } }
+  most_varied = rows.columns()
     .filter(column => names_any(rows, column, on_air))
     .max_by(column => variety_of(rows.values_in(column), on_air))
+  Choice { column: most_varied, is_guess: most_varied is not none }
 }
 
 // Variants make a column no more varied than their product's own name would.

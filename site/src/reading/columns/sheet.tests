@@ -1,8 +1,11 @@
+import ../row { Problem }
+import ./moment_columns
+import ./time_columns
+
 fn times_and_products(text: Str) -> List<Text> {
   sheet = parse(text)
-  sheet.rows.map(
-    row => "{row.line}|{row.when(sheet.time_columns())}|{row.cell(sheet.product_column())}"
-  )
+  columns = moment_columns.choose(sheet)
+  sheet.rows.map(it => "{it.line}|{columns.start.text_in(it)}|{it.cell(columns.product)}")
 }
 
 test "commas, tabs and semicolons all separate cells" {
@@ -72,7 +75,7 @@ test "a column about shipping or waiting isn't taken for the order's time or dat
 }
 
 test "a date that's padded with midnight isn't taken for the time" {
-  expect parse("Date,Sale time\n2027-01-08 00:00:00,9:03").time_columns().time == 1
+  expect time_columns.choose(parse("Date,Sale time\n2027-01-08 00:00:00,9:03")).time == 1
 }
 
 table When   | headings: Str          | cells: Str           | meant: Str {
