@@ -2,14 +2,8 @@ import ../rules/airtime
 import ../rules/clock { time_text }
 import ../rules/report { Report }
 import ../rules/reveals
-
-const morning = "9:00,Kettle,demo\n9:10,Quilt,demo\n9:20,end"
-const late_show = "23:50,Ring,demo\n0:10,end"
-
-fn orders_in(reading: Reading) -> List<Text> {
-  day = reading.day else return []
-  day.orders.map(order => "{order.time} {day.products[order.product]}")
-}
+import ../testing/lists { late_show, morning }
+import ../testing/readings { orders_in }
 
 test "orders are sorted, matched to products, and covered by the day's span" {
   reading = parse(morning, "9:30,QUILT\n8:00,kettle\n8:00,kettle")
@@ -172,48 +166,6 @@ table Cell | text: Str {
 test "no jumble of cells makes it panic" (rows: List<(Cell, Cell, Cell)>) {
   text = rows.map(row => "{row.0.text},{row.1.text},{row.2.text}").join("\n")
   for moments in [text, Text(morning), "{morning}\n{text}"] { _ = parse(moments, text) }
-}
-
-test "another product's order never goes to the show's only product" {
-  expect orders_in(parse(late_show, "Time,ProductName\n23:55,Mop\n23:56,Ring"))
-    == ["86100 Mop", "86160 Ring"]
-  expect orders_in(parse(late_show, "23:55,\n23:56,Mop")) == ["86100 No product given", "86160 Mop"]
-}
-
-table ProductHeading | text: Str {
-  product            | "Product"
-  item_name          | "Item name"
-  joined             | "ProductName"
-  plural             | "Products"
-  description        | "Description"
-  foreign            | "Artikel"
-}
-
-table Bought | text: Str {
-  ring       | "Ring"
-  mop        | "Mop"
-  blank      | ""
-}
-
-test "however an export is laid out, the only product has just its own orders" (
-  heading: ProductHeading,
-  others: List<Bought>,
-  is_time_last: Bool,
-) {
-  bought = others + [Bought.ring]
-  var rows: List<List<Text>> = [["Time", "Price", heading.text, "Customer"]]
-  for i, item in bought { rows.push(["23:55", "19.99", item.text, "Caller {i}"]) }
-  text = rows.map(row => if is_time_last { row.reversed().join(",") } else { row.join(",") })
-  expect orders_in(parse(late_show, text.join("\n"))).map(order => order == "86100 Ring")
-    == bought.map(item => item == :ring or (item == :blank and not bought.has(:mop)))
-}
-
-test "a guess at the orders' products is pointed out" {
-  expect parse(late_show, "Time,Show,Name\n23:55,Ring,Ring\n23:56,,Ring").cautions.last()
-    == "Each order's product is taken from column 3, so check that it's there."
-  expect parse(late_show, "Time,Code\n23:55,R7").cautions
-    == ["The orders have no Product column, so they're all taken to be for “Ring”."]
-  expect parse(late_show, "Time\n23:55").cautions.is_empty()
 }
 
 fn hours_in(reading: Reading) -> List<Int> {
@@ -432,16 +384,6 @@ test "the caution for variants has only charted orders, and each name once, the 
   ]
   expect parse(late_show, "23:55\n{"23:56,Ring (7)\n".repeat(1200)}").cautions
     == ["1,200 orders are for variants, and count as their products: “Ring (7)”."]
-}
-
-test "with no header, variants don't make a column that names only the show the most varied" {
-  orders = """
-    9:05,,Kettle - Part 1,Kettle
-    9:06,,kettle (Part 2),Quilt
-    9:07,,KETTLE,Kettle
-    """
-  expect orders_in(parse(morning, orders)) == ["32700 Kettle", "32760 Quilt", "32820 Kettle"]
-  expect parse(morning, "Time,Ref,Show,Name\n{orders}").order_problems.map(it => it.line) == [3]
 }
 
 table Ware | text: Str {

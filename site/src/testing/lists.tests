@@ -16,3 +16,6 @@ pub fn rush(product: Str, count: Int, start: Int, gap: Int) -> Text {
 
   text
 }
+
+pub const morning = "9:00,Kettle,demo\n9:10,Quilt,demo\n9:20,end"
+pub const late_show = "23:50,Ring,demo\n0:10,end"

@@ -113,23 +113,3 @@ fn cut_at_capitals(run: Str) -> List<Text> {
 
   parts + [Text(run[start..])]
 }
-
-fn spelled(heading: Str) -> Text { words_of(heading).join(" ") }
-
-test spelled {
-  "Date/Time"        => "date time"
-  "SignupDateUTC"    => "signup date utc"
-  "UTCTime"          => "utc time"
-  "DATEOFBIRTH"      => "date of birth"
-  "TimeStamp"        => "timestamp"
-  "Duration(m:ss)"   => "duration (m:ss)"
-  "Último OrderDate" => "Último order date"
-  "Update"           => "update"
-  "weekend"          => "weekend"
-}
-
-test "no letter of a heading is lost" (heading: Text) {
-  letters =
-    heading.lower_ascii().bytes.filter(it => not it.is_space() and it is not '_' | '-' | '/')
-  expect words_of(heading).join("").bytes == letters
-}

@@ -1,11 +1,10 @@
-// Exports in which more than one column could be taken for the product.
 import test_tabs { css }
-import ./reading/paste
-import ./reading/row { Problem }
-import ./testing/lists { Line, at }
-import ./testing/mop_and_quilt { expect_usual_figures, orders, show, usual_figures }
-import ./testing/outcome { figures }
-import ./testing/page_steps { open_day, totals }
+import ../../testing/lists { Line, at, late_show, morning }
+import ../../testing/mop_and_quilt { expect_usual_figures, orders, show, usual_figures }
+import ../../testing/outcome { figures }
+import ../../testing/page_steps { open_day, totals }
+import ../../testing/readings { orders_in }
+import ../paste
 
 const from_column_2: List<Text> = [
   "Each order's product is taken from column 2, so check that it's there.",
@@ -70,7 +69,7 @@ test "if no column names a product on air, one with the word product is still us
   expect figures(paste.parse("9:00, Mop, demo\n9:04, end", text))[0] == "92 = 0 + 92"
 }
 
-table Heading  | text: Str         | is_plain: Bool {
+table Wording  | text: Str         | is_plain: Bool {
   product      | "Product"         | true
   product_name | "product_name"    | true
   item         | "Item"            | true
@@ -122,7 +121,7 @@ fn export_of(heading: Str, spares: [(Spare, Bool)], wares: [Ware]) -> Text {
 }
 
 test "whatever columns are beside it, each order keeps its product, or she's asked which is right" (
-  heading: Heading,
+  heading: Wording,
   spares: List<(Spare, Bool)>,
   others: Wares,
 ) {
@@ -166,4 +165,58 @@ test "an order for a product that's never on air doesn't go to a show's only pro
   mop_show = "9:00, Mop, demo\n9:04, end"
   expect products_in(mop_show, "Time,Show,Name\n9:05,Mop,Mop\n9:06,Mop,Lamp") == ["refused"]
   expect products_in(mop_show, "Time,Product,Name\n9:05,,Mop\n9:06,,Lamp") == ["Mop", "Lamp"]
+}
+
+test "another product's order never goes to the show's only product" {
+  expect orders_in(paste.parse(late_show, "Time,ProductName\n23:55,Mop\n23:56,Ring"))
+    == ["86100 Mop", "86160 Ring"]
+  expect orders_in(paste.parse(late_show, "23:55,\n23:56,Mop"))
+    == ["86100 No product given", "86160 Mop"]
+}
+
+table ProductHeading | text: Str {
+  product            | "Product"
+  item_name          | "Item name"
+  joined             | "ProductName"
+  plural             | "Products"
+  description        | "Description"
+  foreign            | "Artikel"
+}
+
+table Bought | text: Str {
+  ring       | "Ring"
+  mop        | "Mop"
+  blank      | ""
+}
+
+test "however an export is laid out, the only product has just its own orders" (
+  heading: ProductHeading,
+  others: List<Bought>,
+  is_time_last: Bool,
+) {
+  bought = others + [Bought.ring]
+  var rows: List<List<Text>> = [["Time", "Price", heading.text, "Customer"]]
+  for i, item in bought { rows.push(["23:55", "19.99", item.text, "Caller {i}"]) }
+  text = rows.map(row => if is_time_last { row.reversed().join(",") } else { row.join(",") })
+  expect orders_in(paste.parse(late_show, text.join("\n"))).map(order => order == "86100 Ring")
+    == bought.map(item => item == :ring or (item == :blank and not bought.has(:mop)))
+}
+
+test "a guess at the orders' products is pointed out" {
+  expect paste.parse(late_show, "Time,Show,Name\n23:55,Ring,Ring\n23:56,,Ring").cautions.last()
+    == "Each order's product is taken from column 3, so check that it's there."
+  expect paste.parse(late_show, "Time,Code\n23:55,R7").cautions
+    == ["The orders have no Product column, so they're all taken to be for “Ring”."]
+  expect paste.parse(late_show, "Time\n23:55").cautions.is_empty()
+}
+
+test "with no header, variants don't make a column that names only the show the most varied" {
+  orders = """
+    9:05,,Kettle - Part 1,Kettle
+    9:06,,kettle (Part 2),Quilt
+    9:07,,KETTLE,Kettle
+    """
+  expect orders_in(paste.parse(morning, orders)) == ["32700 Kettle", "32760 Quilt", "32820 Kettle"]
+  expect paste.parse(morning, "Time,Ref,Show,Name\n{orders}").order_problems.map(it => it.line)
+    == [3]
 }

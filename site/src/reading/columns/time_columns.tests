@@ -1,11 +1,56 @@
-// Lists whose dates are under some other heading than Date.
 import test_tabs
-import ./reading/paste
-import ./rules/clock { time_text }
-import ./testing/lists { at }
-import ./testing/mop_and_quilt { dated_show, expect_usual_figures, orders, usual_figures }
-import ./testing/outcome { figures }
-import ./testing/page_steps { open_day }
+import ../../rules/clock { time_text }
+import ../../testing/joinings { Joining }
+import ../../testing/lists { at }
+import ../../testing/mop_and_quilt { dated_show, expect_usual_figures, orders, usual_figures }
+import ../../testing/outcome { figures }
+import ../../testing/page_steps { open_day }
+import ../../testing/readings { times_and_products }
+import ../paste
+
+test "a column about shipping or waiting isn't taken for the order's time or date" {
+  expect times_and_products("Created at,Product,Wait time\n9:03,Mop,2:30") == ["2|9:03|Mop"]
+  expect times_and_products("Created at,Product,Ship date\n2027-01-08 9:03,Mop,2027-01-11")
+    == ["2|2027-01-08 9:03|Mop"]
+}
+
+test "a date that's padded with midnight isn't taken for the time" {
+  expect choose(sheet.parse("Date,Sale time\n2027-01-08 00:00:00,9:03")).time == 1
+}
+
+table When   | headings: Str          | cells: Str           | meant: Str {
+  time       | "Time"                 | "9:03"               | "9:03"
+  air_time   | "Air time"             | "9:03"               | "9:03"
+  created_at | "Created at"           | "8/1/27 9:03"        | "8/1/27 9:03"
+  order_date | "Order date"           | "8/1/27 9:03"        | "8/1/27 9:03"
+  slashed    | "Date/Time"            | "8/1/27 9:03"        | "8/1/27 9:03"
+  apart      | "Sale date,Order time" | "8/1/27,9:03"        | "8/1/27 9:03"
+  repeated   | "Date,Timestamp"       | "8/1/27,8/1/27 9:03" | "8/1/27 9:03"
+}
+
+table Spare | heading: Str    | cell: Str {
+  ship_date | "Ship date"     | "11/1/27"
+  birth     | "Date of birth" | "2/3/61"
+  delivery  | "Delivery time" | "12/1/27 14:00"
+  wait      | "Wait time"     | "2:30"
+  call      | "Call time"     | "4:10"
+  end       | "End time"      | "9:10"
+  zone      | "Time zone"     | "GMT"
+  offer     | "Offer start"   | "8:00"
+}
+
+test "spare columns on either side make no difference to a row's time" (
+  when: When,
+  spares: List<(Spare, Bool)>,
+) {
+  var headings = "{when.headings},Product", cells = "{when.cells},Mop"
+  for (spare, is_first) in spares {
+    headings = if is_first { "{spare.heading},{headings}" } else { "{headings},{spare.heading}" }
+    cells = if is_first { "{spare.cell},{cells}" } else { "{cells},{spare.cell}" }
+  }
+
+  expect times_and_products("{headings}\n{cells}") == ["2|{when.meant}|Mop"]
+}
 
 // Above the day's orders are 200 for the quilt, from the day before.
 fn two_days(header: Str) -> Text {
@@ -48,21 +93,6 @@ test "dates that aren't used get a caution, unless they're known to be about som
   expect reading.cautions == if is_pointed_out { [not_used(1)] } else { [] }
 }
 
-type Joining = spaces | underscores | capitals | camel | lower | upper
-
-fn Joining.apply(self, heading: Str) -> Text {
-  words = heading.lower_ascii().words().list().map(word => Text(word))
-  capitalized = words.map(word => "{word[..1].upper_ascii()}{word[1..]}")
-  match self {
-    :spaces => heading
-    :underscores => words.join("_")
-    :capitals => capitalized.join("")
-    :camel => "{words[0]}{capitalized[1..].join("")}"
-    :lower => words.join("")
-    :upper => words.join("").upper_ascii()
-  }
-}
-
 // The page knows nothing of some of these words.
 type DateWord = order | ordered | on | day | date | sale | booked | when
 type DateWords = List<DateWord> where 1 <= it.size <= 3
@@ -79,32 +109,6 @@ test "whatever their dates are headed, yesterday's orders are never credited in 
   reading = paste.parse(dated_show, text.join("\n"))
   is_left_out = reading.order_problems.map(it => it.line) == [2]
   expect is_left_out != reading.cautions.has(not_used(if is_last { 3 } else { 1 }))
-}
-
-table ShowLayout | header: Str                                         | row: Str {
-  ends           | "Air date,Start time,End time,Product name,Segment type" | "8/1/27,9:00,9:04,Mop,demo"
-  lengths        | "Order day,Air time,Item name,Kind,Duration (m:ss)" | "8/1/27,9:00,Mop,demo,4:00"
-}
-
-table OrderLayout | header: Str                                        | row: Str {
-  apart           | "Delivery date,Order date,Order time,Product name" | "12/1/27,8/1/27,9:05,Mop"
-  together        | "Wait time,Created at,Product code,Item name"      | "2:30,8/1/27 9:05,P1,Mop"
-  ordered_on      | "Ordered on,Product on air,SKU name"               | "8/1/27 9:05,Quilt,Mop"
-  undated         | "Date of birth,Call time,Product name"             | "2/3/61,9:05,Mop"
-}
-
-fn Joining.list(self, header: Str, row: Str) -> Text {
-  "{header.split(',').list().map(heading => @apply(heading)).join(",")}\n{row}"
-}
-
-test "in either list, a heading's words count the same however they're joined" (
-  show: ShowLayout,
-  export: OrderLayout,
-  joining: Joining,
-) {
-  reading =
-    paste.parse(joining.list(show.header, show.row), joining.list(export.header, export.row))
-  expect reading == paste.parse("9:00,Mop,demo\n9:04,end", "9:05,Mop")
 }
 
 fn cautions_for(text: Str) -> List<Text> { paste.parse(dated_show, text).cautions }

@@ -1,10 +1,9 @@
-// Running orders whose heading says how their lengths are written.
-import ./reading/paste { Reading }
-import ./reading/row { Problem }
-import ./rules/clock { minute, time_text }
-import ./testing/lists { at }
-import ./testing/mop_and_quilt { orders, show, usual_figures, usual_orders }
-import ./testing/outcome { figures }
+import ../../rules/clock { minute, time_text }
+import ../../testing/lists { at }
+import ../../testing/mop_and_quilt { orders, show, usual_figures, usual_orders }
+import ../../testing/outcome { figures }
+import ../paste { Reading }
+import ../row { Problem }
 
 test "a length is read as its heading says" {
   (unit, demo, countdown) =
@@ -31,21 +30,21 @@ test "an hour's sellout doesn't end after a minute" {
     == ["82 = 80 + 2", "Demonstrations 20.0", "Countdowns unrated"]
 }
 
-table Heading | text: Str            | is_in_hours: Bool {
-  plain       | "Duration"           | false
-  minutes     | "Length (mm:ss)"     | false
-  full        | "Duration (h:mm:ss)" | false
-  hours       | "Duration (h:mm)"    | true
-  capitals    | "LENGTH HH:MM"       | true
-  joined      | "Duration(hh:mm)"    | true
-  square      | "Duration[h:mm]"     | true
-  elapsed     | "Duration ([h]:mm)"  | true
+table LengthHeading | text: Str            | is_in_hours: Bool {
+  plain             | "Duration"           | false
+  minutes           | "Length (mm:ss)"     | false
+  full              | "Duration (h:mm:ss)" | false
+  hours             | "Duration (h:mm)"    | true
+  capitals          | "LENGTH HH:MM"       | true
+  joined            | "Duration(hh:mm)"    | true
+  square            | "Duration[h:mm]"     | true
+  elapsed           | "Duration ([h]:mm)"  | true
 }
 
 type Minutes = Int where 1 <= it <= 720
 type Length { minutes: Minutes, has_three_parts: Bool }
 
-fn Length.under(self, heading: Heading) -> Text {
+fn Length.under(self, heading: LengthHeading) -> Text {
   in_hours = "{@minutes / 60}:{(@minutes % 60).zero_pad(2)}"
   if @has_three_parts { return "{in_hours}:00" }
   if heading.is_in_hours { in_hours } else { "{@minutes}:00" }
@@ -55,7 +54,7 @@ fn Length.end(self) -> Text { time_text(at(0) + @minutes * minute) }
 
 // The unit in the heading of the start says nothing about the lengths.
 test "however their lengths are written, a moment and a sellout end when an End would say" (
-  heading: Heading,
+  heading: LengthHeading,
   demo: Length,
   sellout: Length,
 ) {
