@@ -26,6 +26,11 @@ pub fn Catalog.find_or_add(edit self, name: Str) -> Product {
 
 pub type Naming = itself(Product) | variant_of(Product) | unknown
 
+// The product on air that a name stands for.
+pub fn Naming.product(self) -> Product? {
+  if self is :itself(product) | :variant_of(product) { product } else { none }
+}
+
 // Says what an order's name stands for. One such as "Mop - Blue" or "Quilt (King)" is a variant.
 pub fn Catalog.look_up(self, name: Str) -> Naming {
   // A product never loses its own orders to another, whose name begins the same way.
@@ -72,7 +77,8 @@ pub spec fn is_called(names: [Text], product: Product, name: Str) -> Bool {
   product < names.size and key_of(names[product]) == key_of(name)
 }
 
-fn key_of(name: Str) -> Text { unicode.name_key(name.words().list().join(" ")) }
+// Two spellings of one name have the same key.
+pub fn key_of(name: Str) -> Text { unicode.name_key(name.words().list().join(" ")) }
 
 test "one product keeps the name that it was first given" {
   var catalog = Catalog()

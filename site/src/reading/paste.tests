@@ -1,5 +1,5 @@
 import ../rules/airtime
-import ../rules/clock { time_text }
+import ../rules/clock { Span, full_day, hour, time_text }
 import ../rules/report { Report }
 import ../rules/reveals
 import ../testing/lists { late_show, morning }

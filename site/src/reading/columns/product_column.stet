@@ -64,7 +64,7 @@ fn disagree(a: Said, b: Said) -> Bool { a != :nothing and b != :nothing and a !=
 fn candidate_in(rows: Sheet, column: Size, on_air: Catalog) -> Candidate? {
   var products = Map<Text, Product>()
   for name in rows.values_in(column) {
-    if on_air.look_up(name) is :itself(product) | :variant_of(product) { products[name] = product }
+    if on_air.look_up(name).product() is some(product) { products[name] = product }
   }
 
   if products.is_empty() { return none }
