@@ -1,5 +1,6 @@
 import test_tabs { css }
 import ../testing/page_steps { open_day }
+import ./paste
 
 test "the page gives the cautions in one order, with those about the list's ends last"
     with test_tabs {
@@ -23,5 +24,20 @@ test "the page gives the cautions in one order, with those about the list's ends
       + "Their airtime isn't all counted, so try an earlier export.",
     "The last order is at 09:30, before some moments' callers had time to order. "
       + "Their airtime isn't all counted, so try a longer export.",
+  ]
+}
+
+// Those cautions depend on the lag, and so are the page's.
+test "reading the orders raises no doubt about where they begin or stop" {
+  long_show = "9:00,Mop,demo\n9:10,break\n11:00,Mop,demo\n11:10,end"
+  expect paste.parse(long_show, "9:05\n11:05").cautions.is_empty()
+  expect paste.parse(long_show, "9:05").cautions.is_empty()
+  expect paste.parse(long_show, "11:05").cautions.is_empty()
+}
+
+test "guesses are pointed out" {
+  expect paste.parse("9:00,Mop,Q&A\n9:10,end", "2027-01-08T09:05:00Z").cautions == [
+    "These kinds of moment count as talk: “Q&A”.",
+    "Time zones are ignored, so check that both lists use the same clock.",
   ]
 }

@@ -1,3 +1,7 @@
+import ../testing/lists { late_show, morning }
+import ../testing/outcome { outcome_of }
+import ./paste
+
 // The pitches and the sellouts, or else the problems.
 fn lines_of(text: Str) -> List<Text> {
   order = parse(sheet.parse(text), :day_first)
@@ -206,4 +210,37 @@ test "a sellout in its place among the lines, on the day that a show starts, nee
   // A time that's within two hours of the show belongs with it, wherever it's written.
   near = [gone - 24, gone + 24].first_where(it => start - 2 <= it < start + length + 2)
   expect sellout_hours(lines.join("\n")) == [(near else Int(gone), 72)]
+}
+
+test "a sellout with no date is on the side of the show that it's written on" {
+  evening = "21:00,Kettle,demo\n21:20,end"
+  (moments, hours) = each(
+    ("{morning}\n22:00,Kettle,sold out", 22),
+    ("22:00,Kettle,sold out\n{morning}", -2),
+    ("8:00,Kettle,sold out\n{evening}", 8),
+    ("{evening}\n8:00,Kettle,sold out", 32),
+  )
+  expect paste.parse(moments, "9:05,Kettle").day.map(day => day.sellouts[0].span.start)
+    == hours * hour
+}
+
+test "a sellout that's near the show can be written on either side of it" {
+  (moments, hours) = each(
+    ("{morning}\n8:00,Kettle,sold out", 8),
+    (Text("0:30,Kettle,demo\n0:40,end\n23:00,Kettle,sold out"), -1),
+    ("1:00,Ring,sold out\n{late_show}", 25),
+  )
+  expect paste.parse(moments, "9:05,Kettle").day.map(day => day.sellouts[0].span.start)
+    == hours * hour
+}
+
+const brief_sellout = "Start,End,Product,Kind\n9:00,9:10,Mop,demo\n9:02,9:05,Mop,sold out"
+
+test "a restock at the very End of a sellout changes nothing, but one after it is refused" {
+  orders = "8:50,Mop\n9:30,Mop"
+  day = paste.parse("{brief_sellout}\n9:05,,Mop,back in stock", orders).day
+  expect day == paste.parse(brief_sellout, orders).day
+  expect day.map(it => outcome_of(it).report.scores[0].minutes().to_fixed(2)) == "5.74"
+  expect paste.parse("{brief_sellout}\n9:05:01,,Mop,back in stock", orders).running_order_problems
+    == [Problem { line: 4, message: "“Mop” hadn't sold out by then." }]
 }

@@ -1,5 +1,5 @@
 // Pieces of the lists that tests paste.
-import ../rules/clock { hour, minute, time_text }
+import ../rules/clock { full_day, hour, minute, time_text }
 
 // One line of orders.
 pub data Line { time: Int, product: Text }
@@ -19,3 +19,8 @@ pub fn rush(product: Str, count: Int, start: Int, gap: Int) -> Text {
 
 pub const morning = "9:00,Kettle,demo\n9:10,Quilt,demo\n9:20,end"
 pub const late_show = "23:50,Ring,demo\n0:10,end"
+
+// The time is counted from the midnight that begins 8 January.
+pub fn with_date(time: Int) -> Text {
+  "2027-01-{(8 + time.floor_div(full_day)).zero_pad(2)} {time_text(time)}"
+}

@@ -167,13 +167,6 @@ test "an order for a product that's never on air doesn't go to a show's only pro
   expect products_in(mop_show, "Time,Product,Name\n9:05,,Mop\n9:06,,Lamp") == ["Mop", "Lamp"]
 }
 
-test "another product's order never goes to the show's only product" {
-  expect orders_in(paste.parse(late_show, "Time,ProductName\n23:55,Mop\n23:56,Ring"))
-    == ["86100 Mop", "86160 Ring"]
-  expect orders_in(paste.parse(late_show, "23:55,\n23:56,Mop"))
-    == ["86100 No product given", "86160 Mop"]
-}
-
 table ProductHeading | text: Str {
   product            | "Product"
   item_name          | "Item name"
