@@ -11,8 +11,8 @@ const width = 300.0
 const height = 110.0
 const bar_seconds = 30
 
-live counts = study.estimate.counts(bar_seconds)
-live expected = study.estimate.expected_counts(study.report.lag, bar_seconds)
+live counts = study.timing.survey.counts(bar_seconds)
+live expected = study.timing.survey.expected_counts(study.report.lag, bar_seconds)
 live tallest = max(F64(@counts.max() else 0), @expected.max() else 0.0)
 
 pub view LagPanel() {
@@ -21,18 +21,19 @@ pub view LagPanel() {
       <h2>"How long callers take"</h2>
       for line in evidence() { <p>{line}</p> }
     </hgroup>
-    if study.estimate.is_measured { <Delays/> }
+    if study.timing.survey.is_measured { <Delays/> }
     if study.timing.basis is :fitted(found) { <Merits found={found}/> }
     <LagSlider/>
-    if not study.estimate.reveals.is_empty() { <RevealList/> }
+    if not study.timing.survey.reveals.is_empty() { <RevealList/> }
   </section>
 }
 
 fn evidence() -> List<Text> {
   usual = length_text(study.timing.lag.usual)
   range = study.timing.range().text()
-  isolated = study.estimate.isolated().with_noun("isolated price reveal", "isolated price reveals")
-  lack = if study.estimate.isolated() == 0 {
+  isolated =
+    study.timing.survey.isolated().with_noun("isolated price reveal", "isolated price reveals")
+  lack = if study.timing.survey.isolated() == 0 {
     "No price reveal is isolated"
   } else {
     "Too few orders followed {isolated}"
@@ -142,7 +143,7 @@ view LagSlider() {
     <p class="fine">"Drag it to see whether the ranking depends on the lag."</p>
   } else {
     <p class="fine" role="status">
-      "With this lag, over the whole day{focus.for_product}: {comparison.verdict(focus.day_standings)}"
+      "With this lag, over the whole day{focus.for_product}: {comparison.judge(focus.day_standings).text()}"
     </p>
     <button class="small" on.click={study.try_lag(none)}>"Go back to the estimate"</button>
   }
@@ -156,13 +157,13 @@ view RevealList() {
       "and the list of orders covers it until {window / minute} minutes after its end."
     </p>
     <ul>
-      for found in study.estimate.reveals {
+      for found in study.timing.survey.reveals {
         pitch = study.day.pitches.get(found.pitch) else continue
         <li>
           <button class="link" on.click={focus.jump_to(found.pitch)}>
             "{time_text(pitch.span.start)} {study.day.products[pitch.product]}"
           </button>
-          <small class.success={found.verdict == :isolated}>{found.verdict.reason}</small>
+          <small class.success={found.status == :isolated}>{found.status.reason}</small>
         </li>
       }
     </ul>

@@ -43,24 +43,24 @@ test "the slider has the verdict beside it" {
 test "a lag that's only a guess says so, and why" {
   tab = open_day("9:00, Mop, price\n9:01, Mop, demo\n9:10, end", rush("Mop", 50, 120, 5))
   expect tab.is_visible("usual lag, guessed") and totals(tab)[3] == "3m"
-  expect verdicts(tab) == ["Too near another pitch for this product"]
+  expect statuses(tab) == ["Too near another pitch for this product"]
 }
 
-fn verdicts(tab: BrowserTab) -> List<Text> {
+fn statuses(tab: BrowserTab) -> List<Text> {
   tab.click("Which reveals were used?")
   tab.texts(css(".lag li small"))
 }
 
 test "a reveal is used only if the list covers it, and the 15 minutes after it" {
   set_time_limit(120s)
-  (first, last, verdict, usual, origin) = each(
+  (first, last, status, usual, origin) = each(
     ("9:00:00", "9:15:59", "Isolated", "1m", "measured"),
     ("9:00:01", "9:15:59", "The list of orders doesn't cover it", "3m", "guessed"),
     ("9:00:00", "9:15:58", "The list of orders doesn't cover it", "3m", "guessed"),
   )
   orders = "{first}, Quilt\n{rush("Mop", 31, 75, 1)}{last}, Quilt"
   tab = open_day("9:00, Mop, price reveal\n9:01, end", orders)
-  expect verdicts(tab) == [verdict]
+  expect statuses(tab) == [status]
   expect totals(tab)[3] == usual and tab.is_visible("usual lag, {origin}")
 }
 
@@ -70,7 +70,7 @@ test "a flat trickle in a short list isn't taken for a rush" {
     "7:00, Quilt, demo\n9:00, Mop, price reveal\n9:01, Quilt, demo\n12:00, end",
     rush("Mop", 120, -20 * 60, 20),
   )
-  expect verdicts(tab) == ["Isolated"] and totals(tab)[3] == "3m"
+  expect statuses(tab) == ["Isolated"] and totals(tab)[3] == "3m"
   expect tab.is_visible(
     "Too few orders followed 1 isolated price reveal, so the estimate is only a guess of 3m."
   )

@@ -83,8 +83,6 @@ pub fn Verdict.text(self) -> Text {
   }
 }
 
-pub fn verdict(ranked: [Standing]) -> Text { judge(ranked).text() }
-
 fn is_clearly_ahead(leader: Score, other: Score) -> Bool {
   (some(high), some(high_margin), some(low), some(low_margin)) =
     (leader.rate(), leader.margin(), other.rate(), other.margin()) else panic("both are rated")

@@ -18,7 +18,7 @@ fn report_with(demonstration_orders: Size, countdown_orders: Size) -> Report {
   Report(day_of(pitches, orders: orders, sellouts: [sellout_of(quilt, 50, 70)]), Lag(180))
 }
 
-fn verdict_on(report: Report) -> Text { verdict(standings(report, [0, 1, 2])) }
+fn verdict_on(report: Report) -> Text { judge(standings(report, [0, 1, 2])).text() }
 
 test "kinds rank by rate and not by orders, with the unrated last" {
   ranked = standings(report_with(100, 80), [0, 1, 2])
@@ -51,7 +51,8 @@ test "a winner is named only if its lead is more than luck" {
   expect verdict_on(report_with(100, 80)) == "Countdowns moved viewers most."
   expect verdict_on(report_with(100, 22)) == "Countdowns and demonstrations are too close to call."
   expect verdict_on(report_with(0, 0)) == "No way of selling moved viewers here."
-  expect verdict(standings(report_with(100, 80), [1, 2])) == "Too few kinds of moment to compare."
+  expect judge(standings(report_with(100, 80), [1, 2])).text()
+    == "Too few kinds of moment to compare."
 }
 
 test "a pitch is in a span if any of it is" {
@@ -64,7 +65,7 @@ test "a pitch is in a span if any of it is" {
 test "a short moment with no orders isn't taken to be certainly worse" {
   pitches = [pitch_of(kettle, :demonstration, 0, 30), pitch_of(quilt, :countdown, 30, 31)]
   day = day_of(pitches, orders: opening_order() + orders_of(kettle, 30, 3, 33) + closing_order())
-  expect verdict(standings(Report(day, Lag(180)), [0, 1]))
+  expect judge(standings(Report(day, Lag(180)), [0, 1])).text()
     == "Demonstrations and countdowns are too close to call."
 }
 
@@ -75,7 +76,7 @@ test "a winner has to be clear of third place too" {
     standing_of(:testimonial, 200, 1800),
     standing_of(:countdown, 3, 30),
   ]
-  expect verdict(ranked) == "Demonstrations and countdowns are too close to call."
+  expect judge(ranked).text() == "Demonstrations and countdowns are too close to call."
 }
 
 type Rate = Int where 1 <= it <= 20
@@ -101,6 +102,6 @@ test "a kind is named just when its lead over every other is more than luck" (
       lead > (own.score.margin() else 0.0).hypot(other.score.margin() else 0.0)
     })
 
-    expect (verdict(ranked) == "{own.kind.plural} moved viewers most.") == (beaten == 2)
+    expect (judge(ranked).text() == "{own.kind.plural} moved viewers most.") == (beaten == 2)
   }
 }

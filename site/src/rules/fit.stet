@@ -1,8 +1,7 @@
 // Finds the usual lag that best explains a whole day's orders, and the lags that do about as well.
-import ./clock { length_text }
 import ./day { Day }
 import ./evidence { Evidence }
-import ./lag { Lag, Usual, longest_usual, shortest_usual }
+import ./lag { Lag, Range, Usual, longest_usual, shortest_usual }
 import ./likelihood { Curve }
 
 // These are tried first. They include both ends of the guess's range.
@@ -26,12 +25,6 @@ const ladder: List<Usual> = [
 
 // Each lag is tried with each of these, or callers who keep close to it would pass for quick ones.
 const sharpnesses: List<F64> = [2.0, 3.0, 4.5, 7.0]
-
-pub data Range { shortest: Usual, longest: Usual } where shortest <= longest
-
-pub fn Range.has(self, usual: Int) -> Bool { @shortest <= usual <= @longest }
-
-pub fn Range.text(self) -> Text { "{length_text(@shortest)} to {length_text(@longest)}" }
 
 pub data Trial { usual: Usual, likelihood: F64 }
 

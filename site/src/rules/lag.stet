@@ -1,11 +1,18 @@
 // How long callers take to order. The delay follows a log-logistic curve, which rises quickly and
 // has a long tail of slow callers.
-import ./clock { Span }
+import ./clock { Span, length_text }
 
 pub const shortest_usual = 15
 pub const longest_usual = 900
 
 pub type Usual = Int where shortest_usual <= it <= longest_usual
+
+// The usual lags that a day leaves open.
+pub data Range { shortest: Usual, longest: Usual } where shortest <= longest
+
+pub fn Range.has(self, usual: Int) -> Bool { @shortest <= usual <= @longest }
+
+pub fn Range.text(self) -> Text { "{length_text(@shortest)} to {length_text(@longest)}" }
 
 // Shares of callers are whole millionths, so that sums of them are exact.
 pub const everyone = 1_000_000

@@ -13,7 +13,7 @@ const most_rounds = 100
 const least_gain = 0.005
 
 // A source keeps this many orders, so that every batch has something to explain it.
-const fewest_orders = 1e-6
+const reserved_orders = 1e-6
 
 // Running totals of a lag's shares, which give the arrivals over any span at once.
 pub type Curve { totals: List<F64> }
@@ -106,7 +106,7 @@ fn Source.adjust(self, edit given: F64, received: [F64], edit expected: [F64]) -
 
   // The slope is 1 at the best number. A step down can overshoot, so it leaves at least a tenth.
   best = if bend > 0.0 { max(given + slope * (slope - 1.0) / bend, given / 10.0) } else { 0.0 }
-  step = max(best, fewest_orders) - given
+  step = max(best, reserved_orders) - given
   given += step
   @spread(step, edit expected)
   step * (slope - 1.0)

@@ -1,27 +1,29 @@
-// Estimates the lag from isolated price reveals. When a price goes on screen and nothing else is
+// Measures the lag from isolated price reveals. When a price goes on screen and nothing else is
 // selling that product, the rush of orders that follows shows how long callers take.
 import ./clock { Span, minute }
 import ./day { Day, Pitch, Product }
-import ./fit { Range }
-import ./lag { Lag, Usual, everyone, longest_usual, shortest_usual }
+import ./lag { Lag, Range, Usual, everyone, longest_usual, shortest_usual }
 
 // A reveal is followed for this long, and needs as much quiet on each side.
 pub const window = 15 * minute
 pub const longest_reveal = 3 * minute
 pub const assumed_usual = 3 * minute
-const fewest_orders = 20.0
 
-pub table Verdict | reason: Str {
-  isolated        | "Isolated"
-  crowded         | "Too near another pitch for this product"
-  sold_out        | "The product was sold out around then"
-  too_long        | "Too long to time callers from"
-  not_covered     | "The list of orders doesn't cover it"
+// It takes this many prompted orders to measure a lag.
+const smallest_rush = 20.0
+
+// Whether callers can be timed from a reveal, and if not, why.
+pub table Status | reason: Str {
+  isolated       | "Isolated"
+  crowded        | "Too near another pitch for this product"
+  sold_out       | "The product was sold out around then"
+  too_long       | "Too long to time callers from"
+  not_covered    | "The list of orders doesn't cover it"
 }
 
-pub data Reveal { key pitch: Size, verdict: Verdict }
+pub data Reveal { key pitch: Size, status: Status }
 
-pub data Estimate {
+pub data Survey {
   lag: Lag,
   // If the reveals are too few or too quiet to go by, the lag is only assumed, and timing.stet
   // tries to fit one instead.
@@ -57,10 +59,10 @@ spec fn follows_listed_reveal(day: Day, delay: Int) -> Bool {
   }
 }
 
-pub fn estimate(day: Day) -> Estimate {
+pub fn survey(day: Day) -> Survey {
   // A reveal that the list doesn't cover is never called isolated, and no caller is timed from it.
   claim every found in result.reveals {
-    found.verdict != :isolated
+    found.status != :isolated
       or (day.pitches.get(found.pitch) is some(pitch) and is_listed_reveal(day, pitch))
   }
 
@@ -74,9 +76,9 @@ pub fn estimate(day: Day) -> Estimate {
   var reveals = List<Reveal>(), delays = List<Int>(), background = 0.0
   for position, pitch in day.pitches {
     if pitch.kind != :price_reveal { continue }
-    verdict = judge(day, pitch)
-    reveals.push(Reveal { pitch: position, verdict })
-    if verdict == :isolated {
+    status = status_of(day, pitch)
+    reveals.push(Reveal { pitch: position, status })
+    if status == :isolated {
       quiet = quiet_rate(day, pitch.product)
       delays.append(delays_after(day, pitch, quiet))
       background += quiet * F64(window)
@@ -86,14 +88,14 @@ pub fn estimate(day: Day) -> Estimate {
   delays.sort()
   measured = measure(delays, background)
   is_measured = measured is not none
-  Estimate { lag: measured else Lag(assumed_usual), is_measured, reveals, delays, background }
+  Survey { lag: measured else Lag(assumed_usual), is_measured, reveals, delays, background }
 }
 
-pub fn Estimate.isolated(self) -> Size { @reveals.count(found => found.verdict == :isolated) }
+pub fn Survey.isolated(self) -> Size { @reveals.count(found => found.status == :isolated) }
 
 // The lags that luck could as well have measured. The number of orders that come before the true
 // lag is like that of heads in as many tosses, and 19 times in 20 it's within `luck` of half.
-pub fn Estimate.range(self) -> Range {
+pub fn Survey.range(self) -> Range {
   claim result.shortest <= @lag.usual <= result.longest
 
   half = (F64(@delays.size) - @background) / 2.0
@@ -105,12 +107,12 @@ pub fn Estimate.range(self) -> Range {
 }
 
 // How many of the orders came in each step of the window.
-pub fn Estimate.counts(self, step: Int) -> List<Int> {
+pub fn Survey.counts(self, step: Int) -> List<Int> {
   List.filled_by(window / step, i => Int(@delays.count(delay => delay / step == i)))
 }
 
 // What those counts would be if callers followed this lag exactly.
-pub fn Estimate.expected_counts(self, lag: Lag, step: Int) -> List<F64> {
+pub fn Survey.expected_counts(self, lag: Lag, step: Int) -> List<F64> {
   prompted = F64(@delays.size) - @background
   List.filled_by(window / step, i => {
     share = F64(lag.within((i + 1) * step) - lag.within(i * step)) / F64(everyone)
@@ -118,7 +120,7 @@ pub fn Estimate.expected_counts(self, lag: Lag, step: Int) -> List<F64> {
   })
 }
 
-fn judge(day: Day, pitch: Pitch) -> Verdict {
+fn status_of(day: Day, pitch: Pitch) -> Status {
   is_crowded =
     day.pitches.any(other => other != pitch and disturbs(other.product, other.span, pitch))
   if pitch.span.seconds() > longest_reveal { return :too_long }
@@ -172,7 +174,7 @@ fn quiet_rate(day: Day, product: Product) -> F64 {
 // Returns none unless the rush is too large to be luck.
 fn measure(delays: [Int], background: F64) -> Lag? {
   prompted = F64(delays.size) - background
-  if prompted < max(fewest_orders, 4.0 * background.sqrt()) { return none }
+  if prompted < max(smallest_rush, 4.0 * background.sqrt()) { return none }
 
   early = delay_until(delays, background, prompted * 0.25)
   usual = delay_until(delays, background, prompted * 0.5)

@@ -11,20 +11,18 @@ fn listed_day(pitches: [Pitch], orders: [Order] = [], sellouts: [Sellout] = []) 
   day_of(pitches, orders: opening_order() + orders + closing_order(), sellouts: sellouts)
 }
 
-fn estimate_for(orders: [Order]) -> Estimate {
-  estimate(listed_day([price_reveal()], orders: orders))
+fn survey_with(orders: [Order]) -> Survey { survey(listed_day([price_reveal()], orders: orders)) }
+
+fn status_beside(other: Pitch) -> Status {
+  status_of(listed_day([price_reveal(), other]), price_reveal())
 }
 
-fn verdict_beside(other: Pitch) -> Verdict {
-  judge(listed_day([price_reveal(), other]), price_reveal())
-}
-
-fn verdict_during(sellout: Sellout) -> Verdict {
-  judge(listed_day([price_reveal()], sellouts: [sellout]), price_reveal())
+fn status_during(sellout: Sellout) -> Status {
+  status_of(listed_day([price_reveal()], sellouts: [sellout]), price_reveal())
 }
 
 test "the usual lag is the median delay of that product's orders" {
-  found = estimate_for(orders_of(kettle, 120, 62, 64) + orders_of(quilt, 500, 68, 70))
+  found = survey_with(orders_of(kettle, 120, 62, 64) + orders_of(quilt, 500, 68, 70))
   expect found.is_measured and found.isolated() == 1 and found.delays.size == 120
   expect found.lag.usual == 119
 
@@ -33,51 +31,51 @@ test "the usual lag is the median delay of that product's orders" {
 }
 
 test "background orders don't drag the estimate later" {
-  found = estimate_for(orders_of(kettle, 120, 62, 64) + orders_of(kettle, 3000, 0, 300))
+  found = survey_with(orders_of(kettle, 120, 62, 64) + orders_of(kettle, 3000, 0, 300))
   expect found.background.to_fixed(1) == "150.0"
   expect found.lag.usual == 119  // This is what the rush gives by itself.
 }
 
 test "the lag is assumed when no rush follows the reveals" {
   for orders in [List<Order>(), orders_of(kettle, 19, 62, 64), orders_of(kettle, 3000, 0, 300)] {
-    found = estimate_for(orders)
+    found = survey_with(orders)
     expect not found.is_measured and found.lag.usual == 180
   }
 }
 
 test "orders that all come in one second still give a curve" {
-  found = estimate_for(List.filled(30, Order { time: 61 * minute, product: kettle }))
+  found = survey_with(List.filled(30, Order { time: 61 * minute, product: kettle }))
   expect found.lag.usual == 15 and found.lag.sharpness == 8.0
 }
 
 test "a reveal is isolated by fifteen minutes from its own product's other pitches" {
-  expect verdict_beside(pitch_of(kettle, :talk, 40, 45)) == :isolated
-  expect verdict_beside(pitch_of(kettle, :talk, 40, 46)) == :crowded
-  expect verdict_beside(pitch_of(kettle, :countdown, 76, 80)) == :crowded
-  expect verdict_beside(pitch_of(kettle, :countdown, 77, 80)) == :isolated
-  expect verdict_beside(pitch_of(quilt, :countdown, 62, 65)) == :isolated
+  expect status_beside(pitch_of(kettle, :talk, 40, 45)) == :isolated
+  expect status_beside(pitch_of(kettle, :talk, 40, 46)) == :crowded
+  expect status_beside(pitch_of(kettle, :countdown, 76, 80)) == :crowded
+  expect status_beside(pitch_of(kettle, :countdown, 77, 80)) == :isolated
+  expect status_beside(pitch_of(quilt, :countdown, 62, 65)) == :isolated
 }
 
 test "a reveal isn't used if it's long, or if the stock ran out" {
-  expect verdict_during(sellout_of(kettle, 70, 90)) == :sold_out
-  expect verdict_during(sellout_of(quilt, 70, 90)) == :isolated
-  found = estimate(
+  expect status_during(sellout_of(kettle, 70, 90)) == :sold_out
+  expect status_during(sellout_of(quilt, 70, 90)) == :isolated
+  found = survey(
     listed_day([pitch_of(kettle, :price_reveal, 60, 64)], orders: orders_of(kettle, 99, 63, 66))
   )
-  expect found.reveals == [Reveal { pitch: 0, verdict: :too_long }] and not found.is_measured
+  expect found.reveals == [Reveal { pitch: 0, status: :too_long }] and not found.is_measured
 }
 
 test "the list is blamed for a reveal only if no other reason fits" {
   (long, talk) = (pitch_of(kettle, :price_reveal, 60, 64), pitch_of(kettle, :talk, 62, 65))
-  expect judge(day_of([price_reveal()]), price_reveal()) == :not_covered
-  expect judge(day_of([long]), long) == :too_long
-  expect judge(day_of([price_reveal(), talk]), price_reveal()) == :crowded
+  expect status_of(day_of([price_reveal()]), price_reveal()) == :not_covered
+  expect status_of(day_of([long]), long) == :too_long
+  expect status_of(day_of([price_reveal(), talk]), price_reveal()) == :crowded
   sold_out = day_of([price_reveal()], sellouts: [sellout_of(kettle, 70, 90)])
-  expect judge(sold_out, price_reveal()) == :sold_out
+  expect status_of(sold_out, price_reveal()) == :sold_out
 }
 
 test "the counts that are drawn, and those that the lag expects, cover the same orders" {
-  found = estimate_for(orders_of(kettle, 120, 62, 64) + orders_of(kettle, 3000, 0, 300))
+  found = survey_with(orders_of(kettle, 120, 62, 64) + orders_of(kettle, 3000, 0, 300))
   expect found.counts(minute)[..4] == [10, 70, 70, 10]
   expect found.expected_counts(found.lag, minute).sum().to_fixed(0) == "270"
   expect found.expected_counts(Lag(60), minute)[0].to_fixed(0) == "70"
@@ -85,7 +83,7 @@ test "the counts that are drawn, and those that the lag expects, cover the same 
 
 test "quick callers who order in the first half of a long reveal are timed too" {
   orders = orders_of(kettle, 180, 60, 63).map(order => Order { ..order, time: order.time + 30 })
-  found = estimate(listed_day([pitch_of(kettle, :price_reveal, 60, 63)], orders: orders))
+  found = survey(listed_day([pitch_of(kettle, :price_reveal, 60, 63)], orders: orders))
   expect 29 <= found.lag.usual <= 30
 }
 
@@ -102,7 +100,7 @@ test "callers who all take the same time are timed truly, however long the revea
   prompted = orders_of(kettle, 240 * length, 60, 60 + length)
   orders = prompted.map(order => Order { ..order, time: order.time + true_lag })
     + orders_of(kettle, 300 * trickle, 0, 300)
-  found = estimate(listed_day([pitch_of(kettle, :price_reveal, 60, 60 + length)], orders: orders))
+  found = survey(listed_day([pitch_of(kettle, :price_reveal, 60, 60 + length)], orders: orders))
   expect found.is_measured and (found.lag.usual - true_lag).abs() <= 1
 }
 
@@ -120,7 +118,7 @@ test "wherever the list is cut, a lag that's measured is true, and a trickle has
   orders = rush.map(order => Order { ..order, time: order.time + true_lag })
     + orders_of(kettle, 60 * minute, 40, 100)
   (start, end) = (60 * minute - before, 77 * minute + after)
-  found = estimate(day_of([price_reveal()], orders: orders.filter(it => start <= it.time < end)))
+  found = survey(day_of([price_reveal()], orders: orders.filter(it => start <= it.time < end)))
 
   // A list with no quiet time can't show a background, as README.md says.
   if before == 0 and after == 0 {
@@ -145,7 +143,7 @@ test "a reveal that the list doesn't cover leaves the lag as it is" (
     .filter(order => 20 * minute <= order.time < 120 * minute)
   orders = orders_of(kettle, 120, 62, 64) + orders_of(quilt, 100 * minute, 20, 120)
   other = pitch_of(product, :price_reveal, start, start + 1)
-  found = estimate(day_of([price_reveal(), other], orders: orders + rush))
+  found = survey(day_of([price_reveal(), other], orders: orders + rush))
   expect found.is_measured and found.isolated() == 1
-  expect found.lag == estimate(day_of([price_reveal()], orders: orders)).lag
+  expect found.lag == survey(day_of([price_reveal()], orders: orders)).lag
 }

@@ -2,11 +2,11 @@
 import ./clock { minute }
 import ./day { Day }
 import ./evidence
-import ./fit { Fit, Range }
-import ./lag { Lag, Usual }
-import ./reveals { Estimate, assumed_usual }
+import ./fit { Fit }
+import ./lag { Lag, Range, Usual }
+import ./reveals { Survey, assumed_usual }
 
-pub const fewest_orders = 100
+pub const fewest_to_fit = 100
 pub const guessed_range = Range { shortest: minute, longest: 7 * minute }
 
 pub table Doubt  | reason: Str {
@@ -16,10 +16,10 @@ pub table Doubt  | reason: Str {
 
 pub type Basis = measured | fitted(Fit) | guessed(Doubt)
 
-pub type Timing { pub readonly reveals: Estimate, pub readonly basis: Basis, pub readonly lag: Lag }
+pub type Timing { pub readonly survey: Survey, pub readonly basis: Basis, pub readonly lag: Lag }
   // A lag that isolated reveals measure is never replaced by the fit.
-  claim (@basis is :measured) == @reveals.is_measured
-  claim if @reveals.is_measured { identical(@lag, @reveals.lag) }
+  claim (@basis is :measured) == @survey.is_measured
+  claim if @survey.is_measured { identical(@lag, @survey.lag) }
   // A fitted lag lies within its range, and that doesn't take in all of 1 to 7 minutes.
   claim if @basis is :fitted(found) {
     @lag.usual == found.best.usual
@@ -29,9 +29,9 @@ pub type Timing { pub readonly reveals: Estimate, pub readonly basis: Basis, pub
   claim if @basis is :guessed(_) { @lag.usual == 180 }
 
 pub fn Timing.new(day: Day) -> Timing {
-  claim identical(result.reveals, reveals.estimate(day))
+  claim identical(result.survey, reveals.survey(day))
   claim (result.basis is :guessed(:too_few_orders))
-    == (not result.reveals.is_measured
+    == (not result.survey.is_measured
       and day.orders.count(order => evidence.is_evidence(day, order)) < 100)
 
   // With enough orders, the fit is given up only if its range takes in all of 1 to 7 minutes.
@@ -40,19 +40,19 @@ pub fn Timing.new(day: Day) -> Timing {
     fit.of_day(day).range.shortest <= 60 and fit.of_day(day).range.longest >= 420
   }
 
-  estimate = reveals.estimate(day)
-  basis = if estimate.is_measured { Basis.measured } else { fit_or_guess(day) }
+  survey = reveals.survey(day)
+  basis = if survey.is_measured { Basis.measured } else { fit_or_guess(day) }
   usual_lag = match basis {
-    :measured => estimate.lag
+    :measured => survey.lag
     :fitted(found) => Lag(found.best.usual)
     :guessed(_) => Lag(assumed_usual)
   }
 
-  Timing { reveals: estimate, basis, lag: usual_lag }
+  Timing { survey, basis, lag: usual_lag }
 }
 
 fn fit_or_guess(day: Day) -> Basis {
-  if evidence.orders(day).size < fewest_orders { return :guessed(:too_few_orders) }
+  if evidence.orders(day).size < fewest_to_fit { return :guessed(:too_few_orders) }
   found = fit.of_day(day)
   if found.range.has(guessed_range.shortest) and found.range.has(guessed_range.longest) {
     return :guessed(:lags_fit_alike)
@@ -68,7 +68,7 @@ pub fn Timing.range(self) -> Range {
   claim if @basis is :guessed(_) { result == Range { shortest: 60, longest: 420 } }
 
   match @basis {
-    :measured => @reveals.range()
+    :measured => @survey.range()
     :fitted(found) => found.range
     :guessed(_) => guessed_range
   }

@@ -55,6 +55,6 @@ test "a reveal that the list doesn't cover is fitted as any pitch is" {
     Timing(day_of([pitch_of(kettle, kind, 10, 12)], orders: orders))
   })
 
-  expect found[0].reveals.reveals[0].verdict == :not_covered
+  expect found[0].survey.reveals[0].status == :not_covered
   expect found[0].basis is :fitted(_) and found[0].basis == found[1].basis
 }

@@ -16,7 +16,7 @@ test "every line of a sample is read without a guess" {
 
 test "the estimated lag is within a tenth of the true one" {
   sample = each(Sample.saturday, Sample.late_night)
-  found = reveals.estimate(day_of(sample))
+  found = reveals.survey(day_of(sample))
   expect found.is_measured
   expect (F64(found.lag.usual) - sample.true_lag).abs() < sample.true_lag / 10.0
 }

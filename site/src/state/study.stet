@@ -12,7 +12,6 @@ pub live day = shelf.reading.day else panic("the shelf opens only a day that cou
 pub var tried_lag: Usual? = none
 
 pub live timing = Timing(@day)
-pub live estimate = @timing.reveals
 
 pub live report = Report(@day, @timing.lag_at(@tried_lag else @timing.lag.usual))
 
