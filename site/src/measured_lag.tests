@@ -26,7 +26,7 @@ fn measured_days(countdown_rate: F64, reveal_orders: F64, trickle: Int = 0) -> L
 
     slots.push(Slot { product: 5, kind: :price_reveal, minutes: 1, rate: reveal_orders })
     day = simulated_callers.play(edit rng, slots, trickle: trickle).day
-    if reveals.survey(day).is_measured { days.push(day) }
+    if reveals.survey(day).lag() is not none { days.push(day) }
   }
 
   days

@@ -21,8 +21,11 @@ pub view LagPanel() {
       <h2>"How long callers take"</h2>
       for line in evidence() { <p>{line}</p> }
     </hgroup>
-    if study.timing.survey.is_measured { <Delays/> }
-    if study.timing.basis is :fitted(found) { <Merits found={found}/> }
+    match study.timing.basis {
+      :measured => <Delays/>
+      :fitted(found) => <Merits found={found}/>
+      :guessed(_) => {}
+    }
     <LagSlider/>
     if not study.timing.survey.reveals.is_empty() { <RevealList/> }
   </section>

@@ -7,7 +7,6 @@ import ./lag { Lag, Range, Usual, everyone, longest_usual, shortest_usual }
 // A reveal is followed for this long, and needs as much quiet on each side.
 pub const window = 15 * minute
 pub const longest_reveal = 3 * minute
-pub const assumed_usual = 3 * minute
 
 // It takes this many prompted orders to measure a lag.
 const smallest_rush = 20.0
@@ -23,11 +22,8 @@ pub table Status | reason: Str {
 
 pub data Reveal { key pitch: Size, status: Status }
 
+// A day's price reveals, and the orders that followed the isolated ones.
 pub data Survey {
-  lag: Lag,
-  // If the reveals are too few or too quiet to go by, the lag is only assumed, and timing.stet
-  // tries to fit one instead.
-  is_measured: Bool,
   reveals: List<Reveal>,
   // For each order since an isolated reveal began, the seconds since its middle or else 0, in
   // order.
@@ -69,9 +65,7 @@ pub fn survey(day: Day) -> Survey {
   claim every delay in result.delays { follows_listed_reveal(day, delay) }
 
   // If it covers none, nothing is measured.
-  claim if not day.pitches.any(pitch => is_listed_reveal(day, pitch)) {
-    not result.is_measured and result.lag.usual == 3 * minute
-  }
+  claim if not day.pitches.any(pitch => is_listed_reveal(day, pitch)) { result.lag() is none }
 
   var reveals = List<Reveal>(), delays = List<Int>(), background = 0.0
   for position, pitch in day.pitches {
@@ -86,23 +80,35 @@ pub fn survey(day: Day) -> Survey {
   }
 
   delays.sort()
-  measured = measure(delays, background)
-  is_measured = measured is not none
-  Survey { lag: measured else Lag(assumed_usual), is_measured, reveals, delays, background }
+  Survey { reveals, delays, background }
 }
 
 pub fn Survey.isolated(self) -> Size { @reveals.count(found => found.status == :isolated) }
 
+// The lag that the reveals measure. It's none unless the rush is too large to be luck.
+pub fn Survey.lag(self) -> Lag? {
+  prompted = F64(@delays.size) - @background
+  if prompted < max(smallest_rush, 4.0 * @background.sqrt()) { return none }
+
+  early = @delay_until(prompted * 0.25)
+  usual = @delay_until(prompted * 0.5)
+  late = @delay_until(prompted * 0.75)
+
+  // On a log-logistic curve, the ratio of the quartiles is 9 to the power of 1 / sharpness.
+  sharpness = F64(9).ln() / (F64(late + 1) / F64(early + 1)).ln()
+  Lag(as_usual(usual), sharpness: sharpness.clamp(2.0, 8.0))
+}
+
 // The lags that luck could as well have measured. The number of orders that come before the true
 // lag is like that of heads in as many tosses, and 19 times in 20 it's within `luck` of half.
-pub fn Survey.range(self) -> Range {
-  claim result.shortest <= @lag.usual <= result.longest
+pub fn Survey.range_around(self, usual: Usual) -> Range {
+  claim result.shortest <= usual <= result.longest
 
   half = (F64(@delays.size) - @background) / 2.0
   luck = 0.95 * F64(@delays.size).sqrt()
   Range {
-    shortest: min(@lag.usual, as_usual(delay_until(@delays, @background, half - luck))),
-    longest: max(@lag.usual, as_usual(delay_until(@delays, @background, half + luck))),
+    shortest: min(usual, as_usual(@delay_until(half - luck))),
+    longest: max(usual, as_usual(@delay_until(half + luck))),
   }
 }
 
@@ -171,26 +177,12 @@ fn quiet_rate(day: Day, product: Product) -> F64 {
   F64(orders) / F64(max(quiet_seconds, 1))
 }
 
-// Returns none unless the rush is too large to be luck.
-fn measure(delays: [Int], background: F64) -> Lag? {
-  prompted = F64(delays.size) - background
-  if prompted < max(smallest_rush, 4.0 * background.sqrt()) { return none }
-
-  early = delay_until(delays, background, prompted * 0.25)
-  usual = delay_until(delays, background, prompted * 0.5)
-  late = delay_until(delays, background, prompted * 0.75)
-
-  // On a log-logistic curve, the ratio of the quartiles is 9 to the power of 1 / sharpness.
-  sharpness = F64(9).ln() / (F64(late + 1) / F64(early + 1)).ln()
-  Lag(as_usual(usual), sharpness: sharpness.clamp(2.0, 8.0))
-}
-
 fn as_usual(delay: Int) -> Usual { delay.clamp(shortest_usual, longest_usual) }
 
 // How long it took for this many orders to come in, over and above the background.
-fn delay_until(delays: [Int], background: F64, orders: F64) -> Int {
-  for earlier, delay in delays {
-    if F64(earlier + 1) - background * F64(delay) / F64(window) >= orders { return delay }
+fn Survey.delay_until(self, orders: F64) -> Int {
+  for earlier, delay in @delays {
+    if F64(earlier + 1) - @background * F64(delay) / F64(window) >= orders { return delay }
   }
 
   window

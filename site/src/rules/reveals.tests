@@ -2,6 +2,7 @@ import ../testing/fixtures {
   closing_order, day_of, kettle, opening_order, orders_of, pitch_of, quilt, sellout_of,
 }
 import ./day { Order, Sellout }
+import ./timing { Timing }
 
 // Its middle is at minute 61.
 fn price_reveal() -> Pitch { pitch_of(kettle, :price_reveal, 60, 62) }
@@ -13,6 +14,8 @@ fn listed_day(pitches: [Pitch], orders: [Order] = [], sellouts: [Sellout] = []) 
 
 fn survey_with(orders: [Order]) -> Survey { survey(listed_day([price_reveal()], orders: orders)) }
 
+fn Survey.measured(self) -> Lag { @lag() else panic("the reveals measure a lag") }
+
 fn status_beside(other: Pitch) -> Status {
   status_of(listed_day([price_reveal(), other]), price_reveal())
 }
@@ -23,29 +26,29 @@ fn status_during(sellout: Sellout) -> Status {
 
 test "the usual lag is the median delay of that product's orders" {
   found = survey_with(orders_of(kettle, 120, 62, 64) + orders_of(quilt, 500, 68, 70))
-  expect found.is_measured and found.isolated() == 1 and found.delays.size == 120
-  expect found.lag.usual == 119
+  expect found.isolated() == 1 and found.delays.size == 120
+  expect found.measured().usual == 119
 
   // The quartiles are at 90 and 150 seconds, and ln 9 / ln (150 / 90) is 4.3.
-  expect found.lag.sharpness.to_fixed(1) == "4.3"
+  expect found.measured().sharpness.to_fixed(1) == "4.3"
 }
 
 test "background orders don't drag the estimate later" {
   found = survey_with(orders_of(kettle, 120, 62, 64) + orders_of(kettle, 3000, 0, 300))
   expect found.background.to_fixed(1) == "150.0"
-  expect found.lag.usual == 119  // This is what the rush gives by itself.
+  expect found.measured().usual == 119  // This is what the rush gives by itself.
 }
 
-test "the lag is assumed when no rush follows the reveals" {
+test "nothing is measured when no rush follows the reveals, and the lag is guessed" {
   for orders in [List<Order>(), orders_of(kettle, 19, 62, 64), orders_of(kettle, 3000, 0, 300)] {
-    found = survey_with(orders)
-    expect not found.is_measured and found.lag.usual == 180
+    expect survey_with(orders).lag() is none
+    expect Timing(listed_day([price_reveal()], orders: orders)).lag.usual == 180
   }
 }
 
 test "orders that all come in one second still give a curve" {
   found = survey_with(List.filled(30, Order { time: 61 * minute, product: kettle }))
-  expect found.lag.usual == 15 and found.lag.sharpness == 8.0
+  expect found.measured().usual == 15 and found.measured().sharpness == 8.0
 }
 
 test "a reveal is isolated by fifteen minutes from its own product's other pitches" {
@@ -62,7 +65,7 @@ test "a reveal isn't used if it's long, or if the stock ran out" {
   found = survey(
     listed_day([pitch_of(kettle, :price_reveal, 60, 64)], orders: orders_of(kettle, 99, 63, 66))
   )
-  expect found.reveals == [Reveal { pitch: 0, status: :too_long }] and not found.is_measured
+  expect found.reveals == [Reveal { pitch: 0, status: :too_long }] and found.lag() is none
 }
 
 test "the list is blamed for a reveal only if no other reason fits" {
@@ -77,14 +80,14 @@ test "the list is blamed for a reveal only if no other reason fits" {
 test "the counts that are drawn, and those that the lag expects, cover the same orders" {
   found = survey_with(orders_of(kettle, 120, 62, 64) + orders_of(kettle, 3000, 0, 300))
   expect found.counts(minute)[..4] == [10, 70, 70, 10]
-  expect found.expected_counts(found.lag, minute).sum().to_fixed(0) == "270"
+  expect found.expected_counts(found.measured(), minute).sum().to_fixed(0) == "270"
   expect found.expected_counts(Lag(60), minute)[0].to_fixed(0) == "70"
 }
 
 test "quick callers who order in the first half of a long reveal are timed too" {
   orders = orders_of(kettle, 180, 60, 63).map(order => Order { ..order, time: order.time + 30 })
   found = survey(listed_day([pitch_of(kettle, :price_reveal, 60, 63)], orders: orders))
-  expect 29 <= found.lag.usual <= 30
+  expect 29 <= found.measured().usual <= 30
 }
 
 type RevealMinutes = Int where 1 <= it <= 3
@@ -101,7 +104,7 @@ test "callers who all take the same time are timed truly, however long the revea
   orders = prompted.map(order => Order { ..order, time: order.time + true_lag })
     + orders_of(kettle, 300 * trickle, 0, 300)
   found = survey(listed_day([pitch_of(kettle, :price_reveal, 60, 60 + length)], orders: orders))
-  expect found.is_measured and (found.lag.usual - true_lag).abs() <= 1
+  expect (found.measured().usual - true_lag).abs() <= 1
 }
 
 type Overhang = Int where -600 <= it <= 600
@@ -122,12 +125,12 @@ test "wherever the list is cut, a lag that's measured is true, and a trickle has
 
   // A list with no quiet time can't show a background, as README.md says.
   if before == 0 and after == 0 {
-    expect found.is_measured and found.background == 0.0
+    expect found.lag() is not none and found.background == 0.0
     return
   }
 
-  expect found.is_measured == (has_rush and before >= 0 and after >= 0)
-  expect not found.is_measured or (found.lag.usual - true_lag).abs() <= 1
+  expect (found.lag() is not none) == (has_rush and before >= 0 and after >= 0)
+  expect found.lag() is none or (found.measured().usual - true_lag).abs() <= 1
 }
 
 type Missed = Int where 1 <= it <= 15
@@ -144,6 +147,6 @@ test "a reveal that the list doesn't cover leaves the lag as it is" (
   orders = orders_of(kettle, 120, 62, 64) + orders_of(quilt, 100 * minute, 20, 120)
   other = pitch_of(product, :price_reveal, start, start + 1)
   found = survey(day_of([price_reveal(), other], orders: orders + rush))
-  expect found.is_measured and found.isolated() == 1
-  expect found.lag == survey(day_of([price_reveal()], orders: orders)).lag
+  expect found.isolated() == 1
+  expect found.measured() == survey(day_of([price_reveal()], orders: orders)).measured()
 }

@@ -4,22 +4,27 @@ import ./day { Day }
 import ./evidence
 import ./fit { Fit }
 import ./lag { Lag, Range, Usual }
-import ./reveals { Survey, assumed_usual }
+import ./reveals { Survey }
 
-pub const fewest_to_fit = 100
-pub const guessed_range = Range { shortest: minute, longest: 7 * minute }
+// The fit needs this many orders that are evidence.
+const fewest_to_fit = 100
+
+const guessed_usual = 3 * minute
+const guessed_range = Range { shortest: minute, longest: 7 * minute }
 
 pub table Doubt  | reason: Str {
   too_few_orders | "there are too few orders to fit it to the day"
   lags_fit_alike | "the orders fit quick and slow callers alike"
 }
 
+// Where the lag came from.
 pub type Basis = measured | fitted(Fit) | guessed(Doubt)
 
+// The estimate, which is the lag in use until the producer sets another.
 pub type Timing { pub readonly survey: Survey, pub readonly basis: Basis, pub readonly lag: Lag }
   // A lag that isolated reveals measure is never replaced by the fit.
-  claim (@basis is :measured) == @survey.is_measured
-  claim if @survey.is_measured { identical(@lag, @survey.lag) }
+  claim (@basis is :measured) == (@survey.lag() is not none)
+  claim if @survey.lag() is some(measured) { identical(@lag, measured) }
   // A fitted lag lies within its range, and that doesn't take in all of 1 to 7 minutes.
   claim if @basis is :fitted(found) {
     @lag.usual == found.best.usual
@@ -31,7 +36,7 @@ pub type Timing { pub readonly survey: Survey, pub readonly basis: Basis, pub re
 pub fn Timing.new(day: Day) -> Timing {
   claim identical(result.survey, reveals.survey(day))
   claim (result.basis is :guessed(:too_few_orders))
-    == (not result.survey.is_measured
+    == (result.survey.lag() is none
       and day.orders.count(order => evidence.is_evidence(day, order)) < 100)
 
   // With enough orders, the fit is given up only if its range takes in all of 1 to 7 minutes.
@@ -41,14 +46,10 @@ pub fn Timing.new(day: Day) -> Timing {
   }
 
   survey = reveals.survey(day)
-  basis = if survey.is_measured { Basis.measured } else { fit_or_guess(day) }
-  usual_lag = match basis {
-    :measured => survey.lag
-    :fitted(found) => Lag(found.best.usual)
-    :guessed(_) => Lag(assumed_usual)
-  }
-
-  Timing { survey, basis, lag: usual_lag }
+  if survey.lag() is some(measured) { return Timing { survey, basis: :measured, lag: measured } }
+  basis = fit_or_guess(day)
+  usual = if basis is :fitted(found) { found.best.usual } else { guessed_usual }
+  Timing { survey, basis, lag: Lag(usual) }
 }
 
 fn fit_or_guess(day: Day) -> Basis {
@@ -68,7 +69,7 @@ pub fn Timing.range(self) -> Range {
   claim if @basis is :guessed(_) { result == Range { shortest: 60, longest: 420 } }
 
   match @basis {
-    :measured => @survey.range()
+    :measured => @survey.range_around(@lag.usual)
     :fitted(found) => found.range
     :guessed(_) => guessed_range
   }

@@ -2,7 +2,6 @@ import ../rules/comparison
 import ../rules/day { Day }
 import ../rules/fit { Fit }
 import ../rules/report { Report, Score }
-import ../rules/reveals
 import ../rules/timing { Timing }
 import ../testing/crowded_hour
 
@@ -16,8 +15,8 @@ test "every line of a sample is read without a guess" {
 
 test "the estimated lag is within a tenth of the true one" {
   sample = each(Sample.saturday, Sample.late_night)
-  found = reveals.survey(day_of(sample))
-  expect found.is_measured
+  found = Timing(day_of(sample))
+  expect found.basis == :measured
   expect (F64(found.lag.usual) - sample.true_lag).abs() < sample.true_lag / 10.0
 }
 
