@@ -1,6 +1,9 @@
-import test_tabs { BrowserTab, css }
+import test_tabs { BrowserTab, css, open_tab }
+import ../testing/crowded_hour { open_hour, quick_callers, slow_callers, trickle }
 import ../testing/lists { rush }
-import ../testing/page_steps { lag_evidence, open_day, totals }
+import ../testing/page_steps {
+  downloaded, headline_of, lag_evidence, open_day, open_one_rush, totals,
+}
 import ../testing/small_day { open_small_day }
 
 with test_tabs
@@ -90,4 +93,110 @@ test "another lag credits the orders again, until it's undone or another day is 
   tab.type("Usual lag", "15")
   tab.click("Saturday at home")
   expect totals(tab)[3] == "2m 47s" and tab.is_visible("usual lag, measured")
+}
+
+test "each sample shows its range, and opens on a winner" {
+  tab = open_tab("/")
+  expect lag_evidence(tab)[1] == "Allowing for luck, its range is 2m 31s to 3m 02s."
+  expect headline_of(tab) == ["Countdowns moved viewers most."]
+  tab.click("Late-night jewelry")
+  expect lag_evidence(tab)[1] == "Allowing for luck, its range is 4m 16s to 5m 01s."
+  expect headline_of(tab) == ["Testimonials moved viewers most."]
+}
+
+test "quick callers get a fitted lag, and their countdowns win" {
+  set_time_limit(120s)
+  tab = open_hour(quick_callers())
+  expect totals(tab)[0] == "776" and totals(tab)[3] == "56s" and tab.is_visible("usual lag, fitted")
+  expect headline_of(tab) == ["Countdowns moved viewers most."]
+  expect lag_evidence(tab) == [
+    "No price reveal is isolated, so the reveals couldn't measure it.",
+    "A lag of 56s best explains the day's orders, and its range is 41s to 1m 13s.",
+  ]
+  tab.click("Which reveals were used?")
+  expect tab.count(css(".lag li")) == 3
+  tab.type("Usual lag", "180")
+  expect headline_of(tab) == ["Demonstrations moved viewers most."]
+}
+
+test "slow callers get a fitted lag, and their countdowns don't win" {
+  set_time_limit(120s)
+  tab = open_hour(slow_callers())
+  expect totals(tab)[3] == "4m 25s" and tab.is_visible("usual lag, fitted")
+  expect headline_of(tab) != ["Countdowns moved viewers most."]
+  tab.type("Usual lag", "180")
+  expect headline_of(tab) == ["Countdowns moved viewers most."]
+}
+
+// The picture is 300 wide, from 15 seconds to 60 times that.
+fn lag_at(x: Str) -> Text { (15.0 * F64(60).pow(number(x) / 300.0)).to_fixed(0) }
+
+fn number(text: Str) -> F64 { text.to_float() else panic("it's a number") }
+
+fn drawn(tab: BrowserTab, shape: Str, name: Str) -> Text {
+  tab.attribute(css(".lag {shape}"), name) else panic("it's drawn")
+}
+
+test "the picture peaks at the fitted lag, and marks its range and the lag in use" {
+  set_time_limit(120s)
+  tab = open_hour(quick_callers())
+  left = drawn(tab, ".range", "x")
+  expect lag_at(left) == "41"
+  expect lag_at("{number(left) + number(drawn(tab, ".range", "width"))}") == "73"
+  expect lag_at(drawn(tab, "line", "x1")) == "56"
+
+  // The picture is 110 high, and the lags of the range reach its upper half.
+  points = drawn(tab, "polyline", "points")
+    .split(' ')
+    .list()
+    .map(point => { (lag_at(point.cut(',').0), number(point.cut(',').1 else "")) })
+
+  high = points.filter(it => it.1 <= 55.0)
+  expect points[0].0 == "15" and points[points.size - 1].0 == "900"
+  expect high[0].0 == "41" and high[high.size - 1].0 == "73" and high.has(("56", 0.0))
+  tab.type("Usual lag", "300")
+  expect lag_at(drawn(tab, "line", "x1")) == "300" and drawn(tab, ".range", "x") == left
+}
+
+fn figures(tab: BrowserTab) -> List<Text> {
+  totals(tab) + tab.texts(css(".standing, .cautions p, .credited text, .moments td"))
+}
+
+// The list is cut short, so the airtime and the cautions depend on the lag too.
+test "the figures and the download are those of the fitted lag, wherever she looks" {
+  set_time_limit(120s)
+  tab = open_hour(slow_callers().filter(it => 550 * minute <= it.time < 600 * minute))
+  (fitted, usual) = (figures(tab), tab.value("Usual lag"))
+  _ = downloaded(tab)
+  tab.type("Usual lag", "60")
+  expect figures(tab) != fitted
+  tab.type("Usual lag", usual)
+  _ = downloaded(tab)
+  expect figures(tab) == fitted and tab.downloads()[1].text() == tab.downloads()[0].text()
+  tab.click("Go back to the estimate")
+  tab.click("Zoom in")
+  tab.type("Product to show", "Quilt")
+  expect totals(tab) == fitted[..4] and tab.is_visible("usual lag, fitted")
+}
+
+test "an even trickle gets the guess, as any lag would do" {
+  set_time_limit(120s)
+  tab = open_hour(trickle())
+  expect tab.count(css(".lag svg")) == 0
+  expect totals(tab)[3] == "3m" and tab.is_visible("usual lag, guessed")
+  expect lag_evidence(tab) == [
+    "No price reveal is isolated, so the estimate is only a guess of 3m.",
+    "The reveals couldn't measure it, and the orders fit quick and slow callers alike. "
+      + "Its range is 1m to 7m.",
+  ]
+}
+
+test "a day with under 100 orders gets the guess, and is rated as it was" {
+  tab = open_one_rush()
+  expect totals(tab)[3] == "3m" and tab.is_visible("usual lag, guessed")
+  expect lag_evidence(tab)[1]
+    == "The reveals couldn't measure it, and there are too few orders to fit it to the day. "
+      + "Its range is 1m to 7m."
+  expect tab.texts(css(".standing .figures span")) == ["Demonstrations", "Countdowns"]
+  expect tab.texts(css(".standing b")) == ["22.5", "0.0"]
 }

@@ -2,6 +2,7 @@ import ../testing/fixtures {
   closing_order, day_of, kettle, opening_order, orders_of, pitch_of, quilt, standing_of,
 }
 import ../testing/outcome { outcome_of }
+import ../testing/simulated_callers { measured_days }
 
 test "the way of selling with the highest rate leads, however narrowly" {
   ranked = [standing_of(:demonstration, 100, 600), standing_of(:countdown, 21, 120)]
@@ -65,4 +66,28 @@ test "the line beneath says so if nothing leads at the longest lag, or at either
     "Testimonials lead at 45s, and no way of selling leads at 1m 15s.",
     "No way of selling leads at 45s or at 1m 15s.",
   ]
+}
+
+fn winner_of(day: Day) -> Kind? {
+  if outcome_of(day).headline is :plain(:winner(kind)) { kind } else { none }
+}
+
+test "a small reveal seldom gets a winner named when every way of selling pulls equally" {
+  set_time_limit(120s)
+  expect measured_days(100.0, 30.0).filter_map(winner_of).size <= 10
+}
+
+test "countdowns that pull twice as hard are named, more often after a larger reveal" {
+  set_time_limit(120s)
+  (reveal_orders, fewest) = each((30.0, 32), (300.0, 76))
+  expect measured_days(200.0, reveal_orders).count(day => winner_of(day) == Kind.countdown)
+    >= fewest
+}
+
+test "the ends are credited on the measured curve, as the slider would have them" {
+  day = measured_days(100.0, 30.0)[0]
+  timing = Timing(day)
+  ends = ends_of(day, timing)
+  expect timing.lag.sharpness != 3.0
+  expect [ends.shortest, ends.longest].all(end => end.lag.sharpness == timing.lag.sharpness)
 }

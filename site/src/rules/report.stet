@@ -50,7 +50,7 @@ pub fn Score.shortfall(self) -> Shortfall? {
 }
 
 // Roughly how far luck alone could have moved the rate. It's wider when orders are few, and when
-// they could as well have come from a neighboring pitch. samples.tests and margins.tests check
+// they could as well have come from a neighboring pitch. samples.tests and report.tests check
 // the factors.
 pub fn Score.margin(self) -> F64? {
   // No rate is given as if it were certain.

@@ -1,6 +1,8 @@
+import random
 import ../testing/fixtures {
   closing_order, day_of, kettle, opening_order, orders_of, pitch_of, quilt, sellout_of,
 }
+import ../testing/simulated_callers { Slot }
 import ./day { Order }
 
 test "a rate is the credited orders over the minutes on air" {
@@ -188,4 +190,54 @@ test "a list is cut short if it takes over a tenth of any one pitch" {
   })
 
   expect cut_short == [false, true]
+}
+
+type TurnMinutes = Int where 2 <= it <= 8
+type StrongRate = Int where 5 <= it <= 100
+type WeakOrders = Int where 1 <= it <= 12
+
+// One product's turn, with a weak pitch among strong ones, whose few orders could as well be its
+// neighbors'. The testimonial prompts this many orders in all.
+type Turn {
+  minutes: TurnMinutes,
+  rate: StrongRate,
+  weak_minutes: TurnMinutes,
+  weak_orders: WeakOrders,
+}
+
+fn Turn.slots(self, product: Size) -> List<Slot> {
+  weak_rate = F64(@weak_orders) / F64(@weak_minutes)
+  [
+    Slot { product, kind: :demonstration, minutes: @minutes, rate: F64(@rate) },
+    Slot { product, kind: :testimonial, minutes: @weak_minutes, rate: weak_rate },
+    Slot { product, kind: :countdown, minutes: 3, rate: F64(@rate) },
+  ]
+}
+
+// Both are in orders.
+type Finding { error: F64, margin: F64 }
+
+// Plays a show to 60 sets of callers, and scores these of its pitches together.
+fn replay(slots: [Slot], positions: [Size]) -> List<Finding> {
+  var rng = random.new(1), findings = List<Finding>()
+  for _ in 0..60 {
+    played = simulated_callers.play(edit rng, slots, trickle: 20)
+    score = Report(played.day, Lag(180)).pooled(positions)
+    error = F64(score.orders - positions.sum(position => played.truths[position])).abs()
+    margin = score.margin() else panic("the list covers the show")
+    findings.push(Finding { error, margin: margin * score.minutes() })
+  }
+
+  findings
+}
+
+test "a ± covers the luck of replays, and is never many times the worst of it" (a: Turn, b: Turn) {
+  set_time_limit(120s)
+  one_moment_and_its_kind: List<List<Size>> = [[1], [1, 4]]
+  for positions in one_moment_and_its_kind {
+    findings = replay(a.slots(0) + b.slots(1), positions)
+    worst = findings.map(it => it.error).max() else panic("there are replays")
+    expect findings.count(it => it.error <= it.margin) >= 54
+    expect findings.all(it => it.margin <= 5.0 * worst)
+  }
 }

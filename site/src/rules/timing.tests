@@ -2,6 +2,7 @@ import ../testing/crowded_hour { day_with, quick_callers, trickle }
 import ../testing/fixtures {
   closing_order, day_of, kettle, opening_order, orders_of, pitch_of, quilt, sellout_of,
 }
+import ../testing/simulated_callers { measured_days }
 
 test "a day with no isolated reveal gets the fitted lag" {
   day = day_with(quick_callers())
@@ -57,4 +58,22 @@ test "a reveal that the list doesn't cover is fitted as any pitch is" {
 
   expect found[0].survey.reveals[0].status == :not_covered
   expect found[0].basis is :fitted(_) and found[0].basis == found[1].basis
+}
+
+// A trickle of 1,200 puts 60 background orders among the reveal's.
+test "the range holds the true lag, whatever the size of the reveal or of the background" {
+  set_time_limit(120s)
+  (reveal_orders, trickle) = each((30.0, 0), (300.0, 0), (60.0, 1200))
+  days = measured_days(100.0, reveal_orders, trickle: trickle)
+  expect days.count(day => Timing(day).range().has(3 * minute)) >= 70
+}
+
+test "a reveal with a tenth of the orders has a range that's about three times as wide" {
+  set_time_limit(120s)
+  widths = [30.0, 300.0].map(reveal_orders => {
+    ranges = measured_days(100.0, reveal_orders).map(day => Timing(day).range())
+    F64(ranges.sum(range => range.longest - range.shortest))
+  })
+
+  expect 2.5 < widths[0] / widths[1] < 4.0
 }

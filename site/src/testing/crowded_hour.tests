@@ -1,9 +1,11 @@
 // Shows in which every price is revealed among its product's other pitches, so the lag has to be
 // fitted. Each product has 20 minutes from nine o'clock, and Mop, Quilt and Ring make the hour.
+import test_tabs { BrowserTab }
 import ../reading/paste
 import ../rules/clock { hour, minute, time_text }
 import ../rules/day { Day, Kind }
 import ./lists { Line }
+import ./page_steps { open_day }
 
 const products: List<Text> = ["Mop", "Quilt", "Ring"]
 
@@ -68,3 +70,5 @@ pub fn orders(lines: [Line]) -> Text {
 pub fn day_with(lines: [Line], stock_lines: Str = "") -> Day {
   paste.parse("{moments()}{stock_lines}", orders(lines)).day else panic("the lists are valid")
 }
+
+pub fn open_hour(lines: [Line]) -> BrowserTab { open_day(moments(), orders(lines)) }

@@ -30,6 +30,14 @@ pub fn open_partly_listed_day() -> BrowserTab {
   open_day(moments, rush("Mop", 120, 23 * minute, 10))
 }
 
+// Ninety orders come from 9:05, a minute into the countdown.
+pub fn open_one_rush() -> BrowserTab {
+  open_day(
+    "9:00, Mop, demo\n9:04, Mop, countdown\n9:08, end",
+    "8:30:00, Mop\n{rush("Mop", 90, 5 * minute, 1)}11:00:00, Mop",
+  )
+}
+
 pub fn totals(tab: BrowserTab) -> List<Text> { tab.texts(css(".totals dd")) }
 
 // The headline, and any line beneath it.

@@ -2,6 +2,7 @@
 import random { Rng }
 import ../rules/clock { Span, hour, minute }
 import ../rules/day { Day, Kind, Order, Pitch, Product }
+import ../rules/reveals
 
 // One moment, and the orders that each of its minutes prompts on average.
 pub data Slot { product: Product, kind: Kind, minutes: Int, rate: F64 }
@@ -43,4 +44,26 @@ fn order_times(edit rng: Rng, span: Span, rate: F64) -> List<Int> {
     delay = 180.0 * (share / (1.0 - share)).pow(1.0 / 3.0)
     times.push((now + delay).to_int() else panic("it's a time"))
   }
+}
+
+// Eighty days whose lag can be measured. On each, five products have three moments each, and then a
+// sixth has a one-minute reveal.
+pub fn measured_days(countdown_rate: F64, reveal_orders: F64, trickle: Int = 0) -> List<Day> {
+  var rng = random.new(1), days = List<Day>()
+  while days.size < 80 {
+    var slots = List<Slot>()
+    for product in 0..5 {
+      for kind in [Kind.demonstration, Kind.testimonial] {
+        slots.push(Slot { product, kind, minutes: 2 + rng.below(7), rate: 100.0 })
+      }
+
+      slots.push(Slot { product, kind: :countdown, minutes: 2, rate: countdown_rate })
+    }
+
+    slots.push(Slot { product: 5, kind: :price_reveal, minutes: 1, rate: reveal_orders })
+    day = play(edit rng, slots, trickle: trickle).day
+    if reveals.survey(day).lag() is not none { days.push(day) }
+  }
+
+  days
 }
