@@ -25,26 +25,7 @@ pub data Airtime {
 
 pub fn of_pitch(day: Day, pitch: Pitch, lag: Lag) -> Airtime {
   claim is_exact(result, day, pitch, lag)
-
-  spec seconds = range_list(pitch.span.start, pitch.span.end)
-  claim result.sold_out == seconds.count(time => day.is_sold_out(pitch.product, time)) * everyone
-  claim result.counted
-      + result.sold_out
-      + result.turned_away
-      + result.before_list
-      + result.after_list
-    == seconds.size * everyone
-  claim 0 <= result.counted <= seconds_with_stock(day, pitch) * everyone
-  claim result.counted <= seconds_until_last_order(day, pitch) * everyone
-  claim result.counted <= answered_within_list(day, pitch, lag)
-  claim result.counted >= clear_seconds(day, pitch, lag) * everyone
-
-  // Another product's sellout takes nothing off, and nor does one that's over or comes much later.
-  claim if is_stocked_for_callers(day, pitch, lag) {
-    result.counted == answered_within_list(day, pitch, lag)
-      and result.sold_out == 0
-      and result.turned_away == 0
-  }
+  claim result.counted <= seconds_with_stock(day, pitch) * everyone
 
   (list_start, list_end) = (day.list_start(), day.list_end())
   var airtime = Airtime {}
@@ -65,7 +46,6 @@ pub fn of_pitch(day: Day, pitch: Pitch, lag: Lag) -> Airtime {
     }
   }
 
-  proof whole_pitch(day, pitch, lag)
   prove is_exact(airtime, day, pitch, lag)
   airtime
 }
@@ -86,7 +66,7 @@ pub spec fn is_exact(airtime: Airtime, day: Day, pitch: Pitch, lag: Lag) -> Bool
 }
 
 // The callers of a second with stock who get through to find stock, and within the list.
-spec fn served(day: Day, product: Product, lag: Lag, time: Int) -> Int {
+pub spec fn served(day: Day, product: Product, lag: Lag, time: Int) -> Int {
   if is_covered(day.sellouts, product, time) { return 0 }
   range_list(0, 5 * lag.usual).sum(delay => {
     is_served = day.list_start() <= time + delay < day.list_end()
@@ -106,7 +86,7 @@ spec fn too_early(day: Day, product: Product, lag: Lag, time: Int) -> Int {
 }
 
 // The callers of a second with stock who get through to find it gone.
-spec fn disappointed(day: Day, product: Product, lag: Lag, time: Int) -> Int {
+pub spec fn disappointed(day: Day, product: Product, lag: Lag, time: Int) -> Int {
   if is_covered(day.sellouts, product, time) { return 0 }
   range_list(0, 5 * lag.usual).sum(delay => {
     if is_covered(day.sellouts, product, time + delay) { callers(lag, delay) } else { 0 }
@@ -123,43 +103,10 @@ pub spec fn seconds_with_stock(day: Day, pitch: Pitch) -> Int {
     .count(time => not day.is_sold_out(pitch.product, time))
 }
 
-spec fn is_stocked(day: Day, product: Product, start: Int, end: Int) -> Bool {
+pub spec fn is_stocked(day: Day, product: Product, start: Int, end: Int) -> Bool {
   every sellout in day.sellouts {
     sellout.product != product or sellout.span.end <= start or end <= sellout.span.start
   }
-}
-
-// There's stock from the start of the pitch until its slowest caller is through.
-pub spec fn is_stocked_for_callers(day: Day, pitch: Pitch, lag: Lag) -> Bool {
-  is_stocked(day, pitch.product, pitch.span.start, pitch.span.end + 5 * lag.usual)
-}
-
-// The seconds from which both the stock and the list last for five times the usual lag.
-pub spec fn clear_seconds(day: Day, pitch: Pitch, lag: Lag) -> Int {
-  range_list(pitch.span.start, pitch.span.end).count(time => {
-    through = time + 5 * lag.usual
-    is_stocked(day, pitch.product, time, through)
-      and day.list_start() <= time
-      and through <= day.list_end()
-  })
-}
-
-pub spec fn seconds_until_last_order(day: Day, pitch: Pitch) -> Int {
-  last = day.orders.last() else return 0
-  range_list(pitch.span.start, pitch.span.end).count(time => time <= last.time)
-}
-
-// Each second, by the share of its callers who'd order from the first order's second to the last's.
-pub spec fn answered_within_list(day: Day, pitch: Pitch, lag: Lag) -> Int {
-  (some(first), some(last)) = (day.orders.first(), day.orders.last()) else return 0
-  range_list(pitch.span.start, pitch.span.end)
-    .sum(time => lag.within(last.time + 1 - time) - lag.within(first.time - time))
-}
-
-// The list runs from the start of the pitch until its slowest caller is through.
-pub spec fn is_listed_for_callers(day: Day, pitch: Pitch, lag: Lag) -> Bool {
-  (some(first), some(last)) = (day.orders.first(), day.orders.last()) else return false
-  first.time <= pitch.span.start and last.time + 1 >= pitch.span.end + 5 * lag.usual
 }
 
 // The share of the callers prompted at `time` who'll get through within `cutoff` seconds, and find

@@ -115,8 +115,14 @@ proof fn one_second(day: Day, product: Product, lag: Lag, time: Time) {
   first_delays(day.sellouts, product, lag, time, 5 * lag.usual, 5 * lag.usual)
 }
 
-proof fn limits_of_second(day: Day, product: Product, lag: Lag, time: Time) {
-  spec in_time = lag.within(day.list_end() - time) - lag.within(day.list_start() - time)
+// The share of a second's callers who'd get through within the list, whatever the stock.
+pub spec fn share_listed(day: Day, lag: Lag, time: Int) -> Int {
+  lag.within(day.list_end() - time) - lag.within(day.list_start() - time)
+}
+
+// The limits on a whole pitch, in report_consequences.stet, are sums of these.
+pub proof fn limits_of_second(day: Day, product: Product, lag: Lag, time: Time) {
+  spec in_time = share_listed(day, lag, time)
   claim 0 <= served(day, product, lag, time) <= in_time
   claim if is_stocked(day, product, time, time + 5 * lag.usual) {
     served(day, product, lag, time) == in_time and disappointed(day, product, lag, time) == 0
@@ -126,26 +132,5 @@ proof fn limits_of_second(day: Day, product: Product, lag: Lag, time: Time) {
     one_second(day, product, lag, time)
     caught_by_caller(day.sellouts, product, lag, time, day.list_start() - time)
     caught_by_caller(day.sellouts, product, lag, time, day.list_end() - time)
-  }
-}
-
-// The limits on a pitch's airtime follow from those on each of its seconds.
-proof fn whole_pitch(day: Day, pitch: Pitch, lag: Lag) {
-  spec seconds = range_list(pitch.span.start, pitch.span.end)
-  spec counted = seconds.sum(time => served(day, pitch.product, lag, time))
-  claim counted <= seconds_until_last_order(day, pitch) * everyone
-  claim counted <= answered_within_list(day, pitch, lag)
-  claim counted >= clear_seconds(day, pitch, lag) * everyone
-
-  prove every time in pitch.span.start..pitch.span.end {
-    share = served(day, pitch.product, lag, time)
-    in_time = lag.within(day.list_end() - time) - lag.within(day.list_start() - time)
-    if is_stocked(day, pitch.product, time, time + 5 * lag.usual) {
-      share == in_time
-    } else {
-      0 <= share <= in_time
-    }
-  } by {
-    limits_of_second(day, pitch.product, lag, time)
   }
 }

@@ -1,10 +1,13 @@
 // A day with its orders credited. Every figure on the page is read from a Report, and the rules
-// are claims on its type, so they hold for any that the page can have.
+// are claims on its type, so they hold for any that the page can have. What follows from them is
+// proved in report_consequences.stet.
 import ./airtime { Airtime }
 import ./clock { minute }
 import ./credit { Credit }
-import ./day { Day, Pitch }
+import ./day { Day, Pitch, Product }
 import ./lag { Lag, everyone }
+
+part report_consequences
 
 // A rate from less airtime than this would be mostly luck.
 pub const fewest_seconds = 10
@@ -76,54 +79,28 @@ pub type Report {
   pub readonly background: Int,
 }
   claim @credits.size == @day.orders.size and @scores.size == @day.pitches.size
-  // An order is never credited to a later moment or to another product's pitch, nor to airtime
-  // that's over five times the usual lag before it.
+  // Each total is the number of orders that were credited there.
+  claim @background == @credits.count(given => given.source == :background)
+  claim every position, score in @scores {
+    score.orders == @credits.count(given => given.source == :pitch(position))
+  }
+  // SPEC.md: An order is never credited to a later moment or to another product's pitch.
   claim every i in 0..@credits.size {
     credit.is_fair(@day, @lag, @day.orders[i], @credits[i].source)
+  }
+  // SPEC.md: Credited and background orders add up to the orders received.
+  claim @scores.sum(score => score.orders) + @background == @day.orders.size
+  // SPEC.md: Minutes when the product was sold out never count against a pitch.
+  claim every position, pitch in @day.pitches {
+    @scores[position].airtime.counted <= airtime.seconds_with_stock(@day, pitch) * everyone
   }
   // An order that's taken while its product is sold out is background.
   claim every i, order in @day.orders {
     if @day.is_sold_out(order.product, order.time) { @credits[i].source == :background }
   }
-  claim @background == @credits.count(given => given.source == :background)
-  claim every position, score in @scores {
-    score.orders == @credits.count(given => given.source == :pitch(position))
-  }
-  // Credited and background orders add up to the orders received.
-  claim @scores.sum(score => score.orders) + @background == @day.orders.size
-  // Minutes when the product was sold out never count against a pitch.
-  claim every position, pitch in @day.pitches {
-    @scores[position].airtime.counted <= airtime.seconds_with_stock(@day, pitch) * everyone
-  }
-  // Nor does time after the last order.
-  claim every position, pitch in @day.pitches {
-    @scores[position].airtime.counted <= airtime.seconds_until_last_order(@day, pitch) * everyone
-  }
-  // Nor does the airtime whose callers would have come then, or before the first order.
-  claim every position, pitch in @day.pitches {
-    @scores[position].airtime.counted <= airtime.answered_within_list(@day, pitch, @lag)
-  }
   // Each second counts by exactly the share of its callers who'd find stock and be on the list.
   claim every position, pitch in @day.pitches {
     airtime.is_exact(@scores[position].airtime, @day, pitch, @lag)
-  }
-  // So a sellout can't flatter a pitch by taking off time whose callers were all through by then.
-  claim every position, pitch in @day.pitches {
-    @scores[position].airtime.counted >= airtime.clear_seconds(@day, pitch, @lag) * everyone
-  }
-  // And no other airtime is let off unless the product sells out before its callers are through.
-  claim every position, pitch in @day.pitches {
-    if airtime.is_stocked_for_callers(@day, pitch, @lag) {
-      @scores[position].airtime.counted == airtime.answered_within_list(@day, pitch, @lag)
-        and @scores[position].airtime.sold_out == 0
-        and @scores[position].airtime.turned_away == 0
-    }
-  }
-  claim every position, pitch in @day.pitches {
-    if airtime.is_stocked_for_callers(@day, pitch, @lag)
-        and airtime.is_listed_for_callers(@day, pitch, @lag) {
-      @scores[position].airtime.counted == (pitch.span.end - pitch.span.start) * everyone
-    }
   }
 
 pub fn Report.new(take day: Day, take lag: Lag) -> Report {
@@ -229,59 +206,4 @@ pub spec fn is_sum(total: Score, scores: [Score]) -> Bool {
     and total.airtime.turned_away == scores.sum(score => score.airtime.turned_away)
     and total.airtime.before_list == scores.sum(score => score.airtime.before_list)
     and total.airtime.after_list == scores.sum(score => score.airtime.after_list)
-}
-
-// A pitch that had nothing to sell is left unrated, and is never shown as having sold nothing.
-pub proof fn sold_out_pitch_is_unrated(report: Report, position: Size) {
-  require position < report.scores.size
-  require airtime.seconds_with_stock(report.day, report.day.pitches[position]) == 0
-  claim report.scores[position].rate() is none
-}
-
-// So is a pitch that began after the last order.
-pub proof fn pitch_after_list_is_unrated(report: Report, position: Size) {
-  require position < report.scores.size
-  require every order in report.day.orders { order.time < report.day.pitches[position].span.start }
-  claim report.scores[position].rate() is none
-}
-
-// And so is one whose callers were all through before the first order.
-pub proof fn pitch_before_list_is_unrated(report: Report, position: Size) {
-  require position < report.scores.size
-
-  spec through = report.day.pitches[position].span.end + 5 * report.lag.usual
-
-  require every order in report.day.orders { through <= order.time }
-
-  claim report.scores[position].rate() is none
-}
-
-// Wherever the list begins or ends, a pitch that had stock is never said to have lacked it.
-pub proof fn stocked_pitch_is_never_called_sold_out(report: Report, position: Size) {
-  require position < report.scores.size
-
-  spec pitch = report.day.pitches[position]
-
-  require airtime.is_stocked_for_callers(report.day, pitch, report.lag)
-
-  claim report.scores[position].shortfall() != Shortfall.no_stock
-}
-
-// However much time a sellout or the list's ends take, the rate is that of the time which is left.
-pub proof fn rate_ignores_lost_time(
-  score: Score,
-  sold_out: Int,
-  turned_away: Int,
-  before_list: Int,
-  after_list: Int,
-) {
-  spec longer = Airtime {
-    counted: score.airtime.counted,
-    sold_out,
-    turned_away,
-    before_list,
-    after_list,
-  }
-
-  claim identical(Score { ..score, airtime: longer }.rate(), score.rate())
 }
