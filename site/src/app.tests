@@ -1,6 +1,6 @@
 import test_tabs { css, open_tab }
 import ./rules/clock { time_text }
-import ./testing/page_steps { open_day, totals }
+import ./testing/page_steps { headline_of, open_day, totals }
 import ./testing/small_day { open_small_day }
 
 with test_tabs
@@ -11,6 +11,16 @@ test "the page opens on a sample day, and there's another to try" {
   expect tab.count(css(".credited rect")) > 10 and tab.count(css(".received")) > 100
   tab.click("Late-night jewelry")
   expect totals(tab) == ["1,710", "1,555", "155", "4m 39s"] and tab.count(css(".cautions")) == 0
+}
+
+const readme: Str = embed "../../README.md"
+
+test "the README's example can be pasted as it's shown, and gets the figures that it gives" {
+  [_, moments, _, orders, ..] = readme.split_text("```\n").list() else panic("it has two lists")
+  tab = open_day(moments, orders)
+  expect totals(tab) == ["14", "12", "2", "3m"] and tab.is_visible("usual lag, guessed")
+  expect tab.texts(css(".standing b")) == ["9.0", "0.3"] and tab.count(css(".cautions")) == 0
+  expect headline_of(tab) == ["Countdowns moved viewers most."]
 }
 
 test "her own day is still there after a sample, and after a reload" {
