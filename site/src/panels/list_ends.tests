@@ -11,7 +11,7 @@ with test_tabs
 
 const fryer_show = "14:00, Fryer, demo\n14:16, Fryer, countdown\n14:20, end"
 const mop_show = "9:00, Mop, demo\n9:10, end"
-const mop_and_quilt_show = "9:00, Mop, demo\n9:10, Quilt, testimonial\n9:15, end"
+const show_with_testimonial = "9:00, Mop, demo\n9:10, Quilt, testimonial\n9:15, end"
 
 // An order for another product makes a list begin with the show, and adds to no pitch's background.
 const pan_caution = "1 order can only be background, as the product is never on air: “Pan”."
@@ -63,7 +63,7 @@ test "a short show's only pitch keeps its orders, and its airtime follows the la
 }
 
 test "a pitch after the last order isn't rated, and changes nothing before it" {
-  tab = open_day(mop_and_quilt_show, mop_orders())
+  tab = open_day(show_with_testimonial, mop_orders())
   demo = row_of(tab, "demonstration")
   expect row_of(tab, "testimonial") == Row { minutes: "0.0 of 5.0", orders: 0, rate: "Not rated" }
   expect demo.orders >= 80 and demo.minutes == "6.5 of 10.0"
@@ -76,7 +76,7 @@ test "a pitch after the last order isn't rated, and changes nothing before it" {
 }
 
 test "one late order, wherever it's listed, shows that any product's silence was real" {
-  tab = open_day(mop_and_quilt_show, "9:40:00, Mop\n{mop_orders()}")
+  tab = open_day(show_with_testimonial, "9:40:00, Mop\n{mop_orders()}")
   expect totals(tab) == ["86", "84", "2", "3m"]
   expect row_of(tab, "demonstration") == Row { minutes: "10.0", orders: 84, rate: "8.4" }
   expect row_of(tab, "testimonial") == Row { minutes: "5.0", orders: 0, rate: "0.0" }
