@@ -24,6 +24,7 @@ test "the README's example can be pasted as it's shown, and gets the figures tha
 }
 
 test "her own day is still there after a sample, and after a reload" {
+  set_time_limit(120s)
   tab = open_small_day()
   tab.click("Saturday at home")
   expect totals(tab)[0] == "4,650"

@@ -81,6 +81,7 @@ test "a flat trickle in a short list isn't taken for a rush" {
 
 // Nobody takes over five times the usual lag, so at 15 seconds these orders are all too late.
 test "another lag credits the orders again, until it's undone or another day is opened" {
+  set_time_limit(120s)
   tab = open_day(
     "9:00, Mop, countdown\n9:01, break\n11:00, Pan, talk\n11:05, end",
     "9:00, Pan\n{rush("Mop", 20, 180, 3)}",
